@@ -1,0 +1,88 @@
+// How a speck of dust moves under the pull of a planet and a moon that circles it.
+//
+// Everything is worked out in a frame that turns with the moon. The planet is at (0, 0), the moon
+// is at (1, 0), and the moon travels toward positive y. A month takes `tau` units of time.
+import math { tau }
+import vectors { vec2 }
+
+pub type Point = vectors.Vec2<F64>
+
+// `mass` is the moon's share of the two bodies' mass.
+pub table Moon | mass: F64 | radius: F64 {
+  light        | 0.0001    | 0.003
+  medium       | 0.0007    | 0.006
+  heavy        | 0.0122    | 0.014
+}
+
+pub const moon_at: Point = vec2(1.0, 0.0)
+pub const planet_radius = 0.17
+
+// Dust that gets this far from the planet is given up for lost.
+pub const escape_radius = 5.0
+
+// Time passes in ticks that are all the same length, so a path doesn't depend on the frame rate.
+pub const ticks_a_month = 96
+pub const tick_length = tau / F64(ticks_a_month)
+
+pub data Motion { at: Point, velocity: Point }
+pub Motion is vector
+
+// The moon's Hill radius, inside which it can hold dust against the planet's tide.
+pub fn Moon.reach(self) -> F64 { (@mass / 3.0).cbrt() }
+
+// The motion of dust that's set down gently. It circles the planet, or the moon if it's well
+// within the moon's reach.
+pub fn Moon.circular_orbit(self, at: Point) -> Motion {
+  is_held = (at - moon_at).length() < 0.75 * @reach()
+  (offset, mass) = if is_held { (at - moon_at, @mass) } else { (at, 1.0) }
+  turn_rate = (mass / max(offset.length(), @radius).powi(3)).sqrt()
+
+  // The frame already turns at a rate of 1.
+  Motion { at, velocity: offset.perpendicular() * (turn_rate - 1.0) }
+}
+
+// Whether dust here has struck one of the bodies, or escaped from both.
+pub fn Moon.is_lost(self, at: Point) -> Bool {
+  is_near_planet = planet_radius < at.length() < escape_radius
+  not is_near_planet or (at - moon_at).length() <= @radius
+}
+
+// The motion one tick later, or none if the dust is lost on the way.
+pub fn Moon.fly(self, start: Motion) -> Motion? {
+  var motion = start, time_left = tick_length
+  while not @is_lost(motion.at) {
+    if time_left <= 0.0 { return motion }
+    time = min(time_left, safe_step(@mass, motion))
+    motion = runge_kutta(@mass, motion, time)
+    time_left -= time
+  }
+
+  none
+}
+
+// Steps shorten near a body, so that dust neither swings far round it nor jumps over it in one.
+fn safe_step(moon_mass: F64, motion: Motion) -> F64 {
+  (to_planet, to_moon) = (motion.at.length(), (motion.at - moon_at).length())
+  speed_past_moon = (motion.velocity.length_squared() + moon_mass / to_moon).sqrt()
+  min(0.1 * to_planet * to_planet.sqrt(), 0.13 * to_moon / speed_past_moon)
+}
+
+fn runge_kutta(moon_mass: F64, motion: Motion, time: F64) -> Motion {
+  first = rate_of_change(moon_mass, motion)
+  second = rate_of_change(moon_mass, motion + first * (time / 2.0))
+  third = rate_of_change(moon_mass, motion + second * (time / 2.0))
+  fourth = rate_of_change(moon_mass, motion + third * time)
+  motion + (first + (second + third) * 2.0 + fourth) * (time / 6.0)
+}
+
+fn rate_of_change(moon_mass: F64, motion: Motion) -> Motion {
+  gravity = pull(1.0 - moon_mass, motion.at) + pull(moon_mass, motion.at - moon_at)
+  centrifugal = motion.at - moon_at * moon_mass
+  coriolis = motion.velocity.perpendicular() * -2.0
+  Motion { at: motion.velocity, velocity: gravity + centrifugal + coriolis }
+}
+
+fn pull(mass: F64, offset: Point) -> Point {
+  distance_squared = offset.length_squared()
+  offset * (-mass / (distance_squared * distance_squared.sqrt()))
+}

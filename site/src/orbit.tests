@@ -1,0 +1,51 @@
+// Jacobi's constant, which nature keeps fixed along every path.
+fn jacobi(moon: Moon, motion: Motion) -> F64 {
+  (x, y) = (motion.at.x, motion.at.y)
+  wells = (1.0 - moon.mass) / x.hypot(y) + moon.mass / (x - 1.0).hypot(y)
+  (x - moon.mass).powi(2) + y * y + 2.0 * wells - motion.velocity.length_squared()
+}
+
+fn after(moon: Moon, start: Motion, ticks: Int) -> Motion? {
+  var motion = start
+  for _ in 0..ticks { motion = try moon.fly(motion) }
+  motion
+}
+
+test "Jacobi's constant holds for ten months" (moon: Moon, across: u8, along: u8) {
+  start = moon.circular_orbit(vec2(0.8 + F64(across) / 640.0, F64(along) / 640.0))
+  var motion = start
+  for _ in 0..10 * ticks_a_month {
+    motion = moon.fly(motion) else return
+    expect jacobi(moon, motion).is_near(jacobi(moon, start), 0.002)
+  }
+}
+
+test "an orbit that skims the moon doesn't decay" {
+  start = Moon.heavy.circular_orbit(vec2(0.98125, 0.0))
+  end = after(:heavy, start, 10 * ticks_a_month) else panic("it was lost")
+  expect jacobi(:heavy, end).is_near(jacobi(:heavy, start), 0.002)
+}
+
+test "dust rests 60 degrees ahead of the moon, and 60 behind" {
+  moon = each(Moon.light, :medium, :heavy)
+  harbor: Point = vec2(0.5, each(1.0, -1.0) * 0.75.sqrt())
+  end = after(moon, moon.circular_orbit(harbor), 50 * ticks_a_month) else panic("it was lost")
+  expect (end.at - harbor).length() < 1e-9
+}
+
+test "dust that circles twice a month gains a quarter turn on the moon in a quarter month" {
+  radius = 0.25.cbrt()
+  start = Moon.light.circular_orbit(vec2(radius, 0.0))
+  end = after(:light, start, ticks_a_month / 4) else panic("it was lost")
+  expect (end.at - vec2(0.0, radius)).length() < 0.002
+}
+
+test "fast dust can't jump over the smallest moon" {
+  expect Moon.light.fly(Motion { at: vec2(1.0, -0.02), velocity: vec2(0.0, 2.0) }) is none
+  expect Moon.light.fly(Motion { at: vec2(1.01, -0.02), velocity: vec2(0.0, 2.0) }) is not none
+}
+
+test "dust is lost in the planet, in the moon, and far away" {
+  at: Point = vec2(each(0.0, 0.1, 1.0, 6.0, F64.nan()), 0.0)
+  expect Moon.medium.fly(Moon.medium.circular_orbit(at)) is none
+}
