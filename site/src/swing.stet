@@ -1,0 +1,123 @@
+// Finds where a speck turns around, from a look at it once a month.
+//
+// A speck on an oval orbit wobbles to and fro every month. Monthly looks catch it at the same point
+// of each wobble, so they show only its slow swing toward the moon and away.
+
+// Whole degrees ahead of the moon, as seen from the planet. So 350 is 10 degrees behind it.
+pub type Bearing = Int where 0 <= it < 360
+
+// A speck has to come this many degrees, and go back as many, for that to be a turnaround.
+const least_swing = 2
+
+// `month` counts the looks that came before this one.
+pub data Look { month: Size, bearing: Bearing }
+
+// A turnaround is `at` one look, and the other two are its evidence.
+pub data Turn { before: Look, at: Look, after: Look }
+
+// The way that a speck has come since it last turned, up to the farthest that it has been seen.
+data Leg { from: Look, to: Look }
+
+pub type Shape = tadpole | horseshoe
+
+// `low_turn` is the latest turn at which the bearing stopped falling, and `high_turn` the latest at
+// which it stopped rising. Only proofs can read `seen`, which has every bearing so far.
+pub type Swing {
+  pub readonly low_turn: Turn? = none,
+  pub readonly high_turn: Turn? = none,
+  leg: Leg? = none,
+  months: Size = 0,
+  pub readonly seen: ProofOnly<List<Bearing>> = proof_only([]),
+}
+  claim @months == @seen.size
+  claim if @leg is some(leg) { is_leg(@seen, leg) }
+  claim if @low_turn is some(turn) { is_low_turn(@seen, turn) }
+  claim if @high_turn is some(turn) { is_high_turn(@seen, turn) }
+
+pub fn Swing.new() -> Swing {
+  claim result.seen.is_empty()
+
+  Swing {}
+}
+
+pub fn Swing.see(edit self, bearing: Bearing) {
+  claim @seen == old @seen + [bearing]
+
+  now = Look { month: @months, bearing }
+  @months += 1
+  @seen = proof_only(@seen + [bearing])
+
+  (from, to) = (@leg?.from else now, @leg?.to else now)
+  (is_rising, is_falling) = (to.bearing > from.bearing, to.bearing < from.bearing)
+  if (is_rising and bearing > to.bearing) or (is_falling and bearing < to.bearing) {
+    @leg = Leg { from, to: now }
+  } else if (bearing - to.bearing).abs() >= least_swing {
+    turn = Turn { before: from, at: to, after: now }
+    if is_rising { @high_turn = turn }
+    if is_falling { @low_turn = turn }
+    @leg = Leg { from: to, to: now }
+  } else {
+    @leg = Leg { from, to }
+  }
+}
+
+// The shape that the last two turns make, if they make one.
+pub fn Swing.shape(self) -> Shape? {
+  claim if result == :horseshoe { has_turned_on_each_side(@seen) }
+  claim if result == :tadpole { has_turned_twice_on_one_side(@seen) }
+
+  (low, high) = ((try @low_turn).at.bearing, (try @high_turn).at.bearing)
+  if low < 90 and high >= 270 { return :horseshoe }
+
+  // A tadpole that strays past the far side of the planet isn't one any more.
+  farthest = (try @leg).to.bearing
+  if is_ahead(low) == is_ahead(high) and is_ahead(low) == is_ahead(farthest) { return :tadpole }
+  none
+}
+
+pub fn is_ahead(bearing: Bearing) -> Bool { bearing < 180 }
+
+// ## What the claims mean
+
+// The speck came toward the moon and went back, both just ahead of the moon and just behind it.
+pub spec fn has_turned_on_each_side(seen: [Bearing]) -> Bool {
+  (any turn: Turn { is_low_turn(seen, turn) and turn.at.bearing < 90 })
+    and (any turn: Turn { is_high_turn(seen, turn) and turn.at.bearing >= 270 })
+}
+
+pub spec fn has_turned_twice_on_one_side(seen: [Bearing]) -> Bool {
+  any low: Turn {
+    any high: Turn {
+      is_low_turn(seen, low)
+        and is_high_turn(seen, high)
+        and (low.at.bearing < 180) == (high.at.bearing < 180)
+    }
+  }
+}
+
+spec fn is_low_turn(seen: [Bearing], turn: Turn) -> Bool {
+  was_watched(seen, turn)
+    and turn.at.bearing + least_swing <= min(turn.before.bearing, turn.after.bearing)
+}
+
+spec fn is_high_turn(seen: [Bearing], turn: Turn) -> Bool {
+  was_watched(seen, turn)
+    and turn.at.bearing - least_swing >= max(turn.before.bearing, turn.after.bearing)
+}
+
+spec fn was_watched(seen: [Bearing], turn: Turn) -> Bool {
+  turn.before.month < turn.at.month < turn.after.month
+    and was_seen(seen, turn.before)
+    and was_seen(seen, turn.at)
+    and was_seen(seen, turn.after)
+}
+
+spec fn is_leg(seen: [Bearing], leg: Leg) -> Bool {
+  has_moved =
+    leg.from.month < leg.to.month and (leg.to.bearing - leg.from.bearing).abs() >= least_swing
+  was_seen(seen, leg.from) and was_seen(seen, leg.to) and (has_moved or leg.from == leg.to)
+}
+
+spec fn was_seen(seen: [Bearing], look: Look) -> Bool {
+  look.month < seen.size and seen[look.month] == look.bearing
+}
