@@ -1,0 +1,72 @@
+// What has been seen of one speck, and the class that follows from it. The class is worked out and
+// never stored, so a speck always has exactly one.
+import ./swing { Bearing, Swing }
+
+pub type Class = tadpole | horseshoe | borrowed | passing | lost | undecided
+
+// Where a speck crossed the line that runs from the planet out through the moon: near the moon and
+// `between` the two bodies, near the moon and `beyond` it, or `wide` of it.
+pub type Crossing = between | beyond | wide
+
+pub type Sighting = monthly(Bearing) | crossed(Crossing) | left_moon | lost
+
+// Between, beyond and between again is one whole loop round the moon, and so is the reverse.
+const crossings_in_a_loop = 3
+
+// `swing` goes back only to the last crossing, since dust that laps the moon hasn't been turned by
+// it. `loop_crossings` counts the latest run of crossings on alternate sides of the moon.
+pub type History {
+  pub readonly swing: Swing = Swing(),
+  last_crossing: Crossing? = none,
+  loop_crossings: Size = 0,
+  has_looped: Bool = false,
+  is_lost: Bool = false,
+}
+
+pub fn History.new() -> History {
+  claim result.class() == :undecided and result.swing.seen.is_empty()
+
+  History {}
+}
+
+pub fn History.class(self) -> Class {
+  claim if result == :horseshoe { swing.has_turned_on_each_side(@swing.seen) }
+  claim if result == :tadpole { swing.has_turned_twice_on_one_side(@swing.seen) }
+
+  if @is_lost { return :lost }
+  match @swing.shape() {
+    some(:tadpole) => :tadpole
+    some(:horseshoe) => :horseshoe
+    none if @has_looped => :borrowed
+    none if @last_crossing is not none => :passing
+    none => :undecided
+  }
+}
+
+pub fn History.note(edit self, sighting: Sighting) {
+  // The evidence for a turn is just the monthly looks since the speck last passed the moon.
+  claim match sighting {
+    :monthly(bearing) => @swing.seen == old @swing.seen + [bearing]
+    :crossed(_) => @swing.seen.is_empty()
+    else => identical(@swing, old @swing)
+  }
+
+  // Dust that has just slipped past the moon, or has ever been lost, is never called safe.
+  claim if sighting is :crossed(_) { @class() != :tadpole and @class() != :horseshoe }
+  claim (@class() == :lost) == (sighting == :lost or old @class() == :lost)
+
+  match sighting {
+    :monthly(bearing) => @swing.see(bearing)
+    :crossed(crossing) => @cross(crossing)
+    :left_moon => @loop_crossings = 0
+    :lost => @is_lost = true
+  }
+}
+
+fn History.cross(edit self, crossing: Crossing) {
+  if crossing == :wide or @last_crossing == crossing { @loop_crossings = 0 }
+  if crossing != :wide { @loop_crossings += 1 }
+  if @loop_crossings >= crossings_in_a_loop { @has_looped = true }
+  @last_crossing = crossing
+  @swing = Swing()
+}
