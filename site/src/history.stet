@@ -32,14 +32,16 @@ pub fn History.new() -> History {
 pub fn History.class(self) -> Class {
   claim if result == :horseshoe { swing.has_turned_on_each_side(@swing.seen) }
   claim if result == :tadpole { swing.has_turned_twice_on_one_side(@swing.seen) }
+  claim if @is_lost { result == :lost or result == :borrowed }
 
-  if @is_lost { return :lost }
+  // Most dust that the moon borrows hits it in the end, and is still remembered for its loops.
   match @swing.shape() {
-    some(:tadpole) => :tadpole
-    some(:horseshoe) => :horseshoe
-    none if @has_looped => :borrowed
-    none if @last_crossing is not none => :passing
-    none => :undecided
+    some(:tadpole) if not @is_lost => :tadpole
+    some(:horseshoe) if not @is_lost => :horseshoe
+    _ if @has_looped => :borrowed
+    _ if @is_lost => :lost
+    _ if @last_crossing is not none => :passing
+    else => :undecided
   }
 }
 
@@ -52,8 +54,8 @@ pub fn History.note(edit self, sighting: Sighting) {
   }
 
   // Dust that has just slipped past the moon, or has ever been lost, is never called safe.
-  claim if sighting is :crossed(_) { @class() != :tadpole and @class() != :horseshoe }
-  claim (@class() == :lost) == (sighting == :lost or old @class() == :lost)
+  claim if sighting is :crossed(_) or @is_lost { @class() != :tadpole and @class() != :horseshoe }
+  claim @is_lost == (sighting == :lost or old @is_lost)
 
   match sighting {
     :monthly(bearing) => @swing.see(bearing)

@@ -22,7 +22,8 @@ test class_after {
   [between, wide, between]               => :passing
   [between, beyond, :left_moon, between] => :passing
   [between, beyond, between, :left_moon, wide] => :borrowed
-  [between, beyond, between, :lost]      => :lost
+  [between, beyond, between, :lost]      => :borrowed
+  [between, beyond, :lost]               => :lost
 }
 
 test "a horseshoe is undecided until its second turn, and stops being one if it passes the moon" {

@@ -9,9 +9,9 @@ pub type Point = vectors.Vec2<F64>
 
 // `mass` is the moon's share of the two bodies' mass.
 pub table Moon | mass: F64 | radius: F64 {
-  light        | 0.0001    | 0.003
-  medium       | 0.0007    | 0.006
-  heavy        | 0.0122    | 0.014
+  light        | 0.00015   | 0.0015
+  medium       | 0.0005    | 0.0025
+  heavy        | 0.0122    | 0.007
 }
 
 pub const moon_at: Point = vec2(1.0, 0.0)

@@ -1,0 +1,80 @@
+import vectors { vec2 }
+import ./history { Class }
+
+fn Sky.set_down(edit self, degrees: F64, radius: F64) {
+  at = vec2(degrees.to_radians().cos(), degrees.to_radians().sin()) * radius
+  @release(@moon.circular_orbit(at), :hand)
+}
+
+fn Sky.run(edit self, months: Int) {
+  for _ in 0..months * ticks_a_month { @tick() }
+}
+
+fn fate(degrees: F64, radius: F64, months: Int) -> Class {
+  var sky = Sky(:medium)
+  sky.set_down(degrees, radius)
+  sky.run(months)
+  sky.census.class_of(0)
+}
+
+test fate {
+  80.0, 1.0, 5     => :undecided
+  80.0, 1.0, 90    => :tadpole
+  280.0, 1.0, 90   => :tadpole
+  180.0, 1.015, 20 => :undecided
+  180.0, 1.015, 90 => :horseshoe
+  180.0, 0.985, 90 => :horseshoe
+  0.0, 1.02, 2     => :borrowed
+  90.0, 1.4, 90    => :passing
+  90.0, 0.1, 1     => :lost
+
+  // This circles twice a month, so the monthly looks alone would take it for a tadpole.
+  60.0, 0.63, 90   => :passing
+}
+
+test "a horseshoe's turns are at the monthly looks that found it nearest to the moon" {
+  var sky = Sky(:medium), bearings = List<Bearing>()
+  sky.set_down(180.0, 1.015)
+  while sky.census.class_of(0) != :horseshoe {
+    sky.run(1)
+    bearings.push(bearing_of(sky.specks[0].motion.at))
+  }
+
+  seen = sky.census.entries[0].history.swing
+  expect seen.low_turn?.at.bearing == bearings.min()
+  expect seen.high_turn?.at.bearing == bearings.max()
+}
+
+test "a speck whose watch has ended keeps its class, and is still counted" {
+  var sky = Sky(:medium)
+  sky.set_down(80.0, 1.0)
+  sky.run(months_watched - 1)
+  sky.set_down(80.0, 1.0)
+  expect sky.retired() == 0
+
+  sky.run(1)
+  expect sky.retired() == 1 and sky.speck(0) is none and sky.speck(1)?.number == 1
+  expect sky.census.count(:tadpole) == 1 and sky.census.count(:undecided) == 1
+}
+
+test "a full sky makes room by ending the oldest watch" {
+  var sky = Sky(:medium)
+  for _ in 0..capacity + 2 { sky.set_down(80.0, 1.0) }
+  expect sky.specks.size == capacity and sky.specks[0].number == 2
+  expect sky.census.count(:undecided) == capacity + 2
+}
+
+test crossing_of {
+  vec2(0.95, -0.01), vec2(0.95, 0.01), 0.1 => :between
+  vec2(1.05, 0.01), vec2(1.05, -0.01), 0.1 => :beyond
+  vec2(0.5, -0.01), vec2(0.5, 0.01), 0.1   => :wide
+  vec2(-1.0, -0.01), vec2(-1.0, 0.01), 0.1 => none
+  vec2(0.95, 0.01), vec2(0.95, 0.02), 0.1  => none
+}
+
+test bearing_of {
+  vec2(1.0, 0.001)   => 0
+  vec2(-0.001, 1.0)  => 90
+  vec2(-1.0, -0.001) => 180
+  vec2(1.0, -0.001)  => 359
+}
