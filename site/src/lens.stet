@@ -1,0 +1,53 @@
+// Where each place in the sky is drawn during one frame. Shaders and the pointer share this, so
+// they can't disagree. Places on the screen are in CSS pixels from the canvas's top left corner.
+import math { tau }
+import shading { Camera2d, Vec2, direction, mix, tanh, vec2 }
+
+// How much of the way from the planet to the moon is given over to the widened ring.
+const ring_share = 0.3
+
+pub data Lens {
+  size: Vec2,
+  planet: Vec2,
+  scale: F32,       // Pixels from the planet to the moon.
+  moon_angle: F32,  // Counterclockwise from the right.
+  winding: F32,     // 1 if paths are drawn against the stars, and 0 if they turn with the moon.
+  widening: F32,    // 0 at true scale, and 1 if the ring round the moon's orbit is fully widened.
+  ring_width: F32,
+}
+
+pub fn Lens.camera(self) -> Camera2d { Camera2d { top_left: Vec2.zero(), size: @size } }
+
+// Where to draw a place that a speck passed through some months ago.
+pub fn Lens.project(self, at: Vec2, months_ago: F32 = 0) -> Vec2 {
+  radius = max(at.length(), 0.0001)
+  turned = at.rotate(direction(@moon_angle - @winding * months_ago * tau))
+  @planet + flip(turned) * (@widen(radius) / radius * @scale)
+}
+
+// The place in the sky that's under a point of the screen now.
+pub fn Lens.place_under(self, point: Vec2) -> Vec2 {
+  turned = flip(point - @planet) / @scale
+  turned.normalize_or_zero().rotate(direction(-@moon_angle)) * @narrow(turned.length())
+}
+
+// The moon's companions keep very close to its orbit, so their shapes are easier to see if
+// distances across the orbit are stretched.
+pub fn Lens.widen(self, radius: F32) -> F32 {
+  stretched = 1 + tanh((radius - 1) / @ring_width) / tanh(1 / @ring_width)
+  mix(radius, stretched, ring_share * @widening)
+}
+
+// Undoes `widen`. Newton's method can't overshoot if it starts where the curve is steepest.
+fn Lens.narrow(self, widened: F32) -> F32 {
+  var radius: F32 = 1
+  for _ in 0..4 {
+    steepness = (1 - tanh((radius - 1) / @ring_width).powi(2)) / @ring_width
+    radius -= (@widen(radius) - widened) / mix(1, steepness, ring_share * @widening)
+  }
+
+  radius
+}
+
+// The screen's y runs down, and the sky's runs up.
+fn flip(offset: Vec2) -> Vec2 { vec2(offset.x, -offset.y) }
