@@ -1,0 +1,48 @@
+import test_tabs { BrowserTab, TestColor, css, open_blank_tab, open_tab, wait }
+
+with test_tabs
+
+// The canvas is then 600 pixels square, with the planet at (300, 300) and the moon 190 from it.
+fn open_sky() -> BrowserTab {
+  tab = open_blank_tab()
+  tab.add_gpu()
+  tab.resize(944, 600)
+  tab.set_frame_rate(10)
+  tab.set_gpu_drawing(false)
+  tab.visit("/")
+  tab
+}
+
+// Lets time pass, and draws only the last frames of it.
+fn watch(tab: BrowserTab, time: Duration) {
+  wait(time)
+  tab.set_gpu_drawing(true)
+  wait(200ms)
+  tab.set_gpu_drawing(false)
+}
+
+fn color_at(tab: BrowserTab, x: Int, y: Int) -> TestColor {
+  tab.color_at(css("canvas"), F64(x), F64(y))
+}
+
+fn is_bright(color: TestColor) -> Bool { color.r + color.g + color.b > 250 }
+
+test "the moon circles the planet, until the view turns with it" {
+  tab = open_sky()
+  tab.click("Still stars")
+
+  // A quarter of a month is half a second, with the two frames that are drawn.
+  watch(tab, 300ms)
+  expect is_bright(color_at(tab, 300, 300)) and not is_bright(color_at(tab, 300, 350))
+  expect is_bright(color_at(tab, 110, 300)) and not is_bright(color_at(tab, 300, 110))
+
+  tab.click("Still moon")
+  for time in [4s, 500ms] {
+    watch(tab, time)
+    expect is_bright(color_at(tab, 300, 110))
+  }
+}
+
+test "a browser without WebGPU is told so" {
+  expect open_tab("/").is_visible("This page needs a browser that has WebGPU.")
+}

@@ -1,0 +1,53 @@
+// The settings that are in force, and the controls that change them.
+import icons { Icon }
+import ./settings { Pace, Settings }
+import ./viewpoint { Outlook }
+
+pub var chosen = Settings {}
+
+pub fn look(outlook: Outlook) { @chosen.outlook = outlook }
+
+pub fn toggle_pause() { @chosen.is_paused = not @chosen.is_paused }
+
+pub fn set_pace(pace: Pace) { (@chosen.pace, @chosen.is_paused) = (pace, false) }
+
+table label_of(outlook: Outlook) -> Str {
+  :stars   => "Still stars"
+  :turning => "Still moon"
+  :close   => "Close up"
+}
+
+pub view ViewControls() {
+  <section>
+    <h2>"View"</h2>
+    <div class="segmented" role="group" aria-label="View">
+      for outlook in Outlook.all {
+        <button aria-pressed={@chosen.outlook == outlook} on.click={look(outlook)}>
+          {label_of(outlook)}
+        </button>
+      }
+    </div>
+    <div class="row layers">
+      <label><input type="checkbox" checked={edit @chosen.is_widened}/>"Widen the ring"</label>
+    </div>
+  </section>
+}
+
+pub view TimeControls(month: Int) {
+  <section>
+    <h2 id="month">"Month {month.with_commas()}"</h2>
+    <div class="segmented" role="group" aria-label="Pace">
+      <button aria-label="Pause" aria-pressed={@chosen.is_paused} on.click={toggle_pause()}>
+        <Icon name={icons.pause}/>
+      </button>
+      for pace in Pace.all {
+        <button
+          aria-pressed={@chosen.pace == pace and not @chosen.is_paused}
+          on.click={set_pace(pace)}
+        >
+          {pace.label}
+        </button>
+      }
+    </div>
+  </section>
+}

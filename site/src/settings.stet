@@ -1,0 +1,19 @@
+// What a person has chosen to see. None of it can change a path.
+import ./viewpoint { Outlook }
+
+pub table Pace | label: Str | months_a_second: F64 {
+  slow         | "Slow"     | 0.125
+  steady       | "Steady"   | 0.5
+  fast         | "Fast"     | 3.0
+}
+
+pub data Settings {
+  outlook: Outlook = :stars,
+  is_widened: Bool = true,
+  pace: Pace = :steady,
+  is_paused: Bool = false,
+}
+
+pub fn Settings.months_a_second(self) -> F64 {
+  if @is_paused { 0.0 } else { @pace.months_a_second }
+}
