@@ -46,7 +46,7 @@ fn play(canvas: HTMLCanvasElement, edit current: World) {
     seconds = min((now - last_frame) / 1000.0, longest_frame_seconds)
     last_frame = now
 
-    current.advance(seconds * controls.chosen.months_a_second())
+    current.advance(seconds * controls.chosen.months_a_second(), controls.chosen.is_surveying)
     current.look(controls.chosen, seconds)
 
     graphics.resize_to_display(canvas)

@@ -49,5 +49,8 @@ pub view TimeControls(month: Int) {
         </button>
       }
     </div>
+    <label>
+      <input type="checkbox" checked={edit @chosen.is_surveying}/>"Let the club sprinkle too"
+    </label>
   </section>
 }

@@ -1,4 +1,4 @@
-// What a person has chosen to see. None of it can change a path.
+// What a person has chosen. None of it can change a speck's path.
 import ./viewpoint { Outlook }
 
 pub table Pace | label: Str | months_a_second: F64 {
@@ -12,6 +12,7 @@ pub data Settings {
   is_widened: Bool = true,
   pace: Pace = :steady,
   is_paused: Bool = false,
+  is_surveying: Bool = true,
 }
 
 pub fn Settings.months_a_second(self) -> F64 {

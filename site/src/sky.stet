@@ -5,11 +5,7 @@ import ./history { Crossing }
 import ./orbit { Moon, Motion, Point, moon_at, ticks_a_month }
 import ./swing { Bearing }
 
-// A speck's watch ends after this long, and it then keeps the class that it has.
-pub const months_watched = 90
-pub const ticks_watched = months_watched * ticks_a_month
-
-// With this many being watched, a new speck ends the watch of the oldest.
+// With this many being watched, a new speck ends the watch of the oldest, which keeps its class.
 pub const capacity = 4096
 
 // A loop counts as being round the moon if it stays within this many times the moon's reach.
@@ -47,7 +43,7 @@ pub fn Sky.release(edit self, motion: Motion, source: Source) {
 }
 
 pub fn Sky.tick(edit self) {
-  // A speck is still counted after it's lost, or its watch has ended.
+  // A speck is still counted after it's lost.
   claim @census.released() == old @census.released()
 
   near = @moon.reach() * neighborhood
@@ -56,8 +52,6 @@ pub fn Sky.tick(edit self) {
   }
 
   @ticks += 1
-  finished = @specks.partition_point(speck => @ticks - speck.first_tick >= ticks_watched)
-  @specks.remove_range(0, finished)
 }
 
 // Moves the speck on by a tick. `near` is the radius of the moon's neighborhood.

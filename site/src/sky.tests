@@ -45,23 +45,17 @@ test "a horseshoe's turns are at the monthly looks that found it nearest to the 
   expect seen.high_turn?.at.bearing == bearings.max()
 }
 
-test "a speck whose watch has ended keeps its class, and is still counted" {
+test "a full sky ends the watch of its oldest speck, which keeps its class and is still counted" {
   var sky = Sky(:medium)
   sky.set_down(80.0, 1.0)
-  sky.run(months_watched - 1)
-  sky.set_down(80.0, 1.0)
+  sky.run(40)
+  for _ in 1..capacity { sky.set_down(80.0, 1.0) }
   expect sky.retired() == 0
 
-  sky.run(1)
+  sky.set_down(80.0, 1.0)
+  expect sky.specks.size == capacity
   expect sky.retired() == 1 and sky.speck(0) is none and sky.speck(1)?.number == 1
-  expect sky.census.count(:tadpole) == 1 and sky.census.count(:undecided) == 1
-}
-
-test "a full sky makes room by ending the oldest watch" {
-  var sky = Sky(:medium)
-  for _ in 0..capacity + 2 { sky.set_down(80.0, 1.0) }
-  expect sky.specks.size == capacity and sky.specks[0].number == 2
-  expect sky.census.count(:undecided) == capacity + 2
+  expect sky.census.count(:tadpole) == 1 and sky.census.count(:undecided) == capacity
 }
 
 test crossing_of {

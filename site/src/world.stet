@@ -2,6 +2,7 @@
 import ./orbit { Moon, ticks_a_month }
 import ./settings { Settings }
 import ./sky { Sky }
+import ./survey
 import ./viewpoint { Viewpoint }
 
 // `part_tick` is the time since the sky's last tick.
@@ -23,10 +24,11 @@ pub fn World.look(edit self, chosen: Settings, seconds: F64) {
   @viewpoint.glide(chosen.outlook, chosen.is_widened, seconds, seconds * chosen.months_a_second())
 }
 
-pub fn World.advance(edit self, months: F64) {
+pub fn World.advance(edit self, months: F64, is_surveying: Bool) {
   @part_tick += months * F64(ticks_a_month)
   while @part_tick >= 1.0 {
     @part_tick -= 1.0
     @sky.tick()
+    if is_surveying { survey.carry_on(edit @sky) }
   }
 }
