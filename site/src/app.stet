@@ -4,6 +4,7 @@ import gpu
 import graphics
 import shading { vec2 }
 import ./controls { TimeControls, ViewControls }
+import ./paths { Paths }
 import ./scene
 import ./world { World }
 
@@ -39,6 +40,7 @@ task run_world {
 
 // Returns when the GPU is lost.
 fn play(canvas: HTMLCanvasElement, edit current: World) {
+  var recording = Paths()
   var last_frame = await Window.next_frame()
   loop {
     now = await Window.next_frame()
@@ -46,12 +48,22 @@ fn play(canvas: HTMLCanvasElement, edit current: World) {
     seconds = min((now - last_frame) / 1000.0, longest_frame_seconds)
     last_frame = now
 
-    current.advance(seconds * controls.chosen.months_a_second(), controls.chosen.is_surveying)
+    current.advance(
+      seconds * controls.chosen.months_a_second(),
+      controls.chosen.is_surveying,
+      ticked => recording.record(ticked),
+    )
     current.look(controls.chosen, seconds)
 
     graphics.resize_to_display(canvas)
     size = vec2(F32(max(canvas.client_width, 1)), F32(max(canvas.client_height, 1)))
-    scene.draw(canvas, current, current.viewpoint.lens(current.sky.moon, size), controls.chosen)
+    scene.draw(
+      canvas,
+      current,
+      recording,
+      current.viewpoint.lens(current.sky.moon, size),
+      controls.chosen,
+    )
     @month = current.months().to_int_clamped()
   }
 }

@@ -25,6 +25,16 @@ fn color_at(tab: BrowserTab, x: Int, y: Int) -> TestColor {
   tab.color_at(css("canvas"), F64(x), F64(y))
 }
 
+// Every second pixel of a square.
+fn colors_near(tab: BrowserTab, x: Int, y: Int, reach: Int) -> List<TestColor> {
+  var colors = List<TestColor>()
+  for down in -reach..=reach by 2 {
+    for across in -reach..=reach by 2 { colors.push(color_at(tab, x + across, y + down)) }
+  }
+
+  colors
+}
+
 fn is_bright(color: TestColor) -> Bool { color.r + color.g + color.b > 250 }
 
 test "the moon circles the planet, until the view turns with it" {
@@ -41,6 +51,17 @@ test "the moon circles the planet, until the view turns with it" {
     watch(tab, time)
     expect is_bright(color_at(tab, 300, 110))
   }
+}
+
+test "the club's dust spreads along the moon's orbit" {
+  tab = open_sky()
+  tab.click("Still moon")
+  watch(tab, 0s)
+  expect not colors_near(tab, 300, 490, 9).any(is_bright)
+
+  tab.click("Fast")
+  watch(tab, 4s)
+  expect colors_near(tab, 300, 490, 9).any(is_bright)
 }
 
 test "a browser without WebGPU is told so" {

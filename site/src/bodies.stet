@@ -50,14 +50,13 @@ fn Body.color_at(self, point: Vec2, sun: Vec2, spin: F32) -> Rgba {
   halo.with_alpha(0).mix(disc.opaque(), saturate((1 - distance) * @radius + 0.5))
 }
 
-// The planet is seen from above its pole, so its belts of cloud are rings.
+// The planet is an ocean under clouds that swirl round its pole.
 fn clouds(at: Vec2) -> Rgb {
-  eddies = noise(at.rotate(direction(at.length() * 4)) * 5 + 11) * 0.11
-  latitude = at.length() + eddies
-  belts = noise(vec2(latitude * 9, 2.5)) * 0.65 + noise(vec2(latitude * 27, 8.5)) * 0.35
-  rgb(0.03, 0.11, 0.38)
-    .mix(rgb(0.2, 0.42, 0.75), smoothstep(0.2, 0.55, belts))
-    .mix(rgb(0.85, 0.85, 0.82), smoothstep(0.5, 0.85, belts))
+  swirled = at.rotate(direction(at.length() * 2.5))
+  cover =
+    noise(swirled * 4 + 11.3) * 0.55 + noise(swirled * 10 + 30) * 0.3 + noise(at * 24 + 50) * 0.15
+  ocean = rgb(0.01, 0.07, 0.3).mix(rgb(0.03, 0.26, 0.48), noise(at * 3 + 40))
+  ocean.mix(rgb(0.85, 0.88, 0.92), smoothstep(0.45, 0.8, cover))
 }
 
 fn seas(at: Vec2) -> Rgb {

@@ -3,9 +3,6 @@ import math { tau }
 import shading { Rgb, Vec2, black, direction, exp, fract, mix, noise, random, rgb, smoothstep }
 import ./lens { Lens }
 
-// This is the page's background in style.css, so the canvas has no visible edge.
-pub const night = shading.srgb(0x070914)
-
 // The screen is cut into rings this many pixels wide, each of which has a few stars.
 const ring_width = 4
 const stars_a_ring = 4
@@ -14,9 +11,7 @@ const stars_a_ring = 4
 // in turns.
 pub fn color_at(point: Vec2, seen: Lens, angle: F32, smear: F32) -> Rgb {
   offset = point - seen.planet
-  to_edge = point.min(seen.size - point)
-  light = haze(offset / seen.scale, angle, smear) + starlight(offset, angle, smear)
-  light * smoothstep(0, 90, min(to_edge.x, to_edge.y))
+  haze(offset / seen.scale, angle, smear) + starlight(offset, angle, smear)
 }
 
 fn haze(offset: Vec2, angle: F32, smear: F32) -> Rgb {
@@ -39,7 +34,7 @@ fn starlight(offset: Vec2, angle: F32, smear: F32) -> Rgb {
     behind = fract(turns - random(seed))
     along = min(behind, 1 - behind) * tau * radius
     point = exp(-along * along * 0.9) * smoothstep(0.05, 0, smear)
-    arc = smoothstep(smear + 0.0001, 0, behind) * smoothstep(0, 0.02, behind) * 0.035
+    arc = smoothstep(smear + 0.0001, 0, behind) * smoothstep(0, 0.02, behind) * 0.022
 
     // Inner rings are shorter, so their stars are dimmer, or the middle would be crowded.
     brightness = (0.03 + random(seed + 1).powi(8)) * smoothstep(0, 600, radius)

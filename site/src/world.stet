@@ -24,11 +24,13 @@ pub fn World.look(edit self, chosen: Settings, seconds: F64) {
   @viewpoint.glide(chosen.outlook, chosen.is_widened, seconds, seconds * chosen.months_a_second())
 }
 
-pub fn World.advance(edit self, months: F64, is_surveying: Bool) {
+// Lets time pass, and shows the sky to `on_tick` after each tick.
+pub fn World.advance(edit self, months: F64, is_surveying: Bool, on_tick: fn(Sky)) {
   @part_tick += months * F64(ticks_a_month)
   while @part_tick >= 1.0 {
     @part_tick -= 1.0
     @sky.tick()
     if is_surveying { survey.carry_on(edit @sky) }
+    on_tick(@sky)
   }
 }

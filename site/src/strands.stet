@@ -1,0 +1,80 @@
+// Draws stretches of recorded path, as ribbons of light with a bright head.
+import gpu
+import graphics { RenderPass }
+import shading { Quad, Rgb, Vec2, Vec4, exp, mix, smoothstep }
+import ./lens { Lens }
+import ./orbit { ticks_a_month }
+import ./paths { Paths }
+import ./sky { Speck }
+
+// A strand runs from its `head` to its `tail`, which are in ticks before the latest. It fades to
+// nothing over `span` ticks, so that a young one is bright all along. `radius` is in pixels.
+pub data Strand { column: u32, head: F32, tail: F32, span: F32, color: Rgb, radius: F32 }
+
+// The moment that a frame shows. That's `lag` of a tick before the latest, so that dust can glide
+// between two places that are both known.
+pub data Instant { tick: Size, lag: F32 }
+
+// The last `span` ticks of a speck's path, or as much of that as there is.
+pub fn Strand.of(speck: Speck, now: Instant, span: F32, color: Rgb, radius: F32) -> Strand {
+  age = now.tick - speck.first_tick
+
+  // The coarse recording may have missed a speck's first few ticks.
+  recorded = F32(if age > paths.fine_ticks { age - paths.coarse_interval } else { age })
+  tail = min(now.lag + span, recorded)
+  head = min(max(F32(now.tick - speck.last_tick), now.lag), tail)
+  Strand { column: paths.column_of(speck.number), head, tail, span, color, radius }
+}
+
+// All that a shader needs to put a strand on the screen.
+pub data Projector { recording: Paths, seen: Lens, lag: F32 }
+
+fn Projector.point(self, strand: Strand, ticks_ago: F32) -> Vec2 {
+  at = @recording.place(strand.column, ticks_ago)
+  @seen.project(at, months_ago: (ticks_ago - @lag) / ticks_a_month)
+}
+
+// `side` runs from -1 to 1 across a ribbon.
+data Corner { side: F32, color: Rgb }
+
+pub fn Projector.draw_ribbons(self, edit pass: RenderPass, all: gpu.Buffer<Strand>, pieces: u16) {
+  pass.draw(
+    :triangle_strip,
+    2 * Int(pieces) + 2,
+    all.size,
+    :add,
+    (number, index) => @corner(try all.items().get(index), u32.wrap(number), F32(pieces)),
+    (_, corner, _) => corner.color.with_alpha(smoothstep(1, 0, corner.side.abs())),
+  )
+}
+
+fn Projector.corner(self, strand: Strand, number: u32, pieces: F32) -> (Vec4, Corner) {
+  along = F32(number / 2) / pieces
+  ticks_ago = mix(strand.head, strand.tail, along)
+  here = @point(strand, ticks_ago)
+
+  // The path's direction is found from a point just toward its middle, which is sure to be on it.
+  nudge: F32 = if along < 0.5 { 0.2 } else { -0.2 }
+  nearby = @point(strand, mix(strand.head, strand.tail, along + nudge / pieces))
+  across = ((nearby - here) * nudge).normalize_or_zero().perpendicular()
+
+  side = F32(number % 2) * 2 - 1
+  fade = smoothstep(1, 0, (ticks_ago - @lag) / strand.span)
+  (
+    @seen.camera().project(here + across * (side * strand.radius)),
+    Corner { side, color: strand.color * fade },
+  )
+}
+
+pub fn Projector.draw_heads(self, edit pass: RenderPass, all: gpu.Buffer<Strand>) {
+  pass.draw_quads(
+    all,
+    :add,
+    strand => Quad.square(@point(strand, strand.head), strand.radius * 4),
+    (pixel, strand) => {
+      distance = (pixel.uv - 0.5).length() * 2
+      core = 4 * exp(-distance * distance * 20)
+      (strand.color * (core + 0.3 * smoothstep(1, 0, distance).powi(2))).opaque()
+    },
+  )
+}
