@@ -5,6 +5,7 @@ import graphics
 import shading { vec2 }
 import ./controls { TimeControls, ViewControls }
 import ./paths { Paths }
+import ./pointer
 import ./scene
 import ./world { World }
 
@@ -57,13 +58,13 @@ fn play(canvas: HTMLCanvasElement, edit current: World) {
 
     graphics.resize_to_display(canvas)
     size = vec2(F32(max(canvas.client_width, 1)), F32(max(canvas.client_height, 1)))
-    scene.draw(
-      canvas,
-      current,
-      recording,
-      current.viewpoint.lens(current.sky.moon, size),
-      controls.chosen,
-    )
+    seen = current.viewpoint.lens(current.sky.moon, size)
+    for gesture in pointer.take_gestures() {
+      current.sprinkle(gesture, seen)
+      recording.record(current.sky)
+    }
+
+    scene.draw(canvas, current, recording, seen, controls.chosen)
     @month = current.months().to_int_clamped()
   }
 }
@@ -76,7 +77,15 @@ view Page() {
       <TimeControls month={@month}/>
     </div>
     <div class="sky">
-      <canvas role="img" aria-label="A planet and its moon" on.mount={@screen = element}></canvas>
+      <canvas
+        role="img"
+        aria-label="Dust orbiting a planet and its moon. Tap, stroke or flick to add more."
+        on.mount={@screen = element}
+        on.pointerdown={pointer.press(event)}
+        on.pointermove={pointer.move(event)}
+        on.pointerup={pointer.lift(event)}
+        on.pointercancel={pointer.cancel(event)}
+      ></canvas>
       if @has_gpu == false {
         <p class="alert">"This page needs a browser that has WebGPU."</p>
       }

@@ -21,6 +21,12 @@ fn watch(tab: BrowserTab, time: Duration) {
   tab.set_gpu_drawing(false)
 }
 
+fn tap(tab: BrowserTab, x: Int, y: Int) {
+  tab.point_at(css("canvas"), F64(x), F64(y))
+  tab.pointer_down()
+  tab.pointer_up()
+}
+
 fn color_at(tab: BrowserTab, x: Int, y: Int) -> TestColor {
   tab.color_at(css("canvas"), F64(x), F64(y))
 }
@@ -38,6 +44,7 @@ fn colors_near(tab: BrowserTab, x: Int, y: Int, reach: Int) -> List<TestColor> {
 fn is_bright(color: TestColor) -> Bool { color.r + color.g + color.b > 250 }
 
 test "the moon circles the planet, until the view turns with it" {
+  set_time_limit(3m)
   tab = open_sky()
   tab.click("Still stars")
 
@@ -54,6 +61,7 @@ test "the moon circles the planet, until the view turns with it" {
 }
 
 test "the club's dust spreads along the moon's orbit" {
+  set_time_limit(3m)
   tab = open_sky()
   tab.click("Still moon")
   watch(tab, 0s)
@@ -62,6 +70,23 @@ test "the club's dust spreads along the moon's orbit" {
   tab.click("Fast")
   watch(tab, 4s)
   expect colors_near(tab, 300, 490, 9).any(is_bright)
+}
+
+test "a tap leaves dust under the pointer, which a change of view leaves where it was" {
+  set_time_limit(3m)
+  tab = open_sky()
+  tab.click("Pause")
+  tap(tab, 135, 205)
+  watch(tab, 0s)
+  expect is_bright(color_at(tab, 135, 205)) and not is_bright(color_at(tab, 465, 205))
+
+  tab.click("Close up")
+  watch(tab, 3s)
+  expect not is_bright(color_at(tab, 135, 205))
+
+  tab.click("Still moon")
+  watch(tab, 3s)
+  expect is_bright(color_at(tab, 135, 205))
 }
 
 test "a browser without WebGPU is told so" {

@@ -27,8 +27,13 @@ pub fn Lens.project(self, at: Vec2, months_ago: F32 = 0) -> Vec2 {
 
 // The place in the sky that's under a point of the screen now.
 pub fn Lens.place_under(self, point: Vec2) -> Vec2 {
-  turned = flip(point - @planet) / @scale
-  turned.normalize_or_zero().rotate(direction(-@moon_angle)) * @narrow(turned.length())
+  offset = point - @planet
+  @direction_of(offset) * @narrow(offset.length() / @scale)
+}
+
+// Which way an arrow on the screen points in the sky.
+pub fn Lens.direction_of(self, arrow: Vec2) -> Vec2 {
+  flip(arrow).normalize_or_zero().rotate(direction(-@moon_angle))
 }
 
 // The moon's companions keep very close to its orbit, so their shapes are easier to see if

@@ -1,4 +1,7 @@
 // The sky, its clock and the view of it. None of this is on the GPU, so it outlasts losing that.
+import random { Rng }
+import ./hand { Gesture }
+import ./lens { Lens }
 import ./orbit { Moon, ticks_a_month }
 import ./settings { Settings }
 import ./sky { Sky }
@@ -10,6 +13,7 @@ pub type World {
   pub readonly sky: Sky,
   pub readonly viewpoint: Viewpoint = Viewpoint(),
   pub readonly part_tick: F64 = 0.0,
+  rng: Rng = random.new(1),
 }
 
 pub fn World.new(moon: Moon) -> World { World { sky: Sky(moon) } }
@@ -33,4 +37,8 @@ pub fn World.advance(edit self, months: F64, is_surveying: Bool, on_tick: fn(Sky
     if is_surveying { survey.carry_on(edit @sky) }
     on_tick(@sky)
   }
+}
+
+pub fn World.sprinkle(edit self, gesture: Gesture, seen: Lens) {
+  for motion in hand.dust_from(gesture, seen, @sky.moon, edit @rng) { @sky.release(motion, :hand) }
 }

@@ -1,0 +1,49 @@
+// Turns what a person does on the screen into dust in the sky.
+import random { Rng }
+import shading { Vec2, vec2 }
+import ./lens { Lens }
+import ./orbit { Moon, Motion }
+
+// These are in CSS pixels, and a flick's speed is in pixels a millisecond.
+pub type Gesture = tap(at: Vec2) | stroke(from: Vec2, to: Vec2) | flick(at: Vec2, speed: Vec2)
+
+const specks_in_a_cloud = 48
+const cloud_spread = 6
+const pixels_between_specks = 4
+const stroke_spread = 3
+
+// A flick adds this much to a circular orbit's speed for each unit of its own, up to a limit. The
+// moon's speed is 1, and dust that's going 1.42 beside it escapes.
+const flick_strength = 0.04
+const hardest_flick = 0.5
+
+pub fn dust_from(gesture: Gesture, seen: Lens, moon: Moon, edit rng: Rng) -> List<Motion> {
+  push = if gesture is :flick(_, speed) {
+    seen.direction_of(speed) * min(speed.length() * flick_strength, hardest_flick)
+  } else {
+    Vec2.zero()
+  }
+
+  landing_points(gesture, edit rng).map(point => {
+    circling = moon.circular_orbit(seen.place_under(point).to_f64())
+    Motion { ..circling, velocity: circling.velocity + push.to_f64() }
+  })
+}
+
+fn landing_points(gesture: Gesture, edit rng: Rng) -> List<Vec2> {
+  match gesture {
+    :tap(at) | :flick(at, _) =>
+      List.filled_by(specks_in_a_cloud, _ => at + scatter(edit rng) * cloud_spread)
+    :stroke(from, to) => {
+      // The count is rounded at random, so that a slow stroke's tiny steps add up.
+      due = F64((to - from).length() / pixels_between_specks) + rng.float()
+      count = due.floor().to_int_clamped(0, specks_in_a_cloud)
+      List.filled_by(count, _ => from.mix(to, F32(rng.float())) + scatter(edit rng) * stroke_spread)
+    }
+  }
+}
+
+fn scatter(edit rng: Rng) -> Vec2 {
+  (x, y) = rng.normal32_pair()
+  vec2(x, y)
+}
