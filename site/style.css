@@ -18,6 +18,13 @@ main.dark { --background: var(--night); --muted: #171b31; --border: #262b48; }
 .panel .segmented { display: flex; width: 100%; }
 .panel .segmented button { flex: auto; padding-inline: 0.5rem; }
 
+.shares { display: flex; height: 4px; border-radius: 2px; overflow: hidden; background: var(--muted); }
+.shares span, .swatch { background: currentColor; }
+.swatch { width: 0.55rem; height: 0.55rem; border-radius: 50%; box-shadow: 0 0 0.5rem currentColor; }
+.legend { list-style: none; margin: 0 -0.5rem; padding: 0; }
+.legend li { display: flex; align-items: center; gap: 0.7rem; width: 100%; margin: 0; padding: 0.25rem 0.5rem; }
+.legend .count { margin-left: auto; font-variant-numeric: tabular-nums; }
+
 @media (max-aspect-ratio: 1) {
   main { grid-template: min(108vw, 62dvh) minmax(0, 1fr) / minmax(0, 1fr); }
   .sky { order: -1; }

@@ -4,9 +4,12 @@ import gpu
 import graphics
 import shading { vec2 }
 import ./controls { TimeControls, ViewControls }
+import ./legend { Legend }
 import ./paths { Paths }
 import ./pointer
+import ./report { Report }
 import ./scene
+import ./sky { Sky }
 import ./world { World }
 
 // A hidden tab gets no frames, and a slow one shouldn't fall ever further behind.
@@ -14,7 +17,7 @@ const longest_frame_seconds = 0.1
 
 var screen: HTMLCanvasElement? = none
 var has_gpu: Bool? = none
-var month = 0
+var latest = Report.of(Sky(:medium))
 
 // A browser may take its GPU away, as after a long sleep, and then have none for a while.
 task find_gpu {
@@ -65,7 +68,7 @@ fn play(canvas: HTMLCanvasElement, edit current: World) {
     }
 
     scene.draw(canvas, current, recording, seen, controls.chosen)
-    @month = current.months().to_int_clamped()
+    @latest = Report.of(current.sky)
   }
 }
 
@@ -74,7 +77,8 @@ view Page() {
     <div class="panel">
       <header><h1>"Companions of the Moon"</h1></header>
       <ViewControls/>
-      <TimeControls month={@month}/>
+      <TimeControls month={@latest.month}/>
+      <Legend latest={@latest}/>
     </div>
     <div class="sky">
       <canvas

@@ -13,6 +13,19 @@ fn open_sky() -> BrowserTab {
   tab
 }
 
+// The sky is paused, and its view turns with the moon, which is at (300, 110).
+fn open_empty_sky() -> BrowserTab {
+  tab = open_sky()
+  for control in ["Pause", "Let the club sprinkle too", "Still moon"] { tab.click(control) }
+  wait(200ms)
+  tab
+}
+
+fn counts(tab: BrowserTab) -> List<Int> {
+  tab.texts(css(".legend .count"))
+    .map(text => text.replace(",", "").to_int() else panic("not a count"))
+}
+
 // Lets time pass, and draws only the last frames of it.
 fn watch(tab: BrowserTab, time: Duration) {
   wait(time)
@@ -87,6 +100,25 @@ test "a tap leaves dust under the pointer, which a change of view leaves where i
   tab.click("Still moon")
   watch(tab, 3s)
   expect is_bright(color_at(tab, 135, 205))
+}
+
+test "the legend counts what's released, and what becomes of it" {
+  set_time_limit(3m)
+  tab = open_empty_sky()
+  expect tab.texts(css(".legend .name"))
+    == ["Tadpoles", "Horseshoes", "Borrowed", "Passers-by", "Lost", "Undecided"]
+  expect counts(tab) == [0, 0, 0, 0, 0, 0]
+
+  // One cloud lands on the planet, and two far outside the moon's orbit.
+  for (x, y) in [(300, 300), (30, 30), (570, 30)] { tap(tab, x, y) }
+  wait(200ms)
+  expect counts(tab) == [0, 0, 0, 0, 0, 144]
+
+  tab.click("Fast")
+  wait(1500ms)
+  expect counts(tab) == [0, 0, 0, 96, 48, 0]
+  expect tab.texts(css("#released")) == ["144 specks released"]
+  expect tab.texts(css("#month")) == ["Month 4"]
 }
 
 test "a browser without WebGPU is told so" {

@@ -1,0 +1,21 @@
+// What the page says in words and figures about the world.
+import ./history { Class }
+import ./sky { Sky }
+import ./orbit
+
+pub data Tally { key class: Class, count: Int }
+
+pub data Report { month: Int, released: Int, tallies: List<Tally> }
+
+pub fn Report.of(watched: Sky) -> Report {
+  // The figures on the page add up, and not only those in the census.
+  claim result.released == watched.census.entries.size
+  claim result.tallies.sum(tally => tally.count) == result.released
+  claim result.tallies.map(tally => tally.class) == Class.all
+
+  Report {
+    month: watched.ticks / orbit.ticks_a_month,
+    released: watched.census.released(),
+    tallies: Class.all.map(class => Tally { class, count: watched.census.count(class) }),
+  }
+}
