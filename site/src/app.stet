@@ -5,10 +5,9 @@ import graphics
 import shading { vec2 }
 import ./controls { TimeControls, ViewControls }
 import ./legend { Legend }
-import ./paths { Paths }
 import ./pointer
 import ./report { Report }
-import ./scene
+import ./scene { Scene }
 import ./sky { Sky }
 import ./world { World }
 
@@ -44,7 +43,7 @@ task run_world {
 
 // Returns when the GPU is lost.
 fn play(canvas: HTMLCanvasElement, edit current: World) {
-  var recording = Paths()
+  var picture = Scene()
   var last_frame = await Window.next_frame()
   loop {
     now = await Window.next_frame()
@@ -55,7 +54,7 @@ fn play(canvas: HTMLCanvasElement, edit current: World) {
     current.advance(
       seconds * controls.chosen.months_a_second(),
       controls.chosen.is_surveying,
-      ticked => recording.record(ticked),
+      ticked => picture.record(ticked),
     )
     current.look(controls.chosen, seconds)
 
@@ -64,10 +63,10 @@ fn play(canvas: HTMLCanvasElement, edit current: World) {
     seen = current.viewpoint.lens(current.sky.moon, size)
     for gesture in pointer.take_gestures() {
       current.sprinkle(gesture, seen)
-      recording.record(current.sky)
+      picture.record(current.sky)
     }
 
-    scene.draw(canvas, current, recording, seen, controls.chosen)
+    picture.draw(canvas, current, seen, controls.chosen)
     @latest = Report.of(current.sky)
   }
 }

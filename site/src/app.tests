@@ -56,6 +56,35 @@ fn colors_near(tab: BrowserTab, x: Int, y: Int, reach: Int) -> List<TestColor> {
 
 fn is_bright(color: TestColor) -> Bool { color.r + color.g + color.b > 250 }
 
+type Hue = dark | amber | teal | pink | blue | pale
+
+fn hue_of(color: TestColor) -> Hue {
+  (r, g, b) = (color.r, color.g, color.b)
+  if max(r, max(g, b)) < 75 { return :dark }
+  if r > g > b + 25 { return :amber }
+  if min(g, b) > r + 40 and g > b - 30 { return :teal }
+  if r > b > g + 20 { return :pink }
+  if b > max(r, g) + 35 { :blue } else { :pale }
+}
+
+// The commonest hue round a point.
+fn hue_near(tab: BrowserTab, x: Int, y: Int) -> Hue {
+  hues = colors_near(tab, x, y, 4).map(hue_of)
+  hues.max_by(hue => hues.count(other => other == hue)) else panic("there are no pixels")
+}
+
+// Dust from these becomes tadpoles, horseshoes, borrowed dust and passers-by.
+const starts: List<(Int, Int)> = [(135, 205), (300, 502), (300, 122), (60, 540)]
+
+fn hues_at_starts(tab: BrowserTab) -> List<Hue> { starts.map(((x, y)) => hue_near(tab, x, y)) }
+
+fn run_fast(tab: BrowserTab, time: Duration) {
+  tab.click("Fast")
+  wait(time)
+  tab.click("Pause")
+  watch(tab, 2s)
+}
+
 test "the moon circles the planet, until the view turns with it" {
   set_time_limit(3m)
   tab = open_sky()
@@ -119,6 +148,21 @@ test "the legend counts what's released, and what becomes of it" {
   expect counts(tab) == [0, 0, 0, 96, 48, 0]
   expect tab.texts(css("#released")) == ["144 specks released"]
   expect tab.texts(css("#month")) == ["Month 4"]
+}
+
+test "each starting point is painted in the color of what its dust became" {
+  set_time_limit(3m)
+  tab = open_empty_sky()
+  tab.click("Atlas of harbors")
+  watch(tab, 0s)
+  expect hues_at_starts(tab) == [:dark, :dark, :dark, :dark]
+
+  for (x, y) in starts { tap(tab, x, y) }
+  run_fast(tab, 18s)
+  expect hues_at_starts(tab) == [:amber, :teal, :pink, :blue]
+
+  // No dust started in the harbor behind the moon.
+  expect hue_near(tab, 465, 205) == :dark
 }
 
 test "a browser without WebGPU is told so" {

@@ -1,11 +1,13 @@
 // The settings that are in force, and the controls that change them.
 import icons { Icon }
-import ./settings { Pace, Settings }
+import ./settings { Subject, Pace, Settings }
 import ./viewpoint { Outlook }
 
 pub var chosen = Settings {}
 
 pub fn look(outlook: Outlook) { @chosen.outlook = outlook }
+
+pub fn show(subject: Subject) { @chosen.subject = subject }
 
 pub fn toggle_pause() { @chosen.is_paused = not @chosen.is_paused }
 
@@ -27,9 +29,14 @@ pub view ViewControls() {
         </button>
       }
     </div>
-    <div class="row layers">
-      <label><input type="checkbox" checked={edit @chosen.is_widened}/>"Widen the ring"</label>
+    <div class="segmented" role="group" aria-label="Subject">
+      for subject in Subject.all {
+        <button aria-pressed={@chosen.subject == subject} on.click={show(subject)}>
+          {subject.label}
+        </button>
+      }
     </div>
+    <label><input type="checkbox" checked={edit @chosen.is_widened}/>"Widen the ring"</label>
   </section>
 }
 

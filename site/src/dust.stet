@@ -3,6 +3,7 @@ import shading { mix, saturate, smoothstep }
 import ./guide
 import ./history { Class }
 import ./lens { Lens }
+import ./settings { Settings }
 import ./sky { Sky, Speck }
 import ./strands { Instant, Strand }
 
@@ -11,9 +12,13 @@ pub const pieces_in_a_tail = 8
 // Against the stars everything moves quickly, so every tail lasts only this many ticks.
 const shortest_tail = 4
 
-pub fn tails(shown: Sky, now: Instant, seen: Lens) -> List<Strand> {
+pub fn tails(shown: Sky, now: Instant, seen: Lens, chosen: Settings) -> List<Strand> {
   reach = shown.moon.reach()
-  shown.specks.filter(speck => speck.last_tick == now.tick).map(speck => {
+  shown.specks.filter_map(speck => {
+    if speck.last_tick < now.tick { return none }
+
+    // A person's own dust still shows over the atlas, so that they can see it land.
+    if chosen.subject == :atlas and speck.source != :hand { return none }
     class = shown.census.class_of(speck.number)
     span = mix(tail_ticks(class), shortest_tail, seen.winding.sqrt())
     (boost, radius): (F32, F32) = if speck.source == :hand { (1.8, 1.3) } else { (1, 1) }

@@ -1,6 +1,6 @@
 // How each class is colored, named and explained.
 import colors
-import shading { Rgb, srgb }
+import shading { Rgb, rgb, srgb }
 import ./history { Class }
 
 // Each color is written as CSS would have it.
@@ -16,6 +16,16 @@ table hex_of(class: Class) -> u32 {
 const lights: List<Rgb> = Class.all.map(class => srgb(hex_of(class)))
 
 pub fn color_of(class: Class) -> Rgb { lights[Int(class)] }
+
+// The atlas's colors are deeper, since a pale color turns muddy when it's dimmed.
+pub table paint_of(class: Class) -> Rgb {
+  :tadpole   => rgb(1.3, 0.44, 0.05)
+  :horseshoe => rgb(0.015, 0.46, 0.54)
+  :borrowed  => rgb(0.6, 0.035, 0.22)
+  :passing   => rgb(0.022, 0.035, 0.2)
+  :lost      => rgb(0.036, 0.009, 0.075)
+  :undecided => rgb(0.3, 0.32, 0.4)
+}
 
 pub fn css_color_of(class: Class) -> colors.Color {
   hex = hex_of(class)

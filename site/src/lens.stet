@@ -11,6 +11,7 @@ pub data Lens {
   planet: Vec2,
   scale: F32,       // Pixels from the planet to the moon.
   moon_angle: F32,  // Counterclockwise from the right.
+  star_angle: F32,  // How far the stars have turned on the screen.
   winding: F32,     // 1 if paths are drawn against the stars, and 0 if they turn with the moon.
   widening: F32,    // 0 at true scale, and 1 if the ring round the moon's orbit is fully widened.
   ring_width: F32,

@@ -32,7 +32,7 @@ fn Reel.new(interval: u8) -> Reel {
 
 pub fn column_of(number: Size) -> u32 { u32(number % capacity) }
 
-// Call this after each tick, and after dust is released between ticks.
+// Recording a tick a second time replaces the first.
 pub fn Paths.record(edit self, watched: Sky) {
   if watched.specks.is_empty() { return }
   motions = gpu.Buffer.of(watched.specks.map(speck => {

@@ -1,14 +1,15 @@
-// Draws a frame of the world, from back to front.
+// All that's kept on the GPU, and the drawing of a frame from back to front.
 import browser
 import gpu
-import graphics { Frame }
-import math { tau }
+import graphics { Frame, RenderPass }
 import shading { Rgb, Vec2, direction, exp, smoothstep, transparent }
+import ./atlas { Atlas }
 import ./bodies
 import ./dust
 import ./lens { Lens }
 import ./paths { Paths }
 import ./settings { Settings }
+import ./sky { Sky }
 import ./stars
 import ./strands { Instant, Projector }
 import ./world { World }
@@ -19,26 +20,31 @@ const night = shading.srgb(0x070914)
 // Where the sun is among the stars.
 const sun_angle = 2.4
 
-pub fn draw(
-  canvas: HTMLCanvasElement,
-  shown: World,
-  recording: Paths,
-  seen: Lens,
-  chosen: Settings,
-) {
-  star_angle = seen.moon_angle - F32((shown.months() + 0.25).floor_mod(1.0)) * tau
-  smear = min((1 - seen.winding) * F32(chosen.pace.months_a_second) * 0.6, 1)
+pub type Scene { recording: Paths, mosaic: Atlas }
 
-  now = Instant { tick: shown.sky.ticks, lag: F32(1.0 - shown.part_tick) }
-  projector = Projector { recording, seen, lag: now.lag }
-  specks = gpu.Buffer.of(dust.tails(shown.sky, now, seen))
+pub fn Scene.new() -> Scene { Scene { recording: Paths(), mosaic: Atlas() } }
 
+// Call this after each tick, and after dust is released between ticks.
+pub fn Scene.record(edit self, watched: Sky) {
+  @recording.record(watched)
+  @mosaic.settle(watched)
+}
+
+pub fn Scene.draw(self, canvas: HTMLCanvasElement, shown: World, seen: Lens, chosen: Settings) {
   var frame = Frame.new(canvas)
+  paint = match chosen.subject {
+    :atlas => @mosaic.picture(edit frame, shown.sky.census, seen)
+    :dust => @mosaic.glow(edit frame, shown.sky.census, seen)
+  }
+
+  smear = min((1 - seen.winding) * F32(chosen.pace.months_a_second) * 0.6, 1)
   light = frame.render_to_texture(frame.width, frame.height, transparent, (edit pass) => {
     pass.camera = seen.camera()
-    pass.fill(pixel => stars.color_at(pixel.position_2d(), seen, star_angle, smear))
-    projector.draw_ribbons(edit pass, specks, dust.pieces_in_a_tail)
-    projector.draw_heads(edit pass, specks)
+    pass.fill(
+      pixel => stars.color_at(pixel.position_2d(), seen, smear)
+        + pixel.sample(paint, pixel.uv).rgb()
+    )
+    @draw_dust(edit pass, shown, seen, chosen)
   })
 
   frame.render_to_screen(night, (edit pass) => {
@@ -46,14 +52,23 @@ pub fn draw(
     pass.fill(pixel => develop(pixel.sample(light, pixel.uv).rgb(), pixel.position_2d(), seen.size))
 
     // The sun is smeared as the stars are, which keeps a fast month from flickering.
-    bodies.draw(edit pass, seen, shown.sky.moon, direction(-star_angle - sun_angle) * (1 - smear))
+    sun = direction(-seen.star_angle - sun_angle) * (1 - smear)
+    bodies.draw(edit pass, seen, shown.sky.moon, sun)
   })
+}
+
+fn Scene.draw_dust(self, edit pass: RenderPass, shown: World, seen: Lens, chosen: Settings) {
+  now = Instant { tick: shown.sky.ticks, lag: F32(1.0 - shown.part_tick) }
+  projector = Projector { recording: @recording, seen, lag: now.lag }
+  specks = gpu.Buffer.of(dust.tails(shown.sky, now, seen, chosen))
+  projector.draw_ribbons(edit pass, specks, dust.pieces_in_a_tail)
+  projector.draw_heads(edit pass, specks)
 }
 
 // Light that piles up fades gently toward white, and all of it fades out at the canvas's edges.
 fn develop(light: Rgb, point: Vec2, size: Vec2) -> Rgb {
   to_edge = point.min(size - point)
-  night + light.map(x => 1 - exp(-x)) * (
-    smoothstep(0, size.x * 0.09, to_edge.x) * smoothstep(0, 24, to_edge.y)
-  )
+  vignette =
+    smoothstep(0, max((size.x - size.y) * 0.6, 16), to_edge.x) * smoothstep(0, 16, to_edge.y)
+  night + light.map(x => 1 - exp(-x)) * vignette
 }

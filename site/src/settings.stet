@@ -7,7 +7,13 @@ pub table Pace | label: Str | months_a_second: F64 {
   fast         | "Fast"     | 3.0
 }
 
+pub table Subject | label: Str {
+  dust            | "Dust and paths"
+  atlas           | "Atlas of harbors"
+}
+
 pub data Settings {
+  subject: Subject = :dust,
   outlook: Outlook = :stars,
   is_widened: Bool = true,
   pace: Pace = :steady,

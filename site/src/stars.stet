@@ -7,11 +7,10 @@ import ./lens { Lens }
 const ring_width = 4
 const stars_a_ring = 4
 
-// `angle` is how far the stars have turned on the screen, and `smear` is the length of their arcs,
-// in turns.
-pub fn color_at(point: Vec2, seen: Lens, angle: F32, smear: F32) -> Rgb {
+// `smear` is the length of the stars' arcs, in turns.
+pub fn color_at(point: Vec2, seen: Lens, smear: F32) -> Rgb {
   offset = point - seen.planet
-  haze(offset / seen.scale, angle, smear) + starlight(offset, angle, smear)
+  haze(offset / seen.scale, seen.star_angle, smear) + starlight(offset, seen.star_angle, smear)
 }
 
 fn haze(offset: Vec2, angle: F32, smear: F32) -> Rgb {

@@ -13,6 +13,7 @@ const resting_angle = tau / 4.0
 // The last three go steadily between 0 and 1, and are eased in `lens`.
 pub type Viewpoint {
   moon_angle: F64 = resting_angle,
+  star_angle: F64 = 0.0,
   turning: F64 = 0.0,
   closeness: F64 = 0.0,
   widening: F64 = 1.0,
@@ -28,6 +29,7 @@ pub fn Viewpoint.glide(edit self, outlook: Outlook, is_widened: Bool, seconds: F
 
   turn = if outlook == :stars { months * tau } else { @coast(seconds) }
   @moon_angle = (@moon_angle + turn).floor_mod(tau)
+  @star_angle = (@star_angle + turn - months * tau).floor_mod(tau)
 }
 
 fn approach(amount: F64, is_wanted: Bool, step: F64) -> F64 {
@@ -56,6 +58,7 @@ pub fn Viewpoint.lens(self, moon: Moon, size: Vec2) -> Lens {
     planet: size / 2 - direction(F32(-@moon_angle)) * shift,
     scale,
     moon_angle: F32(@moon_angle),
+    star_angle: F32(@star_angle),
     // A path that's 40 months long only takes shape in the last fortieth of its unwinding.
     winding: F32((1.0 - @turning).powi(5)),
     widening: smoothstep(0, 1, F32(@widening)),

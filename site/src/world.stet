@@ -18,8 +18,6 @@ pub type World {
 
 pub fn World.new(moon: Moon) -> World { World { sky: Sky(moon) } }
 
-pub fn World.months(self) -> F64 { (F64(@sky.ticks) + @part_tick) / F64(ticks_a_month) }
-
 // Moves the view on by one frame.
 pub fn World.look(edit self, chosen: Settings, seconds: F64) {
   // Changing the view changes nothing else.

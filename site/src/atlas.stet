@@ -1,0 +1,121 @@
+// The atlas is a mosaic, with a tile at each speck's starting point in the color of its class.
+//
+// Each tile is drawn as a cone that points at the viewer. The depth test then gives each pixel to
+// the nearest starting point, so the tiles get smaller as they get more numerous.
+import gpu
+import graphics { Frame, Mesh, PipelineOptions, RenderPass, Texture }
+import math { tau }
+import shading {
+  Rgb, Vec2, Vertex, black, direction, exp, mix, smoothstep, transparent, vec2, vec4,
+}
+import ./census { Census }
+import ./guide
+import ./lens { Lens }
+import ./sky { Sky }
+
+// These are fractions of the distance on the screen from the planet to the moon.
+const widest_tile = 0.075
+const narrowest_tile = 0.022
+const undecided_tile = 0.004
+
+const cone_sides = 12
+const tiles_in_a_batch = 512
+
+const glow_size = 200
+const glow_samples = 32
+
+// Turning by this much each time spreads samples evenly round a point.
+const golden_angle = 2.4
+
+data Tile { start: Vec2, color: Rgb, radius: F32 }
+
+// A retired speck's class can't change, so its tile is sent to the GPU once, in a batch.
+pub type Atlas { cone: Mesh<Vec2>, batches: List<gpu.Buffer<Tile>> = [] }
+
+pub fn Atlas.new() -> Atlas {
+  var corners: List<Vec2> = [Vec2.zero()], indices = List<u32>()
+  for side in 1..=cone_sides {
+    corners.push(direction(F32(side) / cone_sides * tau))
+    indices.extend([0, u32(side), u32(side % cone_sides + 1)])
+  }
+
+  Atlas { cone: Mesh { vertices: gpu.Buffer.of(corners), indices: gpu.Buffer.of(indices) } }
+}
+
+fn Atlas.settled(self) -> Int { @batches.size * tiles_in_a_batch }
+
+pub fn Atlas.settle(edit self, shown: Sky) {
+  while @settled() + tiles_in_a_batch <= shown.retired() {
+    @batches.push(tiles(shown.census, @settled(), @settled() + tiles_in_a_batch))
+  }
+}
+
+fn tiles(record: Census, from: Int, to: Int) -> gpu.Buffer<Tile> {
+  gpu.Buffer.of(List.filled_by(to - from, offset => tile_of(record, from + offset)))
+}
+
+fn tile_of(record: Census, number: Size) -> Tile {
+  class = record.class_of(number)
+
+  // A late tile has close neighbors, so drawing it wide would be wasted work.
+  radius = (3 / F32(number + 1).sqrt()).clamp(narrowest_tile, widest_tile)
+  glaze = F32((F64(number) * F64(number % 97) * 0.618034).floor_mod(1.0))
+  Tile {
+    start: record.entries[number].start.to_f32(),
+    color: guide.paint_of(class) * mix(0.6, 1, glaze),
+    radius: if class == :undecided { undecided_tile } else { radius },
+  }
+}
+
+pub fn Atlas.picture(self, edit frame: Frame, record: Census, seen: Lens) -> Texture {
+  frame.render_to_texture(
+    frame.width,
+    frame.height,
+    transparent,
+    (edit pass) => @draw(edit pass, record, seen),
+  )
+}
+
+// A faint blur of the atlas, to lie under the dust without hiding it.
+pub fn Atlas.glow(self, edit frame: Frame, record: Census, seen: Lens) -> Texture {
+  sharp = frame.render_to_texture(
+    glow_size,
+    glow_size,
+    transparent,
+    (edit pass) => @draw(edit pass, record, seen),
+  )
+  frame.render_to_texture(glow_size, glow_size, transparent, (edit pass) => pass.fill(pixel => {
+    var sum = black
+    for number in 0..glow_samples {
+      distance = (F32(number) / glow_samples).pow(0.7) * 0.09 * seen.scale
+      sum += sharp.sample(pixel.uv + direction(F32(number) * golden_angle) * distance / seen.size)
+        .rgb()
+    }
+
+    sum * 0.04 / glow_samples
+  }))
+}
+
+fn Atlas.draw(self, edit pass: RenderPass, record: Census, seen: Lens) {
+  for batch in @batches { @draw_tiles(edit pass, batch, seen) }
+  @draw_tiles(edit pass, tiles(record, @settled(), record.released()), seen)
+}
+
+fn Atlas.draw_tiles(self, edit pass: RenderPass, batch: gpu.Buffer<Tile>, seen: Lens) {
+  // Close up, tiles grow less than the sky does, so that a lone one doesn't fill the screen.
+  unit = (seen.scale * min(seen.size.x, seen.size.y) / 3).sqrt()
+  pass.draw_triangles(
+    @cone,
+    batch,
+    PipelineOptions { cull: :neither },
+    (corner, tile) => {
+      at = seen.camera().project(seen.project(tile.start) + corner * (tile.radius * unit))
+      depth = corner.length() * tile.radius / widest_tile
+      Vertex { clip_position: vec4(at.x, at.y, depth * 0.99, 1), uv: vec2(depth, 0) }
+    },
+    (pixel, tile) => (tile.color * gleam(pixel.uv.x)).opaque(),
+  )
+}
+
+// A tile is brightest at its starting point, and fades away where it has no neighbor.
+fn gleam(depth: F32) -> F32 { (0.4 + 1.3 * exp(-depth * 7)) * smoothstep(1, 0.35, depth) }
