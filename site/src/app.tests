@@ -73,6 +73,10 @@ fn hue_near(tab: BrowserTab, x: Int, y: Int) -> Hue {
   hues.max_by(hue => hues.count(other => other == hue)) else panic("there are no pixels")
 }
 
+fn hues_across(tab: BrowserTab, left: Int, right: Int, y: Int) -> List<Hue> {
+  List.filled_by(right - left, offset => hue_of(color_at(tab, left + offset, y)))
+}
+
 // Dust from these becomes tadpoles, horseshoes, borrowed dust and passers-by.
 const starts: List<(Int, Int)> = [(135, 205), (300, 502), (300, 122), (60, 540)]
 
@@ -163,6 +167,22 @@ test "each starting point is painted in the color of what its dust became" {
 
   // No dust started in the harbor behind the moon.
   expect hue_near(tab, 465, 205) == :dark
+}
+
+test "a path that rings the planet against the stars becomes a tadpole in the turning view" {
+  set_time_limit(3m)
+  tab = open_empty_sky()
+  tap(tab, 135, 205)
+  tab.click("Still stars")
+  run_fast(tab, 8s)
+
+  // After 24 whole months the moon is at the top again, and the dust is far from this point.
+  expect hues_across(tab, 470, 510, 300).has(:amber)
+
+  tab.click("Still moon")
+  watch(tab, 3s)
+  expect not hues_across(tab, 470, 510, 300).has(:amber)
+  expect hues_across(tab, 115, 155, 205).has(:amber)
 }
 
 test "a browser without WebGPU is told so" {

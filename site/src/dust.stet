@@ -7,8 +7,6 @@ import ./settings { Settings }
 import ./sky { Sky, Speck }
 import ./strands { Instant, Strand }
 
-pub const pieces_in_a_tail = 8
-
 // Against the stars everything moves quickly, so every tail lasts only this many ticks.
 const shortest_tail = 4
 

@@ -20,6 +20,9 @@ const night = shading.srgb(0x070914)
 // Where the sun is among the stars.
 const sun_angle = 2.4
 
+const pieces_in_a_tail = 8
+const pieces_in_a_path = 1200
+
 pub type Scene { recording: Paths, mosaic: Atlas }
 
 pub fn Scene.new() -> Scene { Scene { recording: Paths(), mosaic: Atlas() } }
@@ -60,8 +63,12 @@ pub fn Scene.draw(self, canvas: HTMLCanvasElement, shown: World, seen: Lens, cho
 fn Scene.draw_dust(self, edit pass: RenderPass, shown: World, seen: Lens, chosen: Settings) {
   now = Instant { tick: shown.sky.ticks, lag: F32(1.0 - shown.part_tick) }
   projector = Projector { recording: @recording, seen, lag: now.lag }
+  traced = gpu.Buffer.of(shown.traced.strands(shown.sky, now, seen))
+  projector.draw_ribbons(edit pass, traced, pieces_in_a_path)
+  projector.draw_heads(edit pass, traced)
+
   specks = gpu.Buffer.of(dust.tails(shown.sky, now, seen, chosen))
-  projector.draw_ribbons(edit pass, specks, dust.pieces_in_a_tail)
+  projector.draw_ribbons(edit pass, specks, pieces_in_a_tail)
   projector.draw_heads(edit pass, specks)
 }
 

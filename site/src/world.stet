@@ -6,12 +6,14 @@ import ./orbit { Moon, ticks_a_month }
 import ./settings { Settings }
 import ./sky { Sky }
 import ./survey
+import ./tracers { Tracers }
 import ./viewpoint { Viewpoint }
 
 // `part_tick` is the time since the sky's last tick.
 pub type World {
   pub readonly sky: Sky,
   pub readonly viewpoint: Viewpoint = Viewpoint(),
+  pub readonly traced: Tracers = Tracers(),
   pub readonly part_tick: F64 = 0.0,
   rng: Rng = random.new(1),
 }
@@ -21,9 +23,10 @@ pub fn World.new(moon: Moon) -> World { World { sky: Sky(moon) } }
 // Moves the view on by one frame.
 pub fn World.look(edit self, chosen: Settings, seconds: F64) {
   // Changing the view changes nothing else.
-  claim identical(self, World { ..old self, viewpoint: @viewpoint })
+  claim identical(self, World { ..old self, viewpoint: @viewpoint, traced: @traced })
 
   @viewpoint.glide(chosen.outlook, chosen.is_widened, seconds, seconds * chosen.months_a_second())
+  @traced.update(@sky, chosen, seconds)
 }
 
 // Lets time pass, and shows the sky to `on_tick` after each tick.
