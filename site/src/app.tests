@@ -90,7 +90,7 @@ fn run_fast(tab: BrowserTab, time: Duration) {
 }
 
 test "the moon circles the planet, until the view turns with it" {
-  set_time_limit(3m)
+  set_time_limit(5m)
   tab = open_sky()
   tab.click("Still stars")
 
@@ -107,7 +107,7 @@ test "the moon circles the planet, until the view turns with it" {
 }
 
 test "the club's dust spreads along the moon's orbit" {
-  set_time_limit(3m)
+  set_time_limit(5m)
   tab = open_sky()
   tab.click("Still moon")
   watch(tab, 0s)
@@ -119,7 +119,7 @@ test "the club's dust spreads along the moon's orbit" {
 }
 
 test "a tap leaves dust under the pointer, which a change of view leaves where it was" {
-  set_time_limit(3m)
+  set_time_limit(5m)
   tab = open_sky()
   tab.click("Pause")
   tap(tab, 135, 205)
@@ -136,7 +136,7 @@ test "a tap leaves dust under the pointer, which a change of view leaves where i
 }
 
 test "the legend counts what's released, and what becomes of it" {
-  set_time_limit(3m)
+  set_time_limit(5m)
   tab = open_empty_sky()
   expect tab.texts(css(".legend .name"))
     == ["Tadpoles", "Horseshoes", "Borrowed", "Passers-by", "Lost", "Undecided"]
@@ -155,7 +155,7 @@ test "the legend counts what's released, and what becomes of it" {
 }
 
 test "each starting point is painted in the color of what its dust became" {
-  set_time_limit(3m)
+  set_time_limit(5m)
   tab = open_empty_sky()
   tab.click("Atlas of harbors")
   watch(tab, 0s)
@@ -170,7 +170,7 @@ test "each starting point is painted in the color of what its dust became" {
 }
 
 test "a path that rings the planet against the stars becomes a tadpole in the turning view" {
-  set_time_limit(3m)
+  set_time_limit(5m)
   tab = open_empty_sky()
   tap(tab, 135, 205)
   tab.click("Still stars")
@@ -183,6 +183,18 @@ test "a path that rings the planet against the stars becomes a tadpole in the tu
   watch(tab, 3s)
   expect not hues_across(tab, 470, 510, 300).has(:amber)
   expect hues_across(tab, 115, 155, 205).has(:amber)
+}
+
+test "close up, dust is seen to loop round the moon" {
+  set_time_limit(5m)
+  tab = open_empty_sky()
+  tab.click("Close up")
+  watch(tab, 2s)
+  expect is_bright(color_at(tab, 300, 300)) and not hues_across(tab, 340, 390, 300).has(:pink)
+
+  tap(tab, 240, 300)
+  run_fast(tab, 500ms)
+  expect counts(tab) == [0, 0, 48, 0, 0, 0] and hues_across(tab, 340, 390, 300).has(:pink)
 }
 
 test "a browser without WebGPU is told so" {

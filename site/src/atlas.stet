@@ -5,9 +5,8 @@
 import gpu
 import graphics { Frame, Mesh, PipelineOptions, RenderPass, Texture }
 import math { tau }
-import shading {
-  Rgb, Vec2, Vertex, black, direction, exp, mix, smoothstep, transparent, vec2, vec4,
-}
+import shading { Rgb, Vec2, Vertex, direction, exp, mix, smoothstep, transparent, vec2, vec4 }
+import ./blur
 import ./census { Census }
 import ./guide
 import ./lens { Lens }
@@ -20,12 +19,6 @@ const undecided_tile = 0.004
 
 const cone_sides = 12
 const tiles_in_a_batch = 512
-
-const glow_size = 200
-const glow_samples = 32
-
-// Turning by this much each time spreads samples evenly round a point.
-const golden_angle = 2.4
 
 data Tile { start: Vec2, color: Rgb, radius: F32 }
 
@@ -79,21 +72,12 @@ pub fn Atlas.picture(self, edit frame: Frame, record: Census, seen: Lens) -> Tex
 // A faint blur of the atlas, to lie under the dust without hiding it.
 pub fn Atlas.glow(self, edit frame: Frame, record: Census, seen: Lens) -> Texture {
   sharp = frame.render_to_texture(
-    glow_size,
-    glow_size,
+    blur.size,
+    blur.size,
     transparent,
     (edit pass) => @draw(edit pass, record, seen),
   )
-  frame.render_to_texture(glow_size, glow_size, transparent, (edit pass) => pass.fill(pixel => {
-    var sum = black
-    for number in 0..glow_samples {
-      distance = (F32(number) / glow_samples).pow(0.7) * 0.09 * seen.scale
-      sum += sharp.sample(pixel.uv + direction(F32(number) * golden_angle) * distance / seen.size)
-        .rgb()
-    }
-
-    sum * 0.04 / glow_samples
-  }))
+  blur.of(edit frame, sharp, vec2(0.09, 0.09) * seen.scale / seen.size, 0.024)
 }
 
 fn Atlas.draw(self, edit pass: RenderPass, record: Census, seen: Lens) {

@@ -1,8 +1,9 @@
 // How each speck looks: a point of light in its class's color, with a short tail.
-import shading { mix, saturate, smoothstep }
+import shading { Rgb, mix, saturate, smoothstep }
 import ./guide
 import ./history { Class }
 import ./lens { Lens }
+import ./orbit { moon_at }
 import ./settings { Settings }
 import ./sky { Sky, Speck }
 import ./strands { Instant, Strand }
@@ -10,19 +11,44 @@ import ./strands { Instant, Strand }
 // Against the stars everything moves quickly, so every tail lasts only this many ticks.
 const shortest_tail = 4
 
+// Close up there's room for every speck near the moon to have a wake this many ticks long.
+const wake_ticks = 90
+
+// A speck that hits something flares for this many ticks.
+const flare_ticks = 16
+
 pub fn tails(shown: Sky, now: Instant, seen: Lens, chosen: Settings) -> List<Strand> {
+  if seen.closeness == 1 { return [] }
   reach = shown.moon.reach()
   shown.specks.filter_map(speck => {
-    if speck.last_tick < now.tick { return none }
-
-    // A person's own dust still shows over the atlas, so that they can see it land.
-    if chosen.subject == :atlas and speck.source != :hand { return none }
-    class = shown.census.class_of(speck.number)
-    span = mix(tail_ticks(class), shortest_tail, seen.winding.sqrt())
-    (boost, radius): (F32, F32) = if speck.source == :hand { (1.8, 1.3) } else { (1, 1) }
-    light = brightness(class) * boost * presence(shown, speck) * nearness(speck, reach)
-    Strand.of(speck, now, span, guide.color_of(class) * light, radius)
+    if now.tick - speck.last_tick >= flare_ticks { return none }
+    span = mix(tail_ticks(shown.census.class_of(speck.number)), shortest_tail, seen.winding.sqrt())
+    color = (try light_of(shown, speck, chosen)) * (nearness(speck, reach) * (1 - seen.closeness))
+    flare = F32(now.tick - speck.last_tick) / flare_ticks
+    radius: F32 = if speck.source == :hand { 1.3 } else { 1 }
+    Strand.of(speck, now, span, color * (1 - flare), radius + 3 * flare)
   })
+}
+
+pub fn wakes(shown: Sky, now: Instant, seen: Lens, chosen: Settings) -> List<Strand> {
+  if seen.closeness == 0 { return [] }
+  reach = shown.moon.reach()
+  shown.specks.filter_map(speck => {
+    strength = smoothstep(9, 4, F32((speck.motion.at - moon_at).length() / reach)) * seen.closeness
+    if strength == 0 or now.tick - speck.last_tick >= wake_ticks { return none }
+
+    // A person's specks come in clouds, whose wakes overlap.
+    share: F32 = if speck.source == :hand { 0.25 } else { 1.3 }
+    Strand.of(speck, now, wake_ticks, (try light_of(shown, speck, chosen)) * strength * share, 1.4)
+  })
+}
+
+// Only a person's own dust shows over the atlas, so that they can see it land.
+fn light_of(shown: Sky, speck: Speck, chosen: Settings) -> Rgb? {
+  if chosen.subject == :atlas and speck.source != :hand { return none }
+  class = shown.census.class_of(speck.number)
+  boost: F32 = if speck.source == :hand { 2.2 } else { 1 }
+  guide.color_of(class) * (brightness(class) * boost * presence(shown, speck))
 }
 
 // Goes from 0 to 1 as the survey sets a speck down, and back as its watch nears its end.
@@ -47,7 +73,7 @@ table brightness(class: Class) -> F32 {
 
 // The moon's companions barely move in a turning view, so their tails need longer to show.
 table tail_ticks(class: Class) -> F32 {
-  :tadpole or :horseshoe => 30
+  :tadpole or :horseshoe => 20
   :undecided             => 12
   else                   => 7
 }

@@ -14,7 +14,8 @@ pub data Lens {
   star_angle: F32,  // How far the stars have turned on the screen.
   winding: F32,     // 1 if paths are drawn against the stars, and 0 if they turn with the moon.
   widening: F32,    // 0 at true scale, and 1 if the ring round the moon's orbit is fully widened.
-  ring_width: F32,
+  reach: F32,       // The moon's, in the sky's units.
+  closeness: F32,   // 0 for the whole orbit, and 1 close up to the moon.
 }
 
 pub fn Lens.camera(self) -> Camera2d { Camera2d { top_left: Vec2.zero(), size: @size } }
@@ -40,15 +41,17 @@ pub fn Lens.direction_of(self, arrow: Vec2) -> Vec2 {
 // The moon's companions keep very close to its orbit, so their shapes are easier to see if
 // distances across the orbit are stretched.
 pub fn Lens.widen(self, radius: F32) -> F32 {
-  stretched = 1 + tanh((radius - 1) / @ring_width) / tanh(1 / @ring_width)
+  stretched = 1 + tanh((radius - 1) / @ring_width()) / tanh(1 / @ring_width())
   mix(radius, stretched, ring_share * @widening)
 }
+
+fn Lens.ring_width(self) -> F32 { min(1.8 * @reach, 0.2) }
 
 // Undoes `widen`. Newton's method can't overshoot if it starts where the curve is steepest.
 fn Lens.narrow(self, widened: F32) -> F32 {
   var radius: F32 = 1
   for _ in 0..4 {
-    steepness = (1 - tanh((radius - 1) / @ring_width).powi(2)) / @ring_width
+    steepness = (1 - tanh((radius - 1) / @ring_width()).powi(2)) / @ring_width()
     radius -= (@widen(radius) - widened) / mix(1, steepness, ring_share * @widening)
   }
 

@@ -1,8 +1,7 @@
 // All that's kept on the GPU, and the drawing of a frame from back to front.
 import browser
-import gpu
-import graphics { Frame, RenderPass }
-import shading { Rgb, Vec2, direction, exp, smoothstep, transparent }
+import graphics { Frame, RenderPass, Sampler }
+import shading { Rgb, Vec2, direction, exp, smoothstep, transparent, vec2 }
 import ./atlas { Atlas }
 import ./bodies
 import ./dust
@@ -13,6 +12,7 @@ import ./sky { Sky }
 import ./stars
 import ./strands { Instant, Projector }
 import ./world { World }
+import ./blur
 
 // This is the page's background in style.css, so the canvas has no visible edge.
 const night = shading.srgb(0x070914)
@@ -21,6 +21,7 @@ const night = shading.srgb(0x070914)
 const sun_angle = 2.4
 
 const pieces_in_a_tail = 8
+const pieces_in_a_wake = 240
 const pieces_in_a_path = 1200
 
 pub type Scene { recording: Paths, mosaic: Atlas }
@@ -41,18 +42,25 @@ pub fn Scene.draw(self, canvas: HTMLCanvasElement, shown: World, seen: Lens, cho
   }
 
   smear = min((1 - seen.winding) * F32(chosen.pace.months_a_second) * 0.6, 1)
-  light = frame.render_to_texture(frame.width, frame.height, transparent, (edit pass) => {
-    pass.camera = seen.camera()
-    pass.fill(
-      pixel => stars.color_at(pixel.position_2d(), seen, smear)
-        + pixel.sample(paint, pixel.uv).rgb()
-    )
-    @draw_dust(edit pass, shown, seen, chosen)
-  })
+  light = frame.render_to_texture(
+    frame.width,
+    frame.height,
+    transparent,
+    sampler: Sampler { repeats: false },
+    (edit pass) => {
+      pass.camera = seen.camera()
+      @draw_dust(edit pass, shown, seen, chosen)
+    },
+  )
+  bloom = blur.of(edit frame, light, vec2(14, 14) / seen.size, 0.3)
 
   frame.render_to_screen(night, (edit pass) => {
     pass.camera = seen.camera()
-    pass.fill(pixel => develop(pixel.sample(light, pixel.uv).rgb(), pixel.position_2d(), seen.size))
+    pass.fill(pixel => {
+      layers = paint.sample(pixel.uv) + light.sample(pixel.uv) + bloom.sample(pixel.uv)
+      point = pixel.position_2d()
+      develop(layers.rgb() + stars.color_at(point, seen, smear), point, seen.size)
+    })
 
     // The sun is smeared as the stars are, which keeps a fast month from flickering.
     sun = direction(-seen.star_angle - sun_angle) * (1 - smear)
@@ -63,13 +71,9 @@ pub fn Scene.draw(self, canvas: HTMLCanvasElement, shown: World, seen: Lens, cho
 fn Scene.draw_dust(self, edit pass: RenderPass, shown: World, seen: Lens, chosen: Settings) {
   now = Instant { tick: shown.sky.ticks, lag: F32(1.0 - shown.part_tick) }
   projector = Projector { recording: @recording, seen, lag: now.lag }
-  traced = gpu.Buffer.of(shown.traced.strands(shown.sky, now, seen))
-  projector.draw_ribbons(edit pass, traced, pieces_in_a_path)
-  projector.draw_heads(edit pass, traced)
-
-  specks = gpu.Buffer.of(dust.tails(shown.sky, now, seen, chosen))
-  projector.draw_ribbons(edit pass, specks, pieces_in_a_tail)
-  projector.draw_heads(edit pass, specks)
+  projector.draw(edit pass, shown.traced.strands(shown.sky, now, seen), pieces_in_a_path)
+  projector.draw(edit pass, dust.wakes(shown.sky, now, seen, chosen), pieces_in_a_wake)
+  projector.draw(edit pass, dust.tails(shown.sky, now, seen, chosen), pieces_in_a_tail)
 }
 
 // Light that piles up fades gently toward white, and all of it fades out at the canvas's edges.

@@ -10,7 +10,8 @@ const stars_a_ring = 4
 // `smear` is the length of the stars' arcs, in turns.
 pub fn color_at(point: Vec2, seen: Lens, smear: F32) -> Rgb {
   offset = point - seen.planet
-  haze(offset / seen.scale, seen.star_angle, smear) + starlight(offset, seen.star_angle, smear)
+  haze(offset / seen.scale, seen.star_angle, smear)
+    + starlight(offset, seen.star_angle, smear) * (1 - 0.85 * seen.closeness)
 }
 
 fn haze(offset: Vec2, angle: F32, smear: F32) -> Rgb {

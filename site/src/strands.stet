@@ -1,7 +1,7 @@
 // Draws stretches of recorded path, as ribbons of light with a bright head.
 import gpu
 import graphics { RenderPass }
-import shading { Quad, Rgb, Vec2, Vec4, exp, mix, smoothstep }
+import shading { Quad, Rgb, Vec2, Vec4, exp, mix, smoothstep, vec2 }
 import ./lens { Lens }
 import ./orbit { ticks_a_month }
 import ./paths { Paths }
@@ -21,13 +21,20 @@ pub fn Strand.of(speck: Speck, now: Instant, span: F32, color: Rgb, radius: F32)
 
   // The coarse recording may have missed a speck's first few ticks.
   recorded = F32(if age > paths.fine_ticks { age - paths.coarse_interval } else { age })
-  tail = min(now.lag + span, recorded)
-  head = min(max(F32(now.tick - speck.last_tick), now.lag), tail)
+  head = min(max(F32(now.tick - speck.last_tick), now.lag), recorded)
+  tail = max(min(now.lag + span, recorded), head)
   Strand { column: paths.column_of(speck.number), head, tail, span, color, radius }
 }
 
 // All that a shader needs to put a strand on the screen.
 pub data Projector { recording: Paths, seen: Lens, lag: F32 }
+
+// Each ribbon is made of this many straight `pieces`.
+pub fn Projector.draw(self, edit pass: RenderPass, wanted: [Strand], pieces: u16) {
+  all = gpu.Buffer.of(wanted)
+  @draw_ribbons(edit pass, all, pieces)
+  @draw_heads(edit pass, all)
+}
 
 fn Projector.point(self, strand: Strand, ticks_ago: F32) -> Vec2 {
   at = @recording.place(strand.column, ticks_ago)
@@ -37,7 +44,7 @@ fn Projector.point(self, strand: Strand, ticks_ago: F32) -> Vec2 {
 // `side` runs from -1 to 1 across a ribbon.
 data Corner { side: F32, color: Rgb }
 
-pub fn Projector.draw_ribbons(self, edit pass: RenderPass, all: gpu.Buffer<Strand>, pieces: u16) {
+fn Projector.draw_ribbons(self, edit pass: RenderPass, all: gpu.Buffer<Strand>, pieces: u16) {
   pass.draw(
     :triangle_strip,
     2 * Int(pieces) + 2,
@@ -59,14 +66,20 @@ fn Projector.corner(self, strand: Strand, number: u32, pieces: F32) -> (Vec4, Co
   across = ((nearby - here) * nudge).normalize_or_zero().perpendicular()
 
   side = F32(number % 2) * 2 - 1
-  fade = smoothstep(1, 0, (ticks_ago - @lag) / strand.span)
+  fade = smoothstep(1, 0, (ticks_ago - @lag) / strand.span) * @thinning(strand, ticks_ago)
   (
     @seen.camera().project(here + across * (side * strand.radius)),
     Corner { side, color: strand.color * fade },
   )
 }
 
-pub fn Projector.draw_heads(self, edit pass: RenderPass, all: gpu.Buffer<Strand>) {
+// A tight loop round the moon covers itself many times, and would glare if it weren't dimmed.
+fn Projector.thinning(self, strand: Strand, ticks_ago: F32) -> F32 {
+  to_moon = (@recording.place(strand.column, ticks_ago) - vec2(1, 0)).length()
+  mix(0.08, 1, smoothstep(0.1, 0.9, to_moon / @seen.reach))
+}
+
+fn Projector.draw_heads(self, edit pass: RenderPass, all: gpu.Buffer<Strand>) {
   pass.draw_quads(
     all,
     :add,

@@ -34,7 +34,7 @@ fn place(moon: Moon, number: Size) -> Point {
   across = (F64(number) * 0.5698402909980532).floor_mod(1.0) * 2.0 - 1.0
   heading: Point = vec2(angle.cos(), angle.sin())
   if number % moon_interval == 0 {
-    return moon_at + heading * (moon.reach() * (0.58 + 0.16 * across))
+    return moon_at + heading * (moon.reach() * (0.62 + 0.12 * across))
   }
 
   // The specks are closest together near the orbit, which is where the harbors are.

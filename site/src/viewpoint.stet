@@ -47,7 +47,7 @@ fn Viewpoint.coast(self, seconds: F64) -> F64 {
 // `size` is the canvas's, in CSS pixels.
 pub fn Viewpoint.lens(self, moon: Moon, size: Vec2) -> Lens {
   (reach, closeness) = (F32(moon.reach()), smoothstep(0, 1, F32(@closeness)))
-  (far_radius, close_radius) = (1.52 + reach, 2.1 * reach)
+  (far_radius, close_radius) = (1.52 + reach, 1.7 * reach)
   zoom = (far_radius / close_radius).pow(closeness)
   scale = min(size.x, size.y) / 2 / far_radius * zoom
 
@@ -62,6 +62,7 @@ pub fn Viewpoint.lens(self, moon: Moon, size: Vec2) -> Lens {
     // A path that's 40 months long only takes shape in the last fortieth of its unwinding.
     winding: F32((1.0 - @turning).powi(5)),
     widening: smoothstep(0, 1, F32(@widening)),
-    ring_width: min(1.8 * reach, 0.2),
+    reach,
+    closeness,
   }
 }
