@@ -22,7 +22,10 @@ main.dark { --background: var(--night); --muted: #171b31; --border: #262b48; }
 .shares span, .swatch { background: currentColor; }
 .swatch { width: 0.55rem; height: 0.55rem; border-radius: 50%; box-shadow: 0 0 0.5rem currentColor; }
 .legend { list-style: none; margin: 0 -0.5rem; padding: 0; }
-.legend li { display: flex; align-items: center; gap: 0.7rem; width: 100%; margin: 0; padding: 0.25rem 0.5rem; }
+.legend li { margin: 0; border-radius: var(--radius); }
+.legend li:hover, .legend .lit { background: var(--muted); }
+.legend .plain { display: flex; align-items: center; gap: 0.7rem; width: 100%; padding: 0.3rem 0.5rem; }
+.legend p { margin: 0; padding: 0 0.5rem 0.5rem 1.75rem; font-size: 0.82rem; }
 .legend .count { margin-left: auto; font-variant-numeric: tabular-nums; }
 
 @media (max-aspect-ratio: 1) {

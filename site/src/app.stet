@@ -67,7 +67,7 @@ fn play(canvas: HTMLCanvasElement, edit current: World) {
     }
 
     picture.draw(canvas, current, seen, controls.chosen)
-    @latest = Report.of(current.sky)
+    @latest = Report.of(current.sky, current.traced.specimen)
   }
 }
 

@@ -197,6 +197,32 @@ test "close up, dust is seen to loop round the moon" {
   expect counts(tab) == [0, 0, 48, 0, 0, 0] and hues_across(tab, 340, 390, 300).has(:pink)
 }
 
+test "the spotlight follows one speck of a class, and tells what it did" {
+  set_time_limit(5m)
+  tab = open_empty_sky()
+  tap(tab, 300, 502)
+  tap(tab, 135, 205)
+  run_fast(tab, 16s)
+  expect colors_near(tab, 135, 205, 4).any(is_bright)
+
+  tab.click(css(".class-horseshoe"))
+  watch(tab, 1500ms)
+  expect tab.texts(css("#story"))
+    == ["Speck 1 turned back 20° ahead of the moon, and also 21° behind it."]
+  expect hues_across(tab, 470, 520, 300).has(:teal)
+
+  // The tadpoles are dimmed.
+  expect not colors_near(tab, 135, 205, 4).any(is_bright)
+
+  tab.click("Show another")
+  wait(200ms)
+  expect tab.texts(css("#story"))
+    == ["Speck 35 turned back 22° ahead of the moon, and also 23° behind it."]
+
+  tab.click(css(".class-horseshoe"))
+  expect tab.count(css("#story")) == 0
+}
+
 test "a browser without WebGPU is told so" {
   expect open_tab("/").is_visible("This page needs a browser that has WebGPU.")
 }

@@ -11,12 +11,13 @@ const golden_angle = 2.4
 // `radius` is in fractions of the picture's width and height.
 pub fn of(edit frame: Frame, picture: Texture, radius: Vec2, strength: F32) -> Texture {
   // A large picture is read from a smaller copy of it, or the samples would miss its thin lines.
-  level = max((F32(picture.height) / size).log2(), 0)
+  level = max((F32(picture.height) / size).log2() + 0.7, 0)
   frame.render_to_texture(size, size, transparent, (edit pass) => pass.fill(pixel => {
     var sum = black
     for number in 0..samples {
-      offset = direction(F32(number) * golden_angle) * (F32(number) / samples).pow(0.7)
-      sum += picture.sample(pixel.uv + offset * radius, mip_level: level).rgb()
+      share = F32(number) / samples
+      offset = direction(F32(number) * golden_angle) * share.pow(0.6) * radius
+      sum += picture.sample(pixel.uv + offset, mip_level: level).rgb() * (3 * (1 - share).powi(2))
     }
 
     sum * (strength / samples)

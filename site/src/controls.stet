@@ -1,6 +1,7 @@
 // The settings that are in force, and the controls that change them.
 import icons { Icon }
-import ./settings { Subject, Pace, Settings }
+import ./history { Class }
+import ./settings { Pace, Settings, Spotlight, Subject }
 import ./viewpoint { Outlook }
 
 pub var chosen = Settings {}
@@ -8,6 +9,17 @@ pub var chosen = Settings {}
 pub fn look(outlook: Outlook) { @chosen.outlook = outlook }
 
 pub fn show(subject: Subject) { @chosen.subject = subject }
+
+pub fn toggle_spotlight(class: Class) {
+  @chosen.spotlight = if @chosen.spotlight?.class == class { none } else { Spotlight { class } }
+
+  // A class's shape only shows in a view that turns.
+  if @chosen.spotlight is not none and @chosen.outlook == :stars { look(:turning) }
+}
+
+pub fn show_another() {
+  if edit @chosen.spotlight is some(spotlight) { spotlight.skipped += 1 }
+}
 
 pub fn toggle_pause() { @chosen.is_paused = not @chosen.is_paused }
 

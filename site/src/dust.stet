@@ -47,8 +47,9 @@ pub fn wakes(shown: Sky, now: Instant, seen: Lens, chosen: Settings) -> List<Str
 fn light_of(shown: Sky, speck: Speck, chosen: Settings) -> Rgb? {
   if chosen.subject == :atlas and speck.source != :hand { return none }
   class = shown.census.class_of(speck.number)
-  boost: F32 = if speck.source == :hand { 2.2 } else { 1 }
-  guide.color_of(class) * (brightness(class) * boost * presence(shown, speck))
+  is_shaded = chosen.spotlight is some(spotlight) and spotlight.class != class
+  emphasis: F32 = if is_shaded { 0.1 } else if speck.source == :hand { 2.2 } else { 1 }
+  guide.color_of(class) * (brightness(class) * emphasis * presence(shown, speck))
 }
 
 // Goes from 0 to 1 as the survey sets a speck down, and back as its watch nears its end.

@@ -2,12 +2,13 @@
 import ./history { Class }
 import ./sky { Sky }
 import ./orbit
+import ./story
 
 pub data Tally { key class: Class, count: Int }
 
-pub data Report { month: Int, released: Int, tallies: List<Tally> }
+pub data Report { month: Int, released: Int, tallies: List<Tally>, story: Text? }
 
-pub fn Report.of(watched: Sky) -> Report {
+pub fn Report.of(watched: Sky, specimen: Size? = none) -> Report {
   // The figures on the page add up, and not only those in the census.
   claim result.released == watched.census.entries.size
   claim result.tallies.sum(tally => tally.count) == result.released
@@ -17,5 +18,6 @@ pub fn Report.of(watched: Sky) -> Report {
     month: watched.ticks / orbit.ticks_a_month,
     released: watched.census.released(),
     tallies: Class.all.map(class => Tally { class, count: watched.census.count(class) }),
+    story: if specimen is some(number) { story.of(watched, number) } else { none },
   }
 }

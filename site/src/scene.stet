@@ -52,7 +52,7 @@ pub fn Scene.draw(self, canvas: HTMLCanvasElement, shown: World, seen: Lens, cho
       @draw_dust(edit pass, shown, seen, chosen)
     },
   )
-  bloom = blur.of(edit frame, light, vec2(14, 14) / seen.size, 0.3)
+  bloom = blur.of(edit frame, light, vec2(seen.size.y / seen.size.x, 1) * 0.022, 0.3)
 
   frame.render_to_screen(night, (edit pass) => {
     pass.camera = seen.camera()

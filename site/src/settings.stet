@@ -1,4 +1,5 @@
 // What a person has chosen. None of it can change a speck's path.
+import ./history { Class }
 import ./viewpoint { Outlook }
 
 pub table Pace | label: Str | months_a_second: F64 {
@@ -12,7 +13,11 @@ pub table Subject | label: Str {
   atlas           | "Atlas of harbors"
 }
 
+// One class is picked out, and one speck of it is followed, after this many have been `skipped`.
+pub data Spotlight { class: Class, skipped: Size = 0 }
+
 pub data Settings {
+  spotlight: Spotlight? = none,
   subject: Subject = :dust,
   outlook: Outlook = :stars,
   is_widened: Bool = true,

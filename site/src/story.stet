@@ -1,0 +1,30 @@
+// Tells in a sentence what has been seen of a speck.
+import ./history { History }
+import ./orbit { ticks_a_month }
+import ./sky { Sky }
+import ./swing { Bearing }
+
+pub fn of(watched: Sky, number: Size) -> Text? {
+  speck = try watched.speck(number)
+  months = ((speck.last_tick - speck.first_tick) / ticks_a_month).with_noun("month", "months")
+  flight = if speck.last_tick == watched.ticks {
+    "has flown for {months}"
+  } else {
+    "was lost after {months}"
+  }
+
+  "Speck {(number + 1).with_commas()} {turns_of(watched.census.entries[number].history) else flight}."
+}
+
+fn turns_of(past: History) -> Text? {
+  (low, high) = ((try past.swing.low_turn).at.bearing, (try past.swing.high_turn).at.bearing)
+  match past.class() {
+    :horseshoe => "turned back {from_moon(low)} the moon, and also {from_moon(high)} it"
+    :tadpole => "swings between {from_moon(low)} the moon and {from_moon(high)} it"
+    else => none
+  }
+}
+
+fn from_moon(bearing: Bearing) -> Text {
+  if swing.is_ahead(bearing) { "{bearing}° ahead of" } else { "{360 - bearing}° behind" }
+}
