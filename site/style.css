@@ -11,6 +11,13 @@ main.dark { --background: var(--night); --muted: #171b31; --border: #262b48; }
 .sky canvas { position: absolute; inset: 0; width: 100%; height: 100%; touch-action: none; cursor: crosshair; }
 .sky .alert { position: absolute; inset: 40% 2rem auto; }
 
+/* A mark's top left corner is on the place that it names, and its dot is centered there. */
+.mark { position: absolute; padding: 3px 0 0 6px; font-size: 0.75rem; color: #dfe3f7; text-shadow: 0 0 3px black, 0 0 6px black; pointer-events: none; animation: appear 1s; }
+.mark::before { content: ""; position: absolute; left: 0; top: 0; width: 6px; height: 6px; translate: -50% -50%; border: 1px solid; border-radius: 50%; }
+.mark-turn { padding: 7px 0 0 7px; font-size: 0.9rem; color: white; }
+.mark-turn::before { width: 13px; height: 13px; border-width: 2px; }
+@keyframes appear { from { opacity: 0; } }
+
 .panel { display: flex; flex-direction: column; gap: 1.1rem; padding: 1.4rem 1.25rem 1rem 1.5rem; overflow-y: auto; }
 .panel h1 { font-size: 1.9rem; font-weight: 400; line-height: 1.1; color: #f3ead6; }
 .panel h2 { font: 600 0.7rem var(--font-sans); letter-spacing: 0.12em; text-transform: uppercase; color: var(--muted-foreground); }

@@ -4,6 +4,7 @@ import gpu
 import graphics
 import shading { vec2 }
 import ./controls { TimeControls, ViewControls }
+import ./labels { Label }
 import ./legend { Legend }
 import ./pointer
 import ./report { Report }
@@ -16,6 +17,7 @@ const longest_frame_seconds = 0.1
 
 var screen: HTMLCanvasElement? = none
 var has_gpu: Bool? = none
+var words: List<Label> = []
 var latest = Report.of(Sky(:medium))
 
 // A browser may take its GPU away, as after a long sleep, and then have none for a while.
@@ -67,6 +69,7 @@ fn play(canvas: HTMLCanvasElement, edit current: World) {
     }
 
     picture.draw(canvas, current, seen, controls.chosen)
+    @words = labels.on_sky(current.sky, current.traced.specimen, seen)
     @latest = Report.of(current.sky, current.traced.specimen)
   }
 }
@@ -89,6 +92,11 @@ view Page() {
         on.pointerup={pointer.lift(event)}
         on.pointercancel={pointer.cancel(event)}
       ></canvas>
+      for index, label in @words key index {
+        <span class="mark mark-{label.kind.name}" style.left="{label.x}px" style.top="{label.y}px">
+          {label.text}
+        </span>
+      }
       if @has_gpu == false {
         <p class="alert">"This page needs a browser that has WebGPU."</p>
       }

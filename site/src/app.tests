@@ -26,6 +26,12 @@ fn counts(tab: BrowserTab) -> List<Int> {
     .map(text => text.replace(",", "").to_int() else panic("not a count"))
 }
 
+fn marks(tab: BrowserTab) -> List<(Int, Int)> {
+  left = tab.bounding_box(css("canvas")).x
+  tab.bounding_boxes(css(".mark"))
+    .map(box => ((box.x - left).to_int_clamped(), box.y.to_int_clamped()))
+}
+
 // Lets time pass, and draws only the last frames of it.
 fn watch(tab: BrowserTab, time: Duration) {
   wait(time)
@@ -104,6 +110,9 @@ test "the moon circles the planet, until the view turns with it" {
     watch(tab, time)
     expect is_bright(color_at(tab, 300, 110))
   }
+
+  expect tab.texts(css(".mark")) == ["L1", "L2", "L3", "L4", "L5"]
+  expect marks(tab) == [(300, 145), (300, 73), (300, 490), (135, 205), (465, 205)]
 }
 
 test "the club's dust spreads along the moon's orbit" {
@@ -213,6 +222,9 @@ test "the spotlight follows one speck of a class, and tells what it did" {
 
   // The tadpoles are dimmed.
   expect not colors_near(tab, 135, 205, 4).any(is_bright)
+
+  expect tab.texts(css(".mark")) == ["20°", "21°"]
+  expect marks(tab) == [(233, 122), (367, 122)]
 
   tab.click("Show another")
   wait(200ms)

@@ -30,6 +30,24 @@ pub Motion is vector
 // The moon's Hill radius, inside which it can hold dust against the planet's tide.
 pub fn Moon.reach(self) -> F64 { (@mass / 3.0).cbrt() }
 
+// L1 to L5, where dust could rest in this frame.
+pub fn Moon.lagrange_points(self) -> List<Point> {
+  in_line = [1.0 - @reach(), 1.0 + @reach(), -1.0].map(guess => balance_near(@mass, guess))
+  in_line + [vec2(0.5, 0.75.sqrt()), vec2(0.5, -(0.75.sqrt()))]
+}
+
+// Finds where the pulls cancel on the line through both bodies, by Newton's method.
+fn balance_near(moon_mass: F64, guess: F64) -> Point {
+  var x = guess
+  for _ in 0..5 {
+    resting = Motion { at: vec2(x, 0.0), velocity: vec2(0.0, 0.0) }
+    tide = (1.0 - moon_mass) / x.abs().powi(3) + moon_mass / (x - 1.0).abs().powi(3)
+    x -= rate_of_change(moon_mass, resting).velocity.x / (1.0 + 2.0 * tide)
+  }
+
+  vec2(x, 0.0)
+}
+
 // The motion of dust that's set down gently. It circles the planet, or the moon if it's well
 // within the moon's reach.
 pub fn Moon.circular_orbit(self, at: Point) -> Motion {

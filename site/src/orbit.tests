@@ -49,3 +49,10 @@ test "dust is lost in the planet, in the moon, and far away" {
   at: Point = vec2(each(0.0, 0.1, 1.0, 6.0, F64.nan()), 0.0)
   expect Moon.medium.fly(Moon.medium.circular_orbit(at)) is none
 }
+
+test "the pulls cancel at each Lagrange point" (moon: Moon) {
+  for at in moon.lagrange_points() {
+    expect rate_of_change(moon.mass, Motion { at, velocity: vec2(0.0, 0.0) }).velocity.length()
+      < 1e-9
+  }
+}

@@ -1,0 +1,37 @@
+// The words on the sky: the five points where dust can rest, and where the specimen turned back.
+import shading { Vec2, direction }
+import ./lens { Lens }
+import ./orbit { Moon }
+import ./sky { Sky }
+
+pub type Kind = landmark | turn
+
+// `x` and `y` are in CSS pixels on the canvas.
+pub data Label { kind: Kind, text: Text, x: F64, y: F64 }
+
+pub fn on_sky(shown: Sky, specimen: Size?, seen: Lens) -> List<Label> {
+  // Nobody could read labels that whirled round with the moon.
+  if seen.winding > 0.001 { return [] }
+  if specimen is some(number) { turns(shown, number, seen) } else { landmarks(shown.moon, seen) }
+}
+
+fn landmarks(moon: Moon, seen: Lens) -> List<Label> {
+  points = moon.lagrange_points().map(point => point.to_f32())
+  List.filled_by(points.size, index => label(:landmark, "L{index + 1}", points[index], seen))
+}
+
+// A speck turns back about where it crosses the moon's orbit, so the label goes on that orbit.
+fn turns(shown: Sky, number: Size, seen: Lens) -> List<Label> {
+  past = shown.census.entries[number].history
+  if past.class() is not :tadpole | :horseshoe { return [] }
+  [past.swing.low_turn, past.swing.high_turn].filter_map(turn => {
+    bearing = (try turn).at.bearing
+    at = direction((F32(bearing) + 0.5).to_radians())
+    label(:turn, "{min(bearing, 360 - bearing)}°", at, seen)
+  })
+}
+
+fn label(kind: Kind, text: Str, at: Vec2, seen: Lens) -> Label {
+  point = seen.project(at).to_f64()
+  Label { kind, text, x: point.x.round(), y: point.y.round() }
+}
