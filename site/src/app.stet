@@ -45,7 +45,7 @@ task run_world {
 
 // Returns when the GPU is lost.
 fn play(canvas: HTMLCanvasElement, edit current: World) {
-  var picture = Scene()
+  var picture = Scene(current.sky)
   var last_frame = await Window.next_frame()
   loop {
     now = await Window.next_frame()

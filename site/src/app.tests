@@ -235,6 +235,24 @@ test "the spotlight follows one speck of a class, and tells what it did" {
   expect tab.count(css("#story")) == 0
 }
 
+test "the dust, the counts and the atlas outlast losing the GPU" {
+  set_time_limit(5m)
+  tab = open_empty_sky()
+  tap(tab, 135, 205)
+  run_fast(tab, 8s)
+  before = counts(tab)
+  tab.lose_gpu(missing_for: 1s)
+  watch(tab, 5s)
+  expect counts(tab) == before and colors_near(tab, 135, 205, 6).any(is_bright)
+
+  // The paths start afresh. The blank part of a recording would be a line to the planet.
+  expect not hues_across(tab, 170, 290, 250).has(:amber)
+
+  tab.click("Atlas of harbors")
+  watch(tab, 0s)
+  expect hue_near(tab, 135, 205) == :amber
+}
+
 test "a browser without WebGPU is told so" {
   expect open_tab("/").is_visible("This page needs a browser that has WebGPU.")
 }

@@ -24,9 +24,13 @@ const pieces_in_a_tail = 8
 const pieces_in_a_wake = 240
 const pieces_in_a_path = 1200
 
-pub type Scene { recording: Paths, mosaic: Atlas }
+pub type Scene { recording: Paths, first_recorded: Size, mosaic: Atlas }
 
-pub fn Scene.new() -> Scene { Scene { recording: Paths(), mosaic: Atlas() } }
+pub fn Scene.new(watched: Sky) -> Scene {
+  var fresh = Scene { recording: Paths(), first_recorded: watched.ticks, mosaic: Atlas() }
+  fresh.record(watched)
+  fresh
+}
 
 // Call this after each tick, and after dust is released between ticks.
 pub fn Scene.record(edit self, watched: Sky) {
@@ -69,7 +73,12 @@ pub fn Scene.draw(self, canvas: HTMLCanvasElement, shown: World, seen: Lens, cho
 }
 
 fn Scene.draw_dust(self, edit pass: RenderPass, shown: World, seen: Lens, chosen: Settings) {
-  now = Instant { tick: shown.sky.ticks, lag: F32(1.0 - shown.part_tick) }
+  now = Instant {
+    tick: shown.sky.ticks,
+    lag: F32(1.0 - shown.part_tick),
+    first_recorded: @first_recorded,
+  }
+
   projector = Projector { recording: @recording, seen, lag: now.lag }
   projector.draw(edit pass, shown.traced.strands(shown.sky, now, seen), pieces_in_a_path)
   projector.draw(edit pass, dust.wakes(shown.sky, now, seen, chosen), pieces_in_a_wake)

@@ -12,12 +12,13 @@ import ./sky { Speck }
 pub data Strand { column: u32, head: F32, tail: F32, span: F32, color: Rgb, radius: F32 }
 
 // The moment that a frame shows. That's `lag` of a tick before the latest, so that dust can glide
-// between two places that are both known.
-pub data Instant { tick: Size, lag: F32 }
+// between two places that are both known. The recording goes back to `first_recorded`, which is
+// later than some specks' release if the GPU was lost.
+pub data Instant { tick: Size, lag: F32, first_recorded: Size }
 
 // The last `span` ticks of a speck's path, or as much of that as there is.
 pub fn Strand.of(speck: Speck, now: Instant, span: F32, color: Rgb, radius: F32) -> Strand {
-  age = now.tick - speck.first_tick
+  age = now.tick - max(speck.first_tick, now.first_recorded)
 
   // The coarse recording may have missed a speck's first few ticks.
   recorded = F32(if age > paths.fine_ticks { age - paths.coarse_interval } else { age })
