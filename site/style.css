@@ -5,7 +5,7 @@
 html, body { height: 100%; margin: 0; background: var(--night); }
 
 main { display: grid; grid-template: minmax(0, 1fr) / 21.5rem minmax(0, 1fr); height: 100dvh; }
-main.dark { --background: var(--night); --muted: #171b31; --border: #262b48; }
+main.dark { --background: var(--night); --muted: #171b31; --border: #262b48; --popover: #0e1124; --card: #0e1124; }
 
 .sky { position: relative; overflow: hidden; user-select: none; }
 .sky canvas { position: absolute; inset: 0; width: 100%; height: 100%; touch-action: none; cursor: crosshair; }
@@ -24,6 +24,11 @@ main.dark { --background: var(--night); --muted: #171b31; --border: #262b48; }
 .panel section, .panel header { display: grid; gap: 0.5rem; }
 .panel .segmented { display: flex; width: 100%; }
 .panel .segmented button { flex: auto; padding-inline: 0.5rem; }
+
+.panel > footer { margin: auto -0.5rem 0; --gap: 0.25rem; }
+
+dialog .moon { display: grid; gap: 0.15rem; width: 100%; padding: 0.7rem 0.9rem; border: 1px solid var(--border); border-radius: var(--radius); text-align: start; }
+dialog .moon:hover { background: var(--muted); }
 
 .shares { display: flex; height: 4px; border-radius: 2px; overflow: hidden; background: var(--muted); }
 .shares span, .swatch { background: currentColor; }

@@ -6,6 +6,7 @@ import shading { vec2 }
 import ./controls { TimeControls, ViewControls }
 import ./labels { Label }
 import ./legend { Legend }
+import ./new_sky { NewSky }
 import ./pointer
 import ./report { Report }
 import ./scene { Scene }
@@ -53,25 +54,35 @@ fn play(canvas: HTMLCanvasElement, edit current: World) {
     seconds = min((now - last_frame) / 1000.0, longest_frame_seconds)
     last_frame = now
 
-    current.advance(
-      seconds * controls.chosen.months_a_second(),
-      controls.chosen.is_surveying,
-      ticked => picture.record(ticked),
-    )
-    current.look(controls.chosen, seconds)
-
-    graphics.resize_to_display(canvas)
-    size = vec2(F32(max(canvas.client_width, 1)), F32(max(canvas.client_height, 1)))
-    seen = current.viewpoint.lens(current.sky.moon, size)
-    for gesture in pointer.take_gestures() {
-      current.sprinkle(gesture, seen)
-      picture.record(current.sky)
+    if new_sky.take_request() is some(moon) {
+      current.start_over(moon)
+      picture = Scene(current.sky)
     }
 
-    picture.draw(canvas, current, seen, controls.chosen)
-    @words = labels.on_sky(current.sky, current.traced.specimen, seen)
-    @latest = Report.of(current.sky, current.traced.specimen)
+    chosen = controls.chosen
+    current.advance(
+      seconds * chosen.months_a_second(),
+      chosen.is_surveying,
+      ticked => picture.record(ticked),
+    )
+    current.look(chosen, seconds)
+    present(canvas, edit current, edit picture)
   }
+}
+
+// Dust is sprinkled through the same lens that it's drawn through, so it lands under the pointer.
+fn present(canvas: HTMLCanvasElement, edit current: World, edit picture: Scene) {
+  graphics.resize_to_display(canvas)
+  size = vec2(F32(max(canvas.client_width, 1)), F32(max(canvas.client_height, 1)))
+  seen = current.viewpoint.lens(current.sky.moon, size)
+  for gesture in pointer.take_gestures() {
+    current.sprinkle(gesture, seen)
+    picture.record(current.sky)
+  }
+
+  picture.draw(canvas, current, seen, controls.chosen)
+  @words = labels.on_sky(current.sky, current.traced.specimen, seen)
+  @latest = Report.of(current.sky, current.traced.specimen)
 }
 
 view Page() {
@@ -81,6 +92,7 @@ view Page() {
       <ViewControls/>
       <TimeControls month={@latest.month}/>
       <Legend latest={@latest}/>
+      <footer class="row"><NewSky/></footer>
     </div>
     <div class="sky">
       <canvas

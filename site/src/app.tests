@@ -253,6 +253,23 @@ test "the dust, the counts and the atlas outlast losing the GPU" {
   expect hue_near(tab, 135, 205) == :amber
 }
 
+test "a new sky is empty, and has the moon that was chosen" {
+  set_time_limit(5m)
+  tab = open_empty_sky()
+  tap(tab, 135, 205)
+  tab.click("New sky")
+  tab.click("Keep this sky")
+  watch(tab, 3s)
+  expect counts(tab).sum() == 48 and is_bright(color_at(tab, 135, 205))
+  expect marks(tab)[0] == (300, 145)
+
+  tab.click("New sky")
+  tab.click("A heavy moon")
+  watch(tab, 0s)
+  expect counts(tab).sum() == 0 and hue_near(tab, 145, 211) == :dark
+  expect marks(tab)[0] == (300, 174)
+}
+
 test "a browser without WebGPU is told so" {
   expect open_tab("/").is_visible("This page needs a browser that has WebGPU.")
 }

@@ -20,6 +20,10 @@ pub type World {
 
 pub fn World.new(moon: Moon) -> World { World { sky: Sky(moon) } }
 
+pub fn World.start_over(edit self, moon: Moon) {
+  self = World { sky: Sky(moon), viewpoint: @viewpoint }
+}
+
 // Moves the view on by one frame.
 pub fn World.look(edit self, chosen: Settings, seconds: F64) {
   // Changing the view changes nothing else.
