@@ -21,7 +21,8 @@ main.dark { --background: var(--night); --muted: #171b31; --border: #262b48; --p
 .panel { display: flex; flex-direction: column; gap: 1.1rem; padding: 1.4rem 1.25rem 1rem 1.5rem; overflow-y: auto; }
 .panel h1 { font-size: 1.9rem; font-weight: 400; line-height: 1.1; color: #f3ead6; }
 .panel h2 { font: 600 0.7rem var(--font-sans); letter-spacing: 0.12em; text-transform: uppercase; color: var(--muted-foreground); }
-.panel section, .panel header { display: grid; gap: 0.5rem; }
+.panel > * > p { margin: 0; font-size: 0.85rem; line-height: 1.4; }
+.panel section, .panel header { display: grid; gap: 0.5rem; margin: 0; }
 .panel .segmented { display: flex; width: 100%; }
 .panel .segmented button { flex: auto; padding-inline: 0.5rem; }
 

@@ -34,6 +34,17 @@ task find_gpu {
   }
 }
 
+// The page opens on the tangle, and then untangles it, unless a person has chosen a view first.
+task open_by_turning {
+  if Window.matches_media("(prefers-reduced-motion: reduce)") {
+    controls.set_pace(:slow)
+  } else {
+    await until @latest.month >= world.head_start_months + 3
+  }
+
+  if not controls.has_looked { controls.look(:turning) }
+}
+
 task run_world {
   run while @screen is some(canvas)
 
@@ -59,13 +70,8 @@ fn play(canvas: HTMLCanvasElement, edit current: World) {
       picture = Scene(current.sky)
     }
 
-    chosen = controls.chosen
-    current.advance(
-      seconds * chosen.months_a_second(),
-      chosen.is_surveying,
-      ticked => picture.record(ticked),
-    )
-    current.look(chosen, seconds)
+    current.run(controls.chosen, seconds, ticked => picture.record(ticked))
+    current.look(controls.chosen, seconds)
     present(canvas, edit current, edit picture)
   }
 }
@@ -88,7 +94,10 @@ fn present(canvas: HTMLCanvasElement, edit current: World, edit picture: Scene) 
 view Page() {
   <main class="dark">
     <div class="panel">
-      <header><h1>"Companions of the Moon"</h1></header>
+      <header>
+        <h1>"Companions of the Moon"</h1>
+        <p>"Where can dust keep a moon company? Tap the sky, stroke it or flick it to find out."</p>
+      </header>
       <ViewControls/>
       <TimeControls month={@latest.month}/>
       <Legend latest={@latest}/>

@@ -98,7 +98,7 @@ fn run_fast(tab: BrowserTab, time: Duration) {
 test "the moon circles the planet, until the view turns with it" {
   set_time_limit(5m)
   tab = open_sky()
-  tab.click("Still stars")
+  tab.click("Let the club sprinkle too")
 
   // A quarter of a month is half a second, with the two frames that are drawn.
   watch(tab, 300ms)
@@ -115,16 +115,22 @@ test "the moon circles the planet, until the view turns with it" {
   expect marks(tab) == [(300, 145), (300, 73), (300, 490), (135, 205), (465, 205)]
 }
 
-test "the club's dust spreads along the moon's orbit" {
+test "left alone, the club's dust spreads along the moon's orbit, and the view begins to turn" {
   set_time_limit(5m)
   tab = open_sky()
-  tab.click("Still moon")
   watch(tab, 0s)
   expect not colors_near(tab, 300, 490, 9).any(is_bright)
+  expect tab.has_text(css("#caption"), "the paths are a tangle")
 
-  tab.click("Fast")
-  watch(tab, 4s)
+  watch(tab, 13s)
   expect colors_near(tab, 300, 490, 9).any(is_bright)
+  expect tab.has_text(css("#caption"), "holding the moon still")
+  expect counts(tab).all(count => count > 0)
+  expect tab.texts(css("#released")) == ["{counts(tab).sum().with_commas()} specks released"]
+  for harbor in [135, 465] {
+    hues = hues_across(tab, harbor - 45, harbor + 45, 205)
+    expect hues.has(:amber) and hues.has(:teal)
+  }
 }
 
 test "a tap leaves dust under the pointer, which a change of view leaves where it was" {

@@ -5,16 +5,23 @@ import ./settings { Pace, Settings, Spotlight, Subject }
 import ./viewpoint { Outlook }
 
 pub var chosen = Settings {}
+pub var has_looked = false
 
-pub fn look(outlook: Outlook) { @chosen.outlook = outlook }
+pub fn look(outlook: Outlook) { (@chosen.outlook, @has_looked) = (outlook, true) }
 
-pub fn show(subject: Subject) { @chosen.subject = subject }
+pub fn show(subject: Subject) {
+  @chosen.subject = subject
+  if subject == :atlas { hold_moon_still() }
+}
+
+// The atlas and the shapes of paths can only be made out in a view that turns.
+fn hold_moon_still() {
+  if @chosen.outlook == :stars { look(:turning) }
+}
 
 pub fn toggle_spotlight(class: Class) {
   @chosen.spotlight = if @chosen.spotlight?.class == class { none } else { Spotlight { class } }
-
-  // A class's shape only shows in a view that turns.
-  if @chosen.spotlight is not none and @chosen.outlook == :stars { look(:turning) }
+  if @chosen.spotlight is not none { hold_moon_still() }
 }
 
 pub fn show_another() {
@@ -29,6 +36,13 @@ table label_of(outlook: Outlook) -> Str {
   :stars   => "Still stars"
   :turning => "Still moon"
   :close   => "Close up"
+}
+
+table caption_of(subject: Subject, outlook: Outlook) -> Str {
+  :atlas | _        => "Each tile is where a speck started, in the color of what it became."
+  :dust  | :stars   => "Against the stars, everything circles the planet, and the paths are a tangle."
+  :dust  | :turning => "The view turns once a month, holding the moon still. These are the very same paths."
+  :dust  | :close   => "Dust slips in and out through the gates at L1 and L2. Drop some just inside them."
 }
 
 pub view ViewControls() {
@@ -48,7 +62,15 @@ pub view ViewControls() {
         </button>
       }
     </div>
-    <label><input type="checkbox" checked={edit @chosen.is_widened}/>"Widen the ring"</label>
+    <p id="caption" class="muted">{caption_of(@chosen.subject, @chosen.outlook)}</p>
+    <label>
+      <input
+        type="checkbox"
+        checked={edit @chosen.is_widened}
+        disabled={@chosen.outlook == :close}
+      />
+      "Widen the ring, to see its shapes"
+    </label>
   </section>
 }
 

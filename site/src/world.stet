@@ -9,12 +9,18 @@ import ./survey
 import ./tracers { Tracers }
 import ./viewpoint { Viewpoint }
 
+// A horseshoe takes some 40 months to show itself, so a surveyed sky rushes through its first ones.
+pub const head_start_months = 44
+const rush_months_a_second = 20.0
+const most_rushed_in_a_frame = 0.5
+
 // `part_tick` is the time since the sky's last tick.
 pub type World {
   pub readonly sky: Sky,
   pub readonly viewpoint: Viewpoint = Viewpoint(),
   pub readonly traced: Tracers = Tracers(),
   pub readonly part_tick: F64 = 0.0,
+  months_to_rush: F64 = F64(head_start_months),
   rng: Rng = random.new(1),
 }
 
@@ -33,8 +39,16 @@ pub fn World.look(edit self, chosen: Settings, seconds: F64) {
   @traced.update(@sky, chosen, seconds)
 }
 
-// Lets time pass, and shows the sky to `on_tick` after each tick.
-pub fn World.advance(edit self, months: F64, is_surveying: Bool, on_tick: fn(Sky)) {
+// Lets a frame's time pass, and shows the sky to `on_tick` after each tick.
+pub fn World.run(edit self, chosen: Settings, seconds: F64, on_tick: fn(Sky)) {
+  if not chosen.is_surveying { @months_to_rush = 0.0 }
+  if chosen.is_paused { return }
+  rushed = min(@months_to_rush, min(seconds * rush_months_a_second, most_rushed_in_a_frame))
+  @months_to_rush -= rushed
+  @advance(seconds * chosen.months_a_second() + rushed, chosen.is_surveying, on_tick)
+}
+
+fn World.advance(edit self, months: F64, is_surveying: Bool, on_tick: fn(Sky)) {
   @part_tick += months * F64(ticks_a_month)
   while @part_tick >= 1.0 {
     @part_tick -= 1.0
