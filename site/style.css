@@ -5,7 +5,7 @@
 html, body { height: 100%; margin: 0; background: var(--night); }
 
 main { display: grid; grid-template: minmax(0, 1fr) / 21.5rem minmax(0, 1fr); height: 100dvh; }
-main.dark { --background: var(--night); --muted: #171b31; --border: #262b48; --popover: #0e1124; --card: #0e1124; }
+main.dark { --background: var(--night); --muted: #171b31; --secondary: #1b2039; --accent: #232949; --border: #262b48; --popover: #0e1124; --card: #0e1124; }
 
 .sky { position: relative; overflow: hidden; user-select: none; }
 .sky canvas { position: absolute; inset: 0; width: 100%; height: 100%; touch-action: none; cursor: crosshair; }
@@ -19,7 +19,7 @@ main.dark { --background: var(--night); --muted: #171b31; --border: #262b48; --p
 @keyframes appear { from { opacity: 0; } }
 
 .panel { display: flex; flex-direction: column; gap: 1.1rem; padding: 1.4rem 1.25rem 1rem 1.5rem; overflow-y: auto; }
-.panel h1 { font-size: 1.9rem; font-weight: 400; line-height: 1.1; color: #f3ead6; }
+.panel h1 { margin: 0; font-size: 1.8rem; font-weight: 400; line-height: 1.1; color: #f3ead6; }
 .panel h2 { font: 600 0.7rem var(--font-sans); letter-spacing: 0.12em; text-transform: uppercase; color: var(--muted-foreground); }
 .panel > * > p { margin: 0; font-size: 0.85rem; line-height: 1.4; }
 .panel section, .panel header { display: grid; gap: 0.5rem; margin: 0; }
@@ -28,7 +28,7 @@ main.dark { --background: var(--night); --muted: #171b31; --border: #262b48; --p
 
 .panel > footer { margin: auto -0.5rem 0; --gap: 0.25rem; }
 
-dialog .moon { display: grid; gap: 0.15rem; width: 100%; padding: 0.7rem 0.9rem; border: 1px solid var(--border); border-radius: var(--radius); text-align: start; }
+dialog .moon { display: grid; gap: 0.15rem; width: 100%; padding: 0.7rem 0.9rem; border: 1px solid var(--border); border-radius: var(--radius); justify-content: start; text-align: start; }
 dialog .moon:hover { background: var(--muted); }
 
 .shares { display: flex; height: 4px; border-radius: 2px; overflow: hidden; background: var(--muted); }

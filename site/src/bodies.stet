@@ -12,12 +12,16 @@ data Body { center: Vec2, radius: F32, is_planet: Bool }
 // Each body's halo reaches this many times its radius.
 const halo_size = 3
 
+// What lights each body's night side.
+const starlight = rgb(0.04, 0.05, 0.1)
+const planetshine = rgb(0.16, 0.19, 0.28)
+
 // `sun` points toward the sun on the screen. The shorter it is, the more evenly the light falls.
 pub fn draw(edit pass: RenderPass, seen: Lens, moon: Moon, sun: Vec2) {
   planet_radius = seen.widen(orbit.planet_radius) * seen.scale
 
   // The moon would be a pixel wide from afar, so it's never drawn smaller than this.
-  least_radius = 4 + 40 * F32(moon.reach())
+  least_radius = min(seen.size.x, seen.size.y) * (0.0075 + 0.035 * seen.reach)
   moon_radius = max(F32(moon.radius) * seen.scale, least_radius)
   both = gpu.Buffer.of([
     Body { center: seen.planet, radius: planet_radius, is_planet: true },
@@ -43,7 +47,8 @@ fn Body.color_at(self, point: Vec2, sun: Vec2, spin: F32) -> Rgba {
   surface = if @is_planet { clouds(ground) } else { seas(ground) }
   air = if @is_planet { rgb(0.14, 0.27, 0.7) } else { rgb(0.5, 0.47, 0.42) }
   rim = air * (0.55 + 0.45 * offset.normalize_or_zero().dot(sun))
-  disc = surface * (rgb(0.03, 0.04, 0.08) + daylight) + rim * (1 - height).powi(3)
+  disc = surface * ((if @is_planet { starlight } else { planetshine }) + daylight)
+    + rim * (1 - height).powi(3)
   above = max(distance - 1, 0)
   halo =
     rim * (0.5 * exp(-above * 16) + 0.1 * exp(-above * 2.5)) * smoothstep(halo_size, 1.5, distance)

@@ -30,6 +30,9 @@ pub Motion is vector
 // The moon's Hill radius, inside which it can hold dust against the planet's tide.
 pub fn Moon.reach(self) -> F64 { (@mass / 3.0).cbrt() }
 
+// How long a small tadpole takes to go once round its harbor.
+pub fn Moon.sway_months(self) -> F64 { (4.0 / (27.0 * @mass)).sqrt() }
+
 // L1 to L5, where dust could rest in this frame.
 pub fn Moon.lagrange_points(self) -> List<Point> {
   in_line = [1.0 - @reach(), 1.0 + @reach(), -1.0].map(guess => balance_near(@mass, guess))

@@ -56,3 +56,11 @@ test "the pulls cancel at each Lagrange point" (moon: Moon) {
       < 1e-9
   }
 }
+
+test "a small tadpole sways in the time that theory gives" {
+  start = Moon.medium.circular_orbit(vec2(62.0.to_radians().cos(), 62.0.to_radians().sin()))
+  (sways, degrees) = each((0.25, 60.0), (0.5, 58.0), (1.0, 62.0))
+  ticks = (sways * Moon.medium.sway_months() * F64(ticks_a_month)).to_int_clamped()
+  end = after(:medium, start, ticks) else panic("it was lost")
+  expect end.at.y.atan2(end.at.x).to_degrees().is_near(degrees, 0.2)
+}

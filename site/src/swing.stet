@@ -26,7 +26,7 @@ pub type Swing {
   pub readonly low_turn: Turn? = none,
   pub readonly high_turn: Turn? = none,
   leg: Leg? = none,
-  months: Size = 0,
+  pub readonly months: Size = 0,
   pub readonly seen: ProofOnly<List<Bearing>> = proof_only([]),
 }
   claim @months == @seen.size

@@ -2,7 +2,6 @@
 import shading { Rgb, mix, white }
 import ./dust
 import ./guide
-import ./history { Class }
 import ./lens { Lens }
 import ./orbit { ticks_a_month }
 import ./paths
@@ -37,8 +36,7 @@ pub fn Tracers.update(edit self, shown: Sky, chosen: Settings, seconds: F64) {
   for number, edit tracer in @showing {
     change = (if @picked.has(number) { seconds } else { -seconds }) / seconds_to_fade
     tracer.glow = min(tracer.glow + change, 1.0)
-    tracer.span =
-      mix(tracer.span, span_of(shown.census.class_of(number)), F32(min(seconds * 4.0, 1.0)))
+    tracer.span = mix(tracer.span, span_of(shown, number), F32(min(seconds * 4.0, 1.0)))
   }
 
   @showing.retain((_, tracer) => tracer.glow >= 0.0)
@@ -58,9 +56,7 @@ fn Tracers.pick(edit self, shown: Sky, chosen: Settings) {
   @picked = picks.to_trace(shown, chosen)
   if @specimen is some(number) { @picked.push(number) }
   for number in @picked {
-    if not @showing.has(number) {
-      @showing[number] = Tracer { span: span_of(shown.census.class_of(number)) }
-    }
+    if not @showing.has(number) { @showing[number] = Tracer { span: span_of(shown, number) } }
   }
 }
 
@@ -95,8 +91,16 @@ pub fn Tracers.strands(self, shown: Sky, now: Instant, seen: Lens) -> List<Stran
   all
 }
 
-table span_of(class: Class) -> F32 {
-  :horseshoe or :undecided       => paths.all_ticks - 1
-  :tadpole                       => 40 * ticks_a_month
-  :borrowed or :passing or :lost => short_span
+// How many ticks of a speck's path to draw.
+fn span_of(shown: Sky, number: Size) -> F32 {
+  past = shown.census.entries[number].history
+  sways = match past.class() {
+    :tadpole => 2.3
+    :horseshoe | :undecided => 3.7
+    else => return short_span
+  }
+
+  // What a speck did before it last passed the moon is no part of its shape, and so has faded.
+  months = min(sways * shown.moon.sway_months(), 1.5 * F64(past.swing.months + 1))
+  min(F32(months) * ticks_a_month, paths.all_ticks - 1)
 }
