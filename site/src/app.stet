@@ -80,7 +80,7 @@ fn play(canvas: HTMLCanvasElement, edit current: World) {
 fn present(canvas: HTMLCanvasElement, edit current: World, edit picture: Scene) {
   graphics.resize_to_display(canvas)
   size = vec2(F32(max(canvas.client_width, 1)), F32(max(canvas.client_height, 1)))
-  seen = current.viewpoint.lens(current.sky.moon, size)
+  seen = pointer.enlarge(current.viewpoint.lens(current.sky.moon, size))
   for gesture in pointer.take_gestures() {
     current.sprinkle(gesture, seen)
     picture.record(current.sky)
@@ -112,6 +112,7 @@ view Page() {
         on.pointermove={pointer.move(event)}
         on.pointerup={pointer.lift(event)}
         on.pointercancel={pointer.cancel(event)}
+        on.wheel={pointer.turn_wheel(event)}
       ></canvas>
       for index, label in @words key index {
         <span class="mark mark-{label.kind.name}" style.left="{label.x}px" style.top="{label.y}px">

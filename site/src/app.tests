@@ -276,6 +276,42 @@ test "a new sky is empty, and has the moon that was chosen" {
   expect marks(tab)[0] == (300, 174)
 }
 
+test "a stroke leaves a line of dust, and a flick adds a cloud at its end" {
+  set_time_limit(5m)
+  (tab, canvas) = (open_empty_sky(), css("canvas"))
+  for (pause, released) in [(1s, 20), (0s, 20 + 20 + 48)] {
+    tab.point_at(canvas, 100.0, 100.0)
+    tab.pointer_down()
+    for x in [140.0, 180.0] {
+      wait(20ms)
+      tab.point_at(canvas, x, 100.0)
+    }
+
+    wait(pause)
+    tab.pointer_up()
+    wait(200ms)
+    expect counts(tab).sum() == released
+  }
+}
+
+test "a pinch zooms without sprinkling, until the view changes" {
+  set_time_limit(5m)
+  (tab, canvas) = (open_empty_sky(), css("canvas"))
+  tab.finger_down(canvas, 250.0, 300.0)
+  tab.finger_down(canvas, 350.0, 300.0, finger: 2)
+  tab.finger_move(canvas, 225.0, 300.0)
+  tab.finger_move(canvas, 375.0, 300.0, finger: 2)
+  tab.finger_up(finger: 2)
+  tab.finger_move(canvas, 225.0, 320.0)
+  tab.finger_up()
+  watch(tab, 3s)
+  expect counts(tab).sum() == 0 and is_bright(color_at(tab, 300, 34))
+
+  tab.click("Still stars")
+  watch(tab, 0s)
+  expect is_bright(color_at(tab, 300, 110))
+}
+
 test "a browser without WebGPU is told so" {
   expect open_tab("/").is_visible("This page needs a browser that has WebGPU.")
 }

@@ -27,6 +27,11 @@ pub fn Lens.project(self, at: Vec2, months_ago: F32 = 0) -> Vec2 {
   @planet + flip(turned) * (@widen(radius) / radius * @scale)
 }
 
+// The same picture, enlarged. `middle` is the point of it to center on, from (0, 0) to (1, 1).
+pub fn Lens.enlarged(self, times: F32, middle: Vec2) -> Lens {
+  Lens { ..self, planet: @size / 2 + (@planet - middle * @size) * times, scale: @scale * times }
+}
+
 // The place in the sky that's under a point of the screen now.
 pub fn Lens.place_under(self, point: Vec2) -> Vec2 {
   offset = point - @planet
