@@ -4,6 +4,7 @@ import gpu
 import graphics
 import shading { vec2 }
 import ./controls { TimeControls, ViewControls }
+import ./help { Help }
 import ./labels { Label }
 import ./legend { Legend }
 import ./new_sky { NewSky }
@@ -92,7 +93,7 @@ fn present(canvas: HTMLCanvasElement, edit current: World, edit picture: Scene) 
 }
 
 view Page() {
-  <main class="dark">
+  <main class="dark" on.keydown={help.press(event)}>
     <div class="panel">
       <header>
         <h1>"Companions of the Moon"</h1>
@@ -101,7 +102,7 @@ view Page() {
       <ViewControls/>
       <TimeControls month={@latest.month}/>
       <Legend latest={@latest}/>
-      <footer class="row"><NewSky/></footer>
+      <footer class="row"><NewSky/><Help/></footer>
     </div>
     <div class="sky">
       <canvas

@@ -312,6 +312,30 @@ test "a pinch zooms without sprinkling, until the view changes" {
   expect is_bright(color_at(tab, 300, 110))
 }
 
+test "the keys do what the help says" {
+  set_time_limit(5m)
+  tab = open_empty_sky()
+  for (key, caption) in [
+    ("t", "a tangle"), ("c", "the gates"), ("c", "moon still"), ("a", "Each tile"),
+  ] {
+    tab.press(key)
+    expect tab.has_text(css("#caption"), caption)
+  }
+
+  for key in ["d", "p", "?"] { tab.press(key) }
+  wait(2500ms)
+  expect counts(tab).sum() == 48 and tab.texts(css("#month")) == ["Month 1"]
+  expect tab.is_visible("Pause, or go on")
+}
+
+test "on a phone, the sky is above the controls" {
+  tab = open_tab("/")
+  tab.resize(390, 800)
+  (above, below) = (tab.bounding_box(css("canvas")), tab.bounding_box(css(".panel")))
+  expect above.width == 390.0 and above.height >= 390.0 and not above.overlaps(below)
+  expect not tab.overflows_horizontally(css(".panel"))
+}
+
 test "a browser without WebGPU is told so" {
   expect open_tab("/").is_visible("This page needs a browser that has WebGPU.")
 }

@@ -1,11 +1,17 @@
 // Turns what a person does on the screen into dust in the sky.
+import math { tau }
 import random { Rng }
-import shading { Vec2, vec2 }
+import shading { Vec2, direction, vec2 }
 import ./lens { Lens }
 import ./orbit { Moon, Motion }
 
-// These are in CSS pixels, and a flick's speed is in pixels a millisecond.
-pub type Gesture = tap(at: Vec2) | stroke(from: Vec2, to: Vec2) | flick(at: Vec2, speed: Vec2)
+// These are in CSS pixels, and a flick's speed is in pixels a millisecond. A `toss` is for the
+// keyboard, and lands anywhere on the moon's orbit.
+pub type Gesture =
+  | tap(at: Vec2)
+  | stroke(from: Vec2, to: Vec2)
+  | flick(at: Vec2, speed: Vec2)
+  | toss
 
 const specks_in_a_cloud = 48
 const cloud_spread = 6
@@ -24,16 +30,19 @@ pub fn dust_from(gesture: Gesture, seen: Lens, moon: Moon, edit rng: Rng) -> Lis
     Vec2.zero()
   }
 
-  landing_points(gesture, edit rng).map(point => {
+  landing_points(gesture, seen, edit rng).map(point => {
     circling = moon.circular_orbit(seen.place_under(point).to_f64())
     Motion { ..circling, velocity: circling.velocity + push.to_f64() }
   })
 }
 
-fn landing_points(gesture: Gesture, edit rng: Rng) -> List<Vec2> {
+fn landing_points(gesture: Gesture, seen: Lens, edit rng: Rng) -> List<Vec2> {
   match gesture {
-    :tap(at) | :flick(at, _) =>
-      List.filled_by(specks_in_a_cloud, _ => at + scatter(edit rng) * cloud_spread)
+    :tap(at) | :flick(at, _) => cloud_at(at, edit rng)
+    :toss => {
+      bearing = F32(rng.float() * tau)
+      cloud_at(seen.project(direction(bearing)), edit rng)
+    }
     :stroke(from, to) => {
       // The count is rounded at random, so that a slow stroke's tiny steps add up.
       due = F64((to - from).length() / pixels_between_specks) + rng.float()
@@ -41,6 +50,10 @@ fn landing_points(gesture: Gesture, edit rng: Rng) -> List<Vec2> {
       List.filled_by(count, _ => from.mix(to, F32(rng.float())) + scatter(edit rng) * stroke_spread)
     }
   }
+}
+
+fn cloud_at(middle: Vec2, edit rng: Rng) -> List<Vec2> {
+  List.filled_by(specks_in_a_cloud, _ => middle + scatter(edit rng) * cloud_spread)
 }
 
 fn scatter(edit rng: Rng) -> Vec2 {

@@ -1,9 +1,11 @@
 import ./viewpoint { Viewpoint }
 
 // The moon is at the top of this screen, and (300, 490) is opposite it.
+fn screen() -> Lens { Viewpoint().lens(:medium, vec2(600, 600)) }
+
 fn dust(gesture: Gesture) -> List<Motion> {
   var rng = random.new(1)
-  dust_from(gesture, Viewpoint().lens(:medium, vec2(600, 600)), :medium, edit rng)
+  dust_from(gesture, screen(), :medium, edit rng)
 }
 
 test "a tap sets a cloud down on circular orbits" {
@@ -30,8 +32,12 @@ test "a stroke leaves as much dust whether it's quick or slow" {
 
   var rng = random.new(1), count = 0
   for _ in 0..1000 {
-    count += landing_points(:stroke(vec2(9, 9), vec2(10, 9)), edit rng).size
+    count += landing_points(:stroke(vec2(9, 9), vec2(10, 9)), screen(), edit rng).size
   }
 
   expect 220 < count < 280
+}
+
+test "a toss lands on the moon's orbit" {
+  expect dust(:toss).count(motion => motion.at.length().is_near(1.0, 0.04)) == 48
 }

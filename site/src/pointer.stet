@@ -57,6 +57,8 @@ pub fn lift(event: PointerEvent) {
   @flick = Flick()
 }
 
+pub fn toss() { @waiting.push(:toss) }
+
 pub fn cancel(event: PointerEvent) { @pointers.cancel(event) }
 
 pub fn turn_wheel(event: PointerEvent) {
