@@ -50,6 +50,15 @@ pub fn Census.note(edit self, number: Size, sighting: Sighting) {
   require number < @entries.size
   claim @released() == old @released()
   claim identical(@entries[number].start, old @entries[number].start)
+
+  // The speck's evidence gains just the looks that are reported for it.
+  spec before = old @entries[number].history.swing.seen
+  claim @entries[number].history.swing.seen == match sighting {
+    :monthly(bearing) => before + [bearing]
+    :crossed(_) => []
+    else => before
+  }
+
   claim every other in 0..@entries.size {
     other == number or identical(@entries[other], (old @entries)[other])
   }

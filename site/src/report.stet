@@ -13,6 +13,7 @@ pub fn Report.of(watched: Sky, specimen: Size? = none) -> Report {
   claim result.released == watched.census.entries.size
   claim result.tallies.sum(tally => tally.count) == result.released
   claim result.tallies.map(tally => tally.class) == Class.all
+  claim every tally in result.tallies { tally.count == watched.census.count(tally.class) }
 
   Report {
     month: watched.ticks / orbit.ticks_a_month,

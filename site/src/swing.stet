@@ -95,14 +95,13 @@ pub spec fn has_turned_twice_on_one_side(seen: [Bearing]) -> Bool {
   }
 }
 
+// These two say 2, and not `least_swing`, so that lowering that can't quietly weaken the rule.
 spec fn is_low_turn(seen: [Bearing], turn: Turn) -> Bool {
-  was_watched(seen, turn)
-    and turn.at.bearing + least_swing <= min(turn.before.bearing, turn.after.bearing)
+  was_watched(seen, turn) and turn.at.bearing + 2 <= min(turn.before.bearing, turn.after.bearing)
 }
 
 spec fn is_high_turn(seen: [Bearing], turn: Turn) -> Bool {
-  was_watched(seen, turn)
-    and turn.at.bearing - least_swing >= max(turn.before.bearing, turn.after.bearing)
+  was_watched(seen, turn) and turn.at.bearing - 2 >= max(turn.before.bearing, turn.after.bearing)
 }
 
 spec fn was_watched(seen: [Bearing], turn: Turn) -> Bool {
