@@ -336,6 +336,34 @@ test "on a phone, the sky is above the controls" {
   expect not tab.overflows_horizontally(css(".panel"))
 }
 
+test "in a full sky the oldest dust goes, and its paint stays" {
+  set_time_limit(5m)
+  tab = open_empty_sky()
+  tap(tab, 135, 205)
+  run_fast(tab, 8s)
+  for _ in 0..96 { tap(tab, 300, 300) }
+  tap(tab, 465, 205)
+  watch(tab, 2s)
+  expect tab.texts(css("#released")) == ["4,704 specks released"]
+  expect is_bright(color_at(tab, 465, 205)) and not colors_near(tab, 135, 205, 6).any(is_bright)
+
+  tab.click("Atlas of harbors")
+  watch(tab, 0s)
+  expect hue_near(tab, 135, 205) == :amber
+}
+
+test "the ring can be shown at its true width, and the wheel zooms in" {
+  set_time_limit(5m)
+  tab = open_empty_sky()
+  tab.click("Widen the ring, to see its shapes")
+  wait(3s)
+  expect marks(tab)[..3] == [(300, 120), (300, 99), (300, 490)]
+
+  tab.scroll_by(css("canvas"), 0.0, -100.0)
+  wait(200ms)
+  expect marks(tab)[2].0 == 300 and marks(tab)[2].1 > 500
+}
+
 test "a browser without WebGPU is told so" {
   expect open_tab("/").is_visible("This page needs a browser that has WebGPU.")
 }
