@@ -1,99 +1,10 @@
-import test_tabs { BrowserTab, TestColor, css, open_blank_tab, open_tab, wait }
+import test_tabs { BrowserTab, css, open_tab, wait }
+import ./observing {
+  Hue, color_at, colors_near, counts, hue_near, hues_across, is_bright, marks, open_empty_sky,
+  open_sky, run_fast, tap, watch,
+}
 
 with test_tabs
-
-// The canvas is then 600 pixels square, with the planet at (300, 300) and the moon 190 from it.
-fn open_sky() -> BrowserTab {
-  tab = open_blank_tab()
-  tab.add_gpu()
-  tab.resize(944, 600)
-  tab.set_frame_rate(10)
-  tab.set_gpu_drawing(false)
-  tab.visit("/")
-  tab
-}
-
-// The sky is paused, and its view turns with the moon, which is at (300, 110).
-fn open_empty_sky() -> BrowserTab {
-  tab = open_sky()
-  for control in ["Pause", "Let the club sprinkle too", "Still moon"] { tab.click(control) }
-  wait(200ms)
-  tab
-}
-
-fn counts(tab: BrowserTab) -> List<Int> {
-  tab.texts(css(".legend .count"))
-    .map(text => text.replace(",", "").to_int() else panic("not a count"))
-}
-
-fn marks(tab: BrowserTab) -> List<(Int, Int)> {
-  left = tab.bounding_box(css("canvas")).x
-  tab.bounding_boxes(css(".mark"))
-    .map(box => ((box.x - left).to_int_clamped(), box.y.to_int_clamped()))
-}
-
-// Lets time pass, and draws only the last frames of it.
-fn watch(tab: BrowserTab, time: Duration) {
-  wait(time)
-  tab.set_gpu_drawing(true)
-  wait(200ms)
-  tab.set_gpu_drawing(false)
-}
-
-fn tap(tab: BrowserTab, x: Int, y: Int) {
-  tab.point_at(css("canvas"), F64(x), F64(y))
-  tab.pointer_down()
-  tab.pointer_up()
-}
-
-fn color_at(tab: BrowserTab, x: Int, y: Int) -> TestColor {
-  tab.color_at(css("canvas"), F64(x), F64(y))
-}
-
-// Every second pixel of a square.
-fn colors_near(tab: BrowserTab, x: Int, y: Int, reach: Int) -> List<TestColor> {
-  var colors = List<TestColor>()
-  for down in -reach..=reach by 2 {
-    for across in -reach..=reach by 2 { colors.push(color_at(tab, x + across, y + down)) }
-  }
-
-  colors
-}
-
-fn is_bright(color: TestColor) -> Bool { color.r + color.g + color.b > 250 }
-
-type Hue = dark | amber | teal | pink | blue | pale
-
-fn hue_of(color: TestColor) -> Hue {
-  (r, g, b) = (color.r, color.g, color.b)
-  if max(r, max(g, b)) < 75 { return :dark }
-  if r > g > b + 25 { return :amber }
-  if min(g, b) > r + 40 and g > b - 30 { return :teal }
-  if r > b > g + 20 { return :pink }
-  if b > max(r, g) + 35 { :blue } else { :pale }
-}
-
-// The commonest hue round a point.
-fn hue_near(tab: BrowserTab, x: Int, y: Int) -> Hue {
-  hues = colors_near(tab, x, y, 4).map(hue_of)
-  hues.max_by(hue => hues.count(other => other == hue)) else panic("there are no pixels")
-}
-
-fn hues_across(tab: BrowserTab, left: Int, right: Int, y: Int) -> List<Hue> {
-  List.filled_by(right - left, offset => hue_of(color_at(tab, left + offset, y)))
-}
-
-// Dust from these becomes tadpoles, horseshoes, borrowed dust and passers-by.
-const starts: List<(Int, Int)> = [(135, 205), (300, 502), (300, 122), (60, 540)]
-
-fn hues_at_starts(tab: BrowserTab) -> List<Hue> { starts.map(((x, y)) => hue_near(tab, x, y)) }
-
-fn run_fast(tab: BrowserTab, time: Duration) {
-  tab.click("Fast")
-  wait(time)
-  tab.click("Pause")
-  watch(tab, 2s)
-}
 
 test "the moon circles the planet, until the view turns with it" {
   set_time_limit(5m)
@@ -169,6 +80,11 @@ test "the legend counts what's released, and what becomes of it" {
   expect tab.texts(css("#month")) == ["Month 4"]
 }
 
+// Dust from these becomes tadpoles, horseshoes, borrowed dust and passers-by.
+const starts: List<(Int, Int)> = [(135, 205), (300, 502), (300, 122), (60, 540)]
+
+fn hues_at_starts(tab: BrowserTab) -> List<Hue> { starts.map(((x, y)) => hue_near(tab, x, y)) }
+
 test "each starting point is painted in the color of what its dust became" {
   set_time_limit(5m)
   tab = open_empty_sky()
@@ -191,7 +107,7 @@ test "a path that rings the planet against the stars becomes a tadpole in the tu
   tab.click("Still stars")
   run_fast(tab, 8s)
 
-  // After 24 whole months the moon is at the top again, and the dust is far from this point.
+  // After 24 whole months the dust is back at the upper left, so only its path can be here.
   expect hues_across(tab, 470, 510, 300).has(:amber)
 
   tab.click("Still moon")
@@ -362,6 +278,13 @@ test "the ring can be shown at its true width, and the wheel zooms in" {
   tab.scroll_by(css("canvas"), 0.0, -100.0)
   wait(200ms)
   expect marks(tab)[2].0 == 300 and marks(tab)[2].1 > 500
+}
+
+test "someone who wants less motion starts slowly, with the moon held still" {
+  tab = open_tab("/")
+  tab.set_reduced_motion(true)
+  tab.reload()
+  expect tab.texts(css("[aria-pressed=true]")) == ["Still moon", "Dust and paths", "Slow"]
 }
 
 test "a browser without WebGPU is told so" {

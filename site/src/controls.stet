@@ -42,7 +42,7 @@ table caption_of(subject: Subject, outlook: Outlook) -> Str {
   :atlas | _        => "Each tile is where a speck started, in the color of what it became."
   :dust  | :stars   => "Against the stars, everything circles the planet, and the paths are a tangle."
   :dust  | :turning => "The view turns once a month, holding the moon still. These are the very same paths."
-  :dust  | :close   => "Dust slips in and out through the gates at L1 and L2. Drop some just inside them."
+  :dust  | :close   => "Dust slips in and out through the gates at L1 and L2. Drop some beside the moon."
 }
 
 pub view ViewControls() {

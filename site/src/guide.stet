@@ -47,5 +47,5 @@ pub table meaning_of(class: Class) -> Str {
   :borrowed  => "The moon took these from the planet for at least one whole loop."
   :passing   => "These have gone past the moon, and not been turned back or kept."
   :lost      => "These hit the moon or the planet, or escaped, and were never borrowed."
-  :undecided => "These haven't yet turned twice or passed the moon. It can take 60 months."
+  :undecided => "These haven't yet turned twice or passed the moon. That can take years."
 }

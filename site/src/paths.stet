@@ -3,8 +3,8 @@
 import gpu
 import graphics { Texture }
 import shading { Vec2, floor, modulo, rgba }
-import ./sky { Sky, capacity }
 import ./orbit
+import ./sky { Sky, capacity }
 
 const rows = 512
 

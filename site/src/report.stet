@@ -1,7 +1,7 @@
 // What the page says in words and figures about the world.
 import ./history { Class }
-import ./sky { Sky }
 import ./orbit
+import ./sky { Sky }
 import ./story
 
 pub data Tally { key class: Class, count: Int }

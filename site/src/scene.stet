@@ -3,6 +3,7 @@ import browser
 import graphics { Frame, RenderPass, Sampler }
 import shading { Rgb, Vec2, direction, exp, smoothstep, transparent, vec2 }
 import ./atlas { Atlas }
+import ./blur
 import ./bodies
 import ./dust
 import ./lens { Lens }
@@ -12,7 +13,6 @@ import ./sky { Sky }
 import ./stars
 import ./strands { Instant, Projector }
 import ./world { World }
-import ./blur
 
 // This is the page's background in style.css, so the canvas has no visible edge.
 const night = shading.srgb(0x070914)

@@ -40,3 +40,10 @@ test "the pointer finds the place that's drawn under it" (
   (seen, point) = (eye.lens(moon, vec2(800, 600)), vec2(F32(x) * 3, F32(y) * 2))
   expect is_near(seen.project(seen.place_under(point)), point)
 }
+
+test "the stars stand still, until the view turns and they go round backward once a month" {
+  (outlook, turns) = each((Outlook.stars, 0.0), (:turning, 0.75))
+  var eye = Viewpoint()
+  eye.run(outlook, 1, 1.25)
+  expect (direction(F32(eye.star_angle)) - direction(F32(turns * tau))).length() < 0.001
+}
