@@ -116,6 +116,23 @@ test "a path that rings the planet against the stars becomes a tadpole in the tu
   expect hues_across(tab, 115, 155, 205).has(:amber)
 }
 
+test "new dust is drawn where it has flown to, with its path behind it" {
+  set_time_limit(5m)
+  tab = open_empty_sky()
+  tab.click("Still stars")
+  wait(1s)
+  tap(tab, 300, 490)
+  tab.click("Steady")
+  wait(500ms)
+  tab.click("Pause")
+  watch(tab, 2s)
+
+  // In a quarter of a month it has gone from the bottom to the right, and is drawn a tick short.
+  expect is_bright(color_at(tab, 490, 312))
+  expect hues_across(tab, 415, 455, 435).has(:pale)
+  expect not hues_across(tab, 415, 455, 165).has(:pale)
+}
+
 test "close up, dust is seen to loop round the moon" {
   set_time_limit(5m)
   tab = open_empty_sky()
@@ -124,6 +141,9 @@ test "close up, dust is seen to loop round the moon" {
   expect is_bright(color_at(tab, 300, 300)) and not hues_across(tab, 340, 390, 300).has(:pink)
 
   tap(tab, 240, 300)
+  watch(tab, 0s)
+  expect hue_near(tab, 240, 300) == :pale
+
   run_fast(tab, 500ms)
   expect counts(tab) == [0, 0, 48, 0, 0, 0] and hues_across(tab, 340, 390, 300).has(:pink)
 }
@@ -255,9 +275,16 @@ test "on a phone, the sky is above the controls" {
 test "in a full sky the oldest dust goes, and its paint stays" {
   set_time_limit(5m)
   tab = open_empty_sky()
+  for _ in 0..5 { tap(tab, 300, 300) }
   tap(tab, 135, 205)
   run_fast(tab, 8s)
-  for _ in 0..96 { tap(tab, 300, 300) }
+
+  // Older specks go first, and the tadpoles keep their own paths and color.
+  for _ in 0..82 { tap(tab, 300, 300) }
+  watch(tab, 2s)
+  expect hues_across(tab, 125, 145, 205).has(:amber)
+
+  for _ in 0..9 { tap(tab, 300, 300) }
   tap(tab, 465, 205)
   watch(tab, 2s)
   expect tab.texts(css("#released")) == ["4,704 specks released"]
