@@ -281,8 +281,9 @@ test "in a full sky the oldest dust goes, and its paint stays" {
 
   // Older specks go first, and the tadpoles keep their own paths and color.
   for _ in 0..82 { tap(tab, 300, 300) }
-  watch(tab, 2s)
+  run_fast(tab, 300ms)
   expect hues_across(tab, 125, 145, 205).has(:amber)
+  expect not hues_across(tab, 170, 290, 250).has(:amber)
 
   for _ in 0..9 { tap(tab, 300, 300) }
   tap(tab, 465, 205)
