@@ -32,6 +32,22 @@ test fate {
   60.0, 0.63, 90   => :passing
 }
 
+// Each of these passes close to the moon, which magnifies the least change to a path.
+test "flights end just where they always have" {
+  (moon, x, y, speed_x, speed_y, last_tick, last_x) = each(
+    (Moon.light, 1.047, 0.073, 0.005, -0.074, 288, -0.3161622280702612),
+    (Moon.medium, 1.07, 0.15, 0.016, -0.117, 288, -0.8890017294467962),
+    (Moon.medium, 0.896, -0.158, 0.024, 0.136, 51, 1.0044973859473156),
+    (Moon.heavy, 0.575, -0.482, 0.26, 0.31, 288, -0.8561396376917229),
+    (Moon.heavy, 0.98, 0.0, 0.0, -0.8, 288, 1.008386401751626),
+  )
+
+  var sky = Sky(moon)
+  sky.release(Motion { at: vec2(x, y), velocity: vec2(speed_x, speed_y) }, :hand)
+  sky.run(3)
+  expect sky.specks[0].last_tick == last_tick and sky.specks[0].motion.at.x == last_x
+}
+
 test "a horseshoe's turns are at the monthly looks that found it nearest to the moon" {
   var sky = Sky(:medium), bearings = List<Bearing>()
   sky.set_down(180.0, 1.015)
