@@ -32,6 +32,23 @@ test fate {
   60.0, 0.63, 90   => :passing
 }
 
+fn class_after_a_month(moon: Moon, degrees: F64, radius: F64) -> Class {
+  var sky = Sky(moon)
+  sky.set_down(degrees, radius)
+  sky.run(1)
+  sky.census.class_of(0)
+}
+
+// The comments say how far from the planet each speck crosses the line through the moon.
+test class_after_a_month {
+  :medium, 8.0, 1.08   => :borrowed  // 1.043, 0.997 and 1.050
+  :medium, -10.0, 0.91 => :borrowed  // 0.932, 1.004 and 0.985, and later it hits the moon
+  :light, 4.0, 1.05    => :borrowed  // 1.031, 0.998 and 1.030
+  :heavy, -40.0, 0.75  => :borrowed  // 0.837, 1.009 and 0.911
+  :medium, 8.0, 1.07   => :lost      // 1.004, and then it hits the moon
+  :medium, 8.0, 1.04   => :passing   // 0.947 and 0.865
+}
+
 // Each of these passes close to the moon, which magnifies the least change to a path.
 test "flights end just where they always have" {
   (moon, x, y, speed_x, speed_y, last_tick, last_x) = each(
