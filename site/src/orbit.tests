@@ -11,6 +11,28 @@ fn after(moon: Moon, start: Motion, ticks: Int) -> Motion? {
   motion
 }
 
+// Every place that the dust visits, at 32 to each step of its flight, until it's lost.
+pub fn fine_path(moon: Moon, start: Motion, ticks: Int) -> List<Point> {
+  var motion = start, path: List<Point> = [start.at]
+  for _ in 0..ticks {
+    var time_left = tick_length
+    while time_left > 0.0 and not moon.is_lost(motion.at) {
+      time = min(time_left, safe_step(moon.mass, motion))
+      end = runge_kutta(moon.mass, motion, time)
+      for part in 1..=32 {
+        at = runge_kutta(moon.mass, motion, time * F64(part) / 32.0).at
+        path.push(at)
+        if moon.is_lost(end.at) and moon.is_lost(at) { return path }
+      }
+
+      motion = end
+      time_left -= time
+    }
+  }
+
+  path
+}
+
 test "Jacobi's constant holds for ten months" (moon: Moon, across: u8, along: u8) {
   start = moon.circular_orbit(vec2(0.8 + F64(across) / 640.0, F64(along) / 640.0))
   var motion = start

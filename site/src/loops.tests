@@ -1,0 +1,49 @@
+// Checks which specks are called borrowed against a slow, plain reading of their whole paths.
+import math { tau }
+import random { Rng }
+import vectors { vec2 }
+import ./history { Class }
+import ./orbit { Moon, Motion, Point, fine_path, moon_at, ticks_a_month }
+import ./sky { Sky }
+
+fn neighborhood_of(moon: Moon) -> F64 { 2.5 * (moon.mass / 3.0).cbrt() }
+
+// The path is spelled with "i" for a crossing inside the moon's orbit, "o" for one outside it, and
+// a space wherever it's out of the neighborhood.
+fn has_whole_loop(moon: Moon, path: [Point]) -> Bool {
+  near = neighborhood_of(moon)
+  var spelled = ""
+  for index in 1..path.size {
+    (from, to) = (path[index - 1], path[index])
+    if (to - moon_at).length() >= near {
+      spelled.add(" ")
+    } else if from.y * to.y < 0.0 {
+      spelled.add(if to.x < 1.0 { "i" } else { "o" })
+    }
+  }
+
+  spelled.contains("ioi") or spelled.contains("oio")
+}
+
+fn class_after(moon: Moon, start: Motion, ticks: Int) -> Class {
+  var watched = Sky(moon)
+  watched.release(start, :hand)
+  for _ in 0..ticks { watched.tick() }
+  watched.census.class_of(0)
+}
+
+fn within(radius: F64, edit rng: Rng) -> Point {
+  angle = rng.float() * tau
+  vec2(angle.cos(), angle.sin()) * (radius * rng.float())
+}
+
+// A month is too short for any of these to become a horseshoe or a tadpole.
+test "dust is borrowed if it has flown a whole loop, and not otherwise" (moon: Moon, seed: u32) {
+  var rng = random.new(seed)
+  for hardest_push in [0.0, 0.0, 0.0, 0.05, 0.1, 0.2, 0.5] {
+    circling = moon.circular_orbit(moon_at + within(1.5 * neighborhood_of(moon), edit rng))
+    start = Motion { ..circling, velocity: circling.velocity + within(hardest_push, edit rng) }
+    is_borrowed = class_after(moon, start, ticks_a_month) == :borrowed
+    expect is_borrowed == has_whole_loop(moon, fine_path(moon, start, ticks_a_month))
+  }
+}
