@@ -27,6 +27,9 @@ pub const tick_length = tau / F64(ticks_a_month)
 pub data Motion { at: Point, velocity: Point }
 pub Motion is vector
 
+// A stretch of a flight that's nearly straight. Close to the moon, a tick has dozens.
+pub data Step { from: Motion, to: Motion }
+
 // The moon's Hill radius, inside which it can hold dust against the planet's tide.
 pub fn Moon.reach(self) -> F64 { (@mass / 3.0).cbrt() }
 
@@ -68,13 +71,16 @@ pub fn Moon.is_lost(self, at: Point) -> Bool {
   not is_near_planet or (at - moon_at).length() <= @radius
 }
 
-// The motion one tick later, or none if the dust is lost on the way.
-pub fn Moon.fly(self, start: Motion) -> Motion? {
+// The motion one tick later, or none if the dust is lost on the way. `on_step` is shown each step,
+// including one that ends in the loss.
+pub fn Moon.fly(self, start: Motion, on_step: fn(Step)) -> Motion? {
   var motion = start, time_left = tick_length
   while not @is_lost(motion.at) {
     if time_left <= 0.0 { return motion }
     time = min(time_left, safe_step(@mass, motion))
-    motion = runge_kutta(@mass, motion, time)
+    step = Step { from: motion, to: runge_kutta(@mass, motion, time) }
+    on_step(step)
+    motion = step.to
     time_left -= time
   }
 

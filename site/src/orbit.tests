@@ -7,7 +7,10 @@ fn jacobi(moon: Moon, motion: Motion) -> F64 {
 
 fn after(moon: Moon, start: Motion, ticks: Int) -> Motion? {
   var motion = start
-  for _ in 0..ticks { motion = try moon.fly(motion) }
+  for _ in 0..ticks {
+    motion = try moon.fly(motion, _ => {})
+  }
+
   motion
 }
 
@@ -37,7 +40,7 @@ test "Jacobi's constant holds for ten months" (moon: Moon, across: u8, along: u8
   start = moon.circular_orbit(vec2(0.8 + F64(across) / 640.0, F64(along) / 640.0))
   var motion = start
   for _ in 0..10 * ticks_a_month {
-    motion = moon.fly(motion) else return
+    motion = moon.fly(motion, _ => {}) else return
     expect jacobi(moon, motion).is_near(jacobi(moon, start), 0.002)
   }
 }
@@ -63,13 +66,14 @@ test "dust that circles twice a month gains a quarter turn on the moon in a quar
 }
 
 test "fast dust can't jump over the smallest moon" {
-  expect Moon.light.fly(Motion { at: vec2(1.0, -0.02), velocity: vec2(0.0, 2.0) }) is none
-  expect Moon.light.fly(Motion { at: vec2(1.01, -0.02), velocity: vec2(0.0, 2.0) }) is not none
+  expect Moon.light.fly(Motion { at: vec2(1.0, -0.02), velocity: vec2(0.0, 2.0) }, _ => {}) is none
+  expect Moon.light.fly(Motion { at: vec2(1.01, -0.02), velocity: vec2(0.0, 2.0) }, _ => {})
+    is not none
 }
 
 test "dust is lost in the planet, in the moon, and far away" {
   at: Point = vec2(each(0.0, 0.1, 1.0, 6.0, F64.nan()), 0.0)
-  expect Moon.medium.fly(Moon.medium.circular_orbit(at)) is none
+  expect Moon.medium.fly(Moon.medium.circular_orbit(at), _ => {}) is none
 }
 
 test "the pulls cancel at each Lagrange point" (moon: Moon) {

@@ -2,7 +2,7 @@
 // here knows how the sky is shown.
 import ./census { Census }
 import ./history { Crossing }
-import ./orbit { Moon, Motion, Point, moon_at, ticks_a_month }
+import ./orbit { Moon, Motion, Point, Step, moon_at, ticks_a_month }
 import ./swing { Bearing }
 
 // With this many being watched, a new speck ends the watch of the oldest, which keeps its class.
@@ -56,21 +56,23 @@ pub fn Sky.tick(edit self) {
 
 // Moves the speck on by a tick. `near` is the radius of the moon's neighborhood.
 fn Speck.fly(edit self, moon: Moon, near: F64, edit record: Census) {
-  from = @motion.at
-  moved = moon.fly(@motion) else return record.note(@number, :lost)
+  flown = moon.fly(@motion, step => @watch(step, near, edit record))
+  moved = flown else return record.note(@number, :lost)
   @motion = moved
   @last_tick += 1
 
-  if crossing_of(from, moved.at, near) is some(crossing) {
-    record.note(@number, :crossed(crossing))
-  }
-
-  if (from - moon_at).length() < near <= (moved.at - moon_at).length() {
-    record.note(@number, :left_moon)
-  }
-
   if (@last_tick - @first_tick) % ticks_a_month == 0 {
     record.note(@number, :monthly(bearing_of(moved.at)))
+  }
+}
+
+// Every step is watched, since dust can go right round the moon within a tick.
+fn Speck.watch(self, step: Step, near: F64, edit record: Census) {
+  (from, to) = (step.from.at, step.to.at)
+  if crossing_of(from, to, near) is some(crossing) { record.note(@number, :crossed(crossing)) }
+
+  if (from - moon_at).length() < near <= (to - moon_at).length() {
+    record.note(@number, :left_moon)
   }
 }
 
