@@ -47,3 +47,15 @@ test "dust is borrowed if it has flown a whole loop, and not otherwise" (moon: M
     expect is_borrowed == has_whole_loop(moon, fine_path(moon, start, ticks_a_month))
   }
 }
+
+// The club sets both of these down.
+test "a loop can end in a dip over the line that's shorter than a step" {
+  (moon, x, y) = each((Moon.medium, 1.031469, -0.00835), (Moon.heavy, 1.054294, 0.08205))
+  expect class_after(moon, moon.circular_orbit(vec2(x, y)), ticks_a_month) == :borrowed
+}
+
+// It crosses at 1.009, 0.998 and 1.0922, and the neighborhood ends at 1.0921.
+test "a third crossing just outside the neighborhood doesn't make a loop" {
+  flicked = Motion { at: vec2(1.02, 0.01), velocity: vec2(-0.075, -0.1) }
+  expect class_after(:light, flicked, ticks_a_month) == :passing
+}
