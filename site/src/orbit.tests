@@ -36,6 +36,11 @@ pub fn fine_path(moon: Moon, start: Motion, ticks: Int) -> List<Point> {
   path
 }
 
+// The motion from which dust comes to `moment` in about this share of a step.
+pub fn shortly_before(moon: Moon, moment: Motion, share: F64) -> Motion {
+  runge_kutta(moon.mass, moment, -share * min(tick_length, safe_step(moon.mass, moment)))
+}
+
 test "Jacobi's constant holds for ten months" (moon: Moon, across: u8, along: u8) {
   start = moon.circular_orbit(vec2(0.8 + F64(across) / 640.0, F64(along) / 640.0))
   var motion = start

@@ -49,6 +49,41 @@ test class_after_a_month {
   :medium, 8.0, 1.04   => :passing   // 0.947 and 0.865
 }
 
+type CloseCall = dipping | peeking_out | leaving | arriving | clipping | crashing
+
+// Each speck is a hair from making a loop or missing it, at some point in the middle of a step.
+// It's credited with the loop's other crossings, which come `before` that or `after` it.
+test "a close call goes the way that the speck flew" (moon: Moon, timing: u8) {
+  call = each(CloseCall.dipping, :peeking_out, :leaving, :arriving, :clipping, :crashing)
+  (is_beyond, is_inside) = (each(false, true), each(false, true))
+  (side, same, other) = if is_beyond {
+    (1.0, Crossing.beyond, Crossing.between)
+  } else {
+    (-1.0, Crossing.between, Crossing.beyond)
+  }
+
+  hair = if is_inside { -0.00001 } else { 0.00001 }
+  (at, velocity, before, after): (Point, Point, List<Crossing>, List<Crossing>) = match call {
+    :dipping => (vec2(0.5, hair), vec2(-1.0, 0.0), [same, other], [])
+    :peeking_out => (vec2(0.0, 1.0 + hair), vec2(1.0, 0.0), [same, other], [same])
+    :leaving => (vec2(1.0 + hair, 0.0), vec2(1.0, 1.0), [same, other], [])
+    :arriving => (vec2(1.0 + hair, 0.0), vec2(-1.0, 1.0), [], [other, same])
+    :clipping => (vec2(1.0 + hair, 0.0), vec2(0.0, 1.0), [], [other, same])
+    :crashing => (vec2(1.0 + hair, 0.0), vec2(-200.0, 200.0), [same, other], [])
+  }
+
+  scale = side * if call == :crashing { moon.radius } else { 2.5 * moon.reach() }
+  moment = Motion { at: moon_at + at * scale, velocity: velocity * scale }
+  var sky = Sky(moon)
+  sky.release(orbit.shortly_before(moon, moment, 0.2 + F64(timing) / 425.0), :hand)
+  for crossing in before { sky.census.note(0, :crossed(crossing)) }
+  sky.tick()
+  for crossing in after { sky.census.note(0, :crossed(crossing)) }
+
+  // Dust that only clips the neighborhood has left it before its next crossing.
+  expect (sky.census.class_of(0) == :borrowed) == (is_inside and call != :clipping)
+}
+
 // Each of these passes close to the moon, which magnifies the least change to a path.
 test "flights end just where they always have" {
   (moon, x, y, speed_x, speed_y, last_tick, last_x) = each(
