@@ -28,7 +28,7 @@ pub data Motion { at: Point, velocity: Point }
 pub Motion is vector
 
 // A stretch of a flight that's nearly straight. Close to the moon, a tick has dozens.
-pub data Step { from: Motion, to: Motion }
+pub data Step { from: Motion, to: Motion, time: F64 }
 
 // The moon's Hill radius, inside which it can hold dust against the planet's tide.
 pub fn Moon.reach(self) -> F64 { (@mass / 3.0).cbrt() }
@@ -78,13 +78,20 @@ pub fn Moon.fly(self, start: Motion, on_step: fn(Step)) -> Motion? {
   while not @is_lost(motion.at) {
     if time_left <= 0.0 { return motion }
     time = min(time_left, safe_step(@mass, motion))
-    step = Step { from: motion, to: runge_kutta(@mass, motion, time) }
+    step = Step { from: motion, to: runge_kutta(@mass, motion, time), time }
     on_step(step)
     motion = step.to
     time_left -= time
   }
 
   none
+}
+
+// Splits a step for a closer look. Its ends stay where they are.
+pub fn Moon.halves(self, step: Step) -> (Step, Step) {
+  time = step.time / 2.0
+  middle = runge_kutta(@mass, step.from, time)
+  (Step { from: step.from, to: middle, time }, Step { from: middle, to: step.to, time })
 }
 
 // Steps shorten near a body, so that dust neither swings far round it nor jumps over it in one.

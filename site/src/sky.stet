@@ -11,6 +11,9 @@ pub const capacity = 4096
 // A loop counts as being round the moon if it stays within this many times the moon's reach.
 const neighborhood = 2.5
 
+// A close call is looked into until the step is this short.
+const instant = 1e-9
+
 // Who released a speck: a person, or the survey that runs by itself.
 pub type Source = hand | survey
 
@@ -56,7 +59,7 @@ pub fn Sky.tick(edit self) {
 
 // Moves the speck on by a tick. `near` is the radius of the moon's neighborhood.
 fn Speck.fly(edit self, moon: Moon, near: F64, edit record: Census) {
-  flown = moon.fly(@motion, step => @watch(step, near, edit record))
+  flown = moon.fly(@motion, step => @watch(step, moon, near, edit record))
   moved = flown else return record.note(@number, :lost)
   @motion = moved
   @last_tick += 1
@@ -67,20 +70,47 @@ fn Speck.fly(edit self, moon: Moon, near: F64, edit record: Census) {
 }
 
 // Every step is watched, since dust can go right round the moon within a tick.
-fn Speck.watch(self, step: Step, near: F64, edit record: Census) {
+fn Speck.watch(self, step: Step, moon: Moon, near: F64, edit record: Census) {
+  if is_close_call(step, moon, near) and step.time > instant {
+    (first, second) = moon.halves(step)
+    @watch(first, moon, near, edit record)
+    if not moon.is_lost(first.to.at) { @watch(second, moon, near, edit record) }
+    return
+  }
+
   (from, to) = (step.from.at, step.to.at)
   if crossing_of(from, to, near) is some(crossing) { record.note(@number, :crossed(crossing)) }
-
-  if (from - moon_at).length() < near <= (to - moon_at).length() {
-    record.note(@number, :left_moon)
-  }
+  if is_within(from, near) and not is_within(to, near) { record.note(@number, :left_moon) }
 }
 
+// Whether a step's ends might not tell what happened in it. The speck may have gone over the line
+// or the neighborhood's edge and come back, or crossed the line about as it came, left or was lost.
+fn is_close_call(step: Step, moon: Moon, near: F64) -> Bool {
+  (from, to) = (step.from, step.to)
+  (was_near, is_near) = (is_within(from.at, near), is_within(to.at, near))
+  if crosses_line(from.at, to.at) and (was_near != is_near or moon.is_lost(to.at)) { return true }
+  if may_graze(from.at.y.abs(), from.velocity.y, to.velocity.y, step.time) { return true }
+  if not was_near { return false }
+  may_graze(near - (from.at - moon_at).length(), outward_speed(from), outward_speed(to), step.time)
+}
+
+// Whether something that has these speeds at the ends of a step may cover `gap` and turn back.
+fn may_graze(gap: F64, first_speed: F64, last_speed: F64, time: F64) -> Bool {
+  first_speed * last_speed < 0.0 and gap < (first_speed - last_speed).abs() * time
+}
+
+fn outward_speed(motion: Motion) -> F64 {
+  offset = motion.at - moon_at
+  motion.velocity.dot(offset) / offset.length()
+}
+
+fn is_within(at: Point, near: F64) -> Bool { (at - moon_at).length_squared() < near * near }
+
+fn crosses_line(from: Point, to: Point) -> Bool { (from.y < 0.0) != (to.y < 0.0) }
+
 fn crossing_of(from: Point, to: Point, near: F64) -> Crossing? {
-  if (from.y < 0.0) == (to.y < 0.0) { return none }
-  x = from.mix(to, from.y / (from.y - to.y)).x
-  if x < 0.0 { return none }
-  if (x - moon_at.x).abs() >= near { :wide } else if x < moon_at.x { :between } else { :beyond }
+  if not crosses_line(from, to) or to.x < 0.0 { return none }
+  if not is_within(to, near) { :wide } else if to.x < moon_at.x { :between } else { :beyond }
 }
 
 fn bearing_of(at: Point) -> Bearing {

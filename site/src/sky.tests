@@ -55,21 +55,21 @@ type CloseCall = dipping | peeking_out | leaving | arriving | clipping | crashin
 // It's credited with the loop's other crossings, which come `before` that or `after` it.
 test "a close call goes the way that the speck flew" (moon: Moon, timing: u8) {
   call = each(CloseCall.dipping, :peeking_out, :leaving, :arriving, :clipping, :crashing)
-  (is_beyond, is_inside) = (each(false, true), each(false, true))
+  (is_beyond, makes_it) = (each(false, true), each(false, true))
   (side, same, other) = if is_beyond {
     (1.0, Crossing.beyond, Crossing.between)
   } else {
     (-1.0, Crossing.between, Crossing.beyond)
   }
 
-  hair = if is_inside { -0.00001 } else { 0.00001 }
+  hair = if makes_it { -0.00001 } else { 0.00001 }
   (at, velocity, before, after): (Point, Point, List<Crossing>, List<Crossing>) = match call {
     :dipping => (vec2(0.5, hair), vec2(-1.0, 0.0), [same, other], [])
     :peeking_out => (vec2(0.0, 1.0 + hair), vec2(1.0, 0.0), [same, other], [same])
     :leaving => (vec2(1.0 + hair, 0.0), vec2(1.0, 1.0), [same, other], [])
     :arriving => (vec2(1.0 + hair, 0.0), vec2(-1.0, 1.0), [], [other, same])
     :clipping => (vec2(1.0 + hair, 0.0), vec2(0.0, 1.0), [], [other, same])
-    :crashing => (vec2(1.0 + hair, 0.0), vec2(-200.0, 200.0), [same, other], [])
+    :crashing => (vec2(1.0 - hair, 0.0), vec2(-200.0, 200.0), [same, other], [])
   }
 
   scale = side * if call == :crashing { moon.radius } else { 2.5 * moon.reach() }
@@ -81,7 +81,7 @@ test "a close call goes the way that the speck flew" (moon: Moon, timing: u8) {
   for crossing in after { sky.census.note(0, :crossed(crossing)) }
 
   // Dust that only clips the neighborhood has left it before its next crossing.
-  expect (sky.census.class_of(0) == :borrowed) == (is_inside and call != :clipping)
+  expect (sky.census.class_of(0) == :borrowed) == (makes_it and call != :clipping)
 }
 
 // Each of these passes close to the moon, which magnifies the least change to a path.
