@@ -59,3 +59,8 @@ test "a third crossing just outside the neighborhood doesn't make a loop" {
   flicked = Motion { at: vec2(1.02, 0.01), velocity: vec2(-0.075, -0.1) }
   expect class_after(:light, flicked, ticks_a_month) == :passing
 }
+
+// It crosses at 1.050 and 0.889, and then hits the moon.
+test "being set down on the line isn't one of a loop's crossings" {
+  expect class_after(:heavy, Moon.heavy.circular_orbit(vec2(0.91, 0.0)), ticks_a_month) == :lost
+}
