@@ -39,9 +39,11 @@ fn within(radius: F64, edit rng: Rng) -> Point {
 
 // A month is too short for any of these to become a horseshoe or a tadpole.
 test "dust is borrowed if it has flown a whole loop, and not otherwise" (moon: Moon, seed: u32) {
+  starts_on_line = each(false, true)
   var rng = random.new(seed)
   for hardest_push in [0.0, 0.0, 0.0, 0.05, 0.1, 0.2, 0.5] {
-    circling = moon.circular_orbit(moon_at + within(1.5 * neighborhood_of(moon), edit rng))
+    at = moon_at + within(1.5 * neighborhood_of(moon), edit rng)
+    circling = moon.circular_orbit(if starts_on_line { vec2(at.x, 0.0) } else { at })
     start = Motion { ..circling, velocity: circling.velocity + within(hardest_push, edit rng) }
     is_borrowed = class_after(moon, start, ticks_a_month) == :borrowed
     expect is_borrowed == has_whole_loop(moon, fine_path(moon, start, ticks_a_month))
