@@ -110,7 +110,10 @@ fn crosses_line(from: Point, to: Point) -> Bool { (from.y < 0.0) != (to.y < 0.0)
 
 fn crossing_of(from: Point, to: Point, near: F64) -> Crossing? {
   if not crosses_line(from, to) or to.x < 0.0 { return none }
-  if not is_within(to, near) { :wide } else if to.x < moon_at.x { :between } else { :beyond }
+
+  // Dust that's set down on the line may go past the moon from there, but that's no part of a loop.
+  if from.y == 0.0 or not is_within(to, near) { return :wide }
+  if to.x < moon_at.x { :between } else { :beyond }
 }
 
 fn bearing_of(at: Point) -> Bearing {
