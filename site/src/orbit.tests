@@ -14,7 +14,7 @@ fn after(moon: Moon, start: Motion, ticks: Int) -> Motion? {
   motion
 }
 
-// Every place that the dust visits, at 32 to each step of its flight, until it's lost.
+// The places that the dust visits, many to each step of its flight, until it's lost.
 pub fn fine_path(moon: Moon, start: Motion, ticks: Int) -> List<Point> {
   var motion = start, path: List<Point> = [start.at]
   for _ in 0..ticks {
@@ -22,8 +22,9 @@ pub fn fine_path(moon: Moon, start: Motion, ticks: Int) -> List<Point> {
     while time_left > 0.0 and not moon.is_lost(motion.at) {
       time = min(time_left, safe_step(moon.mass, motion))
       end = runge_kutta(moon.mass, motion, time)
-      for part in 1..=32 {
-        at = runge_kutta(moon.mass, motion, time * F64(part) / 32.0).at
+      parts = if moon.is_lost(end.at) { 1024 } else { 32 }
+      for part in 1..=parts {
+        at = runge_kutta(moon.mass, motion, time * F64(part) / F64(parts)).at
         path.push(at)
         if moon.is_lost(end.at) and moon.is_lost(at) { return path }
       }
