@@ -148,6 +148,18 @@ test "close up, dust is seen to loop round the moon" {
   expect counts(tab) == [0, 0, 48, 0, 0, 0] and hues_across(tab, 340, 390, 300).has(:pink)
 }
 
+test "dust from the ring that loops quickly round the moon is counted and painted as borrowed" {
+  set_time_limit(5m)
+  tab = open_empty_sky()
+  tab.click("Atlas of harbors")
+
+  // This is 8° ahead of the moon, and a little outside its orbit.
+  for _ in 0..3 { tap(tab, 267, 64) }
+  run_fast(tab, 400ms)
+  expect counts(tab) == [0, 0, 46, 25, 71, 2]
+  expect hues_across(tab, 274, 280, 64).all(hue => hue == :pink)
+}
+
 test "the spotlight follows one speck of a class, and tells what it did" {
   set_time_limit(5m)
   tab = open_empty_sky()
