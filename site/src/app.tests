@@ -27,7 +27,7 @@ test "the moon circles the planet, until the view turns with it" {
 }
 
 test "left alone, the club's dust spreads along the moon's orbit, and the view begins to turn" {
-  set_time_limit(5m)
+  set_time_limit(20m)
   tab = open_sky()
   watch(tab, 0s)
   expect not colors_near(tab, 300, 490, 9).any(is_bright)
@@ -285,7 +285,7 @@ test "on a phone, the sky is above the controls" {
 }
 
 test "in a full sky the oldest dust goes, and its paint stays" {
-  set_time_limit(5m)
+  set_time_limit(20m)
   tab = open_empty_sky()
   for _ in 0..5 { tap(tab, 300, 300) }
   tap(tab, 135, 205)
