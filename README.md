@@ -26,13 +26,20 @@ A speck has the first of these that fits, so its class can change as it flies.
 
 A speck's bearing from the moon is read once a month, in whole degrees. A *turn* is at least 2° one way and then 2° back. Turns stop counting when a speck passes the moon or is lost.
 
+A speck has made a *whole loop* when its flight crosses the line from the planet through the moon three times running, on alternate sides of the moon, without leaving the moon's neighborhood. The loop counts however close or quick it is, for flicked dust too, and even if the speck hits the moon an instant after the third crossing. Two crossings aren't a loop, and being set down on the line isn't one of the three.
+
+The *neighborhood* reaches 2.5 Hill radii from the moon's center. With the moon at 1 from the planet, that's 0.092 for the light moon, 0.138 for the middling one and 0.399 for the heavy one.
+
 ## What's proved
 - **Every speck has exactly one class, and the counts add up to all released.** Each count is the number of specks whose history gives that class, and the figures that the legend is handed are those counts. A release adds one speck, and time never adds or removes one. (census.stet, report.stet, sky.stet)
 - **A horseshoe has been seen to turn on each side of the moon.** Both turns are among the bearings reported for that speck since it was last reported to pass the moon. A tadpole likewise has two on one side. A speck that has just passed the moon, or has ever been lost, is neither. (swing.stet, history.stet, census.stet)
+- **A speck whose reported crossings make a whole loop is borrowed, unless it's now a horseshoe or a tadpole. No other speck is.** That holds after it's lost, too. Finding the crossings in its flight, and the times that it leaves the neighborhood, is only tested. (history.stet, census.stet)
 - **Moving the view leaves the dust alone.** The step that changes the view leaves every speck's place, speed and history, and the sky's clock, just as they were. (world.stet)
 
 ## What's only tested
-- That the bearings and passes which are reported match the flight, and that real tadpoles, horseshoes and loops do earn their labels.
+- That the bearings and passes which are reported match the flight, and that real tadpoles and horseshoes do earn their labels.
+- That a speck is borrowed just when it has really flown a loop. Gentle and flicked dust round each moon is checked against a slow reading of its whole path, and other specks are aimed a hair from making a loop or missing it.
+- That watching for loops changes no path. Five flights are pinned to the last bit.
 - That dust flies the same paths whatever the view and the frame rate. The code that moves it is never given the view.
 - The motion itself: Jacobi's constant holds, the Lagrange points balance, and a small tadpole sways in the time that theory gives.
 - The picture and the page's text. Tests open it on a software GPU, and look for the bodies, dust, paths, tiles and labels. The stars, the glows and the flare of a lost speck have only been looked at. It hasn't been run on a real GPU.
