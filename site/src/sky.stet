@@ -87,11 +87,14 @@ fn Speck.watch(self, step: Step, moon: Moon, near: F64, edit record: Census) {
 // or the neighborhood's edge and come back, or crossed the line about as it came, left or was lost.
 fn is_close_call(step: Step, moon: Moon, near: F64) -> Bool {
   (from, to) = (step.from, step.to)
-  (was_near, is_near) = (is_within(from.at, near), is_within(to.at, near))
-  if crosses_line(from.at, to.at) and (was_near != is_near or moon.is_lost(to.at)) { return true }
+  was_near = is_within(from.at, near)
+  if crosses_line(from.at, to.at) {
+    if was_near != is_within(to.at, near) or moon.is_lost(to.at) { return true }
+  }
+
   if may_graze(from.at.y.abs(), from.velocity.y, to.velocity.y, step.time) { return true }
   if not was_near { return false }
-  may_graze(near - (from.at - moon_at).length(), outward_speed(from), outward_speed(to), step.time)
+  may_graze(near - moon_distance(from.at), outward_speed(from), outward_speed(to), step.time)
 }
 
 // Whether something that has these speeds at the ends of a step may cover `gap` and turn back.
@@ -100,11 +103,17 @@ fn may_graze(gap: F64, first_speed: F64, last_speed: F64, time: F64) -> Bool {
 }
 
 fn outward_speed(motion: Motion) -> F64 {
-  offset = motion.at - moon_at
-  motion.velocity.dot(offset) / offset.length()
+  (at, velocity) = (motion.at, motion.velocity)
+  ((at.x - moon_at.x) * velocity.x + at.y * velocity.y) / moon_distance(at)
 }
 
-fn is_within(at: Point, near: F64) -> Bool { (at - moon_at).length_squared() < near * near }
+fn is_within(at: Point, near: F64) -> Bool { moon_distance(at) < near }
+
+// This runs several times a step, so it doesn't make a vector.
+fn moon_distance(at: Point) -> F64 {
+  x = at.x - moon_at.x
+  (x * x + at.y * at.y).sqrt()
+}
 
 fn crosses_line(from: Point, to: Point) -> Bool { (from.y < 0.0) != (to.y < 0.0) }
 
