@@ -18,18 +18,21 @@ fn fate(degrees: F64, radius: F64, months: Int) -> Class {
 }
 
 test fate {
-  80.0, 1.0, 5     => :undecided
-  80.0, 1.0, 90    => :tadpole
-  280.0, 1.0, 90   => :tadpole
-  180.0, 1.015, 20 => :undecided
-  180.0, 1.015, 90 => :horseshoe
-  180.0, 0.985, 90 => :horseshoe
-  0.0, 1.02, 2     => :borrowed
-  90.0, 1.4, 90    => :passing
-  90.0, 0.1, 1     => :lost
+  80.0, 1.0, 5      => :undecided
+  80.0, 1.0, 90     => :tadpole
+  280.0, 1.0, 90    => :tadpole
+  180.0, 1.015, 20  => :undecided
+  180.0, 1.015, 90  => :horseshoe
+  180.0, 0.985, 90  => :horseshoe
+  0.0, 1.02, 2      => :borrowed
+  90.0, 1.4, 90     => :passing
+  90.0, 0.1, 1      => :lost
 
   // This circles twice a month, so the monthly looks alone would take it for a tadpole.
-  60.0, 0.63, 90   => :passing
+  60.0, 0.63, 90    => :passing
+
+  // This sways by just 2°, and is first seen in the middle of that.
+  60.5, 1.00058, 90 => :tadpole
 }
 
 fn class_after_a_month(moon: Moon, degrees: F64, radius: F64) -> Class {

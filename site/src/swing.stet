@@ -48,13 +48,14 @@ pub fn Swing.see(edit self, bearing: Bearing) {
   @seen = proof_only(@seen + [bearing])
 
   (from, to) = (@leg?.from else now, @leg?.to else now)
-  (is_rising, is_falling) = (to.bearing > from.bearing, to.bearing < from.bearing)
-  if (is_rising and bearing > to.bearing) or (is_falling and bearing < to.bearing) {
+  rise = to.bearing - from.bearing
+  if (rise >= 0 and bearing > to.bearing) or (rise <= 0 and bearing < to.bearing) {
     @leg = Leg { from, to: now }
   } else if (bearing - to.bearing).abs() >= least_swing {
+    // A speck's first leg may be too short to end in a turn.
     turn = Turn { before: from, at: to, after: now }
-    if is_rising { @high_turn = turn }
-    if is_falling { @low_turn = turn }
+    if rise >= least_swing { @high_turn = turn }
+    if rise <= -least_swing { @low_turn = turn }
     @leg = Leg { from: to, to: now }
   } else {
     @leg = Leg { from, to }
@@ -112,8 +113,7 @@ spec fn was_watched(seen: [Bearing], turn: Turn) -> Bool {
 }
 
 spec fn is_leg(seen: [Bearing], leg: Leg) -> Bool {
-  has_moved =
-    leg.from.month < leg.to.month and (leg.to.bearing - leg.from.bearing).abs() >= least_swing
+  has_moved = leg.from.month < leg.to.month
   was_seen(seen, leg.from) and was_seen(seen, leg.to) and (has_moved or leg.from == leg.to)
 }
 

@@ -23,6 +23,15 @@ test shape_of {
   [60, 20, 180, 340, 339]           => none
   [60, 20, 180, 340, 339, 338]      => :horseshoe
 
+  // The two degrees needn't be measured from the first look.
+  [60, 61, 59, 61, 59]              => :tadpole
+  [300, 299, 301, 280, 290]         => :tadpole
+
+  // A horseshoe's turns are within 90 degrees of the moon.
+  [100, 89, 270, 260]               => :horseshoe
+  [100, 90, 270, 260]               => none
+  [100, 89, 269, 260]               => none
+
   // These turn on each side of the planet's far point, but not beside the moon.
   [180, 170, 190, 180]              => none
   [60, 20, 190, 150]                => none
@@ -43,4 +52,56 @@ test "a turn is placed at the farthest look" {
   swing = swing_of([60, 30, 21, 20, 21, 100, 338, 339, 300])
   expect swing.low_turn?.at == Look { month: 3, bearing: 20 }
   expect swing.high_turn?.at == Look { month: 7, bearing: 339 }
+}
+
+// ## A plain reading of README.md, which shares nothing with Swing
+
+// Whether these bearings, taken in order, drop 2° below `peak` before they go above `ceiling`.
+fn drops_from(peak: Int, ceiling: Int, bearings: [Int]) -> Bool {
+  outside = bearings.first_where(bearing => bearing > ceiling or bearing <= peak - 2)
+  outside is some(bearing) and bearing <= peak - 2
+}
+
+// Of two looks that tie for a peak, the first is the turn.
+fn is_peak(bearings: [Int], month: Int) -> Bool {
+  peak = bearings[month]
+  drops_from(peak, peak - 1, bearings[..month].reversed())
+    and drops_from(peak, peak, bearings[month..])
+}
+
+fn months_of_turns(bearings: [Int]) -> List<Int> {
+  mirrored = bearings.map(bearing => -bearing)
+  months = List.filled_by(bearings.size, month => Int(month))
+  months.filter(month => is_peak(bearings, month) or is_peak(mirrored, month))
+}
+
+pub fn plain_shape_of(bearings: [Int]) -> Shape? {
+  [later, earlier, ..] = months_of_turns(bearings).reversed() else return none
+  turns = [bearings[earlier], bearings[later]]
+  if turns.any(bearing => bearing < 90) and turns.any(bearing => bearing >= 270) {
+    return :horseshoe
+  }
+
+  since = bearings[earlier..]
+  if since.all(bearing => bearing < 180) or since.all(bearing => bearing >= 180) { return :tadpole }
+  none
+}
+
+fn expect_plain_reading(bearings: [Bearing]) {
+  (swing, plain) = (swing_of(bearings), bearings.map(bearing => Int(bearing)))
+  months = months_of_turns(plain)
+  kept = [swing.low_turn, swing.high_turn].filter_map(turn => Int((try turn).at.month))
+  expect kept.sorted() == months[max(months.size - 2, 0)..]
+  expect swing.shape() == plain_shape_of(plain)
+}
+
+test "the turns and the shape agree with a plain reading" (bearings: List<Bearing>) {
+  expect_plain_reading(bearings)
+}
+
+// Drawn bearings seldom tie, or differ by only a degree or two.
+test "every six looks within two degrees of the far point agree with a plain reading" {
+  for digits in 0..4.pow(6) {
+    expect_plain_reading(List.filled_by(6, place => Bearing(178 + digits / 4.pow(place) % 4)))
+  }
 }
