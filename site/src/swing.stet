@@ -33,6 +33,9 @@ pub type Swing {
   claim if @leg is some(leg) { is_leg(@seen, leg) }
   claim if @low_turn is some(turn) { is_low_turn(@seen, turn) }
   claim if @high_turn is some(turn) { is_high_turn(@seen, turn) }
+  claim are_last_turns(@seen, @low_turn, @high_turn)
+  claim if @leg is some(leg) { follows_turns(@seen, leg, @low_turn, @high_turn) }
+  claim (@leg is none) == @seen.is_empty()
 
 pub fn Swing.new() -> Swing {
   claim result.seen.is_empty()
@@ -64,6 +67,10 @@ pub fn Swing.see(edit self, bearing: Bearing) {
 
 // The shape that the last two turns make, if they make one.
 pub fn Swing.shape(self) -> Shape? {
+  claim (result == :horseshoe) == is_horseshoe(@seen)
+  claim (result == :tadpole) == is_tadpole(@seen)
+
+  // However those are defined, neither label is ever given without turns that were seen.
   claim if result == :horseshoe { has_turned_on_each_side(@seen) }
   claim if result == :tadpole { has_turned_twice_on_one_side(@seen) }
 
@@ -79,6 +86,65 @@ pub fn Swing.shape(self) -> Shape? {
 pub fn is_ahead(bearing: Bearing) -> Bool { bearing < 180 }
 
 // ## What the claims mean
+
+// Its last two turns were within 90° of the moon, one ahead and one behind.
+pub spec fn is_horseshoe(seen: [Bearing]) -> Bool {
+  any later in 0..seen.size {
+    any earlier in 0..later {
+      turned_last_at(seen, earlier, later)
+        and min(seen[earlier], seen[later]) < 90
+        and max(seen[earlier], seen[later]) >= 270
+    }
+  }
+}
+
+// Its last two turns were on the same side of the moon, and it hasn't left that side.
+pub spec fn is_tadpole(seen: [Bearing]) -> Bool {
+  any later in 0..seen.size {
+    any earlier in 0..later {
+      turned_last_at(seen, earlier, later)
+        and every month in earlier..seen.size { (seen[month] < 180) == (seen[earlier] < 180) }
+    }
+  }
+}
+
+spec fn turned_last_at(seen: [Bearing], earlier: Int, later: Int) -> Bool {
+  turns_at(seen, earlier)
+    and turns_at(seen, later)
+    and every month in earlier + 1..seen.size { month == later or not turns_at(seen, month) }
+}
+
+// The speck came at least 2° to this look, and went 2° back before it went any farther. Of two
+// looks that tie, the first is the turn.
+spec fn turns_at(seen: [Bearing], month: Int) -> Bool {
+  if month < 0 or month >= seen.size { return false }
+  (fell_to(seen, month) and rose_from(seen, month))
+    or (rose_to(seen, month) and fell_from(seen, month))
+}
+
+spec fn fell_to(seen: [Bearing], at: Int) -> Bool {
+  any before in 0..at {
+    seen[before] >= seen[at] + 2 and every month in before..at { seen[month] > seen[at] }
+  }
+}
+
+spec fn rose_to(seen: [Bearing], at: Int) -> Bool {
+  any before in 0..at {
+    seen[before] <= seen[at] - 2 and every month in before..at { seen[month] < seen[at] }
+  }
+}
+
+spec fn rose_from(seen: [Bearing], at: Int) -> Bool {
+  any after in at..seen.size {
+    seen[after] >= seen[at] + 2 and every month in at..after { seen[month] >= seen[at] }
+  }
+}
+
+spec fn fell_from(seen: [Bearing], at: Int) -> Bool {
+  any after in at..seen.size {
+    seen[after] <= seen[at] - 2 and every month in at..after { seen[month] <= seen[at] }
+  }
+}
 
 // The speck came toward the moon and went back, both just ahead of the moon and just behind it.
 pub spec fn has_turned_on_each_side(seen: [Bearing]) -> Bool {
@@ -112,11 +178,60 @@ spec fn was_watched(seen: [Bearing], turn: Turn) -> Bool {
     and was_seen(seen, turn.after)
 }
 
-spec fn is_leg(seen: [Bearing], leg: Leg) -> Bool {
-  has_moved = leg.from.month < leg.to.month
-  was_seen(seen, leg.from) and was_seen(seen, leg.to) and (has_moved or leg.from == leg.to)
-}
-
 spec fn was_seen(seen: [Bearing], look: Look) -> Bool {
   look.month < seen.size and seen[look.month] == look.bearing
+}
+
+// ## Why they hold
+
+// Both are turns, and any other came before both.
+spec fn are_last_turns(seen: [Bearing], low: Turn?, high: Turn?) -> Bool {
+  match (low, high) {
+    (some(one), some(other)) =>
+      turned_last_at(seen, min(one.at.month, other.at.month), max(one.at.month, other.at.month))
+    (some(only), none) | (none, some(only)) => every month in 0..seen.size {
+      turns_at(seen, month) == (month == only.at.month)
+    }
+    (none, none) => every month in 0..seen.size { not turns_at(seen, month) }
+  }
+}
+
+// The leg sets out from the latest turn, and the speck went straight to that from the one before.
+spec fn follows_turns(seen: [Bearing], leg: Leg, low: Turn?, high: Turn?) -> Bool {
+  rise = leg.to.bearing - leg.from.bearing
+  (earlier, later) = if rise > 0 { (high, low) } else { (low, high) }
+  match (earlier, later) {
+    (_, none) => earlier is none
+    (none, some(turn)) => turn.at == leg.from
+    (some(first), some(turn)) => turn.at == leg.from
+      and first.at.month < turn.at.month
+      and (first.at.bearing > turn.at.bearing) == (rise > 0)
+      and keeps_between(seen, first.at, turn.at, turn.at.month)
+  }
+}
+
+// Since the leg began, the speck has kept between its ends, and has never gone back by 2°.
+spec fn is_leg(seen: [Bearing], leg: Leg) -> Bool {
+  (from, to) = (leg.from, leg.to)
+  was_seen(seen, from)
+    and was_seen(seen, to)
+    and from.month <= to.month
+    and (from.month == 0 or (to.bearing - from.bearing).abs() >= 2)
+    and keeps_between(seen, from, to, seen.size)
+    and (every month in from.month..to.month { seen[month] != to.bearing })
+    and every later in from.month..seen.size {
+      every earlier in from.month..later {
+        if to.bearing > from.bearing {
+          seen[later] > seen[earlier] - 2
+        } else {
+          seen[later] < seen[earlier] + 2
+        }
+      }
+    }
+}
+
+spec fn keeps_between(seen: [Bearing], from: Look, to: Look, end: Int) -> Bool {
+  every month in from.month..end {
+    min(from.bearing, to.bearing) <= seen[month] <= max(from.bearing, to.bearing)
+  }
 }
