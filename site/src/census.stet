@@ -39,7 +39,7 @@ pub fn Census.class_of(self, number: Size) -> Class { @entries[number].history.c
 pub fn Census.release(edit self, start: Point) -> Size {
   claim result == old @released() and @released() == result + 1
   claim @entries[result].history.class() == :undecided and identical(@entries[result].start, start)
-  claim @entries[result].history.passes.is_empty()
+  claim @entries[result].history.sightings.is_empty()
   claim every other in 0..result { identical(@entries[other], (old @entries)[other]) }
 
   @entries.push(Entry { start, history: History() })
@@ -52,17 +52,8 @@ pub fn Census.note(edit self, number: Size, sighting: Sighting) {
   claim @released() == old @released()
   claim identical(@entries[number].start, old @entries[number].start)
 
-  // The speck's evidence gains just the looks and passes that are reported for it.
-  spec before = old @entries[number].history.swing.seen
-  claim @entries[number].history.swing.seen == match sighting {
-    :monthly(bearing) => before + [bearing]
-    :crossed(_) => []
-    else => before
-  }
-
-  claim @entries[number].history.passes
-    == history.passes_after(old @entries[number].history.passes, sighting)
-
+  // Every kind of sighting is filed, and under that speck alone.
+  claim @entries[number].history.sightings == old @entries[number].history.sightings + [sighting]
   claim every other in 0..@entries.size {
     other == number or identical(@entries[other], (old @entries)[other])
   }

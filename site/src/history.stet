@@ -15,32 +15,36 @@ const crossings_in_a_loop = 3
 
 // `swing` goes back only to the last crossing, since dust that laps the moon hasn't been turned by
 // it. `loop_crossings` counts the latest run of crossings on alternate sides of the moon. Only
-// proofs can read `passes`, which has each crossing so far, and each time that it left the moon.
+// proofs can read `sightings`, which has all that has been reported of the speck.
 pub type History {
   pub readonly swing: Swing = Swing(),
   last_crossing: Crossing? = none,
   loop_crossings: Size = 0,
   has_looped: Bool = false,
   is_lost: Bool = false,
-  pub readonly passes: ProofOnly<List<Sighting>> = proof_only([]),
+  pub readonly sightings: ProofOnly<List<Sighting>> = proof_only([]),
 }
-  claim @has_looped == has_whole_loop(@passes)
-  claim (@loop_crossings >= 1) == is_near_crossing(@passes, @passes.size - 1)
-  claim (@loop_crossings >= 2) == changes_side(@passes, @passes.size - 1)
-  claim if @passes.last() is some(:crossed(crossing)) { @last_crossing == crossing }
+  claim @swing.seen == looks_since_passing(@sightings)
+  claim @is_lost == @sightings.has(:lost)
+  claim (@last_crossing is not none) == has_passed_moon(@sightings)
+  claim @has_looped == has_whole_loop(passes_in(@sightings))
+  claim is_latest_run(passes_in(@sightings), @loop_crossings, @last_crossing)
 
 pub fn History.new() -> History {
-  claim result.class() == :undecided and result.swing.seen.is_empty() and result.passes.is_empty()
+  claim result.class() == :undecided and result.sightings.is_empty()
 
   History {}
 }
 
 pub fn History.class(self) -> Class {
-  claim if result == :horseshoe { swing.has_turned_on_each_side(@swing.seen) }
-  claim if result == :tadpole { swing.has_turned_twice_on_one_side(@swing.seen) }
-  claim if @is_lost { result == :lost or result == :borrowed }
-  claim (result == :borrowed)
-    == (has_whole_loop(@passes) and result != :horseshoe and result != :tadpole)
+  claim result == class_from(@sightings)
+
+  // Whatever that rule says, the atlas never shows a harbor where dust wasn't seen to turn back or
+  // was lost, and never shows a loss that didn't happen.
+  spec looks = looks_since_passing(@sightings)
+  claim if result == :horseshoe { swing.has_turned_on_each_side(looks) }
+  claim if result == :tadpole { swing.has_turned_twice_on_one_side(looks) }
+  claim if @sightings.has(:lost) { result is :lost | :borrowed } else { result != :lost }
 
   // Most dust that the moon borrows hits it in the end, and is still remembered for its loops.
   match @swing.shape() {
@@ -54,43 +58,58 @@ pub fn History.class(self) -> Class {
 }
 
 pub fn History.note(edit self, sighting: Sighting) {
-  // The evidence for a turn is just the monthly looks since the speck last passed the moon.
-  claim match sighting {
-    :monthly(bearing) => @swing.seen == old @swing.seen + [bearing]
-    :crossed(_) => @swing.seen.is_empty()
-    else => identical(@swing, old @swing)
-  }
-
-  claim @passes == passes_after(old @passes, sighting)
+  claim @sightings == old @sightings + [sighting]
 
   // Dust that has just slipped past the moon, or has ever been lost, is never called safe.
   claim if sighting is :crossed(_) or @is_lost { @class() != :tadpole and @class() != :horseshoe }
-  claim @is_lost == (sighting == :lost or old @is_lost)
 
   match sighting {
     :monthly(bearing) => @swing.see(bearing)
-    :crossed(crossing) => @cross(crossing)
-    :left_moon => {
-      @loop_crossings = 0
-      @passes = proof_only(@passes + [sighting])
+    :crossed(crossing) => {
+      if crossing == :wide or @last_crossing == crossing { @loop_crossings = 0 }
+      if crossing != :wide { @loop_crossings += 1 }
+      if @loop_crossings >= crossings_in_a_loop { @has_looped = true }
+      @last_crossing = crossing
+      @swing = Swing()
     }
+    :left_moon => @loop_crossings = 0
     :lost => @is_lost = true
   }
-}
 
-fn History.cross(edit self, crossing: Crossing) {
-  if crossing == :wide or @last_crossing == crossing { @loop_crossings = 0 }
-  if crossing != :wide { @loop_crossings += 1 }
-  if @loop_crossings >= crossings_in_a_loop { @has_looped = true }
-  @last_crossing = crossing
-  @swing = Swing()
-  @passes = proof_only(@passes + [Sighting.crossed(crossing)])
+  @sightings = proof_only(@sightings + [sighting])
 }
 
 // ## What the claims mean
 
-pub spec fn passes_after(passes: [Sighting], sighting: Sighting) -> [Sighting] {
-  if sighting is :crossed(_) | :left_moon { passes + [sighting] } else { passes }
+// This is the table of classes in README.md, row by row.
+spec fn class_from(sightings: [Sighting]) -> Class {
+  // Turns stop counting when a speck passes the moon or is lost.
+  looks = if sightings.has(:lost) { [] } else { looks_since_passing(sightings) }
+  if swing.is_horseshoe(looks) { return :horseshoe }
+  if swing.is_tadpole(looks) { return :tadpole }
+  if has_whole_loop(passes_in(sightings)) { return :borrowed }
+  if sightings.has(:lost) { return :lost }
+  if has_passed_moon(sightings) { return :passing }
+  :undecided
+}
+
+spec fn looks_since_passing(sightings: [Sighting]) -> [Bearing] {
+  last = sightings.last() else return []
+  earlier = looks_since_passing(sightings[..sightings.size - 1])
+  match last {
+    :monthly(bearing) => earlier + [bearing]
+    :crossed(_) => []
+    else => earlier
+  }
+}
+
+spec fn has_passed_moon(sightings: [Sighting]) -> Bool {
+  any sighting in sightings { sighting is :crossed(_) }
+}
+
+// Each crossing, and each time that the speck left the moon.
+spec fn passes_in(sightings: [Sighting]) -> [Sighting] {
+  sightings.filter(sighting => sighting is :crossed(_) | :left_moon)
 }
 
 // Three crossings running were on alternate sides of the moon, and the speck didn't leave it.
@@ -106,4 +125,12 @@ spec fn changes_side(passes: [Sighting], at: Int) -> Bool {
 
 spec fn is_near_crossing(passes: [Sighting], at: Int) -> Bool {
   0 <= at < passes.size and passes[at] is :crossed(:between | :beyond)
+}
+
+// ## Why they hold
+
+spec fn is_latest_run(passes: [Sighting], length: Int, last_crossing: Crossing?) -> Bool {
+  (length >= 1) == is_near_crossing(passes, passes.size - 1)
+    and (length >= 2) == changes_side(passes, passes.size - 1)
+    and if passes.last() is some(:crossed(crossing)) { last_crossing == crossing }
 }
