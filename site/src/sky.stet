@@ -1,7 +1,7 @@
 // The dust that's being watched. This moves it, and tells the census what it's seen to do. Nothing
 // here knows how the sky is shown.
 import ./census { Census }
-import ./history { Crossing }
+import ./history { Crossing, Sighting }
 import ./orbit { Moon, Motion, Point, Step, moon_at, ticks_a_month }
 import ./swing { Bearing }
 
@@ -28,6 +28,11 @@ pub type Sky {
   pub readonly specks: List<Speck> = [],
   pub readonly ticks: Size = 0,
 }
+  claim @specks.size == min(@census.entries.size, 4096)
+  claim every place in 0..@specks.size {
+    @specks[place].number == @census.entries.size - @specks.size + place
+  }
+  claim every speck in @specks { is_on_record(speck, @ticks, @census) }
 
 pub fn Sky.new(moon: Moon) -> Sky { Sky { moon } }
 
@@ -38,6 +43,9 @@ pub fn Sky.speck(self, number: Size) -> read Speck? { @specks.get(number - @reti
 
 pub fn Sky.release(edit self, motion: Motion, source: Source) {
   claim @census.released() == old @census.released() + 1
+  claim every earlier in 0..old @census.released() {
+    identical(@census.entries[earlier], (old @census).entries[earlier])
+  }
 
   if @specks.size == capacity { @specks.remove_range(0, 1) }
   number = @census.release(motion.at)
@@ -49,8 +57,24 @@ pub fn Sky.tick(edit self) {
   // A speck is still counted after it's lost.
   claim @census.released() == old @census.released()
 
+  // One that has left the sky keeps its tile and its class.
+  claim every gone in 0..@retired() {
+    identical(@census.entries[gone], (old @census).entries[gone])
+  }
+
   near = @moon.reach() * neighborhood
-  for edit speck in @specks {
+  for place, edit speck in @specks {
+    invariant @census.entries.size == old @census.entries.size
+    invariant every gone in 0..old @retired() {
+      identical(@census.entries[gone], (old @census).entries[gone])
+    }
+
+    invariant every other in 0..@specks.size { @specks[other].number == old @retired() + other }
+    invariant every done in 0..place { is_on_record(@specks[done], @ticks + 1, @census) }
+    invariant every waiting in place..@specks.size {
+      is_on_record(@specks[waiting], @ticks, @census)
+    }
+
     if speck.last_tick == @ticks { speck.fly(@moon, near, edit @census) }
   }
 
@@ -59,7 +83,18 @@ pub fn Sky.tick(edit self) {
 
 // Moves the speck on by a tick. `near` is the radius of the moon's neighborhood.
 fn Speck.fly(edit self, moon: Moon, near: F64, edit record: Census) {
-  flown = moon.fly(@motion, step => @watch(step, moon, near, edit record))
+  claim differs_only_in(@number, old record, record)
+  claim identical(self, Speck { ..old self, motion: @motion, last_tick: @last_tick })
+  claim if is_on_record(old self, old @last_tick, old record) {
+    is_on_record(self, old @last_tick + 1, record)
+  }
+
+  flown = moon.fly(@motion, step => {
+    invariant gains_only_passes(@number, old record, record)
+
+    @watch(step, moon, near, edit record)
+  })
+
   moved = flown else return record.note(@number, :lost)
   @motion = moved
   @last_tick += 1
@@ -71,6 +106,8 @@ fn Speck.fly(edit self, moon: Moon, near: F64, edit record: Census) {
 
 // Every step is watched, since dust can go right round the moon within a tick.
 fn Speck.watch(self, step: Step, moon: Moon, near: F64, edit record: Census) {
+  claim gains_only_passes(@number, old record, record)
+
   if is_close_call(step, moon, near) and step.time > instant {
     (first, second) = moon.halves(step)
     @watch(first, moon, near, edit record)
@@ -127,4 +164,37 @@ fn crossing_of(from: Point, to: Point, near: F64) -> Crossing? {
 
 fn bearing_of(at: Point) -> Bearing {
   at.y.atan2(at.x).to_degrees().floor().to_int_clamped(-180, 180).floor_mod(360)
+}
+
+// ## What the claims mean
+
+// The speck is on record as lost just if it has stopped flying. Its bearing was read when it was
+// released, and after each whole month that it flew.
+spec fn is_on_record(speck: Speck, ticks: Int, record: Census) -> Bool {
+  sightings = sightings_of(speck.number, record)
+  speck.first_tick <= speck.last_tick <= ticks
+    and sightings.has(:lost) == (speck.last_tick < ticks)
+    and looks_in(sightings) == 1 + (speck.last_tick - speck.first_tick) / ticks_a_month
+}
+
+spec fn sightings_of(number: Size, record: Census) -> [Sighting] {
+  if number < record.entries.size { record.entries[number].history.sightings } else { [] }
+}
+
+spec fn looks_in(sightings: [Sighting]) -> Int {
+  sightings.count(sighting => sighting is :monthly(_))
+}
+
+// Only this speck's entry has changed, and it has gained no loss and no monthly look.
+spec fn gains_only_passes(number: Size, before: Census, after: Census) -> Bool {
+  (earlier, later) = (sightings_of(number, before), sightings_of(number, after))
+  differs_only_in(number, before, after)
+    and later.has(:lost) == earlier.has(:lost)
+    and looks_in(later) == looks_in(earlier)
+}
+
+spec fn differs_only_in(number: Size, before: Census, after: Census) -> Bool {
+  after.entries.size == before.entries.size and every other in 0..before.entries.size {
+    other == number or identical(after.entries[other], before.entries[other])
+  }
 }
