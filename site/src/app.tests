@@ -61,6 +61,29 @@ test "a tap leaves dust under the pointer, which a change of view leaves where i
   expect is_bright(color_at(tab, 135, 205))
 }
 
+// Flies dust past the moon, which magnifies any change to a path, while a person presses these.
+fn counts_after_pressing(controls: [Str]) -> List<Int> {
+  tab = open_empty_sky()
+  for (x, y) in [(267, 64), (333, 150), (300, 122)] { tap(tab, x, y) }
+  wait(200ms)
+  tab.click("Fast")
+  for turn in 0..6 {
+    if controls.get(turn) is some(control) { tab.click(control) }
+    wait(300ms)
+  }
+
+  found = counts(tab)
+  tab.close()
+  found
+}
+
+test "dust comes to the same ends on the page, however the view changes as it flies" {
+  set_time_limit(5m)
+  undisturbed = counts_after_pressing([])
+  expect undisturbed.sum() == 144 and undisturbed.count(count => count > 0) >= 3
+  expect undisturbed == counts_after_pressing(["Still stars", "Widen the ring, to see its shapes", "Close up", "Atlas of harbors", "Dust and paths", "Still moon"])
+}
+
 test "the legend counts what's released, and what becomes of it" {
   set_time_limit(5m)
   tab = open_empty_sky()

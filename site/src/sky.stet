@@ -42,7 +42,7 @@ pub fn Sky.retired(self) -> Size { @census.released() - @specks.size }
 pub fn Sky.speck(self, number: Size) -> read Speck? { @specks.get(number - @retired()) }
 
 pub fn Sky.release(edit self, motion: Motion, source: Source) {
-  claim @census.released() == old @census.released() + 1
+  claim @census.released() == old @census.released() + 1 and @ticks == old @ticks
   claim every earlier in 0..old @census.released() {
     identical(@census.entries[earlier], (old @census).entries[earlier])
   }
@@ -54,6 +54,8 @@ pub fn Sky.release(edit self, motion: Motion, source: Source) {
 }
 
 pub fn Sky.tick(edit self) {
+  claim @ticks == old @ticks + 1
+
   // A speck is still counted after it's lost.
   claim @census.released() == old @census.released()
 

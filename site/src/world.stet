@@ -41,6 +41,10 @@ pub fn World.look(edit self, chosen: Settings, seconds: F64) {
 
 // Lets a frame's time pass, and shows the sky to `on_tick` after each tick.
 pub fn World.run(edit self, chosen: Settings, seconds: F64, on_tick: fn(Sky)) {
+  // The view, the pace and the frame's length have no say in what a tick does.
+  claim identical(@sky, after_ticks(old @sky, @sky.ticks - old @sky.ticks, chosen.is_surveying))
+  claim identical(@rng, old @rng)
+
   if not chosen.is_surveying { @months_to_rush = 0.0 }
   if chosen.is_paused { return }
   rushed = min(@months_to_rush, min(seconds * rush_months_a_second, most_rushed_in_a_frame))
@@ -51,6 +55,9 @@ pub fn World.run(edit self, chosen: Settings, seconds: F64, on_tick: fn(Sky)) {
 fn World.advance(edit self, months: F64, is_surveying: Bool, on_tick: fn(Sky)) {
   @part_tick += months * F64(ticks_a_month)
   while @part_tick >= 1.0 {
+    invariant @sky.ticks >= old @sky.ticks
+    invariant identical(@sky, after_ticks(old @sky, @sky.ticks - old @sky.ticks, is_surveying))
+
     @part_tick -= 1.0
     @sky.tick()
     if is_surveying { survey.carry_on(edit @sky) }
@@ -60,4 +67,22 @@ fn World.advance(edit self, months: F64, is_surveying: Bool, on_tick: fn(Sky)) {
 
 pub fn World.sprinkle(edit self, gesture: Gesture, seen: Lens) {
   for motion in hand.dust_from(gesture, seen, @sky.moon, edit @rng) { @sky.release(motion, :hand) }
+}
+
+// ## What the claims mean
+
+spec fn after_ticks(start: Sky, ticks: Int, is_surveying: Bool) -> Sky {
+  if ticks <= 0 {
+    start
+  } else {
+    after_a_tick(after_ticks(start, ticks - 1, is_surveying), is_surveying)
+  }
+}
+
+// Only proofs call this, since a claim can't make a call that edits.
+fn after_a_tick(start: Sky, is_surveying: Bool) -> Sky {
+  var moved = start
+  moved.tick()
+  if is_surveying { survey.carry_on(edit moved) }
+  moved
 }

@@ -1,3 +1,5 @@
+import shading { vec2 }
+import ./report { Report }
 import ./viewpoint { Outlook }
 
 test "no way of looking, and no frame rate, changes a path" (looks: List<(Outlook, Bool)>) {
@@ -10,6 +12,58 @@ test "no way of looking, and no frame rate, changes a path" (looks: List<(Outloo
   unwatched.advance(F64(looks.size) / 64.0, true, _ => {})
   expect watched.sky.specks == unwatched.sky.specks
   expect watched.sky.ticks == looks.size * 3 / 2
+}
+
+// `length` is in 32nds of a second, so that frames add up exactly.
+data Frame { chosen: Settings, length: Int where 0 <= it <= 3 }
+
+// This has dust by the moon, on the planet and in a harbor, and has had its head start.
+fn sprinkled(moon: Moon) -> World {
+  var fresh = World { sky: Sky(moon), months_to_rush: 0.0 }
+  seen = fresh.viewpoint.lens(moon, vec2(600, 600))
+  for place in [vec2(1.02, 0), vec2(0.1, 0), vec2(0.5, 0.87)] {
+    at = seen.project(place)
+    fresh.sprinkle(:stroke(at, at + vec2(12, 0)), seen)
+  }
+
+  fresh
+}
+
+test "frames that are played as the page plays them give the sky that bare ticks do" (
+  moon: Moon,
+  frames: List<Frame>,
+) {
+  var shown = sprinkled(moon), bare = copy shown.sky, months = 0.0
+  for frame in frames {
+    (chosen, seconds) = (frame.chosen, F64(frame.length) / 32.0)
+    shown.run(chosen, seconds, ticked => {
+      bare.tick()
+      if chosen.is_surveying { survey.carry_on(edit bare) }
+      expect ticked.specks == bare.specks
+    })
+
+    shown.look(chosen, seconds)
+
+    if not chosen.is_paused { months += seconds * chosen.pace.months_a_second }
+    expect F64(shown.sky.ticks) == (months * 96.0).floor()
+    expect shown.sky.specks == bare.specks and Report.of(shown.sky) == Report.of(bare)
+  }
+}
+
+test "sprinkling, through any view, leaves the paths of other dust alone" (
+  moon: Moon,
+  chosen: Settings,
+  x: u8,
+  y: u8,
+) {
+  var crowded = sprinkled(moon), bare = copy crowded.sky
+  crowded.look(chosen, 1.0)
+  at = vec2(F32(x), F32(y))
+  gesture = each(Gesture.tap(at), :flick(at, vec2(2, 1)), :stroke(at, vec2(0, 0)), :toss)
+  crowded.sprinkle(gesture, crowded.viewpoint.lens(moon, vec2(256, 256)))
+
+  crowded.run(Settings { is_surveying: false }, 0.125, _ => bare.tick())
+  expect bare.ticks == 6 and crowded.sky.specks[..9] == bare.specks
 }
 
 fn months_after_four_seconds(chosen: Settings) -> Int {
