@@ -20,6 +20,10 @@ pub const planet_radius = 0.17
 // Dust that gets this far from the planet is given up for lost.
 pub const escape_radius = 5.0
 
+// A step that skims an edge ends within about 1% of it, so this leaves room to spare.
+const skim_margin = 1.1
+const halvings_of_a_skim = 12
+
 // Time passes in ticks that are all the same length, so a path doesn't depend on the frame rate.
 pub const ticks_a_month = 96
 pub const tick_length = tau / F64(ticks_a_month)
@@ -78,13 +82,44 @@ pub fn Moon.fly(self, start: Motion, on_step: fn(Step)) -> Motion? {
   while not @is_lost(motion.at) {
     if time_left <= 0.0 { return motion }
     time = min(time_left, safe_step(@mass, motion))
-    step = Step { from: motion, to: runge_kutta(@mass, motion, time), time }
+    whole = Step { from: motion, to: runge_kutta(@mass, motion, time), time }
+    step = @skim_in(whole) else whole
     on_step(step)
     motion = step.to
     time_left -= time
   }
 
   none
+}
+
+// Dust can skim a body, or the edge of the sky, and be clear of it again when the step ends. If it
+// does, this is the part of the step that leads to the loss.
+fn Moon.skim_in(self, step: Step) -> Step? {
+  center_x = try @center_of_edge_near(step.to.at)
+  was_receding = is_receding(step.from, center_x)
+  if is_receding(step.to, center_x) == was_receding { return none }
+
+  var early = 0.0, late = step.time
+  for _ in 0..halvings_of_a_skim {
+    time = (early + late) / 2.0
+    to = runge_kutta(@mass, step.from, time)
+    if @is_lost(to.at) { return Step { from: step.from, to, time } }
+    if is_receding(to, center_x) == was_receding { early = time } else { late = time }
+  }
+
+  none
+}
+
+// Both bodies are on the x axis. This runs at every step, so it doesn't make a vector.
+fn Moon.center_of_edge_near(self, at: Point) -> F64? {
+  x = at.x - moon_at.x
+  if (x * x + at.y * at.y).sqrt() < @radius * skim_margin { return moon_at.x }
+  to_planet = at.length()
+  if planet_radius * skim_margin < to_planet < escape_radius / skim_margin { none } else { 0.0 }
+}
+
+fn is_receding(motion: Motion, center_x: F64) -> Bool {
+  (motion.at.x - center_x) * motion.velocity.x + motion.at.y * motion.velocity.y > 0.0
 }
 
 // Splits a step for a closer look. Its ends stay where they are.

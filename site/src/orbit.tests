@@ -26,7 +26,7 @@ pub fn fine_path(moon: Moon, start: Motion, ticks: Int) -> List<Point> {
       for part in 1..=parts {
         at = runge_kutta(moon.mass, motion, time * F64(part) / F64(parts)).at
         path.push(at)
-        if moon.is_lost(end.at) and moon.is_lost(at) { return path }
+        if moon.is_lost(at) { return path }
       }
 
       motion = end
@@ -80,6 +80,31 @@ test "fast dust can't jump over the smallest moon" {
 test "dust is lost in the planet, in the moon, and far away" {
   at: Point = vec2(each(0.0, 0.1, 1.0, 6.0, F64.nan()), 0.0)
   expect Moon.medium.fly(Moon.medium.circular_orbit(at), _ => {}) is none
+}
+
+type Edge = moon | planet | sky
+
+// Each speck just gets over an edge, or just doesn't, at some point in the middle of a step.
+test "dust that skims an edge is lost just if it goes over" (moon: Moon, timing: u8, side: u8) {
+  (edge, goes_over) = (each(Edge.moon, :planet, :sky), each(false, true))
+  hair = if goes_over { 0.000001 } else { -0.000001 }
+  (center, radius, turn_rate): (Point, F64, F64) = match edge {
+    :moon => (moon_at, moon.radius * (1.0 - hair), 400.0)
+    :planet => (vec2(0.0, 0.0), 0.17 * (1.0 - hair), 18.0)
+    :sky => (vec2(0.0, 0.0), 5.0 * (1.0 + hair), -0.95)
+  }
+
+  offset = vec2(F64(side).cos(), F64(side).sin()) * radius
+  moment = Motion { at: center + offset, velocity: offset.perpendicular() * turn_rate }
+  start = shortly_before(moon, moment, 0.2 + F64(timing) / 425.0)
+  expect (moon.fly(start, _ => {}) is none) == goes_over
+}
+
+test "dust that's set down gently can skim the moon" {
+  (x, is_lost) = each((1.17806, true), (1.17808, false))
+  start = Moon.heavy.circular_orbit(vec2(x, 0.2))
+  expect (after(:heavy, start, ticks_a_month) is none) == is_lost
+  expect fine_path(:heavy, start, ticks_a_month).any(at => Moon.heavy.is_lost(at)) == is_lost
 }
 
 test "the pulls cancel at each Lagrange point" (moon: Moon) {
