@@ -10,20 +10,24 @@ fn neighborhood_of(moon: Moon) -> F64 { 2.5 * (moon.mass / 3.0).cbrt() }
 
 // The path is spelled with "i" for a crossing inside the moon's orbit, "o" for one outside it, and
 // a space wherever it's out of the neighborhood.
-fn has_whole_loop(moon: Moon, path: [Point]) -> Bool {
+pub fn spelling_of(moon: Moon, path: [Point]) -> Text {
   near = neighborhood_of(moon)
   var spelled = ""
   for index in 1..path.size {
     (from, to) = (path[index - 1], path[index])
     if (to - moon_at).length() >= near {
-      spelled.add(" ")
+      if not spelled.ends_with(" ") { spelled.add(" ") }
     } else if from.y * to.y < 0.0 {
       spelled.add(if to.x < 1.0 { "i" } else { "o" })
     }
   }
 
-  spelled.contains("ioi") or spelled.contains("oio")
+  spelled
 }
+
+pub fn spells_a_loop(spelled: Str) -> Bool { spelled.contains("ioi") or spelled.contains("oio") }
+
+fn has_whole_loop(moon: Moon, path: [Point]) -> Bool { spells_a_loop(spelling_of(moon, path)) }
 
 fn class_after(moon: Moon, start: Motion, ticks: Int) -> Class {
   var watched = Sky(moon)
@@ -32,7 +36,7 @@ fn class_after(moon: Moon, start: Motion, ticks: Int) -> Class {
   watched.census.class_of(0)
 }
 
-fn within(radius: F64, edit rng: Rng) -> Point {
+pub fn within(radius: F64, edit rng: Rng) -> Point {
   angle = rng.float() * tau
   vec2(angle.cos(), angle.sin()) * (radius * rng.float())
 }

@@ -5,7 +5,7 @@ fn jacobi(moon: Moon, motion: Motion) -> F64 {
   (x - moon.mass).powi(2) + y * y + 2.0 * wells - motion.velocity.length_squared()
 }
 
-fn after(moon: Moon, start: Motion, ticks: Int) -> Motion? {
+pub fn after(moon: Moon, start: Motion, ticks: Int) -> Motion? {
   var motion = start
   for _ in 0..ticks {
     motion = try moon.fly(motion, _ => {})

@@ -1,0 +1,141 @@
+// Checks every class, month by month, against a slow, plain reading of a speck's whole path.
+import random
+import vectors { vec2 }
+import ./history { Class }
+import ./loops { spelling_of, spells_a_loop, within }
+import ./orbit { Moon, Motion, Point, after, fine_path, moon_at, ticks_a_month }
+import ./sky { Sky }
+import ./swing { plain_shape_of }
+
+// What a path has shown so far. `looks` goes back to when it last passed the moon.
+data Reading {
+  looks: List<Int>,
+  spelled: Text = "",
+  has_passed: Bool = false,
+  is_lost: Bool = false,
+}
+
+fn degrees_ahead(at: Point) -> Int {
+  (at.y.atan2(at.x).to_degrees().floor().to_int_clamped() + 360) % 360
+}
+
+fn Reading.add_month(edit self, moon: Moon, path: [Point]) {
+  @spelled.add(spelling_of(moon, path))
+  for index in 1..path.size {
+    if path[index - 1].y * path[index].y < 0.0 and path[index].x > 0.0 {
+      @has_passed = true
+      @looks.clear()
+    }
+  }
+
+  @looks.push(degrees_ahead(path[path.size - 1]))
+  @is_lost =
+    path.any(at => (at - moon_at).length() <= moon.radius or not (0.17 < at.length() < 5.0))
+}
+
+fn Reading.class(self) -> Class {
+  shape = if @is_lost { none } else { plain_shape_of(@looks) }
+  if shape == :horseshoe { return :horseshoe }
+  if shape == :tadpole { return :tadpole }
+  if spells_a_loop(@spelled) { return :borrowed }
+  if @is_lost { return :lost }
+  if @has_passed { :passing } else { :undecided }
+}
+
+// The classes that a speck has, one after another. Each month, the sky has to agree with the
+// reading.
+fn checked_classes(moon: Moon, start: Motion, months: Int) -> List<Class> {
+  var watched = Sky(moon), classes = List<Class>()
+
+  // A speck's months run from its release, and not from the start of the sky.
+  for _ in 0..37 { watched.tick() }
+  watched.release(start, :hand)
+
+  var reading = Reading { looks: [degrees_ahead(start.at)] }, flying: Motion? = start
+  for _ in 0..months {
+    for _ in 0..ticks_a_month { watched.tick() }
+    if flying is some(motion) {
+      reading.add_month(moon, fine_path(moon, motion, ticks_a_month))
+      flying = after(moon, motion, ticks_a_month)
+    }
+
+    (class, swung) = (watched.census.class_of(0), watched.census.entries[0].history.swing)
+    expect class == reading.class()
+    if not reading.is_lost {
+      expect swung.months == reading.looks.size
+      for look in [swung.low_turn, swung.high_turn].filter_map(turn => turn?.at) {
+        expect look.bearing == reading.looks[look.month]
+      }
+    }
+
+    if classes.last() != class { classes.push(class) }
+  }
+
+  classes
+}
+
+// `push` is outward from the planet, and then forward.
+fn flicked(moon: Moon, degrees: F64, radius: F64, push: Point) -> Motion {
+  outward = vec2(degrees.to_radians().cos(), degrees.to_radians().sin())
+  circling = moon.circular_orbit(outward * radius)
+  Motion {
+    ..circling,
+    velocity: circling.velocity + outward * push.x + outward.perpendicular() * push.y,
+  }
+}
+
+fn classes_of(moon: Moon, degrees: F64, radius: F64, outward: F64, forward: F64) -> List<Class> {
+  checked_classes(
+    moon,
+    flicked(moon, degrees, radius, vec2(outward, forward)),
+    months_to_watch(moon),
+  )
+}
+
+// This is long enough for most horseshoes to turn twice.
+fn months_to_watch(moon: Moon) -> Int { (4.0 * moon.sway_months()).to_int_clamped() }
+
+test classes_of {
+  // Each moon has tadpoles on both sides, whether they're set down gently or flicked.
+  :light, 75.0, 1.0, 0.0, 0.0       => [:undecided, :tadpole]
+  :light, 285.0, 1.0, 0.06, 0.005   => [:undecided, :tadpole]
+  :medium, 75.0, 1.0, 0.06, 0.0     => [:undecided, :tadpole]
+  :medium, 285.0, 1.0, 0.0, 0.0     => [:undecided, :tadpole]
+  :heavy, 75.0, 1.0, 0.0, 0.0       => [:undecided, :tadpole]
+  :heavy, 285.0, 1.0, 0.06, 0.005   => [:undecided, :tadpole]
+
+  // Each has horseshoes too, though the heavy moon's don't last.
+  :light, 180.0, 0.99, 0.0, 0.0     => [:undecided, :horseshoe]
+  :light, 170.0, 1.0, 0.06, 0.0     => [:undecided, :horseshoe]
+  :medium, 180.0, 1.015, 0.0, 0.0   => [:undecided, :horseshoe]
+  :medium, 170.0, 1.0, 0.06, -0.015 => [:undecided, :horseshoe]
+  :heavy, 260.0, 0.99, 0.03, 0.0    => [:undecided, :horseshoe, :tadpole, :undecided, :horseshoe]
+  :heavy, 170.0, 1.0, 0.06, 0.005   => [:undecided, :passing, :horseshoe, :passing]
+
+  // The rest are caught by the moon, pass it or are lost.
+  :light, 170.0, 1.0, 0.06, -0.015  => [:undecided, :horseshoe, :borrowed]
+  :heavy, 285.0, 1.0, 0.0, 0.04     => [:undecided, :tadpole, :undecided, :passing]
+  :medium, 285.0, 1.0, 0.0, 0.04    => [:undecided, :passing]
+  :medium, 170.0, 1.0, 0.0, 0.04    => [:undecided, :lost]
+  :heavy, 170.0, 1.0, 0.0, 0.0      => [:undecided, :passing, :lost]
+  :light, 75.0, 1.0, 0.0, 0.5       => [:lost]
+  :light, 180.0, 1.0, 0.0, -0.5     => [:lost]
+}
+
+test "dust near the moon's orbit has the class that its path shows" (moon: Moon, seed: u32) {
+  set_time_limit(120s)
+  var rng = random.new(seed)
+  radius = 1.0 + moon.reach() * (rng.float() - 0.5)
+  push = within(each(0.0, 1.0), edit rng)
+  _ = classes_of(moon, rng.float() * 360.0, radius, push.x * 0.15, push.y * 0.3 * moon.reach())
+}
+
+test "dust that's flicked hard, from anywhere, has the class that its path shows" (
+  moon: Moon,
+  seed: u32,
+) {
+  set_time_limit(120s)
+  var rng = random.new(seed)
+  (degrees, radius) = (rng.float() * 360.0, rng.float() * 2.5)
+  _ = checked_classes(moon, flicked(moon, degrees, radius, within(0.5, edit rng)), 6)
+}
