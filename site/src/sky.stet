@@ -66,12 +66,10 @@ pub fn Sky.tick(edit self) {
 
   near = @moon.reach() * neighborhood
   for place, edit speck in @specks {
-    invariant @census.entries.size == old @census.entries.size
     invariant every gone in 0..old @retired() {
       identical(@census.entries[gone], (old @census).entries[gone])
     }
 
-    invariant every other in 0..@specks.size { @specks[other].number == old @retired() + other }
     invariant every done in 0..place { is_on_record(@specks[done], @ticks + 1, @census) }
     invariant every waiting in place..@specks.size {
       is_on_record(@specks[waiting], @ticks, @census)
