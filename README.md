@@ -18,13 +18,15 @@ A speck has the first of these that fits, so its class can change as it flies.
 | Class | What was seen |
 |-|-|
 | Horseshoe | Its last two turns were within 90° of the moon, one ahead and one behind. |
-| Tadpole | Its last two turns were on the same side of the moon, and it hasn't left that side. |
+| Tadpole | Its last two turns were on the same side of the moon, and it hasn't left that side since the first of them. |
 | Borrowed | At some time it made a whole loop round the moon, passing between the two bodies. |
 | Lost | It hit a body, or got five times as far from the planet as the moon is. |
 | Passer-by | It has gone past the moon. |
 | Undecided | None of those, yet. |
 
-A speck's bearing from the moon is read once a month, in whole degrees. A *turn* is at least 2° one way and then 2° back. Turns stop counting when a speck passes the moon or is lost.
+A speck's bearing from the moon is read when it's released and then once a month, in whole degrees. A *turn* is at least 2° one way and then 2° back, and is placed at the first look that found it farthest. Turns stop counting when a speck passes the moon or is lost.
+
+A speck *passes* the moon when it crosses the line from the planet out through the moon, at any distance. It has *hit* a body even if it only skims the surface.
 
 A speck has made a *whole loop* when its flight crosses the line from the planet through the moon three times running, on alternate sides of the moon, without leaving the moon's neighborhood. The loop counts however close or quick it is, for flicked dust too, and even if the speck hits the moon an instant after the third crossing. Two crossings aren't a loop, and being set down on the line isn't one of the three.
 
@@ -32,15 +34,19 @@ The *neighborhood* reaches 2.5 Hill radii from the moon's center. With the moon 
 
 ## What's proved
 - **Every speck has exactly one class, and the counts add up to all released.** Each count is the number of specks whose history gives that class, and the figures that the legend is handed are those counts. A release adds one speck, and time never adds or removes one. (census.stet, report.stet, sky.stet)
-- **A horseshoe has been seen to turn on each side of the moon.** Both turns are among the bearings reported for that speck since it was last reported to pass the moon. A tadpole likewise has two on one side. A speck that has just passed the moon, or has ever been lost, is neither. (swing.stet, history.stet, census.stet)
-- **A speck whose reported crossings make a whole loop is borrowed, unless it's now a horseshoe or a tadpole. No other speck is.** That holds after it's lost, too. Finding the crossings in its flight, and the times that it leaves the neighborhood, is only tested. (history.stet, census.stet)
-- **Moving the view leaves the dust alone.** The step that changes the view leaves every speck's place, speed and history, and the sky's clock, just as they were. (world.stet)
+- **A speck's class is the first row of the table that fits what was reported of it.** That goes both ways for all six classes: a speck that has the evidence gets the label, and no other does. Its turns are worked out from its reported bearings, and the two that are kept are the last two. The proof starts from the reports. Finding a flight's bearings, crossings, departures from the neighborhood and loss is only tested. (swing.stet, history.stet)
+- **A horseshoe has been seen to turn on each side of the moon.** Both turns are among the bearings reported for that speck since it was last reported to pass the moon. A tadpole likewise has two on one side. A speck that has just passed the moon, or has ever been lost, is neither. (swing.stet, history.stet)
+- **No report is dropped, or filed under another speck.** A speck in the sky is on record as lost just if it has stopped flying, and has a bearing for its release and one for each whole month that it flew. The sky holds the latest 4,096, and no tick or release changes the record of an older one. (census.stet, sky.stet)
+- **Changing the view never changes a path.** A frame has two steps before it's drawn. The one that changes the view leaves the sky and its clock just as they were. The one that lets time pass is handed the view's settings, but gives just the sky that so many bare ticks would, with or without the club's sprinkling. How many ticks a frame gets is only tested. The proof covers the page's own call, and assumes that a tick finishes. (world.stet)
+
+No claim rules out a panic. An index or a sum that isn't proved safe is checked at run time.
 
 ## What's only tested
-- That the bearings and passes which are reported match the flight, and that real tadpoles and horseshoes do earn their labels.
+- That what's reported matches the flight. Gentle and flicked dust round each moon is checked month by month, for its class and its turns, against a slow reading of its whole path. Each moon has examples of real tadpoles and horseshoes. The slow reading uses the same equations and steps to move the dust.
+- That dust is lost just when it touches a body or the edge of the sky. Some is aimed a hair from each.
 - That a speck is borrowed just when it has really flown a loop. Gentle and flicked dust round each moon is checked against a slow reading of its whole path, and other specks are aimed a hair from making a loop or missing it.
 - That watching for loops changes no path. Five flights are pinned to the last bit.
-- That dust flies the same paths whatever the view and the frame rate. The code that moves it is never given the view.
+- That the same time gives the same number of ticks whatever the view and the frame rate, that sprinkling leaves other dust's paths alone, and that the page moves dust in no other way when the view changes.
 - The motion itself: Jacobi's constant holds, the Lagrange points balance, and a small tadpole sways in the time that theory gives.
 - The picture and the page's text. Tests open it on a software GPU, and look for the bodies, dust, paths, tiles and labels. The stars, the glows and the flare of a lost speck have only been looked at. It hasn't been run on a real GPU.
 
@@ -49,6 +55,7 @@ The *neighborhood* reaches 2.5 Hill radii from the moon's center. With the moon 
 - Dust starts on a circular orbit round the planet, or round the moon if it lands close to it. Flicked dust paints its starting point too, so it can leave odd tiles in a harbor.
 - The latest 4,096 specks are watched. An older one leaves the sky, and keeps its tile, its place in the counts and its last class, even if that's undecided.
 - The club rushes through a new sky's first 44 months, and stops sprinkling at 50,000 specks. The first view turns by itself unless you've chosen one.
+- Below ten frames a second, time slows down.
 - If the browser loses its GPU, the drawn trails start again, and the dust and the atlas are kept. A reload keeps nothing.
 
 ## The code
