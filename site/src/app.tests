@@ -81,7 +81,14 @@ test "dust comes to the same ends on the page, however the view changes as it fl
   set_time_limit(5m)
   undisturbed = counts_after_pressing([])
   expect undisturbed.sum() == 144 and undisturbed.count(count => count > 0) >= 3
-  expect undisturbed == counts_after_pressing(["Still stars", "Widen the ring, to see its shapes", "Close up", "Atlas of harbors", "Dust and paths", "Still moon"])
+  expect undisturbed == counts_after_pressing([
+    "Still stars",
+    "Widen the ring, to see its shapes",
+    "Close up",
+    "Atlas of harbors",
+    "Dust and paths",
+    "Still moon",
+  ])
 }
 
 test "the legend counts what's released, and what becomes of it" {
