@@ -237,6 +237,19 @@ test "the dust, the counts and the atlas outlast losing the GPU" {
   expect hue_near(tab, 135, 205) == :amber
 }
 
+test "the sky outlasts a GPU that goes and comes back while the tab is hidden" {
+  set_time_limit(5m)
+  tab = open_empty_sky()
+  tap(tab, 135, 205)
+  wait(200ms)
+  tab.hide()
+  tab.lose_gpu(missing_for: 1s)
+  wait(5s)
+  tab.show()
+  watch(tab, 1s)
+  expect counts(tab).sum() == 48 and is_bright(color_at(tab, 135, 205))
+}
+
 test "a new sky is empty, and has the moon that was chosen" {
   set_time_limit(5m)
   tab = open_empty_sky()
