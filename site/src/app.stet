@@ -19,6 +19,7 @@ const longest_frame_seconds = 0.1
 
 var screen: HTMLCanvasElement? = none
 var has_gpu: Bool? = none
+var gpus_lost = 0
 var words: List<Label> = []
 var latest = Report.of(Sky(:medium))
 
@@ -29,6 +30,7 @@ task find_gpu {
     if @has_gpu == true {
       await gpu.lost()
       @has_gpu = none
+      @gpus_lost += 1
     }
 
     await sleep(2s)
@@ -56,13 +58,14 @@ task run_world {
   }
 }
 
-// Returns when the GPU is lost.
+// Returns at the first frame after the GPU is lost. A hidden tab may have a new one by then.
 fn play(canvas: HTMLCanvasElement, edit current: World) {
+  lost_before = @gpus_lost
   var picture = Scene(current.sky)
   var last_frame = await Window.next_frame()
   loop {
     now = await Window.next_frame()
-    if @has_gpu != true { return }
+    if @gpus_lost != lost_before { return }
     seconds = min((now - last_frame) / 1000.0, longest_frame_seconds)
     last_frame = now
 
