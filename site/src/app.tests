@@ -267,6 +267,17 @@ test "a new sky is empty, and has the moon that was chosen" {
   expect marks(tab)[0] == (300, 174)
 }
 
+test "a new sky doesn't get dust that was meant for the old one" {
+  set_time_limit(5m)
+  tab = open_empty_sky()
+  tab.lose_gpu(missing_for: 1s)
+  tap(tab, 135, 205)
+  tab.click("New sky")
+  tab.click("A heavy moon")
+  wait(6s)
+  expect marks(tab)[0] == (300, 174) and counts(tab).sum() == 0
+}
+
 test "a stroke leaves a line of dust, and a flick adds a cloud at its end" {
   set_time_limit(5m)
   (tab, canvas) = (open_empty_sky(), css("canvas"))
