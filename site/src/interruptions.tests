@@ -1,11 +1,16 @@
 // Checks that the sky outlasts whatever a browser does to its tab, in any order.
 import random
-import test_tabs { wait }
+import test_tabs { BrowserTab, wait }
 import ./observing { color_at, counts, is_bright, open_empty_sky, tap, watch }
 
 with test_tabs
 
-type Event = sprinkle | hide | show | lose_gpu | shrink | short_wait | long_wait
+type Event = sprinkle | start_over | hide | show | lose_gpu | shrink | short_wait | long_wait
+
+fn come_back(tab: BrowserTab) {
+  tab.show()
+  tab.resize(944, 600)
+}
 
 test "a sky has just the dust that was sprinkled on it, whatever interrupts the page" {
   set_time_limit(10m)
@@ -17,10 +22,14 @@ test "a sky has just the dust that was sprinkled on it, whatever interrupts the 
     for event in events {
       match event {
         :sprinkle => {
-          tab.show()
-          tab.resize(944, 600)
+          come_back(tab)
           tap(tab, 135, 205)
           sprinkled += 48
+        }
+        :start_over => {
+          come_back(tab)
+          for control in ["New sky", "A middling moon"] { tab.click(control) }
+          sprinkled = 0
         }
         :hide => tab.hide()
         :show => tab.show()
@@ -31,12 +40,12 @@ test "a sky has just the dust that was sprinkled on it, whatever interrupts the 
       }
     }
 
-    tab.show()
-    tab.resize(944, 600)
+    come_back(tab)
     wait(5s)
     expect counts(tab).sum() == sprinkled
   }
 
+  tap(tab, 135, 205)
   watch(tab, 0s)
   expect is_bright(color_at(tab, 135, 205))
 }
