@@ -2,6 +2,7 @@
 import icons { Icon }
 import widgets/dialog { Dialog }
 import ./orbit { Moon }
+import ./pointer
 
 var wanted: Moon? = none
 
@@ -23,6 +24,13 @@ table promise_of(moon: Moon) -> Str {
 pub view NewSky() {
   var is_asking = false
 
+  fn choose(moon: Moon) {
+    (@wanted, @is_asking) = (moon, false)
+
+    // Any gesture that's still waiting for a frame was meant for the old sky.
+    _ = pointer.take_gestures()
+  }
+
   <button class="ghost small" on.click={@is_asking = true}>
     <Icon name={icons.rotate_ccw}/>"New sky"
   </button>
@@ -31,11 +39,7 @@ pub view NewSky() {
       <h2>"Choose a moon"</h2>
       <p class="muted">"This clears the dust, the counts and the atlas."</p>
       for moon in Moon.all {
-        <button
-          class="plain moon"
-          aria-label={name_of(moon)}
-          on.click={(@wanted, @is_asking) = (moon, false)}
-        >
+        <button class="plain moon" aria-label={name_of(moon)} on.click={choose(moon)}>
           <strong>"{name_of(moon)}, with {(moon.mass * 100.0).round_to(3)}% of the mass"</strong>
           <span class="muted">{promise_of(moon)}</span>
         </button>
