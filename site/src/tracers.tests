@@ -1,0 +1,15 @@
+import vectors { vec2 }
+import ./viewpoint { Viewpoint }
+
+test "a person's speck isn't drawn five months after it hit the moon" {
+  var shown = Sky(:medium), traced = Tracers()
+  shown.release(shown.moon.circular_orbit(vec2(1.06, 0.149)), :hand)
+  for _ in 0..6 * ticks_a_month {
+    shown.tick()
+    traced.update(shown, Settings {}, 0.02)
+  }
+
+  now = Instant { tick: shown.ticks, lag: 0, first_recorded: 0 }
+  expect shown.census.class_of(0) == :lost
+  expect traced.strands(shown, now, Viewpoint().lens(:medium, vec2(600, 600))).is_empty()
+}
