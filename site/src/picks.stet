@@ -19,8 +19,10 @@ pub fn to_trace(shown: Sky, chosen: Settings) -> List<Size> {
     return examples(shown, spotlight.class, most_in_spotlight)
   }
 
-  by_hand =
-    shown.specks.filter(speck => speck.source == :hand and speck.number % hand_interval == 0)
+  by_hand = shown.specks.filter(speck => {
+    speck.source == :hand and speck.number % hand_interval == 0 and not is_long_gone(shown, speck)
+  })
+
   var picked = by_hand[max(by_hand.size - most_by_hand, 0)..].map(speck => speck.number)
   for class in Class.all {
     picked.append(examples(shown, class, quota(class, chosen.outlook)))
@@ -34,8 +36,7 @@ pub fn examples(shown: Sky, class: Class, count: Size) -> List<Size> {
   if count == 0 { return [] }
   var ranked = List<(F64, Size)>()
   for speck in shown.specks {
-    is_long_gone = shown.ticks - speck.last_tick > ticks_a_month
-    if not is_long_gone and shown.census.class_of(speck.number) == class {
+    if not is_long_gone(shown, speck) and shown.census.class_of(speck.number) == class {
       ranked.push((rank(shown, speck, class), speck.number))
     }
   }
@@ -44,6 +45,8 @@ pub fn examples(shown: Sky, class: Class, count: Size) -> List<Size> {
   ranked.truncate(count)
   ranked.map(pair => pair.1)
 }
+
+fn is_long_gone(shown: Sky, speck: Speck) -> Bool { shown.ticks - speck.last_tick > ticks_a_month }
 
 // Lower is better. A speck's lot never changes, so the picks seldom do.
 fn rank(shown: Sky, speck: Speck, class: Class) -> F64 {
