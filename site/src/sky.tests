@@ -103,6 +103,13 @@ test "flights end just where they always have" {
   expect sky.specks[0].last_tick == last_tick and sky.specks[0].motion.at.x == last_x
 }
 
+test "a speck that hits the moon is left on the moon" {
+  var sky = Sky(:medium)
+  sky.set_down(8.0, 1.07)
+  sky.run(1)
+  expect moon_distance(sky.specks[0].motion.at) <= 0.0025
+}
+
 test "a horseshoe's turns are at the monthly looks that found it nearest to the moon" {
   var sky = Sky(:medium), bearings = List<Bearing>()
   sky.set_down(180.0, 1.015)
