@@ -17,13 +17,12 @@ fn stroked(moon: Moon, seed: u32) -> World {
   shown
 }
 
-fn numbers_drawn(shown: World, chosen: Settings) -> List<Size> {
+fn strands_of(shown: World, chosen: Settings) -> List<Strand> {
   (watched, seen) = (shown.sky, shown.viewpoint.lens(shown.sky.moon, vec2(600, 600)))
   now = Instant { tick: watched.ticks, lag: 0, first_recorded: 0 }
-  all = shown.traced.strands(watched, now, seen)
+  shown.traced.strands(watched, now, seen)
     + dust.wakes(watched, now, seen, chosen)
     + dust.tails(watched, now, seen, chosen)
-  all.map(strand => Size(strand.column))
 }
 
 test "a person's dust is drawn while it flies, and not once it's long gone" (
@@ -41,10 +40,30 @@ test "a person's dust is drawn while it flies, and not once it's long gone" (
     shown.look(played, 0.1)
   }
 
-  drawn = numbers_drawn(shown, chosen)
+  drawn = strands_of(shown, chosen).map(strand => Size(strand.column))
   for speck in shown.sky.specks {
     ticks_lost = shown.sky.ticks - speck.last_tick
     if ticks_lost >= 3 * ticks_a_month { expect not drawn.has(speck.number) }
     if ticks_lost == 0 and chosen.outlook != :close { expect drawn.has(speck.number) }
+  }
+}
+
+test "a strand leads to a body or the sky's edge just if its speck was lost" (
+  moon: Moon,
+  chosen: Settings,
+  seed: u32,
+) {
+  set_time_limit(120s)
+  played = Settings { ..chosen, pace: :steady, is_paused: false, is_surveying: false }
+  var shown = stroked(moon, seed)
+  var recorded: List<List<Speck>> = [shown.sky.specks]
+  for _ in 0..30 {
+    shown.run(played, 0.1, ticked => recorded.push(ticked.specks))
+    shown.look(played, 0.1)
+    for strand in strands_of(shown, played) {
+      head = recorded[shown.sky.ticks - strand.head.to_int_clamped()][strand.column]
+      has_stopped = shown.sky.specks[strand.column].last_tick < shown.sky.ticks
+      expect moon.is_lost(head.motion.at) == has_stopped
+    }
   }
 }
