@@ -18,7 +18,7 @@ const instant = 1e-9
 pub type Source = hand | survey
 
 // `number` is its place in the census. It flew from `first_tick` to `last_tick`, which is the
-// present tick unless the speck has been lost.
+// present tick unless the speck was lost during the next. It then rests where that happened.
 pub data Speck { number: Size, source: Source, motion: Motion, first_tick: Size, last_tick: Size }
 
 // The specks are the census's latest, in the order of their release.
@@ -89,18 +89,20 @@ fn Speck.fly(edit self, moon: Moon, near: F64, edit record: Census) {
     is_on_record(self, old @last_tick + 1, record)
   }
 
+  var reached = @motion.at
   flown = moon.fly(@motion, step => {
     invariant gains_only_passes(@number, old record, record)
 
     @watch(step, moon, near, edit record)
+    reached = step.to.at
   })
 
-  moved = flown else return record.note(@number, :lost)
-  @motion = moved
+  @motion = flown else Motion { at: reached, velocity: Point.zero() }
+  if flown is none { return record.note(@number, :lost) }
   @last_tick += 1
 
   if (@last_tick - @first_tick) % ticks_a_month == 0 {
-    record.note(@number, :monthly(bearing_of(moved.at)))
+    record.note(@number, :monthly(bearing_of(@motion.at)))
   }
 }
 

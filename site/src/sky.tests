@@ -99,8 +99,11 @@ test "flights end just where they always have" {
 
   var sky = Sky(moon)
   sky.release(Motion { at: vec2(x, y), velocity: vec2(speed_x, speed_y) }, :hand)
-  sky.run(3)
-  expect sky.specks[0].last_tick == last_tick and sky.specks[0].motion.at.x == last_x
+  while sky.ticks < last_tick { sky.tick() }
+  expect sky.specks[0].motion.at.x == last_x
+
+  while sky.ticks < 3 * ticks_a_month { sky.tick() }
+  expect sky.specks[0].last_tick == last_tick
 }
 
 test "a speck that hits the moon is left on the moon" {

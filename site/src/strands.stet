@@ -22,7 +22,9 @@ pub fn Strand.of(speck: Speck, now: Instant, span: F32, color: Rgb, radius: F32)
 
   // The coarse recording may have missed a speck's first few ticks.
   recorded = F32(if age > paths.fine_ticks { age - paths.coarse_interval } else { age })
-  head = min(max(F32(now.tick - speck.last_tick), now.lag), recorded)
+
+  // A lost speck's path goes on through the tick in which it was lost.
+  head = min(max(F32(now.tick - speck.last_tick - 1), now.lag), recorded)
   tail = max(min(now.lag + span, recorded), head)
   Strand { column: paths.column_of(speck.number), head, tail, span, color, radius }
 }
