@@ -13,3 +13,14 @@ test "a person's speck isn't drawn five months after it hit the moon" {
   expect shown.census.class_of(0) == :lost
   expect traced.strands(shown, now, Viewpoint().lens(:medium, vec2(600, 600))).is_empty()
 }
+
+test "showing another doesn't show the same speck, after a new one is ranked above it" {
+  var shown = Sky(:medium), traced = Tracers(), followed = List<Size?>()
+  for skipped in 0..3 {
+    shown.release(shown.moon.circular_orbit(vec2(0.5, 0.87)), :hand)
+    traced.update(shown, Settings { spotlight: Spotlight { class: :undecided, skipped } }, 0.02)
+    followed.push(traced.specimen)
+  }
+
+  expect followed == [0, 1, 0]
+}
