@@ -1,4 +1,5 @@
 import vectors { vec2 }
+import ./history { Class }
 import ./viewpoint { Viewpoint }
 
 test "a person's speck isn't drawn five months after it hit the moon" {
@@ -23,4 +24,26 @@ test "showing another doesn't show the same speck, after a new one is ranked abo
   }
 
   expect followed == [0, 1, 0]
+}
+
+// Before each press, a speck is released at this distance from the planet, and some ticks pass.
+data Lull { hundredths: u8, ticks: u8 }
+
+test "showing another follows a different speck of the class, if one is flying" (
+  lulls: List<Lull>,
+) {
+  class = each(Class.undecided, :passing)
+  var shown = Sky(:medium), traced = Tracers()
+  for skipped, lull in lulls {
+    shown.release(shown.moon.circular_orbit(vec2(0.0, F64(lull.hundredths) / 100.0)), :hand)
+    for _ in 0..lull.ticks { shown.tick() }
+
+    before = traced.specimen
+    traced.update(shown, Settings { spotlight: Spotlight { class, skipped } }, 0.02)
+    flying = shown.specks.filter(speck => speck.last_tick == shown.ticks).map(speck => speck.number)
+    if flying.any(number => number != before and shown.census.class_of(number) == class) {
+      expect traced.specimen != before
+      expect traced.specimen.map(number => shown.census.class_of(number)) == class
+    }
+  }
 }
