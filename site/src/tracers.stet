@@ -46,7 +46,7 @@ fn Tracers.pick(edit self, shown: Sky, chosen: Settings) {
   if chosen.spotlight != @spotlight or not @is_specimen_good(shown) {
     @spotlight = chosen.spotlight
     @specimen = if chosen.spotlight is some(spotlight) {
-      specimen_for(shown, spotlight)
+      next_specimen(shown, spotlight, @specimen)
     } else {
       none
     }
@@ -66,9 +66,12 @@ fn Tracers.is_specimen_good(self, shown: Sky) -> Bool {
   shown.census.class_of(number) == @spotlight?.class and shown.ticks - speck.last_tick < short_span
 }
 
-fn specimen_for(shown: Sky, spotlight: Spotlight) -> Size? {
+// The ranking shifts as dust comes and goes, so this goes on from the last one if it's still there.
+fn next_specimen(shown: Sky, spotlight: Spotlight, last: Size?) -> Size? {
   best = picks.examples(shown, spotlight.class, specimens_to_choose_from)
-  if best.is_empty() { none } else { best[spotlight.skipped % best.size] }
+  if best.is_empty() { return none }
+  place = best.find_where(number => number == last).map(found => found + 1) else spotlight.skipped
+  best[place % best.size]
 }
 
 pub fn Tracers.strands(self, shown: Sky, now: Instant, seen: Lens) -> List<Strand> {
