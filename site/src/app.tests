@@ -381,6 +381,15 @@ test "someone who wants less motion starts slowly, with the moon held still" {
   expect tab.texts(css("[aria-pressed=true]")) == ["Still moon", "Dust and paths", "Slow"]
 }
 
+test "someone who wants less motion isn't rushed through the first months" {
+  set_time_limit(5m)
+  tab = open_sky()
+  tab.set_reduced_motion(true)
+  tab.reload()
+  wait(1s)
+  expect counts(tab).sum() > 0 and tab.texts(css("#month")) == ["Month 0"]
+}
+
 test "a browser without WebGPU is told so" {
   expect open_tab("/").is_visible("This page needs a browser that has WebGPU.")
 }
