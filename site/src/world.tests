@@ -81,3 +81,18 @@ test "only a surveyed sky has a head start" {
   expect months_after_four_seconds(Settings { is_surveying: false }) == 2
   expect months_after_four_seconds(Settings { is_paused: true }) == 0
 }
+
+test "a new sky that's slow, paused or unsurveyed keeps the pace that's shown" (
+  moon: Moon,
+  frames: List<Frame>,
+) {
+  var shown = World(moon), months = 0.0
+  for frame in frames {
+    (chosen, seconds) = (frame.chosen, F64(frame.length) / 32.0)
+    if chosen.pace == :slow or chosen.is_paused or not chosen.is_surveying {
+      shown.run(chosen, seconds, _ => {})
+      if not chosen.is_paused { months += seconds * chosen.pace.months_a_second }
+      expect F64(shown.sky.ticks) == (months * 96.0).floor()
+    }
+  }
+}
