@@ -54,7 +54,7 @@ No claim rules out a panic. An index or a sum that isn't proved safe is checked 
 - The ring round the moon's orbit is drawn widened, until you turn that off. From afar the moon is drawn larger than it is.
 - Dust starts on a circular orbit round the planet, or round the moon if it lands close to it. Flicked dust paints its starting point too, so it can leave odd tiles in a harbor.
 - The latest 4,096 specks are watched. An older one leaves the sky, and keeps its tile, its place in the counts and its last class, even if that's undecided.
-- The club rushes through a new sky's first 44 months, and stops sprinkling at 50,000 specks. The first view turns by itself unless you've chosen one.
+- The club rushes through a new sky's first 44 months, unless the pace is Slow, and stops sprinkling at 50,000 specks. The first view turns by itself unless you've chosen one. If your device asks for less motion, the page opens at Slow with the moon held still.
 - Below ten frames a second, time slows down.
 - If the browser loses its GPU, the drawn trails start again, and the dust and the atlas are kept. A reload keeps nothing.
 

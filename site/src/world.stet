@@ -10,6 +10,7 @@ import ./tracers { Tracers }
 import ./viewpoint { Viewpoint }
 
 // A horseshoe takes some 40 months to show itself, so a surveyed sky rushes through its first ones.
+// A slow one doesn't, since that's the pace for someone who wants less motion.
 pub const head_start_months = 44
 const rush_months_a_second = 20.0
 const most_rushed_in_a_frame = 0.5
@@ -45,7 +46,7 @@ pub fn World.run(edit self, chosen: Settings, seconds: F64, on_tick: fn(Sky)) {
   claim identical(@sky, after_ticks(old @sky, @sky.ticks - old @sky.ticks, chosen.is_surveying))
   claim identical(@rng, old @rng)
 
-  if not chosen.is_surveying { @months_to_rush = 0.0 }
+  if not chosen.is_surveying or chosen.pace == :slow { @months_to_rush = 0.0 }
   if chosen.is_paused { return }
   rushed = min(@months_to_rush, min(seconds * rush_months_a_second, most_rushed_in_a_frame))
   @months_to_rush -= rushed
