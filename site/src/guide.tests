@@ -1,0 +1,19 @@
+import ./history { History, Sighting }
+import ./swing { Bearing }
+
+fn meaning_after(first: [Sighting], bearings: [Bearing]) -> Text {
+  var past = History()
+  for sighting in first { past.note(sighting) }
+  for bearing in bearings { past.note(:monthly(bearing)) }
+  meaning_of(past.class())
+}
+
+test "the legend is true of a speck that has turned, but has no shape" {
+  // This was a tadpole, until it left its side.
+  expect meaning_after([], [60, 170, 25, 170, 200])
+    == "These haven't passed the moon, or settled into a shape. That can take years."
+
+  // This has been turned back once since it passed the moon.
+  expect meaning_after([:crossed(:wide)], [350, 180, 20, 60])
+    == "These have gone past the moon without a loop, and haven't settled into a shape."
+}
