@@ -45,7 +45,7 @@ pub table meaning_of(class: Class) -> Str {
   :tadpole   => "These sway round a harbor that's 60° ahead of the moon, or 60° behind it."
   :horseshoe => "These creep up on the moon, turn back, and go right round to its other side."
   :borrowed  => "The moon took these from the planet for at least one whole loop."
-  :passing   => "These have gone past the moon, and not been turned back or kept."
+  :passing   => "These have gone past the moon without a loop, and haven't settled into a shape."
   :lost      => "These hit the moon or the planet, or escaped, and were never borrowed."
-  :undecided => "These haven't yet turned twice or passed the moon. That can take years."
+  :undecided => "These haven't passed the moon, or settled into a shape. That can take years."
 }
