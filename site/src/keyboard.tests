@@ -1,6 +1,10 @@
 // Checks that someone with only a keyboard can do to the sky what a pointer can.
+import random
+import shading { vec2 }
 import test_tabs { BrowserTab, css, wait }
-import ./observing { counts, open_empty_sky }
+import ./observing { color_at, colors_near, counts, is_bright, marks, open_empty_sky, tap, watch }
+import ./orbit { Moon }
+import ./viewpoint { Viewpoint }
 
 with test_tabs
 
@@ -27,4 +31,97 @@ test "the keyboard can drop a cloud beside the moon, as the caption asks" {
   for key in ["enter", "p"] { tab.press(key) }
   wait(2s)
   expect counts(tab) == [0, 0, 48, 0, 0, 0]
+}
+
+type Device = mouse | keys
+
+// The sight starts at (300, 300), and an arrow key moves it by 8 pixels.
+fn move_sight(tab: BrowserTab, across: Int, down: Int) {
+  press_times(tab, if across < 0 { "left" } else { "right" }, across.abs() / 8)
+  press_times(tab, if down < 0 { "up" } else { "down" }, down.abs() / 8)
+}
+
+fn press_at(tab: BrowserTab, x: Int, y: Int, key: Str) {
+  move_sight(tab, x - 300, y - 300)
+  tab.press(key)
+  move_sight(tab, 300 - x, 300 - y)
+}
+
+test "a cloud can be dropped anywhere" {
+  set_time_limit(10m)
+  (device, tab) = (each(Device.all), open_by_keys())
+  var rng = random.new(1)
+  for clouds in 1..=4 {
+    (x, y) = (60 + 8 * rng.below(60), 60 + 8 * rng.below(60))
+    watch(tab, 0s)
+    expect not is_bright(color_at(tab, x, y))
+
+    if device == :mouse { tap(tab, x, y) } else { press_at(tab, x, y, "enter") }
+    watch(tab, 0s)
+    expect counts(tab).sum() == 48 * clouds and is_bright(color_at(tab, x, y))
+  }
+}
+
+// Where a cloud is drawn a quarter of a month after the hardest flick, which is a tick short.
+fn place_after_flick(x: Int, y: Int, across: Int, down: Int) -> (Int, Int) {
+  seen = Viewpoint().lens(:medium, vec2(600, 600))
+  var start = Moon.medium.circular_orbit(seen.place_under(vec2(F32(x), F32(y))).to_f64())
+  start.velocity += seen.direction_of(vec2(F32(across), F32(down))).to_f64() * 0.16
+  end = orbit.after(:medium, start, 23) else panic("it was lost")
+  drawn = seen.project(end.at.to_f32())
+  (drawn.x.to_int_clamped(0, 600), drawn.y.to_int_clamped(0, 600))
+}
+
+test "a cloud can be flicked in each direction" {
+  set_time_limit(10m)
+  (device, tab) = (each(Device.all), open_by_keys())
+  var ends = List<(Int, Int)>()
+  for (arrow, across, down) in [("left", -1, 0), ("right", 1, 0), ("up", 0, -1), ("down", 0, 1)] {
+    (x, y) = (300 + 192 * across, 300 + 144 * down)
+    ends.push(place_after_flick(x, y, across, down))
+    if device == :mouse {
+      for back in [400, 200, 0] {
+        wait(10ms)
+        tab.point_at(css("canvas"), F64(x - across * back), F64(y - down * back))
+        if back == 400 { tab.pointer_down() }
+      }
+
+      tab.pointer_up()
+    } else {
+      press_times(tab, "shift+{arrow}", 24)
+      press_at(tab, x, y, "enter")
+    }
+  }
+
+  wait(3s)
+  tab.press("p")
+  wait(500ms)
+  tab.press("p")
+  watch(tab, 0s)
+  for (x, y) in ends { expect colors_near(tab, x, y, 4).count(is_bright) >= 10 }
+}
+
+// The tests of the wheel and the pinch are in app.tests.
+test "the keys zoom in on any place, and out from it" {
+  set_time_limit(10m)
+  tab = open_by_keys()
+  wait(3s)
+  whole = marks(tab)
+  var rng = random.new(2)
+  for out in ["-", "0"] {
+    (x, y) = (60 + 8 * rng.below(60), 60 + 8 * rng.below(60))
+    press_at(tab, x, y, "+")
+    wait(200ms)
+
+    // L4 and L5 are level, so the gap between them gives the scale.
+    (l4, l5) = (marks(tab)[3], marks(tab)[4])
+    scale = F64(l5.0 - l4.0) / F64(whole[4].0 - whole[3].0)
+    expect scale > 1.1
+    expect F64(l4.0 - x).is_near(F64(whole[3].0 - x) * scale, 2.0)
+    expect F64(l4.1 - y).is_near(F64(whole[3].1 - y) * scale, 2.0)
+
+    tab.press(out)
+    wait(200ms)
+    expect marks(tab) == whole
+  }
 }
