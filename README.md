@@ -10,7 +10,8 @@ Sprinkle dust round a planet and its moon, and find where it can keep the moon c
 - Hold the **stars** still, hold the **moon** still, or go **close up**. Watch the dust, or the atlas.
 - Choose a class in the legend to follow one speck of it, and to see where it turned back.
 - Start a **new sky** with a lighter moon, or with one as heavy as our own.
-- The club sprinkles too, unless you tell it not to. Press `?` for the keys.
+- The club sprinkles too, unless you tell it not to.
+- With a **keyboard**, Tab to the sky for a sight that drops, flicks and zooms. Press `?` for the keys.
 
 ## The classes
 A speck has the first of these that fits, so its class can change as it flies.

@@ -11,6 +11,12 @@ main.dark { --background: var(--night); --muted: #171b31; --secondary: #1b2039; 
 .sky canvas { position: absolute; inset: 0; width: 100%; height: 100%; touch-action: none; cursor: crosshair; }
 .sky .alert { position: absolute; inset: 40% 2rem auto; }
 
+.sight { display: none; position: absolute; inset: 0; pointer-events: none; }
+canvas:focus-visible ~ .sight { display: block; }
+.sky canvas:focus-visible { outline: none; }
+.sight svg { position: absolute; width: 1px; height: 1px; overflow: visible; fill: none; stroke: white; stroke-width: 2; stroke-linecap: round; filter: drop-shadow(0 0 2px black); }
+.sight p { position: absolute; inset: auto 1rem 0.5rem; margin: 0; font-size: 0.85rem; text-align: center; text-wrap: balance; text-shadow: 0 0 3px black, 0 0 6px black; }
+
 /* A mark's top left corner is on the place that it names, and its dot is centered there. */
 .mark { position: absolute; padding: 3px 0 0 6px; font-size: 0.75rem; color: #dfe3f7; text-shadow: 0 0 3px black, 0 0 6px black; pointer-events: none; animation: appear 1s; }
 .mark::before { content: ""; position: absolute; left: 0; top: 0; width: 6px; height: 6px; translate: -50% -50%; border: 1px solid; border-radius: 50%; }

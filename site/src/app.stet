@@ -2,7 +2,7 @@
 import browser
 import gpu
 import graphics
-import shading { vec2 }
+import shading { Vec2, vec2 }
 import ./controls { TimeControls, ViewControls }
 import ./help { Help }
 import ./labels { Label }
@@ -11,6 +11,7 @@ import ./new_sky { NewSky }
 import ./pointer
 import ./report { Report }
 import ./scene { Scene }
+import ./sight { Sight }
 import ./sky { Sky }
 import ./world { World }
 
@@ -83,8 +84,7 @@ fn play(canvas: HTMLCanvasElement, edit current: World) {
 // Dust is sprinkled through the same lens that it's drawn through, so it lands under the pointer.
 fn present(canvas: HTMLCanvasElement, edit current: World, edit picture: Scene) {
   graphics.resize_to_display(canvas)
-  size = vec2(F32(max(canvas.client_width, 1)), F32(max(canvas.client_height, 1)))
-  seen = pointer.enlarge(current.viewpoint.lens(current.sky.moon, size))
+  seen = pointer.enlarge(current.viewpoint.lens(current.sky.moon, size_of(canvas)))
   for gesture in pointer.take_gestures() {
     current.sprinkle(gesture, seen)
     picture.record(current.sky)
@@ -93,6 +93,10 @@ fn present(canvas: HTMLCanvasElement, edit current: World, edit picture: Scene) 
   picture.draw(canvas, current, seen, controls.chosen)
   @words = labels.on_sky(current.sky, current.traced.specimen, seen)
   @latest = Report.of(current.sky, current.traced.specimen)
+}
+
+fn size_of(canvas: HTMLCanvasElement) -> Vec2 {
+  vec2(F32(max(canvas.client_width, 1)), F32(max(canvas.client_height, 1)))
 }
 
 view Page() {
@@ -109,9 +113,12 @@ view Page() {
     </div>
     <div class="sky">
       <canvas
-        role="img"
+        role="application"
+        tabindex="0"
         aria-label="Dust orbiting a planet and its moon. Tap, stroke or flick to add more."
+        aria-describedby="sight-keys"
         on.mount={@screen = element}
+        on.keydown={if @screen is some(canvas) { sight.press(event, size_of(canvas)) }}
         on.pointerdown={pointer.press(event)}
         on.pointermove={pointer.move(event)}
         on.pointerup={pointer.lift(event)}
@@ -123,6 +130,7 @@ view Page() {
           {label.text}
         </span>
       }
+      <Sight/>
       if @has_gpu == false {
         <p class="alert">"This page needs a browser that has WebGPU."</p>
       }

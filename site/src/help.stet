@@ -26,7 +26,7 @@ pub fn press(event: KeyEvent) {
     :turn => controls.look(if chosen.outlook == :stars { :turning } else { :stars })
     :close_up => controls.look(if chosen.outlook == :close { :turning } else { :close })
     :atlas => controls.show(if chosen.subject == :atlas { :dust } else { :atlas })
-    :toss => pointer.toss()
+    :toss => pointer.add(:toss)
     :pause => controls.toggle_pause()
     :explain => @is_open = true
   }
@@ -47,7 +47,7 @@ pub view Help() {
       <p>
         "A tap or a stroke sets dust on a circular orbit, and a flick gives it a push too. Try "
         "near L4 for tadpoles, just outside L3 for horseshoes, and beside the moon for borrowed "
-        "loops. Scroll or pinch to zoom."
+        "loops. Scroll or pinch to zoom. To do all that by keys, Tab to the sky."
       </p>
       <Sheet commands={commands}/>
       <footer><button on.click={@is_open = false}>"Back to the sky"</button></footer>

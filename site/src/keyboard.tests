@@ -25,6 +25,8 @@ fn press_times(tab: BrowserTab, key: Str, times: Int) {
 test "the keyboard can drop a cloud beside the moon, as the caption asks" {
   set_time_limit(5m)
   tab = open_by_keys()
+  expect tab.is_visible(css("#sight-keys"))
+
   tab.press("c")
   wait(2s)
   press_times(tab, "left", 7)

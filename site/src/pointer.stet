@@ -40,7 +40,7 @@ pub fn press(event: PointerEvent) {
 pub fn move(event: PointerEvent) {
   motion = @pointers.move(event) else return
   if motion.pointer_count > 1 { @is_pinching = true }
-  if @is_pinching { return follow(motion, event) }
+  if @is_pinching { return follow(motion, event.width, event.height) }
   @flick.add(motion, event.time_stamp)
   to = point(motion.x, motion.y)
   @waiting.push(:stroke(to - point(motion.dx, motion.dy), to))
@@ -57,22 +57,18 @@ pub fn lift(event: PointerEvent) {
   @flick = Flick()
 }
 
-pub fn toss() { @waiting.push(:toss) }
+// The keyboard makes gestures too.
+pub fn add(gesture: Gesture) { @waiting.push(gesture) }
 
 pub fn cancel(event: PointerEvent) { @pointers.cancel(event) }
 
 pub fn turn_wheel(event: PointerEvent) {
   event.prevent_default()
-  follow(gestures.wheel(event, always_zooms: true), event)
+  follow(gestures.wheel(event, always_zooms: true), event.width, event.height)
 }
 
-fn follow(motion: gestures.Motion, event: PointerEvent) {
-  @zoomed.follow(
-    motion,
-    Extent(event.width, event.width),
-    Extent(event.height, event.height),
-    most_zoom,
-  )
+pub fn follow(motion: gestures.Motion, width: F64, height: F64) {
+  @zoomed.follow(motion, Extent(width, width), Extent(height, height), most_zoom)
 }
 
 fn point(x: F64, y: F64) -> Vec2 { vec2(F32(x), F32(y)) }
