@@ -42,10 +42,14 @@ pub fn Sky.retired(self) -> Size { @census.released() - @specks.size }
 pub fn Sky.speck(self, number: Size) -> read Speck? { @specks.get(number - @retired()) }
 
 pub fn Sky.release(edit self, motion: Motion, source: Source) {
-  claim @census.released() == old @census.released() + 1 and @ticks == old @ticks
-  claim every earlier in 0..old @census.released() {
-    identical(@census.entries[earlier], (old @census).entries[earlier])
-  }
+  claim @census.released() == old @census.released() + 1
+
+  // The speck flies from where it was set down, and that's the place on record for its tile.
+  claim identical(@specks[@specks.size - 1].motion, motion)
+  claim identical(@census.entries[@census.entries.size - 1].start, motion.at)
+
+  // No other speck is disturbed.
+  claim only_adds_dust(old self, self)
 
   if @specks.size == capacity { @specks.remove_range(0, 1) }
   number = @census.release(motion.at)
@@ -59,7 +63,12 @@ pub fn Sky.tick(edit self) {
   // A speck is still counted after it's lost.
   claim @census.released() == old @census.released()
 
-  // One that has left the sky keeps its tile and its class.
+  // No starting point moves.
+  claim every number in 0..@census.entries.size {
+    identical(@census.entries[number].start, (old @census).entries[number].start)
+  }
+
+  // A speck that has left the sky keeps its whole record.
   claim every gone in 0..@retired() {
     identical(@census.entries[gone], (old @census).entries[gone])
   }
@@ -68,6 +77,10 @@ pub fn Sky.tick(edit self) {
   for place, edit speck in @specks {
     invariant every gone in 0..old @retired() {
       identical(@census.entries[gone], (old @census).entries[gone])
+    }
+
+    invariant every number in 0..(old @census).entries.size {
+      identical(@census.entries[number].start, (old @census).entries[number].start)
     }
 
     invariant every done in 0..place { is_on_record(@specks[done], @ticks + 1, @census) }
@@ -170,6 +183,21 @@ fn bearing_of(at: Point) -> Bearing {
 
 // ## What the claims mean
 
+// No time has passed, and each earlier speck is just as it was, unless it has left the sky.
+pub spec fn only_adds_dust(before: Sky, after: Sky) -> Bool {
+  gone = (after.census.entries.size - after.specks.size)
+    - (before.census.entries.size - before.specks.size)
+  after.moon == before.moon
+    and after.ticks == before.ticks
+    and after.census.entries.size >= before.census.entries.size
+    and (every number in 0..before.census.entries.size {
+      identical(after.census.entries[number], before.census.entries[number])
+    })
+    and every place in gone..before.specks.size {
+      identical(after.specks[place - gone], before.specks[place])
+    }
+}
+
 // The speck is on record as lost just if it has stopped flying. Its bearing was read when it was
 // released, and after each whole month that it flew.
 spec fn is_on_record(speck: Speck, ticks: Int, record: Census) -> Bool {
@@ -195,8 +223,10 @@ spec fn gains_only_passes(number: Size, before: Census, after: Census) -> Bool {
     and looks_in(later) == looks_in(earlier)
 }
 
+// Nothing has changed but this speck's history.
 spec fn differs_only_in(number: Size, before: Census, after: Census) -> Bool {
   after.entries.size == before.entries.size and every other in 0..before.entries.size {
-    other == number or identical(after.entries[other], before.entries[other])
+    identical(after.entries[other].start, before.entries[other].start)
+      and (other == number or identical(after.entries[other], before.entries[other]))
   }
 }

@@ -66,6 +66,9 @@ fn World.advance(edit self, months: F64, is_surveying: Bool, on_tick: fn(Sky)) {
 }
 
 pub fn World.sprinkle(edit self, gesture: Gesture, seen: Lens) {
+  // The view decides where new dust lands, and has no say in the paths of the rest.
+  claim sky.only_adds_dust(old @sky, @sky) and identical(@part_tick, old @part_tick)
+
   for motion in hand.dust_from(gesture, seen, @sky.moon, edit @rng) { @sky.release(motion, :hand) }
 }
 
