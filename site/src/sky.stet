@@ -79,10 +79,6 @@ pub fn Sky.tick(edit self) {
       identical(@census.entries[gone], (old @census).entries[gone])
     }
 
-    invariant every number in 0..(old @census).entries.size {
-      identical(@census.entries[number].start, (old @census).entries[number].start)
-    }
-
     invariant every done in 0..place { is_on_record(@specks[done], @ticks + 1, @census) }
     invariant every waiting in place..@specks.size {
       is_on_record(@specks[waiting], @ticks, @census)

@@ -56,6 +56,7 @@ pub fn World.run(edit self, chosen: Settings, seconds: F64, on_tick: fn(Sky)) {
 fn World.advance(edit self, months: F64, is_surveying: Bool, on_tick: fn(Sky)) {
   @part_tick += months * F64(ticks_a_month)
   while @part_tick >= 1.0 {
+    // This is what World.run's claim rests on.
     invariant identical(@sky, after_ticks(old @sky, @sky.ticks - old @sky.ticks, is_surveying))
 
     @part_tick -= 1.0
