@@ -13,6 +13,15 @@ Sprinkle dust round a planet and its moon, and find where it can keep the moon c
 - The club sprinkles too, unless you tell it not to.
 - With a **keyboard**, Tab to the sky for a sight that drops, flicks and zooms. Press `?` for the keys.
 
+## Questions for the owner
+The spec doesn't settle these.
+- **Should the atlas outlast a reload?** A reload or a closed tab keeps nothing, and gives no warning. The page could save the sky, or ask before it's left.
+- **Should a person's dust be watched for longer?** The club's sprinkling pushes it out of the sky after about 128 months, which is 43 seconds at Fast, while lost specks keep their places. And 86 quick clouds push out all earlier dust, so any that was undecided stays so. Lost specks, and then the club's, could go first.
+- **Is dust that rests in a harbor a tadpole?** Very near L4 or L5 it sways by less than 2°, so the safest places of all stay Undecided. A long rest there could count.
+- **Must a tadpole go round its harbor?** The legend says that it does, but any two turns on one side will do. Some dust, mostly flicked and with the heavy moon, gets the label for turns such as 98° and 123°. The turns could have to lie on each side of 60°.
+- **Should flicked dust paint the atlas?** It does, so it can leave a Lost tile in a harbor. It could be left out, or marked.
+- **Should a flick be stronger?** The hardest adds 16% of the moon's speed, since the gestures library caps a flick's speed. hand.stet allows for 50%, which would let dust escape.
+
 ## The classes
 A speck has the first of these that fits, so its class can change as it flies.
 
@@ -34,11 +43,12 @@ A speck has made a *whole loop* when its flight crosses the line from the planet
 The *neighborhood* reaches 2.5 Hill radii from the moon's center. With the moon at 1 from the planet, that's 0.092 for the light moon, 0.138 for the middling one and 0.399 for the heavy one.
 
 ## What's proved
-- **Every speck has exactly one class, and the counts add up to all released.** Each count is the number of specks whose history gives that class, and the figures that the legend is handed are those counts. A release adds one speck, and time never adds or removes one. (census.stet, report.stet, sky.stet)
+- **Every speck has exactly one class, and the counts add up to all released.** Each count is the number of specks whose history gives that class, and the figures that the legend is handed are those counts. A release adds one speck, and a tick never adds or removes one. (census.stet, report.stet, sky.stet)
 - **A speck's class is the first row of the table that fits what was reported of it.** That goes both ways for all six classes: a speck that has the evidence gets the label, and no other does. Its turns are worked out from its reported bearings, and the two that are kept are the last two. The proof starts from the reports. Finding a flight's bearings, crossings, departures from the neighborhood and loss is only tested. (swing.stet, history.stet)
 - **A horseshoe has been seen to turn on each side of the moon.** Both turns are among the bearings reported for that speck since it was last reported to pass the moon. A tadpole likewise has two on one side. A speck that has just passed the moon, or has ever been lost, is neither. (swing.stet, history.stet)
-- **No report is dropped, or filed under another speck.** A speck in the sky is on record as lost just if it has stopped flying, and has a bearing for its release and one for each whole month that it flew. The sky holds the latest 4,096, and no tick or release changes the record of an older one. (census.stet, sky.stet)
-- **Changing the view never changes a path.** A frame has two steps before it's drawn. The one that changes the view leaves the sky and its clock just as they were. The one that lets time pass is handed the view's settings, but gives just the sky that so many bare ticks would, with or without the club's sprinkling. How many ticks a frame gets is only tested. The proof covers the page's own call, and assumes that a tick finishes. (world.stet)
+- **The census drops no report, and files none under another speck.** A speck in the sky is on record as lost just if it has stopped flying, and has a bearing for its release and one for each whole month that it flew. That those are its true bearings is only tested. The sky holds the latest 4,096, and no tick or release changes the record of an older one. (census.stet, sky.stet)
+- **The starting point on record is where the speck was released,** and never changes. Painting its tile there, in its class's color, is only tested. (sky.stet)
+- **Changing the view never changes a path.** Unless it starts a new sky, a frame has three steps before it's drawn. The one that changes the view leaves the sky and its clock just as they were. The one that lets time pass is handed the view's settings, but gives just the sky that so many bare ticks would, with or without the club's sprinkling. The one that sprinkles is handed the view too, but leaves each earlier speck as it was, unless a full sky ends its watch. How many ticks a frame gets is only tested. The proof covers the page's own call, and assumes that a tick finishes. (world.stet)
 
 No claim rules out a panic. An index or a sum that isn't proved safe is checked at run time.
 
@@ -47,19 +57,22 @@ No claim rules out a panic. An index or a sum that isn't proved safe is checked 
 - That dust is lost just when it touches a body or the edge of the sky. Some is aimed a hair from each.
 - That a speck is borrowed just when it has really flown a loop. Gentle and flicked dust round each moon is checked against a slow reading of its whole path, and other specks are aimed a hair from making a loop or missing it.
 - That watching for loops changes no path. Five flights are pinned to the last bit.
-- That the same time gives the same number of ticks whatever the view and the frame rate, that sprinkling leaves other dust's paths alone, and that the page moves dust in no other way when the view changes.
+- That the same time gives the same number of ticks whatever the view and the frame rate, that dust flies the same with other dust beside it, and that the page moves dust in no other way when the view changes.
 - The motion itself: Jacobi's constant holds, the Lagrange points balance, and a small tadpole sways in the time that theory gives.
+- That the sky outlasts a hidden tab, a tiny window and a lost GPU, in any order, and that the keyboard can drop, flick and zoom as a pointer can.
+- That a lost speck's path is drawn to where it was lost, and then goes.
 - The picture and the page's text. Tests open it on a software GPU, and look for the bodies, dust, paths, tiles and labels. The stars, the glows and the flare of a lost speck have only been looked at. It hasn't been run on a real GPU.
 
 ## Other things you might notice
 - The ring round the moon's orbit is drawn widened, until you turn that off. From afar the moon is drawn larger than it is.
-- Dust starts on a circular orbit round the planet, or round the moon if it lands close to it. Flicked dust paints its starting point too, so it can leave odd tiles in a harbor.
+- Dust starts on a circular orbit round the planet, or round the moon if it lands close to it.
 - The latest 4,096 specks are watched. An older one leaves the sky, and keeps its tile, its place in the counts and its last class, even if that's undecided.
 - The club rushes through a new sky's first 44 months, unless the pace is Slow, and stops sprinkling at 50,000 specks. The first view turns by itself unless you've chosen one. If your device asks for less motion, the page opens at Slow with the moon held still.
-- Below ten frames a second, time slows down.
-- If the browser loses its GPU, the drawn trails start again, and the dust and the atlas are kept. A reload keeps nothing.
+- The legend follows only a speck that's in the sky, and is flying or was lost lately. So a class can have a count, and no speck to follow.
+- Below ten frames a second, time slows down. Dust in a tight orbit round the moon takes some 25 times the usual work, so thousands of such specks can bring that on.
+- If the browser loses its GPU, the drawn trails start again, and the dust and the atlas are kept. Dust that's sprinkled meanwhile lands when it's back.
 
 ## The code
-It's in site/src. The rules are orbit, swing, history, census and sky, which run on the CPU. world adds the clock and the view. scene draws a frame, and is the place to start on the shaders. app is the page.
+It's in site/src. The rules are orbit, swing, history, census and sky, which run on the CPU. world adds the clock and the view. scene draws a frame, and is the place to start on the shaders. app is the page, and pointer and sight take its input on the sky.
 
-The page uses Stet's look, icons, dialog, shortcuts and gestures, and the rules of extra/zoomable. It leaves out zoomable's view, because a drag here sprinkles and the canvas redraws itself at each zoom. It leaves data_table, because the legend is six buttons in a fixed order, and tabs, because the view's buttons adjust one picture and don't swap panels.
+The page uses Stet's look, icons, dialog, shortcuts and gestures, and the rules of extra/zoomable. It leaves out zoomable's view, because a drag here sprinkles and the canvas redraws itself at each zoom. It leaves data_table, because the legend is six buttons in a fixed order, and tabs, because the view's buttons adjust one picture and don't swap panels. The sight's keys aren't among the shortcuts, because they work only while the sky has the focus.

@@ -39,8 +39,8 @@ pub fn History.new() -> History {
 pub fn History.class(self) -> Class {
   claim result == class_from(@sightings)
 
-  // Whatever that rule says, the atlas never shows a harbor where dust wasn't seen to turn back or
-  // was lost, and never shows a loss that didn't happen.
+  // Whatever that rule says, dust is never called safe if it wasn't seen to turn back or was lost,
+  // and never called lost unless that was reported.
   spec looks = looks_since_passing(@sightings)
   claim if result == :horseshoe { swing.has_turned_on_each_side(looks) }
   claim if result == :tadpole { swing.has_turned_twice_on_one_side(looks) }
