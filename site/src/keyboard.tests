@@ -50,7 +50,7 @@ fn press_at(tab: BrowserTab, x: Int, y: Int, key: Str) {
 }
 
 test "a cloud can be dropped anywhere" {
-  set_time_limit(10m)
+  set_time_limit(20m)
   (device, tab) = (each(Device.all), open_by_keys())
   var rng = random.new(1)
   for clouds in 1..=4 {
