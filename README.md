@@ -7,20 +7,11 @@ Sprinkle dust round a planet and its moon, and find where it can keep the moon c
     stet test     # runs the tests, some of them in Chromium
 
 - **Tap** for a cloud, **stroke** for a line, or **flick** to give a cloud a push. Scroll or pinch to zoom.
-- Hold the **stars** still, hold the **moon** still, or go **close up**. Watch the dust, or the atlas.
+- Hold the **stars** still, hold the **moon** still, or go **close up**. Watch the dust, or either sheet of the atlas.
 - Choose a class in the legend to follow one speck of it, and to see where it turned back.
 - Start a **new sky** with a lighter moon, or with one as heavy as our own.
 - The club sprinkles too, unless you tell it not to.
 - With a **keyboard**, Tab to the sky for a sight that drops, flicks and zooms. Press `?` for the keys.
-
-## Questions for the owner
-The spec doesn't settle these.
-- **Should the atlas outlast a reload?** A reload or a closed tab keeps nothing, and gives no warning. The page could save the sky, or ask before it's left.
-- **Should a person's dust be watched for longer?** The club's sprinkling pushes it out of the sky after about 128 months, which is 43 seconds at Fast, while lost specks keep their places. And 86 quick clouds push out all earlier dust, so any that was undecided stays so. Lost specks, and then the club's, could go first.
-- **Is dust that rests in a harbor a tadpole?** Very near L4 or L5 it sways by less than 2°, so the safest places of all stay Undecided. A long rest there could count.
-- **Must a tadpole go round its harbor?** The legend says that it does, but any two turns on one side will do. Some dust, mostly flicked and with the heavy moon, gets the label for turns such as 98° and 123°. The turns could have to lie on each side of 60°.
-- **Should flicked dust paint the atlas?** It does, so it can leave a Lost tile in a harbor. It could be left out, or marked.
-- **Should a flick be stronger?** The hardest adds 16% of the moon's speed, since the gestures library caps a flick's speed. hand.stet allows for 50%, which would let dust escape.
 
 ## The classes
 A speck has the first of these that fits, so its class can change as it flies.
@@ -28,19 +19,34 @@ A speck has the first of these that fits, so its class can change as it flies.
 | Class | What was seen |
 |-|-|
 | Horseshoe | Its last two turns were within 90° of the moon, one ahead and one behind. |
-| Tadpole | Its last two turns were on the same side of the moon, and it hasn't left that side since the first of them. |
+| Tadpole | Its last two turns were on the same side of the moon, and it hasn't left that side since the first of them. Or it's resting in a harbor. |
 | Borrowed | At some time it made a whole loop round the moon, passing between the two bodies. |
 | Lost | It hit a body, or got five times as far from the planet as the moon is. |
 | Passer-by | It has gone past the moon. |
 | Undecided | None of those, yet. |
 
-A speck's bearing from the moon is read when it's released and then once a month, in whole degrees. A *turn* is at least 2° one way and then 2° back, and is placed at the first look that found it farthest. Turns stop counting when a speck passes the moon or is lost.
+A speck's bearing from the moon is read when it's released and then once a month, in whole degrees. A *turn* is at least 2° one way and then 2° back, and is placed at the first look that found it farthest. Turns stop counting when a speck passes the moon or is lost. A tadpole's turns needn't lie on each side of its harbor, since with the heavy moon, dust that keeps to one can have last turns such as 295° and 284°.
+
+A speck is *resting* when its last 37 bearings, which span 36 months, are all from 55 to 64, or all from 295 to 304. The bearing at release counts as one. Only bearings since it last passed the moon count, a lost speck isn't resting, and one bearing outside the range ends the rest. Of a speck that's a tadpole only by resting, the legend says which harbor it rests in, and no turn is marked.
 
 A speck *passes* the moon when it crosses the line from the planet out through the moon, at any distance. It has *hit* a body even if it only skims the surface.
 
 A speck has made a *whole loop* when its flight crosses the line from the planet through the moon three times running, on alternate sides of the moon, without leaving the moon's neighborhood. The loop counts however close or quick it is, for flicked dust too, and even if the speck hits the moon an instant after the third crossing. Two crossings aren't a loop, and being set down on the line isn't one of the three.
 
 The *neighborhood* reaches 2.5 Hill radii from the moon's center. With the moon at 1 from the planet, that's 0.092 for the light moon, 0.138 for the middling one and 0.399 for the heavy one.
+
+## The atlas
+It has two sheets, and each speck paints its starting point on its own sheet alone, also after it has left the sky.
+
+| Sheet | Whose starting points it has |
+|-|-|
+| Set down gently | The club's dust, a tap's, a stroke's (even one that ends in a flick), and a keyboard's cloud with no push. |
+| Flicked | Dust that was given any push at all. |
+
+The page opens on the gentle sheet, and the switch is there while the atlas is shown. The caption says which dust a sheet shows, and says so if the Flicked one is empty. The glow under the dust always comes from the gentle sheet, and the legend counts all dust together. A person's own dust flies over both sheets, so that they can see it land.
+
+## Leaving the page
+Nothing is saved. Once a person has released any dust in the present sky, the browser asks before the page is reloaded, closed or left, even if that dust has since been lost or has left the sky. Someone who stays finds the sky intact. It doesn't ask about a sky that has only the club's dust.
 
 ## What's proved
 - **Every speck has exactly one class, and the counts add up to all released.** Each count is the number of specks whose history gives that class, and the figures that the legend is handed are those counts. A release adds one speck, and a tick never adds or removes one. (census.stet, report.stet, sky.stet)
@@ -66,7 +72,8 @@ No claim rules out a panic. An index or a sum that isn't proved safe is checked 
 ## Other things you might notice
 - The ring round the moon's orbit is drawn widened, until you turn that off. From afar the moon is drawn larger than it is.
 - Dust starts on a circular orbit round the planet, or round the moon if it lands close to it.
-- The latest 4,096 specks are watched. An older one leaves the sky, and keeps its tile, its place in the counts and its last class, even if that's undecided.
+- The hardest flick adds 16% of the moon's speed.
+- The latest 4,096 specks are watched, whoever released them. An older one leaves the sky, and keeps its tile, its place in the counts and its last class, even if that's undecided. The club's sprinkling pushes a speck out after about 128 months.
 - The club rushes through a new sky's first 44 months, unless the pace is Slow, and stops sprinkling at 50,000 specks. The first view turns by itself unless you've chosen one. If your device asks for less motion, the page opens at Slow with the moon held still.
 - The legend follows only a speck that's in the sky, and is flying or was lost lately. So a class can have a count, and no speck to follow.
 - Below ten frames a second, time slows down. Dust in a tight orbit round the moon takes some 25 times the usual work, so thousands of such specks can bring that on.
