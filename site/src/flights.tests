@@ -5,7 +5,7 @@ import ./history { Class }
 import ./loops { spelling_of, spells_a_loop, within }
 import ./orbit { Moon, Motion, Point, after, fine_path, moon_at, ticks_a_month }
 import ./sky { Sky }
-import ./swing { plain_shape_of }
+import ./swing { is_plainly_resting, plain_shape_of }
 
 // What a path has shown so far. `looks` goes back to when it last passed the moon.
 data Reading {
@@ -36,7 +36,7 @@ fn Reading.add_month(edit self, moon: Moon, path: [Point]) {
 fn Reading.class(self) -> Class {
   shape = if @is_lost { none } else { plain_shape_of(@looks) }
   if shape == :horseshoe { return :horseshoe }
-  if shape == :tadpole { return :tadpole }
+  if shape == :tadpole or (not @is_lost and is_plainly_resting(@looks)) { return :tadpole }
   if spells_a_loop(@spelled) { return :borrowed }
   if @is_lost { return :lost }
   if @has_passed { :passing } else { :undecided }
@@ -120,6 +120,13 @@ test classes_of {
   :heavy, 170.0, 1.0, 0.0, 0.0      => [:undecided, :passing, :lost]
   :light, 75.0, 1.0, 0.0, 0.5       => [:lost]
   :light, 180.0, 1.0, 0.0, -0.5     => [:lost]
+}
+
+test "dust in and around a harbor has the class that its path shows" (moon: Moon, seed: u32) {
+  set_time_limit(120s)
+  var rng = random.new(seed)
+  degrees = each(60.0, 300.0) + (rng.float() - 0.5) * each(2.0, 12.0)
+  _ = checked_classes(moon, flicked(moon, degrees, 1.0, within(0.0003, edit rng)), 45)
 }
 
 test "dust near the moon's orbit has the class that its path shows" (moon: Moon, seed: u32) {

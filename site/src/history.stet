@@ -39,17 +39,21 @@ pub fn History.new() -> History {
 pub fn History.class(self) -> Class {
   claim result == class_from(@sightings)
 
-  // Whatever that rule says, dust is never called safe if it wasn't seen to turn back or was lost,
-  // and never called lost unless that was reported.
+  // Whatever that rule says, dust is never called safe if it wasn't seen to turn back or to rest,
+  // or if it was lost. It's never called lost unless that was reported.
   spec looks = looks_since_passing(@sightings)
   claim if result == :horseshoe { swing.has_turned_on_each_side(looks) }
-  claim if result == :tadpole { swing.has_turned_twice_on_one_side(looks) }
+  claim if result == :tadpole {
+    swing.has_turned_twice_on_one_side(looks) or swing.has_kept_still_in_a_harbor(looks)
+  }
+
   claim if @sightings.has(:lost) { result is :lost | :borrowed } else { result != :lost }
 
   // Most dust that the moon borrows hits it in the end, and is still remembered for its loops.
   match @swing.shape() {
     some(:tadpole) if not @is_lost => :tadpole
     some(:horseshoe) if not @is_lost => :horseshoe
+    _ if @swing.resting_place() is not none and not @is_lost => :tadpole
     _ if @has_looped => :borrowed
     _ if @is_lost => :lost
     _ if @last_crossing is not none => :passing
@@ -83,10 +87,10 @@ pub fn History.note(edit self, sighting: Sighting) {
 
 // This is the table of classes in README.md, row by row.
 spec fn class_from(sightings: [Sighting]) -> Class {
-  // Turns stop counting when a speck passes the moon or is lost.
+  // Turns and rests stop counting when a speck passes the moon or is lost.
   looks = if sightings.has(:lost) { [] } else { looks_since_passing(sightings) }
   if swing.is_horseshoe(looks) { return :horseshoe }
-  if swing.is_tadpole(looks) { return :tadpole }
+  if swing.is_tadpole(looks) or swing.is_resting(looks) { return :tadpole }
   if has_whole_loop(passes_in(sightings)) { return :borrowed }
   if sightings.has(:lost) { return :lost }
   if has_passed_moon(sightings) { return :passing }

@@ -41,3 +41,41 @@ test "dust that the moon gives back can settle as a tadpole" {
   one_loop: List<Sighting> = [between, beyond, between]
   expect class_after(one_loop + looks([30, 90, 40, 60])) == :tadpole
 }
+
+fn staying(bearing: Bearing, times: Int) -> List<Sighting> { looks(List.filled(times, bearing)) }
+
+test "37 bearings running in one harbor make a tadpole" {
+  bearing: Bearing = each(55, 64, 295, 304)
+  expect class_after(staying(bearing, 36)) == :undecided
+  expect class_after(staying(bearing, 37)) == :tadpole
+}
+
+test "37 bearings just outside a harbor don't" {
+  expect class_after(staying(each(54, 65, 294, 305), 37)) == :undecided
+}
+
+test "one bearing outside the harbor ends a rest, and the next one starts from nothing" {
+  interrupted = staying(64, 37) + staying(65, 1)
+  expect class_after(interrupted) == :undecided
+  expect class_after(interrupted + staying(64, 36)) == :undecided
+  expect class_after(interrupted + staying(64, 37)) == :tadpole
+}
+
+test "months in the two harbors don't add up to a rest" {
+  expect class_after(staying(60, 37) + staying(300, 36)) == :undecided
+}
+
+test "a rest ends when a speck passes the moon or is lost" {
+  expect class_after(staying(60, 37) + [wide]) == :passing
+  expect class_after(staying(60, 37) + [wide] + staying(60, 36)) == :passing
+  expect class_after(staying(60, 37) + [wide] + staying(60, 37)) == :tadpole
+  expect class_after(staying(60, 37) + [Sighting.lost]) == :lost
+}
+
+test "a rest comes after a horseshoe's turns, and before a loop" {
+  expect class_after(looks([300, 340, 180, 20]) + staying(60, 37)) == :horseshoe
+
+  one_loop: List<Sighting> = [between, beyond, between]
+  expect class_after(one_loop + staying(60, 37)) == :tadpole
+  expect class_after(one_loop + staying(60, 37) + [Sighting.lost]) == :borrowed
+}

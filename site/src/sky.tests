@@ -28,11 +28,25 @@ test fate {
   90.0, 1.4, 90     => :passing
   90.0, 0.1, 1      => :lost
 
+  // This turns before it could have rested, and the other is far from a harbor.
+  70.5, 1.0, 18     => :undecided
+  70.5, 1.0, 19     => :tadpole
+  180.0, 1.0, 36    => :undecided
+
   // This circles twice a month, so the monthly looks alone would take it for a tadpole.
   60.0, 0.63, 90    => :passing
 
   // This sways by just 2°, and is first seen in the middle of that.
   60.5, 1.00058, 90 => :tadpole
+}
+
+test "dust that rests in a harbor is a tadpole from its 36th month" {
+  var sky = Sky(each(Moon.all))
+  sky.set_down(each(60.3, 299.7), 1.0)
+  for (month, class) in [(35, Class.undecided), (36, :tadpole), (200, :tadpole)] {
+    sky.run(month - sky.ticks / ticks_a_month)
+    expect sky.census.class_of(0) == class
+  }
 }
 
 fn class_after_a_month(moon: Moon, degrees: F64, radius: F64) -> Class {

@@ -1,4 +1,4 @@
-// Finds where a speck turns around, from a look at it once a month.
+// Finds where a speck turns around or rests, from a look at it once a month.
 //
 // A speck on an oval orbit wobbles to and fro every month. Monthly looks catch it at the same point
 // of each wobble, so they show only its slow swing toward the moon and away.
@@ -9,6 +9,18 @@ pub type Bearing = Int where 0 <= it < 360
 // A speck has to come this many degrees, and go back as many, for that to be a turnaround.
 const least_swing = 2
 
+// A rest lasts 36 months, and has a look at each end.
+const looks_in_a_rest = 37
+
+// The harbors are at L4, which is 60° `ahead` of the moon, and at L5, which is as far `behind`.
+pub type Harbor = ahead | behind
+
+table harbor_at(bearing: Bearing) -> Harbor? {
+  55..=64   => :ahead
+  295..=304 => :behind
+  else      => none
+}
+
 // `month` counts the looks that came before this one.
 pub data Look { month: Size, bearing: Bearing }
 
@@ -18,6 +30,9 @@ pub data Turn { before: Look, at: Look, after: Look }
 // The way that a speck has come since it last turned, up to the farthest that it has been seen.
 data Leg { from: Look, to: Look }
 
+// A speck's latest looks, for as far back as they all found it in one harbor.
+data Stay { harbor: Harbor, looks: Size }
+
 pub type Shape = tadpole | horseshoe
 
 // `low_turn` is the latest turn at which the bearing stopped falling, and `high_turn` the latest at
@@ -26,6 +41,7 @@ pub type Swing {
   pub readonly low_turn: Turn? = none,
   pub readonly high_turn: Turn? = none,
   leg: Leg? = none,
+  stay: Stay? = none,
   pub readonly months: Size = 0,
   pub readonly seen: ProofOnly<List<Bearing>> = proof_only([]),
 }
@@ -36,6 +52,13 @@ pub type Swing {
   claim are_last_turns(@seen, @low_turn, @high_turn)
   claim if @leg is some(leg) { follows_turns(@seen, leg, @low_turn, @high_turn) }
   claim (@leg is none) == @seen.is_empty()
+  claim every harbor: Harbor {
+    is_latest_stay(
+      @seen,
+      harbor,
+      if @stay is some(stay) and stay.harbor == harbor { stay.looks } else { 0 },
+    )
+  }
 
 pub fn Swing.new() -> Swing {
   claim result.seen.is_empty()
@@ -49,6 +72,12 @@ pub fn Swing.see(edit self, bearing: Bearing) {
   now = Look { month: @months, bearing }
   @months += 1
   @seen = proof_only(@seen + [bearing])
+
+  @stay = match (harbor_at(bearing), @stay) {
+    (some(harbor), some(stay)) if stay.harbor == harbor => Stay { harbor, looks: stay.looks + 1 }
+    (some(harbor), _) => Stay { harbor, looks: 1 }
+    (none, _) => none
+  }
 
   (from, to) = (@leg?.from else now, @leg?.to else now)
   rise = to.bearing - from.bearing
@@ -83,6 +112,15 @@ pub fn Swing.shape(self) -> Shape? {
   none
 }
 
+// The harbor that the speck is resting in, if it is.
+pub fn Swing.resting_place(self) -> Harbor? {
+  claim (result == :ahead) == rests_between(@seen, 55, 64)
+  claim (result == :behind) == rests_between(@seen, 295, 304)
+
+  stay = try @stay
+  if stay.looks >= looks_in_a_rest { stay.harbor } else { none }
+}
+
 pub fn is_ahead(bearing: Bearing) -> Bool { bearing < 180 }
 
 // ## What the claims mean
@@ -106,6 +144,15 @@ pub spec fn is_tadpole(seen: [Bearing]) -> Bool {
         and every month in earlier..seen.size { (seen[month] < 180) == (seen[earlier] < 180) }
     }
   }
+}
+
+pub spec fn is_resting(seen: [Bearing]) -> Bool {
+  rests_between(seen, 55, 64) or rests_between(seen, 295, 304)
+}
+
+// Its last 37 bearings are all in this range.
+spec fn rests_between(seen: [Bearing], low: Int, high: Int) -> Bool {
+  seen.size >= 37 and every month in seen.size - 37..seen.size { low <= seen[month] <= high }
 }
 
 spec fn turned_last_at(seen: [Bearing], earlier: Int, later: Int) -> Bool {
@@ -162,6 +209,14 @@ pub spec fn has_turned_twice_on_one_side(seen: [Bearing]) -> Bool {
   }
 }
 
+// For three years the speck has barely moved, and it's now beside L4 or L5.
+pub spec fn has_kept_still_in_a_harbor(seen: [Bearing]) -> Bool {
+  now = seen.last() else return false
+  seen.size > 36
+    and (min(now, 360 - now) - 60).abs() <= 5
+    and every month in seen.size - 37..seen.size { (seen[month] - now).abs() < 10 }
+}
+
 // These two say 2, and not `least_swing`, so that lowering that can't quietly weaken the rule.
 spec fn is_low_turn(seen: [Bearing], turn: Turn) -> Bool {
   was_watched(seen, turn) and turn.at.bearing + 2 <= min(turn.before.bearing, turn.after.bearing)
@@ -183,6 +238,13 @@ spec fn was_seen(seen: [Bearing], look: Look) -> Bool {
 }
 
 // ## Why they hold
+
+// Just so many of the last looks found the speck in this harbor.
+spec fn is_latest_stay(seen: [Bearing], harbor: Harbor, looks: Int) -> Bool {
+  looks <= seen.size
+    and (every month in seen.size - looks..seen.size { harbor_at(seen[month]) == harbor })
+    and (looks == seen.size or harbor_at(seen[seen.size - looks - 1]) != harbor)
+}
 
 // Both are turns, and any other came before both.
 spec fn are_last_turns(seen: [Bearing], low: Turn?, high: Turn?) -> Bool {

@@ -87,6 +87,12 @@ pub fn plain_shape_of(bearings: [Int]) -> Shape? {
   none
 }
 
+pub fn is_plainly_resting(bearings: [Int]) -> Bool {
+  if bearings.size < 37 { return false }
+  last = bearings[bearings.size - 37..]
+  last.all(bearing => 55 <= bearing <= 64) or last.all(bearing => 295 <= bearing <= 304)
+}
+
 fn expect_plain_reading(bearings: [Bearing]) {
   (swing, plain) = (swing_of(bearings), bearings.map(bearing => Int(bearing)))
   months = months_of_turns(plain)
