@@ -219,6 +219,39 @@ test "the spotlight follows one speck of a class, and tells what it did" {
   expect tab.count(css("#story")) == 0
 }
 
+test "a cloud that's tapped right into a harbor rests there, and the legend says so" {
+  set_time_limit(5m)
+  (tab, canvas) = (open_empty_sky(), css("canvas"))
+
+  // This zooms right in on L4.
+  tab.finger_down(canvas, 120.0, 205.0)
+  tab.finger_down(canvas, 150.0, 205.0, finger: 2)
+  tab.finger_move(canvas, 15.0, 205.0)
+  tab.finger_move(canvas, 255.0, 205.0, finger: 2)
+  tab.finger_up(finger: 2)
+  tab.finger_up()
+  wait(3s)
+  tap(tab, 135, 205)
+  tab.click("Fast")
+  wait(11800ms)
+  expect tab.texts(css("#month")) == ["Month 35"] and counts(tab) == [22, 0, 0, 0, 0, 26]
+  wait(400ms)
+  tab.click("Pause")
+  expect tab.texts(css("#month")) == ["Month 36"] and counts(tab) == [48, 0, 0, 0, 0, 0]
+
+  tab.click(css(".class-tadpole"))
+  wait(200ms)
+  for _ in 0..22 {
+    if not tab.has_text(css("#story"), "swings between") { break }
+    expect tab.count(css(".mark")) == 2
+    tab.click("Show another")
+    wait(200ms)
+  }
+
+  expect tab.has_text(css("#story"), "rests in the harbor ahead of the moon.")
+  expect tab.count(css(".mark")) == 0
+}
+
 test "the dust, the counts and the atlas outlast losing the GPU" {
   set_time_limit(5m)
   tab = open_empty_sky()

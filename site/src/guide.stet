@@ -42,10 +42,10 @@ pub table name_of(class: Class) -> Str {
 }
 
 pub table meaning_of(class: Class) -> Str {
-  :tadpole   => "These sway round a harbor that's 60° ahead of the moon, or 60° behind it."
+  :tadpole   => "These sway round a harbor, or rest in it. One is 60° ahead of the moon, and one 60° behind."
   :horseshoe => "These creep up on the moon, turn back, and go right round to its other side."
   :borrowed  => "The moon took these from the planet for at least one whole loop."
-  :passing   => "These have gone past the moon without a loop, and haven't settled into a shape."
+  :passing   => "These have gone past the moon without a loop, and aren't settled in a shape or a long rest."
   :lost      => "These hit the moon or the planet, or escaped, and were never borrowed."
-  :undecided => "These haven't passed the moon, or settled into a shape. That can take years."
+  :undecided => "These haven't passed the moon, and aren't settled in a shape or a long rest. That can take years."
 }

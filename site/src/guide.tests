@@ -11,9 +11,15 @@ fn meaning_after(first: [Sighting], bearings: [Bearing]) -> Text {
 test "the legend is true of a speck that has turned, but has no shape" {
   // This was a tadpole, until it left its side.
   expect meaning_after([], [60, 170, 25, 170, 200])
-    == "These haven't passed the moon, or settled into a shape. That can take years."
+    == "These haven't passed the moon, and aren't settled in a shape or a long rest. That can take years."
 
   // This has been turned back once since it passed the moon.
   expect meaning_after([:crossed(:wide)], [350, 180, 20, 60])
-    == "These have gone past the moon without a loop, and haven't settled into a shape."
+    == "These have gone past the moon without a loop, and aren't settled in a shape or a long rest."
+}
+
+test "the legend is true of a speck that rests, and of one whose rest has ended" {
+  rest: List<Bearing> = List.filled(37, 64)
+  expect meaning_after([], rest).starts_with("These sway round a harbor, or rest in it.")
+  expect meaning_after([], rest + [65]).contains("aren't settled in a shape or a long rest")
 }

@@ -1,6 +1,6 @@
 // What has been seen of one speck, and the class that follows from it. The class is worked out and
 // never stored, so a speck always has exactly one.
-import ./swing { Bearing, Swing }
+import ./swing { Bearing, Harbor, Swing }
 
 pub type Class = tadpole | horseshoe | borrowed | passing | lost | undecided
 
@@ -59,6 +59,16 @@ pub fn History.class(self) -> Class {
     _ if @last_crossing is not none => :passing
     else => :undecided
   }
+}
+
+// The harbor of a speck that's a tadpole only by resting. Any turns that it has made are no part of
+// that, so they aren't shown.
+pub fn History.only_rests_in(self) -> Harbor? {
+  spec looks = looks_since_passing(@sightings)
+  claim (result is not none) == (class_from(@sightings) == :tadpole and not swing.is_tadpole(looks))
+  claim if result is some(harbor) { (harbor == :ahead) == (looks[looks.size - 1] < 180) }
+
+  if @class() == :tadpole and @swing.shape() is none { @swing.resting_place() } else { none }
 }
 
 pub fn History.note(edit self, sighting: Sighting) {

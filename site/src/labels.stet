@@ -1,5 +1,6 @@
 // The words on the sky: the five points where dust can rest, and where the specimen turned back.
 import shading { Vec2, direction }
+import ./history { History }
 import ./lens { Lens }
 import ./orbit { Moon }
 import ./sky { Sky }
@@ -12,7 +13,8 @@ pub data Label { kind: Kind, text: Text, x: F64, y: F64 }
 pub fn on_sky(shown: Sky, specimen: Size?, seen: Lens) -> List<Label> {
   // Nobody could read labels that whirled round with the moon.
   if seen.winding > 0.001 { return [] }
-  if specimen is some(number) { turns(shown, number, seen) } else { landmarks(shown.moon, seen) }
+  number = specimen else return landmarks(shown.moon, seen)
+  turns(shown.census.entries[number].history, seen)
 }
 
 fn landmarks(moon: Moon, seen: Lens) -> List<Label> {
@@ -21,9 +23,8 @@ fn landmarks(moon: Moon, seen: Lens) -> List<Label> {
 }
 
 // A speck turns back about where it crosses the moon's orbit, so the label goes on that orbit.
-fn turns(shown: Sky, number: Size, seen: Lens) -> List<Label> {
-  past = shown.census.entries[number].history
-  if past.class() is not :tadpole | :horseshoe { return [] }
+fn turns(past: History, seen: Lens) -> List<Label> {
+  if past.class() is not :tadpole | :horseshoe or past.only_rests_in() is not none { return [] }
   [past.swing.low_turn, past.swing.high_turn].filter_map(turn => {
     bearing = (try turn).at.bearing
     at = direction((F32(bearing) + 0.5).to_radians())

@@ -2,7 +2,7 @@
 import ./history { History }
 import ./orbit { ticks_a_month }
 import ./sky { Sky }
-import ./swing { Bearing }
+import ./swing { Bearing, Harbor }
 
 pub fn of(watched: Sky, number: Size) -> Text? {
   speck = try watched.speck(number)
@@ -13,10 +13,16 @@ pub fn of(watched: Sky, number: Size) -> Text? {
     "was lost after {months}"
   }
 
-  "Speck {(number + 1).with_commas()} {turns_of(watched.census.entries[number].history) else flight}."
+  "Speck {(number + 1).with_commas()} {habit_of(watched.census.entries[number].history) else flight}."
 }
 
-fn turns_of(past: History) -> Text? {
+table rest_in(harbor: Harbor) -> Str {
+  :ahead  => "rests in the harbor ahead of the moon"
+  :behind => "rests in the harbor behind the moon"
+}
+
+fn habit_of(past: History) -> Text? {
+  if past.only_rests_in() is some(harbor) { return rest_in(harbor) }
   (low, high) = ((try past.swing.low_turn).at.bearing, (try past.swing.high_turn).at.bearing)
   match past.class() {
     :horseshoe => "turned back {from_moon(low)} the moon, and also {from_moon(high)} it"

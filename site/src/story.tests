@@ -1,7 +1,9 @@
+import vectors { vec2 }
+
 fn told(bearings: [Bearing]) -> Text {
   var past = History()
   for bearing in bearings { past.note(:monthly(bearing)) }
-  turns_of(past) else ""
+  habit_of(past) else ""
 }
 
 test told {
@@ -9,6 +11,38 @@ test told {
   [60, 40, 90, 70]     => "swings between 40° ahead of the moon and 90° ahead of it"
   [300, 320, 250, 280] => "swings between 110° behind the moon and 40° behind it"
   [60, 20, 190, 150]   => ""
+}
+
+fn told_after_rest(before: [Bearing], resting: Bearing) -> Text {
+  told(before + List.filled(37, resting))
+}
+
+test told_after_rest {
+  [], 60                  => "rests in the harbor ahead of the moon"
+  [], 299                 => "rests in the harbor behind the moon"
+
+  // These have turns, but not ones that make a tadpole.
+  [70, 80], 60            => "rests in the harbor ahead of the moon"
+  [180, 170, 190], 60     => "rests in the harbor ahead of the moon"
+  [300, 290, 310], 60     => "rests in the harbor ahead of the moon"
+
+  // These have a shape, whether or not they rest.
+  [60, 40, 90], 60        => "swings between 40° ahead of the moon and 90° ahead of it"
+  [300, 340, 180, 20], 60 => "turned back 20° ahead of the moon, and also 20° behind it"
+}
+
+test "dust that's set down in a harbor is said to rest there" {
+  var watched = Sky(each(orbit.Moon.all))
+  for degrees in [60.3, 299.7] {
+    at = vec2(degrees.to_radians().cos(), degrees.to_radians().sin())
+    watched.release(watched.moon.circular_orbit(at), :hand)
+  }
+
+  for month in [36, 200] {
+    while watched.ticks < month * ticks_a_month { watched.tick() }
+    expect of(watched, 0) == "Speck 1 rests in the harbor ahead of the moon."
+    expect of(watched, 1) == "Speck 2 rests in the harbor behind the moon."
+  }
 }
 
 test "any other speck's story is how long it flew" {
