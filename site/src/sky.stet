@@ -1,6 +1,6 @@
 // The dust that's being watched. This moves it, and tells the census what it's seen to do. Nothing
 // here knows how the sky is shown.
-import ./census { Census }
+import ./census { Census, Sheet }
 import ./history { Crossing, Sighting }
 import ./orbit { Moon, Motion, Point, Step, moon_at, ticks_a_month }
 import ./swing { Bearing }
@@ -48,13 +48,22 @@ pub fn Sky.release(edit self, motion: Motion, source: Source) {
   claim identical(@specks[@specks.size - 1].motion, motion)
   claim identical(@census.entries[@census.entries.size - 1].start, motion.at)
 
+  // Dust that has had any push at all is kept off the gentle sheet, and no other dust is.
+  claim (@census.entries[@census.entries.size - 1].sheet == :gentle)
+    == (motion.velocity == @moon.circular_orbit(motion.at).velocity)
+
   // No other speck is disturbed.
   claim only_adds_dust(old self, self)
 
   if @specks.size == capacity { @specks.remove_range(0, 1) }
-  number = @census.release(motion.at)
+  number = @census.release(motion.at, sheet_of(motion, @moon))
   @census.note(number, :monthly(bearing_of(motion.at)))
   @specks.push(Speck { number, source, motion, first_tick: @ticks, last_tick: @ticks })
+}
+
+// This goes by the motion and not by the gesture, since the keyboard's flick may have no push.
+fn sheet_of(motion: Motion, moon: Moon) -> Sheet {
+  if motion.velocity == moon.circular_orbit(motion.at).velocity { :gentle } else { :flicked }
 }
 
 pub fn Sky.tick(edit self) {
@@ -63,9 +72,10 @@ pub fn Sky.tick(edit self) {
   // A speck is still counted after it's lost.
   claim @census.released() == old @census.released()
 
-  // No starting point moves.
+  // No starting point moves, or goes to the other sheet.
   claim every number in 0..@census.entries.size {
     identical(@census.entries[number].start, (old @census).entries[number].start)
+      and @census.entries[number].sheet == (old @census).entries[number].sheet
   }
 
   // A speck that has left the sky keeps its whole record.
@@ -223,6 +233,7 @@ spec fn gains_only_passes(number: Size, before: Census, after: Census) -> Bool {
 spec fn differs_only_in(number: Size, before: Census, after: Census) -> Bool {
   after.entries.size == before.entries.size and every other in 0..before.entries.size {
     identical(after.entries[other].start, before.entries[other].start)
+      and after.entries[other].sheet == before.entries[other].sheet
       and (other == number or identical(after.entries[other], before.entries[other]))
   }
 }

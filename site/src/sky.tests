@@ -153,6 +153,22 @@ test "a full sky ends the watch of its oldest speck, which keeps its class and i
   expect sky.census.count(:tadpole) == 1 and sky.census.count(:undecided) == capacity
 }
 
+test "a speck stays on its own sheet, in its own class, after it has left the sky" {
+  var sky = Sky(:medium)
+  sky.set_down(60.3, 1.0)
+  at_l4 = sky.moon.circular_orbit(vec2(0.5, 0.75.sqrt()))
+  sky.release(Motion { ..at_l4, velocity: at_l4.velocity + at_l4.at.perpendicular() * 0.08 }, :hand)
+  sky.run(40)
+  expect Class.all.map(class => sky.census.count(class)) == [1, 0, 0, 1, 0, 0]
+
+  for _ in 0..5000 { sky.set_down(180.0, 1.0) }
+  sky.tick()
+  expect sky.speck(0) is none and sky.speck(1) is none
+  expect sky.census.on_sheet(:gentle)[..2] == [0, 2] and sky.census.on_sheet(:gentle).size == 5001
+  expect sky.census.on_sheet(:flicked) == [1]
+  expect sky.census.class_of(0) == :tadpole and sky.census.class_of(1) == :passing
+}
+
 test crossing_of {
   vec2(0.95, -0.01), vec2(0.95, 0.01), 0.1 => :between
   vec2(1.05, 0.01), vec2(1.05, -0.01), 0.1 => :beyond

@@ -16,6 +16,7 @@ test "the survey finds every class, and no harbor far from the moon's orbit" {
   }
 
   for class in Class.all { expect surveyed.census.count(class) > 0 }
+  expect surveyed.census.on_sheet(:flicked).is_empty()
   for entry in surveyed.census.entries {
     if entry.history.class() is :tadpole | :horseshoe {
       expect entry.start.length().is_near(1.0, 0.09)

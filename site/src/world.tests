@@ -1,4 +1,5 @@
 import shading { vec2 }
+import ./census { Sheet }
 import ./report { Report }
 import ./viewpoint { Outlook }
 
@@ -64,6 +65,28 @@ test "sprinkling, through any view, leaves the paths of other dust alone" (
 
   crowded.run(Settings { is_surveying: false }, 0.125, _ => bare.tick())
   expect bare.ticks == 6 and crowded.sky.specks[..9] == bare.specks
+}
+
+test "only a flick that has a push puts dust on the flicked sheet, through any view" (
+  moon: Moon,
+  chosen: Settings,
+  x: u8,
+  y: u8,
+) {
+  var shown = World(moon)
+  shown.look(chosen, 1.0)
+  at = vec2(F32(x), F32(y))
+  (gesture, sheet) = each(
+    (Gesture.tap(at), Sheet.gentle),
+    (Gesture.stroke(at, at + vec2(40, 0)), Sheet.gentle),
+    (Gesture.toss, Sheet.gentle),
+    (Gesture.flick(at, vec2(0, 0)), Sheet.gentle),
+    (Gesture.flick(at, vec2(0, -0.0001)), Sheet.flicked),
+    (Gesture.flick(at, vec2(2, 1)), Sheet.flicked),
+  )
+
+  shown.sprinkle(gesture, shown.viewpoint.lens(moon, vec2(256, 256)))
+  expect shown.sky.census.on_sheet(sheet).size == shown.sky.census.released() >= 10
 }
 
 fn months_after_four_seconds(chosen: Settings) -> Int {
