@@ -106,7 +106,7 @@ view Page() {
         <h1>"Companions of the Moon"</h1>
         <p>"Where can dust keep a moon company? Tap the sky, stroke it or flick it to find out."</p>
       </header>
-      <ViewControls/>
+      <ViewControls has_flicked_dust={@latest.has_flicked_dust}/>
       <TimeControls month={@latest.month}/>
       <Legend latest={@latest}/>
       <footer class="row"><NewSky/><Help/></footer>

@@ -67,7 +67,7 @@ fn counts_after_pressing(controls: [Str]) -> List<Int> {
   for (x, y) in [(267, 64), (333, 150), (300, 122)] { tap(tab, x, y) }
   wait(200ms)
   tab.click("Fast")
-  for turn in 0..6 {
+  for turn in 0..8 {
     if controls.get(turn) is some(control) { tab.click(control) }
     wait(300ms)
   }
@@ -86,6 +86,8 @@ test "dust comes to the same ends on the page, however the view changes as it fl
     "Widen the ring, to see its shapes",
     "Close up",
     "Atlas of harbors",
+    "Flicked",
+    "Set down gently",
     "Dust and paths",
     "Still moon",
   ])

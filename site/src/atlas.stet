@@ -1,4 +1,5 @@
-// The atlas is a mosaic, with a tile at each speck's starting point in the color of its class.
+// A sheet of the atlas is a mosaic, with a tile at the starting point of each of its specks, in the
+// color of that speck's class.
 //
 // Each tile is drawn as a cone that points at the viewer. The depth test then gives each pixel to
 // the nearest starting point, so the tiles get smaller as they get more numerous.
@@ -7,7 +8,7 @@ import graphics { Frame, Mesh, PipelineOptions, RenderPass, Texture }
 import math { tau }
 import shading { Rgb, Vec2, Vertex, direction, exp, mix, smoothstep, transparent, vec2, vec4 }
 import ./blur
-import ./census { Census }
+import ./census { Census, Sheet }
 import ./guide
 import ./lens { Lens }
 import ./sky { Sky }
@@ -23,35 +24,44 @@ const tiles_in_a_batch = 512
 data Tile { start: Vec2, color: Rgb, radius: F32 }
 
 // A retired speck's class can't change, so its tile is sent to the GPU once, in a batch.
-pub type Atlas { cone: Mesh<Vec2>, batches: List<gpu.Buffer<Tile>> = [] }
+pub type Atlas { sheet: Sheet, cone: Mesh<Vec2>, batches: List<gpu.Buffer<Tile>> = [] }
 
-pub fn Atlas.new() -> Atlas {
+pub fn Atlas.new(sheet: Sheet) -> Atlas {
   var corners: List<Vec2> = [Vec2.zero()], indices = List<u32>()
   for side in 1..=cone_sides {
     corners.push(direction(F32(side) / cone_sides * tau))
     indices.extend([0, u32(side), u32(side % cone_sides + 1)])
   }
 
-  Atlas { cone: Mesh { vertices: gpu.Buffer.of(corners), indices: gpu.Buffer.of(indices) } }
+  Atlas { sheet, cone: Mesh { vertices: gpu.Buffer.of(corners), indices: gpu.Buffer.of(indices) } }
 }
 
 fn Atlas.settled(self) -> Int { @batches.size * tiles_in_a_batch }
 
 pub fn Atlas.settle(edit self, shown: Sky) {
-  while @settled() + tiles_in_a_batch <= shown.retired() {
-    @batches.push(tiles(shown.census, @settled(), @settled() + tiles_in_a_batch))
+  retired = shown.census.on_sheet(@sheet).partition_point(number => number < shown.retired())
+  while @settled() + tiles_in_a_batch <= retired {
+    @batches.push(@tiles(shown.census, @settled(), @settled() + tiles_in_a_batch))
   }
 }
 
-fn tiles(record: Census, from: Int, to: Int) -> gpu.Buffer<Tile> {
-  gpu.Buffer.of(List.filled_by(to - from, offset => tile_of(record, from + offset)))
+// `from` and `to` are places among this sheet's specks.
+fn Atlas.tiles(self, record: Census, from: Int, to: Int) -> gpu.Buffer<Tile> {
+  numbers = record.on_sheet(@sheet)[from..to]
+  gpu.Buffer.of(
+    List.filled_by(numbers.size, offset => tile_of(record, numbers[offset], from + offset))
+  )
 }
 
-fn tile_of(record: Census, number: Size) -> Tile {
+fn Atlas.unsettled_tiles(self, record: Census) -> gpu.Buffer<Tile> {
+  @tiles(record, @settled(), record.on_sheet(@sheet).size)
+}
+
+fn tile_of(record: Census, number: Size, place: Size) -> Tile {
   class = record.class_of(number)
 
-  // A late tile has close neighbors, so drawing it wide would be wasted work.
-  radius = (3 / F32(number + 1).sqrt()).clamp(narrowest_tile, widest_tile)
+  // A tile that's late on its sheet has close neighbors, so drawing it wide would be wasted work.
+  radius = (3 / F32(place + 1).sqrt()).clamp(narrowest_tile, widest_tile)
   glaze = F32((F64(number) * F64(number % 97) * 0.618034).floor_mod(1.0))
   Tile {
     start: record.entries[number].start.to_f32(),
@@ -82,7 +92,7 @@ pub fn Atlas.glow(self, edit frame: Frame, record: Census, seen: Lens) -> Textur
 
 fn Atlas.draw(self, edit pass: RenderPass, record: Census, seen: Lens) {
   for batch in @batches { @draw_tiles(edit pass, batch, seen) }
-  @draw_tiles(edit pass, tiles(record, @settled(), record.released()), seen)
+  @draw_tiles(edit pass, @unsettled_tiles(record), seen)
 }
 
 fn Atlas.draw_tiles(self, edit pass: RenderPass, batch: gpu.Buffer<Tile>, seen: Lens) {

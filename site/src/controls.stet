@@ -1,5 +1,6 @@
 // The settings that are in force, and the controls that change them.
 import icons { Icon }
+import ./census { Sheet }
 import ./history { Class }
 import ./settings { Pace, Settings, Spotlight, Subject }
 import ./viewpoint { Outlook }
@@ -38,14 +39,24 @@ table label_of(outlook: Outlook) -> Str {
   :close   => "Close up"
 }
 
-table caption_of(subject: Subject, outlook: Outlook) -> Str {
-  :atlas | _        => "Each tile is where a speck started, in the color of what it became."
-  :dust  | :stars   => "Against the stars, everything circles the planet, and the paths are a tangle."
-  :dust  | :turning => "The view turns once a month, holding the moon still. These are the very same paths."
-  :dust  | :close   => "Dust slips in and out through the gates at L1 and L2. Drop some beside the moon."
+table title_of(sheet: Sheet) -> Str {
+  :gentle  => "Set down gently"
+  :flicked => "Flicked"
 }
 
-pub view ViewControls() {
+table atlas_caption_of(sheet: Sheet, has_flicked_dust: Bool) -> Str {
+  :gentle  | _     => "Each tile is where a speck was set down gently, in the color of what it became."
+  :flicked | true  => "Each tile is where a speck was flicked from, in the color of what it became."
+  :flicked | false => "This sheet is empty, since no dust has been flicked. Flick some to paint it."
+}
+
+table dust_caption_of(outlook: Outlook) -> Str {
+  :stars   => "Against the stars, everything circles the planet, and the paths are a tangle."
+  :turning => "The view turns once a month, holding the moon still. These are the very same paths."
+  :close   => "Dust slips in and out through the gates at L1 and L2. Drop some beside the moon."
+}
+
+pub view ViewControls(has_flicked_dust: Bool) {
   <section>
     <h2>"View"</h2>
     <div class="segmented" role="group" aria-label="View">
@@ -62,7 +73,21 @@ pub view ViewControls() {
         </button>
       }
     </div>
-    <p id="caption" class="muted">{caption_of(@chosen.subject, @chosen.outlook)}</p>
+    if @chosen.subject == :atlas {
+      <div class="segmented" role="group" aria-label="Sheet of the atlas">
+        for sheet in Sheet.all {
+          <button aria-pressed={@chosen.sheet == sheet} on.click={@chosen.sheet = sheet}>
+            {title_of(sheet)}
+          </button>
+        }
+      </div>
+    }
+    <p id="caption" class="muted">
+      match @chosen.subject {
+        :atlas => "{atlas_caption_of(@chosen.sheet, has_flicked_dust)}"
+        :dust => "{dust_caption_of(@chosen.outlook)}"
+      }
+    </p>
     <label>
       <input
         type="checkbox"

@@ -9,7 +9,7 @@ import ./viewpoint { Viewpoint }
 with test_tabs
 
 // The sky is paused and empty, and Tab has been pressed until it has the focus.
-fn open_by_keys() -> BrowserTab {
+pub fn open_by_keys() -> BrowserTab {
   tab = open_empty_sky()
   for _ in 0..30 {
     if not tab.is_focused(css("canvas")) { tab.press("tab") }
@@ -43,7 +43,7 @@ fn move_sight(tab: BrowserTab, across: Int, down: Int) {
   press_times(tab, if down < 0 { "up" } else { "down" }, down.abs() / 8)
 }
 
-fn press_at(tab: BrowserTab, x: Int, y: Int, key: Str) {
+pub fn press_at(tab: BrowserTab, x: Int, y: Int, key: Str) {
   move_sight(tab, x - 300, y - 300)
   tab.press(key)
   move_sight(tab, 300 - x, 300 - y)

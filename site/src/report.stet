@@ -6,7 +6,13 @@ import ./story
 
 pub data Tally { key class: Class, count: Int }
 
-pub data Report { month: Int, released: Int, tallies: List<Tally>, story: Text? }
+pub data Report {
+  month: Int,
+  released: Int,
+  tallies: List<Tally>,
+  has_flicked_dust: Bool,
+  story: Text?,
+}
 
 pub fn Report.of(watched: Sky, specimen: Size? = none) -> Report {
   // The figures on the page add up, and not only those in the census.
@@ -14,11 +20,13 @@ pub fn Report.of(watched: Sky, specimen: Size? = none) -> Report {
   claim result.tallies.sum(tally => tally.count) == result.released
   claim result.tallies.map(tally => tally.class) == Class.all
   claim every tally in result.tallies { tally.count == watched.census.count(tally.class) }
+  claim result.has_flicked_dust == watched.census.entries.any(entry => entry.sheet == :flicked)
 
   Report {
     month: watched.ticks / orbit.ticks_a_month,
     released: watched.census.released(),
     tallies: Class.all.map(class => Tally { class, count: watched.census.count(class) }),
+    has_flicked_dust: not watched.census.on_sheet(:flicked).is_empty(),
     story: if specimen is some(number) { story.of(watched, number) } else { none },
   }
 }

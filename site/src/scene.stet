@@ -24,10 +24,16 @@ const pieces_in_a_tail = 8
 const pieces_in_a_wake = 240
 const pieces_in_a_path = 1200
 
-pub type Scene { recording: Paths, first_recorded: Size, mosaic: Atlas }
+pub type Scene { recording: Paths, first_recorded: Size, gentle: Atlas, flicked: Atlas }
 
 pub fn Scene.new(watched: Sky) -> Scene {
-  var fresh = Scene { recording: Paths(), first_recorded: watched.ticks, mosaic: Atlas() }
+  var fresh = Scene {
+    recording: Paths(),
+    first_recorded: watched.ticks,
+    gentle: Atlas(:gentle),
+    flicked: Atlas(:flicked),
+  }
+
   fresh.record(watched)
   fresh
 }
@@ -35,14 +41,16 @@ pub fn Scene.new(watched: Sky) -> Scene {
 // Call this after each tick, and after dust is released between ticks.
 pub fn Scene.record(edit self, watched: Sky) {
   @recording.record(watched)
-  @mosaic.settle(watched)
+  @gentle.settle(watched)
+  @flicked.settle(watched)
 }
 
 pub fn Scene.draw(self, canvas: HTMLCanvasElement, shown: World, seen: Lens, chosen: Settings) {
   var frame = Frame.new(canvas)
-  paint = match chosen.subject {
-    :atlas => @mosaic.picture(edit frame, shown.sky.census, seen)
-    :dust => @mosaic.glow(edit frame, shown.sky.census, seen)
+  paint = match (chosen.subject, chosen.sheet) {
+    (:atlas, :gentle) => @gentle.picture(edit frame, shown.sky.census, seen)
+    (:atlas, :flicked) => @flicked.picture(edit frame, shown.sky.census, seen)
+    (:dust, _) => @gentle.glow(edit frame, shown.sky.census, seen)
   }
 
   smear = min((1 - seen.winding) * F32(chosen.pace.months_a_second) * 0.6, 1)

@@ -1,4 +1,5 @@
 // What a person has chosen. None of it can change a speck's path.
+import ./census { Sheet }
 import ./history { Class }
 import ./viewpoint { Outlook }
 
@@ -19,6 +20,7 @@ pub data Spotlight { class: Class, skipped: Size = 0 }
 pub data Settings {
   spotlight: Spotlight? = none,
   subject: Subject = :dust,
+  sheet: Sheet = :gentle,
   outlook: Outlook = :stars,
   is_widened: Bool = true,
   pace: Pace = :steady,

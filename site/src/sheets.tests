@@ -1,0 +1,111 @@
+// Checks the atlas's two sheets, and the switch between them, on the page.
+import test_tabs { BrowserTab, css, open_tab, wait }
+import ./keyboard { open_by_keys, press_at }
+import ./observing { colors_near, counts, hue_near, open_empty_sky, run_fast, tap, watch }
+
+with test_tabs
+
+const gentle_caption =
+  "Each tile is where a speck was set down gently, in the color of what it became."
+
+const flicked_caption =
+  "Each tile is where a speck was flicked from, in the color of what it became."
+
+const empty_caption = "This sheet is empty, since no dust has been flicked. Flick some to paint it."
+
+fn caption(tab: BrowserTab) -> Text { tab.texts(css("#caption")).join("") }
+
+test "the switch is there while the atlas is, and works by keyboard" {
+  tab = open_tab("/")
+  expect not tab.is_visible("Flicked")
+
+  tab.click("Atlas of harbors")
+  expect tab.attribute("Set down gently", "aria-pressed") == "true"
+    and caption(tab) == gentle_caption
+
+  for key in ["tab", "tab", "enter"] { tab.press(key) }
+  expect tab.attribute("Flicked", "aria-pressed") == "true" and caption(tab) == empty_caption
+
+  // The keys still work when the switch goes from under the focus.
+  tab.press("a")
+  expect not tab.is_visible("Flicked")
+  tab.press("a")
+  expect tab.attribute("Flicked", "aria-pressed") == "true"
+}
+
+test "the switch fits on a phone" {
+  tab = open_tab("/")
+  tab.resize(320, 640)
+  tab.click("Atlas of harbors")
+  (first, second) = (tab.bounding_box("Set down gently"), tab.bounding_box("Flicked"))
+  expect first.x >= 0.0 and first.y == second.y and second.x + second.width <= 320.0
+  expect not tab.overflows_horizontally(css(".panel"))
+}
+
+test "a keyboard's cloud paints the gentle sheet, unless it has a push" {
+  set_time_limit(10m)
+  tab = open_by_keys()
+  press_at(tab, 60, 540, "enter")
+  for control in ["Atlas of harbors", "Flicked"] { tab.click(control) }
+  run_fast(tab, 1s)
+  expect counts(tab).sum() == 48 and caption(tab) == empty_caption
+  expect hue_near(tab, 60, 540) == :dark
+
+  tab.focus(css("canvas"))
+  tab.press("shift+up")
+  press_at(tab, 540, 540, "enter")
+  run_fast(tab, 1s)
+  expect counts(tab) == [0, 0, 0, 96, 0, 0] and caption(tab) == flicked_caption
+  expect hue_near(tab, 60, 540) == :dark and hue_near(tab, 540, 540) == :blue
+
+  tab.click("Set down gently")
+  watch(tab, 0s)
+  expect counts(tab) == [0, 0, 0, 96, 0, 0] and caption(tab) == gentle_caption
+  expect hue_near(tab, 60, 540) == :blue and hue_near(tab, 540, 540) == :dark
+
+  for control in ["Flicked", "New sky", "A middling moon"] { tab.click(control) }
+  wait(200ms)
+  expect caption(tab) == empty_caption
+}
+
+test "a stroke is gentle, though the flick at its end isn't" {
+  set_time_limit(10m)
+  (tab, canvas) = (open_empty_sky(), css("canvas"))
+  tab.point_at(canvas, 60.0, 540.0)
+  tab.pointer_down()
+  for x in [100.0, 140.0] {
+    wait(100ms)
+    tab.point_at(canvas, x, 540.0)
+  }
+
+  tab.pointer_up()
+  tab.click("Atlas of harbors")
+  run_fast(tab, 1500ms)
+  expect counts(tab).sum() == 20 + 48 and hue_near(tab, 80, 540) == :blue
+
+  tab.click("Flicked")
+  watch(tab, 0s)
+  expect hue_near(tab, 80, 540) == :dark and hue_near(tab, 140, 540) == :blue
+}
+
+// A glow lifts all the pixels round a point, which a speck or a star doesn't.
+fn least_red_near(tab: BrowserTab, x: Int, y: Int) -> Int {
+  colors_near(tab, x, y, 4).map(color => color.r).min() else panic("there are no pixels")
+}
+
+test "the glow under the dust comes from the gentle sheet, whichever was last shown" {
+  set_time_limit(10m)
+  tab = open_by_keys()
+
+  // Both clouds become tadpoles, and the spotlight on another class dims their specks.
+  press_at(tab, 132, 204, "enter")
+  tab.press("shift+right")
+  press_at(tab, 468, 204, "enter")
+  for control in ["Atlas of harbors", "Flicked"] { tab.click(control) }
+  run_fast(tab, 8s)
+  expect hue_near(tab, 468, 204) == :amber
+
+  for control in ["Dust and paths", css(".class-lost")] { tab.click(control) }
+  watch(tab, 0s)
+  expect least_red_near(tab, 132, 204) > 40 and least_red_near(tab, 468, 204) < 35
+}
