@@ -109,3 +109,21 @@ test "the glow under the dust comes from the gentle sheet, whichever was last sh
   watch(tab, 0s)
   expect least_red_near(tab, 132, 204) > 40 and least_red_near(tab, 468, 204) < 35
 }
+
+test "pushes that cancel out are no push" {
+  set_time_limit(10m)
+  tab = open_by_keys()
+  tab.click("Atlas of harbors")
+  tab.click("Flicked")
+  tab.focus(css("canvas"))
+  for (across, down) in [(1, 1), (2, 1), (3, 5), (9, 7)] {
+    for (arrow, times) in [("right", across), ("down", down), ("left", across), ("up", down)] {
+      for _ in 0..times { tab.press("shift+{arrow}") }
+    }
+
+    tab.press("enter")
+  }
+
+  wait(200ms)
+  expect counts(tab).sum() == 4 * 48 and caption(tab) == empty_caption
+}

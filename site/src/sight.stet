@@ -9,6 +9,9 @@ const pixels_a_press = 8
 const speed_a_press = 0.25
 const fastest = 4
 
+// Pushes that cancel out leave less than this, by rounding, and that mustn't count as a flick.
+const rounding_error = 0.0001
+
 // `place` runs from (0, 0) to (1, 1), so that it stays on a canvas that's resized.
 var place = vec2(0.5, 0.5)
 var speed = Vec2.zero()
@@ -42,6 +45,7 @@ fn move(step: Vec2) { @place = (@place + step).map(shading.saturate) }
 fn push(arrow: Vec2) {
   wanted = @speed + arrow * speed_a_press
   @speed = wanted.normalize_or_zero() * min(wanted.length(), fastest)
+  if @speed.length() < rounding_error { @speed = Vec2.zero() }
 }
 
 pub view Sight() {
