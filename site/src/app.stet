@@ -2,6 +2,7 @@
 import browser
 import gpu
 import graphics
+import router
 import shading { Vec2, vec2 }
 import ./controls { TimeControls, ViewControls }
 import ./help { Help }
@@ -47,6 +48,13 @@ task open_by_turning {
   }
 
   if not controls.has_looked { controls.look(:turning) }
+}
+
+// Nothing is saved, so a slip on reload would throw a person's work away.
+task ask_before_leaving {
+  run while @latest.has_had_hand_dust
+
+  await router.ask_before_leaving("Leave this sky? Its dust and its atlas aren't saved.")
 }
 
 task run_world {

@@ -11,6 +11,7 @@ pub data Report {
   released: Int,
   tallies: List<Tally>,
   has_flicked_dust: Bool,
+  has_had_hand_dust: Bool,
   story: Text?,
 }
 
@@ -27,6 +28,7 @@ pub fn Report.of(watched: Sky, specimen: Size? = none) -> Report {
     released: watched.census.released(),
     tallies: Class.all.map(class => Tally { class, count: watched.census.count(class) }),
     has_flicked_dust: not watched.census.on_sheet(:flicked).is_empty(),
+    has_had_hand_dust: watched.has_had_hand_dust,
     story: if specimen is some(number) { story.of(watched, number) } else { none },
   }
 }

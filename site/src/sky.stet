@@ -21,18 +21,21 @@ pub type Source = hand | survey
 // present tick unless the speck was lost during the next. It then rests where that happened.
 pub data Speck { number: Size, source: Source, motion: Motion, first_tick: Size, last_tick: Size }
 
-// The specks are the census's latest, in the order of their release.
+// The specks are the census's latest, in the order of their release. `has_had_hand_dust` stays true
+// after a person's dust has been lost, or has left the sky.
 pub type Sky {
   pub readonly moon: Moon,
   pub readonly census: Census = Census(),
   pub readonly specks: List<Speck> = [],
   pub readonly ticks: Size = 0,
+  pub readonly has_had_hand_dust: Bool = false,
 }
   claim @specks.size == min(@census.entries.size, 4096)
   claim every place in 0..@specks.size {
     @specks[place].number == @census.entries.size - @specks.size + place
   }
   claim every speck in @specks { is_on_record(speck, @ticks, @census) }
+  claim @has_had_hand_dust or every speck in @specks { speck.source == :survey }
 
 pub fn Sky.new(moon: Moon) -> Sky { Sky { moon } }
 
@@ -52,6 +55,9 @@ pub fn Sky.release(edit self, motion: Motion, source: Source) {
   claim (@census.entries[@census.entries.size - 1].sheet == :gentle)
     == (motion.velocity == @moon.circular_orbit(motion.at).velocity)
 
+  // A person's dust is remembered for good, and the club's isn't taken for it.
+  claim @has_had_hand_dust == (old @has_had_hand_dust or source == :hand)
+
   // No other speck is disturbed.
   claim only_adds_dust(old self, self)
 
@@ -59,6 +65,7 @@ pub fn Sky.release(edit self, motion: Motion, source: Source) {
   number = @census.release(motion.at, sheet_of(motion, @moon))
   @census.note(number, :monthly(bearing_of(motion.at)))
   @specks.push(Speck { number, source, motion, first_tick: @ticks, last_tick: @ticks })
+  if source == :hand { @has_had_hand_dust = true }
 }
 
 // This goes by the motion and not by the gesture, since the keyboard's flick may have no push.
@@ -69,8 +76,9 @@ fn sheet_of(motion: Motion, moon: Moon) -> Sheet {
 pub fn Sky.tick(edit self) {
   claim @ticks == old @ticks + 1
 
-  // A speck is still counted after it's lost.
+  // A speck is still counted after it's lost, and a person's is still remembered.
   claim @census.released() == old @census.released()
+  claim @has_had_hand_dust == old @has_had_hand_dust
 
   // No starting point moves, or goes to the other sheet.
   claim every number in 0..@census.entries.size {

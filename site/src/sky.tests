@@ -169,6 +169,20 @@ test "a speck stays on its own sheet, in its own class, after it has left the sk
   expect sky.census.class_of(0) == :tadpole and sky.census.class_of(1) == :passing
 }
 
+test "a person's dust is remembered after it's lost, and after the club's has pushed it out" {
+  var sky = Sky(:medium)
+  far_side = sky.moon.circular_orbit(vec2(-1.0, 0.0))
+  sky.release(far_side, :survey)
+  expect not sky.has_had_hand_dust
+
+  sky.set_down(90.0, 0.1)
+  sky.tick()
+  expect sky.census.count(:lost) == 1 and sky.has_had_hand_dust
+
+  for _ in 0..capacity { sky.release(far_side, :survey) }
+  expect sky.specks.all(speck => speck.source == :survey) and sky.has_had_hand_dust
+}
+
 test crossing_of {
   vec2(0.95, -0.01), vec2(0.95, 0.01), 0.1 => :between
   vec2(1.05, 0.01), vec2(1.05, -0.01), 0.1 => :beyond

@@ -18,6 +18,8 @@ const half_width = 2.6
 
 // Releases the speck that's due at this tick, if there is one.
 pub fn carry_on(edit surveyed: Sky) {
+  claim surveyed.has_had_hand_dust == old surveyed.has_had_hand_dust
+
   released = surveyed.census.released()
   if is_due(released, surveyed.ticks) {
     surveyed.release(surveyed.moon.circular_orbit(place(surveyed.moon, released)), :survey)
