@@ -42,7 +42,7 @@ pub table name_of(class: Class) -> Str {
 }
 
 pub table meaning_of(class: Class) -> Str {
-  :tadpole   => "These sway round a harbor, or rest in it. One is 60° ahead of the moon, and one 60° behind."
+  :tadpole   => "These sway round a harbor that's 60° ahead of the moon or 60° behind it, or have rested in one for 36 months."
   :horseshoe => "These creep up on the moon, turn back, and go right round to its other side."
   :borrowed  => "The moon took these from the planet for at least one whole loop."
   :passing   => "These have gone past the moon without a loop, and aren't settled in a shape or a long rest."

@@ -20,6 +20,6 @@ test "the legend is true of a speck that has turned, but has no shape" {
 
 test "the legend is true of a speck that rests, and of one whose rest has ended" {
   rest: List<Bearing> = List.filled(37, 64)
-  expect meaning_after([], rest).starts_with("These sway round a harbor, or rest in it.")
+  expect meaning_after([], rest).contains("or have rested in one for 36 months")
   expect meaning_after([], rest + [65]).contains("aren't settled in a shape or a long rest")
 }
