@@ -41,31 +41,35 @@ It has two sheets, and each speck paints its starting point on its own sheet alo
 | Sheet | Whose starting points it has |
 |-|-|
 | Set down gently | The club's dust, a tap's, a stroke's (even one that ends in a flick), and a keyboard's cloud with no push. |
-| Flicked | Dust that was given any push at all. |
+| Flicked | Dust that was given any push at all. Keyboard pushes that cancel out are no push. |
 
-The page opens on the gentle sheet, and the switch is there while the atlas is shown. The caption says which dust a sheet shows, and says so if the Flicked one is empty. The glow under the dust always comes from the gentle sheet, and the legend counts all dust together. A person's own dust flies over both sheets, so that they can see it land.
+The page opens on the gentle sheet, and the switch is there while the atlas is shown. The caption says which dust a sheet shows, and says so if the Flicked one is empty. The glow under the dust always comes from the gentle sheet, and the legend counts all dust together. A person's own dust flies over both sheets, so that they can see it land. The choice of sheet lasts into a new sky, as the other settings do.
 
 ## Leaving the page
-Nothing is saved. Once a person has released any dust in the present sky, the browser asks before the page is reloaded, closed or left, even if that dust has since been lost or has left the sky. Someone who stays finds the sky intact. It doesn't ask about a sky that has only the club's dust.
+Nothing is saved. Once a person has released any dust in the present sky, the browser asks before the page is reloaded, closed or left, even if that dust has since been lost or has left the sky. Someone who stays finds the sky intact. It doesn't ask about a sky that has only the club's dust. The question is in the browser's own words, and a phone's browser may not ask at all.
 
 ## What's proved
 - **Every speck has exactly one class, and the counts add up to all released.** Each count is the number of specks whose history gives that class, and the figures that the legend is handed are those counts. A release adds one speck, and a tick never adds or removes one. (census.stet, report.stet, sky.stet)
-- **A speck's class is the first row of the table that fits what was reported of it.** That goes both ways for all six classes: a speck that has the evidence gets the label, and no other does. Its turns are worked out from its reported bearings, and the two that are kept are the last two. The proof starts from the reports. Finding a flight's bearings, crossings, departures from the neighborhood and loss is only tested. (swing.stet, history.stet)
-- **A horseshoe has been seen to turn on each side of the moon.** Both turns are among the bearings reported for that speck since it was last reported to pass the moon. A tadpole likewise has two on one side. A speck that has just passed the moon, or has ever been lost, is neither. (swing.stet, history.stet)
+- **A speck's class is the first row of the table that fits what was reported of it.** That goes both ways for all six classes: a speck that has the evidence gets the label, and no other does. Its turns and its rest are worked out from its reported bearings, and the two turns that are kept are the last two. The proof starts from the reports. Finding a flight's bearings, crossings, departures from the neighborhood and loss is only tested. (swing.stet, history.stet)
+- **A horseshoe has been seen to turn on each side of the moon.** Both turns are among the bearings reported for that speck since it was last reported to pass the moon. A tadpole likewise has two on one side, or its last 37 bearings are less than 10° apart and the latest is within 5° of a harbor. A speck that has just passed the moon, or has ever been lost, is neither. (swing.stet, history.stet)
 - **The census drops no report, and files none under another speck.** A speck in the sky is on record as lost just if it has stopped flying, and has a bearing for its release and one for each whole month that it flew. That those are its true bearings is only tested. The sky holds the latest 4,096, and no tick or release changes the record of an older one. (census.stet, sky.stet)
 - **The starting point on record is where the speck was released,** and never changes. Painting its tile there, in its class's color, is only tested. (sky.stet)
-- **Changing the view never changes a path.** Unless it starts a new sky, a frame has three steps before it's drawn. The one that changes the view leaves the sky and its clock just as they were. The one that lets time pass is handed the view's settings, but gives just the sky that so many bare ticks would, with or without the club's sprinkling. The one that sprinkles is handed the view too, but leaves each earlier speck as it was, unless a full sky ends its watch. How many ticks a frame gets is only tested. The proof covers the page's own call, and assumes that a tick finishes. (world.stet)
+- **Every speck is on exactly one sheet, for good.** It's on the gentle one just if it was released at the velocity of dust that's set down there with no push. The list that each sheet is painted from has all of its specks once, and no others. Which gestures give a push, and painting from those lists, are only tested. (census.stet, sky.stet)
+- **A sky remembers that it has had a person's dust.** No tick or later release makes it forget, and the club's sprinkling doesn't count. That each gesture is entered as a person's, and that the browser then asks, are only tested. (sky.stet, survey.stet)
+- **Changing the view never changes a path,** a class or a count, and the choice of sheet is part of the view. Unless it starts a new sky, a frame has three steps before it's drawn. The one that changes the view leaves the sky and its clock just as they were. The one that lets time pass is handed the view's settings, but gives just the sky that so many bare ticks would, with or without the club's sprinkling. The one that sprinkles is handed the view too, but leaves each earlier speck as it was, unless a full sky ends its watch. How many ticks a frame gets is only tested. The proof covers the page's own call, and assumes that a tick finishes. (world.stet)
 
 No claim rules out a panic. An index or a sum that isn't proved safe is checked at run time.
 
 ## What's only tested
-- That what's reported matches the flight. Gentle and flicked dust round each moon is checked month by month, for its class and its turns, against a slow reading of its whole path. Each moon has examples of real tadpoles and horseshoes. The slow reading uses the same equations and steps to move the dust.
+- That what's reported matches the flight. Gentle and flicked dust round each moon is checked month by month, for its class and its turns, against a slow reading of its whole path. Each moon has examples of real tadpoles, horseshoes and resting dust. The slow reading uses the same equations and steps to move the dust.
 - That dust is lost just when it touches a body or the edge of the sky. Some is aimed a hair from each.
 - That a speck is borrowed just when it has really flown a loop. Gentle and flicked dust round each moon is checked against a slow reading of its whole path, and other specks are aimed a hair from making a loop or missing it.
 - That watching for loops changes no path. Five flights are pinned to the last bit.
 - That the same time gives the same number of ticks whatever the view and the frame rate, that dust flies the same with other dust beside it, and that the page moves dust in no other way when the view changes.
 - The motion itself: Jacobi's constant holds, the Lagrange points balance, and a small tadpole sways in the time that theory gives.
 - That the sky outlasts a hidden tab, a tiny window and a lost GPU, in any order, and that the keyboard can drop, flick and zoom as a pointer can.
+- That each sheet draws one tile for each of its specks, also after they've left the sky, that the glow comes from the gentle sheet, and that the switch works by keyboard and fits on a phone.
+- That the browser asks before a reload just when it should. A test's tab always agrees to leave, so staying, closing the tab and going to another address were only tried by hand, in Chromium.
 - That a lost speck's path is drawn to where it was lost, and then goes.
 - The picture and the page's text. Tests open it on a software GPU, and look for the bodies, dust, paths, tiles and labels. The stars, the glows and the flare of a lost speck have only been looked at. It hasn't been run on a real GPU.
 
@@ -82,4 +86,4 @@ No claim rules out a panic. An index or a sum that isn't proved safe is checked 
 ## The code
 It's in site/src. The rules are orbit, swing, history, census and sky, which run on the CPU. world adds the clock and the view. scene draws a frame, and is the place to start on the shaders. app is the page, and pointer and sight take its input on the sky.
 
-The page uses Stet's look, icons, dialog, shortcuts and gestures, and the rules of extra/zoomable. It leaves out zoomable's view, because a drag here sprinkles and the canvas redraws itself at each zoom. It leaves data_table, because the legend is six buttons in a fixed order, and tabs, because the view's buttons adjust one picture and don't swap panels. The sight's keys aren't among the shortcuts, because they work only while the sky has the focus.
+The page uses Stet's look, icons, dialog, shortcuts and gestures, the router's question before leaving, and the rules of extra/zoomable. It leaves out zoomable's view, because a drag here sprinkles and the canvas redraws itself at each zoom. It leaves data_table, because the legend is six buttons in a fixed order, and tabs, because the buttons for the view and the sheets adjust one picture and don't swap panels. The sight's keys aren't among the shortcuts, because they work only while the sky has the focus.
