@@ -9,9 +9,10 @@ Sprinkle dust round a planet and its moon, and find where it can keep the moon c
 - **Tap** for a cloud, **stroke** for a line, or **flick** to give a cloud a push. Scroll or pinch to zoom.
 - Hold the **stars** still, hold the **moon** still, or go **close up**. Watch the dust, or either sheet of the atlas.
 - Choose a class in the legend to follow one speck of it, and to see where it turned back.
+- Switch from Sprinkle to **Ask**, and tap a speck or a tile, to read its card and replay its flight.
 - Start a **new sky** with a lighter moon, or with one as heavy as our own.
 - The club sprinkles too, unless you tell it not to.
-- With a **keyboard**, Tab to the sky for a sight that drops, flicks and zooms. Press `?` for the keys.
+- With a **keyboard**, Tab to the sky for a sight that drops, flicks, asks and zooms. Press `?` for the keys.
 
 ## The classes
 A speck has the first of these that fits, so its class can change as it flies.
@@ -43,10 +44,28 @@ It has two sheets, and each speck paints its starting point on its own sheet alo
 | Set down gently | The club's dust, a tap's, a stroke's (even one that ends in a flick), and a keyboard's cloud with no push. |
 | Flicked | Dust that was given any push at all. Keyboard pushes that cancel out are no push. |
 
-The page opens on the gentle sheet, and the switch is there while the atlas is shown. The caption says which dust a sheet shows, and says so if the Flicked one is empty. The glow under the dust always comes from the gentle sheet, and the legend counts all dust together. A person's own dust flies over both sheets, so that they can see it land. The choice of sheet lasts into a new sky, as the other settings do.
+The page opens on the gentle sheet, and the switch is there while the atlas is shown. The caption says which dust a sheet shows, and says so if the Flicked one is empty. The glow under the dust always comes from the gentle sheet, and the legend counts all dust together. A person's dust flies over its own sheet, and over the other only for its first month, so that they can see it land. A speck that's picked, or that the legend follows, shows over both. The choice of sheet lasts into a new sky, as the other settings do.
+
+## Asking
+The page opens on Sprinkle. With Ask, a tap, or Enter or Space at the sight, picks a speck. Those, strokes and flicks then release nothing, and zooming and the D key work as before.
+
+- **On the atlas** it picks the speck whose tile is drawn there, even under the planet or the moon. Failing that, it picks the shown sheet's nearest starting point within 16 pixels.
+- **Among the dust** it picks the nearest flying speck within 16 pixels.
+
+Distances are those of the picture that was on the screen at the tap. The earlier speck wins a tie. Picking holds the moon still, and ends the legend's following. A pick ends with Escape, Close, choosing a class, a new sky or a tap that finds nothing. It outlasts a lost GPU and any change of view, sheet or switch.
+
+**The card** keeps up with the speck. It gives its number, the month of its release and who released it; its starting bearing, distance and push; its class, with its turns or rest; and its whole months of flight and its fate. A speck that was lost keeps that fate after it has left the sky. If it's one of a cloud, the card counts those 48 by class, including any that have left the sky. A tap, a flick, Enter and the D key each make a cloud. The club's dust and a stroke's belong to none.
+
+**The replay** can show any speck of this sky, however long ago it was lost or left. Picking marks its starting point, dims other dust, and shows the end of its flight, with the last 60 months of its path fading behind it. The card gives the replay's month, counted from release, and the bearing and class at that moment. The replay's color and marked turns are that moment's too.
+
+- Replay flies it from its release at the chosen pace, even while the sky is paused. It stops at the loss, or where the speck left the sky. If it catches up with a flying speck, it follows that. It goes no faster than the sky does, so it only gains while the sky is paused.
+- The slider has a stop for each whole month, and one for the end. At a month it pauses the replay, and at the end it follows the speck. Dust that was set down inside a body has only its end.
+- The replay has its own pause. The pace that's beside it is the sky's too, but choosing it there leaves a paused sky paused.
+- A long flight is retraced a part in each frame, and the card says so meanwhile.
+- A replay is placed by the moon as that's drawn now. So with the stars held still, it circles the planet only while the sky is running.
 
 ## Leaving the page
-Nothing is saved. Once a person has released any dust in the present sky, the browser asks before the page is reloaded, closed or left, even if that dust has since been lost or has left the sky. Someone who stays finds the sky intact. It doesn't ask about a sky that has only the club's dust. The question is in the browser's own words, and a phone's browser may not ask at all.
+Nothing is saved. Once a person has released any dust in the present sky, the browser asks before the page is reloaded, closed or left, even if that dust has since been lost or has left the sky. Someone who stays finds the sky intact. It doesn't ask about a sky that has only the club's dust, whatever has been picked or replayed in it. The question is in the browser's own words, and a phone's browser may not ask at all.
 
 ## What's proved
 - **Every speck has exactly one class, and the counts add up to all released.** Each count is the number of specks whose history gives that class, and the figures that the legend is handed are those counts. A release adds one speck, and a tick never adds or removes one. (census.stet, report.stet, sky.stet)
