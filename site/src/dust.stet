@@ -1,9 +1,10 @@
 // How each speck looks: a point of light in its class's color, with a short tail.
 import shading { Rgb, mix, saturate, smoothstep }
+import ./census { Sheet }
 import ./guide
 import ./history { Class }
 import ./lens { Lens }
-import ./orbit { moon_at }
+import ./orbit { moon_at, ticks_a_month }
 import ./settings { Settings }
 import ./sky { Sky, Speck }
 import ./strands { Instant, Strand }
@@ -43,9 +44,15 @@ pub fn wakes(shown: Sky, now: Instant, seen: Lens, chosen: Settings) -> List<Str
   })
 }
 
-// Only a person's own dust shows over the atlas, so that they can see it land.
+// Only a person's own dust shows over the atlas, so that they can see it land. On the other sheet
+// it soon goes, since dust that rests there would be taken for tiles.
+fn shows_over(sheet: Sheet, shown: Sky, speck: Speck) -> Bool {
+  is_new = shown.ticks - speck.first_tick < ticks_a_month
+  speck.source == :hand and (is_new or shown.census.entries[speck.number].sheet == sheet)
+}
+
 fn light_of(shown: Sky, speck: Speck, chosen: Settings) -> Rgb? {
-  if chosen.subject == :atlas and speck.source != :hand { return none }
+  if chosen.subject == :atlas and not shows_over(chosen.sheet, shown, speck) { return none }
   class = shown.census.class_of(speck.number)
   is_shaded = chosen.spotlight is some(spotlight) and spotlight.class != class
   emphasis: F32 = if is_shaded { 0.1 } else if speck.source == :hand { 2.2 } else { 1 }

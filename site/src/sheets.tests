@@ -1,7 +1,7 @@
 // Checks the atlas's two sheets, and the switch between them, on the page.
 import test_tabs { BrowserTab, css, open_tab, wait }
 import ./keyboard { open_by_keys, press_at }
-import ./observing { colors_near, counts, hue_near, open_empty_sky, run_fast, tap, watch }
+import ./observing { colors_near, counts, hue_near, is_bright, open_empty_sky, run_fast, tap, watch }
 
 with test_tabs
 
@@ -126,4 +126,22 @@ test "pushes that cancel out are no push" {
 
   wait(200ms)
   expect counts(tab).sum() == 4 * 48 and caption(tab) == empty_caption
+}
+
+test "a gentle cloud is seen to land on the flicked sheet, and then only on its own" {
+  set_time_limit(10m)
+  tab = open_empty_sky()
+  for control in ["Atlas of harbors", "Flicked"] { tab.click(control) }
+  tap(tab, 135, 205)
+  watch(tab, 0s)
+  expect colors_near(tab, 135, 205, 6).any(is_bright)
+
+  run_fast(tab, 700ms)
+  expect tab.texts(css("#month")) == ["Month 2"]
+  expect not colors_near(tab, 135, 205, 20).any(is_bright)
+
+  // Its tiles are still dots, which are too dim to count.
+  tab.click("Set down gently")
+  watch(tab, 0s)
+  expect colors_near(tab, 135, 205, 20).count(is_bright) > 30
 }

@@ -1,8 +1,10 @@
 // Checks the strands that a frame draws against the dust that's in the sky.
 import random
+import ./census { Sheet }
 import ./dust
-import ./orbit { Moon }
+import ./orbit { Moon, Motion }
 import ./settings { Settings }
+import ./sky { Sky }
 import ./world { World }
 
 // This has dust from a few strokes, most of them near enough to the moon for some of it to crash.
@@ -44,7 +46,36 @@ test "a person's dust is drawn while it flies, and not once it's long gone" (
   for speck in shown.sky.specks {
     ticks_lost = shown.sky.ticks - speck.last_tick
     if ticks_lost >= 3 * ticks_a_month { expect not drawn.has(speck.number) }
-    if ticks_lost == 0 and chosen.outlook != :close { expect drawn.has(speck.number) }
+
+    // A stroke is gentle, so by now it shows over the flicked sheet only if the legend follows it.
+    is_off_sheet = chosen.subject == :atlas and chosen.sheet == :flicked
+    if is_off_sheet and chosen.spotlight is none { expect not drawn.has(speck.number) }
+    if ticks_lost == 0 and chosen.outlook != :close and not is_off_sheet {
+      expect drawn.has(speck.number)
+    }
+  }
+}
+
+test "a person's dust shows over the other sheet for its first month, and over its own for good" {
+  (sheet, own_number) = each((Sheet.gentle, 0), (Sheet.flicked, 1))
+  var shown = Sky(:medium)
+  for _ in 0..200 { shown.tick() }
+  circling = shown.moon.circular_orbit(orbit.moon_at * 1.02)
+  shown.release(circling, :hand)
+  shown.release(Motion { ..circling, velocity: circling.velocity * 0.9 }, :hand)
+  shown.release(circling, :survey)
+
+  // Halfway to the close-up, dust has both a tail and a wake.
+  seen = Lens { ..World(:medium).viewpoint.lens(:medium, vec2(600, 600)), closeness: 0.5 }
+  chosen = Settings { subject: :atlas, sheet }
+  for age in 0..200 {
+    now = Instant { tick: shown.ticks, lag: 0, first_recorded: 0 }
+    expected: List<Int> = if age < 96 { [0, 1] } else { [own_number] }
+    for drawn in [dust.tails(shown, now, seen, chosen), dust.wakes(shown, now, seen, chosen)] {
+      expect drawn.map(strand => Int(strand.column)) == expected
+    }
+
+    shown.tick()
   }
 }
 
