@@ -16,7 +16,7 @@ pub type Census { pub readonly entries: List<Entry>, counts: List<Int>, sheets: 
   claim @sheets.size == Sheet.all.size
   claim every sheet: Sheet { lists_sheet(@sheets[Int(sheet)], @entries, sheet) }
 
-spec fn count_of(entries: [Entry], class: Class) -> Int {
+pub spec fn count_of(entries: [Entry], class: Class) -> Int {
   entries.count(entry => entry.history.class() == class)
 }
 

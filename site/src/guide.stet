@@ -41,6 +41,15 @@ pub table name_of(class: Class) -> Str {
   :undecided => "Undecided"
 }
 
+pub table name_of_one(class: Class) -> Str {
+  :tadpole   => "Tadpole"
+  :horseshoe => "Horseshoe"
+  :borrowed  => "Borrowed"
+  :passing   => "Passer-by"
+  :lost      => "Lost"
+  :undecided => "Undecided"
+}
+
 pub table meaning_of(class: Class) -> Str {
   :tadpole   => "These sway round a harbor that's 60° ahead of the moon or 60° behind it, or have rested in one for 36 months."
   :horseshoe => "These creep up on the moon, turn back, and go right round to its other side."

@@ -4,6 +4,7 @@ import random { Rng }
 import shading { Vec2, direction, vec2 }
 import ./lens { Lens }
 import ./orbit { Moon, Motion }
+import ./sky { specks_in_a_cloud }
 
 // These are in CSS pixels, and a flick's speed is in pixels a millisecond. A `toss` is for the
 // keyboard, and lands anywhere on the moon's orbit.
@@ -13,7 +14,6 @@ pub type Gesture =
   | flick(at: Vec2, speed: Vec2)
   | toss
 
-const specks_in_a_cloud = 48
 const cloud_spread = 6
 const pixels_between_specks = 4
 const stroke_spread = 3

@@ -21,7 +21,7 @@ pub type History {
   last_crossing: Crossing? = none,
   loop_crossings: Size = 0,
   has_looped: Bool = false,
-  is_lost: Bool = false,
+  pub readonly is_lost: Bool = false,
   pub readonly sightings: ProofOnly<List<Sighting>> = proof_only([]),
 }
   claim @swing.seen == looks_since_passing(@sightings)

@@ -75,6 +75,14 @@ pub fn Moon.is_lost(self, at: Point) -> Bool {
   not is_near_planet or (at - moon_at).length() <= @radius
 }
 
+pub type Loss = hit_moon | hit_planet | escaped
+
+// What became of dust that was lost here.
+pub fn loss_at(at: Point) -> Loss {
+  if at.length() <= planet_radius { return :hit_planet }
+  if at.length() >= escape_radius { :escaped } else { :hit_moon }
+}
+
 // The motion one tick later, or none if the dust is lost on the way. `on_step` is shown each step,
 // including one that ends in the loss.
 pub fn Moon.fly(self, start: Motion, on_step: fn(Step)) -> Motion? {

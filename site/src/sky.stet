@@ -8,6 +8,8 @@ import ./swing { Bearing }
 // With this many being watched, a new speck ends the watch of the oldest, which keeps its class.
 pub const capacity = 4096
 
+pub const specks_in_a_cloud = 48
+
 // A loop counts as being round the moon if it stays within this many times the moon's reach.
 const neighborhood = 2.5
 
@@ -18,15 +20,26 @@ const instant = 1e-9
 pub type Source = hand | survey
 
 // `number` is its place in the census. It flew from `first_tick` to `last_tick`, which is the
-// present tick unless the speck was lost during the next. It then rests where that happened.
-pub data Speck { number: Size, source: Source, motion: Motion, first_tick: Size, last_tick: Size }
+// present tick unless the speck has left the sky, or was lost during the next. It then rests where
+// that happened. `start` is the motion that it was released with.
+pub data Speck {
+  number: Size,
+  source: Source,
+  start: Motion,
+  motion: Motion,
+  first_tick: Size,
+  last_tick: Size,
+}
 
-// The specks are the census's latest, in the order of their release. `has_had_hand_dust` stays true
-// after a person's dust has been lost, or has left the sky.
+// The specks are the census's latest, in the order of their release, and the rest have `departed`.
+// `clouds` has the number of each cloud's first speck. `has_had_hand_dust` stays true after a
+// person's dust has been lost, or has left the sky.
 pub type Sky {
   pub readonly moon: Moon,
   pub readonly census: Census = Census(),
   pub readonly specks: List<Speck> = [],
+  departed: List<Speck> = [],
+  clouds: List<Size> = [],
   pub readonly ticks: Size = 0,
   pub readonly has_had_hand_dust: Bool = false,
 }
@@ -36,6 +49,14 @@ pub type Sky {
   }
   claim every speck in @specks { is_on_record(speck, @ticks, @census) }
   claim @has_had_hand_dust or every speck in @specks { speck.source == :survey }
+  claim @departed.size + @specks.size == @census.entries.size
+  claim every number in 0..@departed.size { @departed[number].number == number }
+
+  // Every cloud is whole, and no speck is in two.
+  claim every first in @clouds { first + 48 <= @census.entries.size }
+  claim every later in 0..@clouds.size {
+    every earlier in 0..later { @clouds[earlier] + 48 <= @clouds[later] }
+  }
 
 pub fn Sky.new(moon: Moon) -> Sky { Sky { moon } }
 
@@ -44,11 +65,27 @@ pub fn Sky.retired(self) -> Size { @census.released() - @specks.size }
 
 pub fn Sky.speck(self, number: Size) -> read Speck? { @specks.get(number - @retired()) }
 
+// Any speck that has been released, as it is now or as it was when it left the sky.
+pub fn Sky.last_seen(self, number: Size) -> read Speck {
+  require number < @census.entries.size
+  claim result.number == number
+
+  if number < @retired() { @departed[number] } else { @specks[number - @retired()] }
+}
+
+// The number of the first speck in this one's cloud, if it has a cloud.
+pub fn Sky.cloud_of(self, number: Size) -> Size? {
+  claim if result is some(first) { first <= number < first + 48 <= @census.entries.size }
+
+  @clouds.first_where(first => first <= number < first + specks_in_a_cloud)
+}
+
 pub fn Sky.release(edit self, motion: Motion, source: Source) {
   claim @census.released() == old @census.released() + 1
 
   // The speck flies from where it was set down, and that's the place on record for its tile.
   claim identical(@specks[@specks.size - 1].motion, motion)
+  claim identical(@specks[@specks.size - 1].start, motion)
   claim identical(@census.entries[@census.entries.size - 1].start, motion.at)
 
   // Dust that has had any push at all is kept off the gentle sheet, and no other dust is.
@@ -61,11 +98,32 @@ pub fn Sky.release(edit self, motion: Motion, source: Source) {
   // No other speck is disturbed.
   claim only_adds_dust(old self, self)
 
-  if @specks.size == capacity { @specks.remove_range(0, 1) }
+  if @specks.size == capacity { @departed.push(@specks.remove(0)) }
   number = @census.release(motion.at, sheet_of(motion, @moon))
   @census.note(number, :monthly(bearing_of(motion.at)))
-  @specks.push(Speck { number, source, motion, first_tick: @ticks, last_tick: @ticks })
+  @specks.push(Speck {
+    number,
+    source,
+    start: motion,
+    motion,
+    first_tick: @ticks,
+    last_tick: @ticks,
+  })
+
   if source == :hand { @has_had_hand_dust = true }
+}
+
+pub fn Sky.release_cloud(edit self, motions: [Motion]) {
+  require motions.size == specks_in_a_cloud
+  claim only_adds_dust(old self, self)
+
+  // These specks make one cloud, and no others are in it.
+  claim @census.released() == old @census.released() + 48
+  claim @clouds == old @clouds + [old @census.released()]
+
+  first = @census.released()
+  for motion in motions { @release(motion, :hand) }
+  @clouds.push(first)
 }
 
 // This goes by the motion and not by the gesture, since the keyboard's flick may have no push.
@@ -191,7 +249,7 @@ fn crossing_of(from: Point, to: Point, near: F64) -> Crossing? {
   if to.x < moon_at.x { :between } else { :beyond }
 }
 
-fn bearing_of(at: Point) -> Bearing {
+pub fn bearing_of(at: Point) -> Bearing {
   at.y.atan2(at.x).to_degrees().floor().to_int_clamped(-180, 180).floor_mod(360)
 }
 

@@ -21,7 +21,7 @@ table rest_in(harbor: Harbor) -> Str {
   :behind => "rests in the harbor behind the moon"
 }
 
-fn habit_of(past: History) -> Text? {
+pub fn habit_of(past: History) -> Text? {
   if past.only_rests_in() is some(harbor) { return rest_in(harbor) }
   (low, high) = ((try past.swing.low_turn).at.bearing, (try past.swing.high_turn).at.bearing)
   match past.class() {

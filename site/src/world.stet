@@ -70,7 +70,12 @@ pub fn World.sprinkle(edit self, gesture: Gesture, seen: Lens) {
   // The view decides where new dust lands, and has no say in the paths of the rest.
   claim sky.only_adds_dust(old @sky, @sky) and identical(@part_tick, old @part_tick)
 
-  for motion in hand.dust_from(gesture, seen, @sky.moon, edit @rng) { @sky.release(motion, :hand) }
+  motions = hand.dust_from(gesture, seen, @sky.moon, edit @rng)
+  if gesture is :stroke(_, _) {
+    for motion in motions { @sky.release(motion, :hand) }
+  } else {
+    @sky.release_cloud(motions)
+  }
 }
 
 // ## What the claims mean

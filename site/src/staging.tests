@@ -1,0 +1,53 @@
+// Helpers for the tests that set single specks down, and question them.
+import vectors { vec2 }
+import ./orbit { Moon, Motion, ticks_a_month }
+import ./sky { Sky }
+
+// `push` is forward along the orbit.
+pub fn motion_at(moon: Moon, degrees: F64, distance: F64 = 1.0, push: F64 = 0.0) -> Motion {
+  outward = vec2(degrees.to_radians().cos(), degrees.to_radians().sin())
+  circling = moon.circular_orbit(outward * distance)
+  Motion { ..circling, velocity: circling.velocity + outward.perpendicular() * push }
+}
+
+pub fn set_down(edit staged: Sky, degrees: F64, distance: F64 = 1.0, push: F64 = 0.0) {
+  staged.release(motion_at(staged.moon, degrees, distance: distance, push: push), :hand)
+}
+
+pub fn drop_on_planet(edit staged: Sky, count: Int) {
+  for _ in 0..count { set_down(edit staged, 0.0, distance: 0.1) }
+}
+
+pub fn run(edit staged: Sky, months: Int) {
+  for _ in 0..months * ticks_a_month { staged.tick() }
+}
+
+// A gentle speck and a flicked one left the same point 40 months ago.
+pub fn tadpole_and_passer_by() -> Sky {
+  var staged = Sky(:medium)
+  for push in [0.0, 0.08] { set_down(edit staged, 70.5, push: push) }
+  run(edit staged, 40)
+  staged
+}
+
+// It was released halfway through month 10, and has flown for 40 months.
+pub fn late_horseshoe() -> Sky {
+  var staged = Sky(:medium)
+  for _ in 0..10 * ticks_a_month + ticks_a_month / 2 { staged.tick() }
+  set_down(edit staged, 180.5, distance: 1.02)
+  run(edit staged, 40)
+  staged
+}
+
+// Five months ago, a speck was set on its way to this loss.
+pub fn doomed(loss: orbit.Loss) -> Sky {
+  var staged = Sky(if loss == :hit_planet { :heavy } else { :medium })
+  match loss {
+    :hit_moon => set_down(edit staged, 0.5, distance: 0.975)
+    :escaped => set_down(edit staged, 180.5, distance: 2.0, push: 0.16)
+    :hit_planet => set_down(edit staged, 15.5, distance: 1.05)
+  }
+
+  run(edit staged, 5)
+  staged
+}
