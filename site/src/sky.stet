@@ -73,6 +73,12 @@ pub fn Sky.last_seen(self, number: Size) -> read Speck {
   if number < @retired() { @departed[number] } else { @specks[number - @retired()] }
 }
 
+// How many ticks a speck's flight has had, with any in which it was lost.
+pub fn Sky.ticks_of(self, number: Size) -> Size {
+  speck = @last_seen(number)
+  speck.last_tick - speck.first_tick + if @census.entries[number].history.is_lost { 1 } else { 0 }
+}
+
 // The number of the first speck in this one's cloud, if it has a cloud.
 pub fn Sky.cloud_of(self, number: Size) -> Size? {
   claim if result is some(first) { first <= number < first + 48 <= @census.entries.size }
@@ -149,7 +155,7 @@ pub fn Sky.tick(edit self) {
     identical(@census.entries[gone], (old @census).entries[gone])
   }
 
-  near = @moon.reach() * neighborhood
+  near = neighborhood_of(@moon)
   for place, edit speck in @specks {
     invariant every gone in 0..old @retired() {
       identical(@census.entries[gone], (old @census).entries[gone])
@@ -174,38 +180,56 @@ fn Speck.fly(edit self, moon: Moon, near: F64, edit record: Census) {
     is_on_record(self, old @last_tick + 1, record)
   }
 
-  var reached = @motion.at
-  flown = moon.fly(@motion, step => {
-    invariant gains_only_passes(@number, old record, record)
+  hop = Hop.of(@motion, moon, near, (@last_tick + 1 - @first_tick) % ticks_a_month == 0)
+  for sighting in hop.sightings { record.note(@number, sighting) }
+  @motion = hop.to
+  if not hop.is_lost { @last_tick += 1 }
+}
 
-    @watch(step, moon, near, edit record)
+// One tick of a flight, and all that's seen in it. The sky and a replay both fly by these, so they
+// can't disagree. `steps` says how much work it took.
+pub data Hop { to: Motion, is_lost: Bool, sightings: List<Sighting>, steps: Size }
+
+pub fn Hop.of(from: Motion, moon: Moon, near: F64, ends_a_month: Bool) -> Hop {
+  claim result.sightings.has(:lost) == result.is_lost
+  claim looks_in(result.sightings) == if ends_a_month and not result.is_lost { 1 } else { 0 }
+
+  var reached = from.at, sightings = List<Sighting>(), steps: Size = 0
+  flown = moon.fly(from, step => {
+    invariant are_passes(sightings)
+
+    watch(step, moon, near, edit sightings)
     reached = step.to.at
+    steps += 1
   })
 
-  @motion = flown else Motion { at: reached, velocity: Point.zero() }
-  if flown is none { return record.note(@number, :lost) }
-  @last_tick += 1
-
-  if (@last_tick - @first_tick) % ticks_a_month == 0 {
-    record.note(@number, :monthly(bearing_of(@motion.at)))
+  to = flown else Motion { at: reached, velocity: Point.zero() }
+  if flown is none {
+    sightings.push(:lost)
+  } else if ends_a_month {
+    sightings.push(:monthly(bearing_of(to.at)))
   }
+
+  Hop { to, is_lost: flown is none, sightings, steps }
 }
 
 // Every step is watched, since dust can go right round the moon within a tick.
-fn Speck.watch(self, step: Step, moon: Moon, near: F64, edit record: Census) {
-  claim gains_only_passes(@number, old record, record)
+fn watch(step: Step, moon: Moon, near: F64, edit sightings: List<Sighting>) {
+  claim if are_passes(old sightings) { are_passes(sightings) }
 
   if is_close_call(step, moon, near) and step.time > instant {
     (first, second) = moon.halves(step)
-    @watch(first, moon, near, edit record)
-    if not moon.is_lost(first.to.at) { @watch(second, moon, near, edit record) }
+    watch(first, moon, near, edit sightings)
+    if not moon.is_lost(first.to.at) { watch(second, moon, near, edit sightings) }
     return
   }
 
   (from, to) = (step.from.at, step.to.at)
-  if crossing_of(from, to, near) is some(crossing) { record.note(@number, :crossed(crossing)) }
-  if is_within(from, near) and not is_within(to, near) { record.note(@number, :left_moon) }
+  if crossing_of(from, to, near) is some(crossing) { sightings.push(:crossed(crossing)) }
+  if is_within(from, near) and not is_within(to, near) { sightings.push(:left_moon) }
 }
+
+pub fn neighborhood_of(moon: Moon) -> F64 { moon.reach() * neighborhood }
 
 // Whether a step's ends might not tell what happened in it. The speck may have gone over the line
 // or the neighborhood's edge and come back, or crossed the line about as it came, left or was lost.
@@ -287,12 +311,9 @@ spec fn looks_in(sightings: [Sighting]) -> Int {
   sightings.count(sighting => sighting is :monthly(_))
 }
 
-// Only this speck's entry has changed, and it has gained no loss and no monthly look.
-spec fn gains_only_passes(number: Size, before: Census, after: Census) -> Bool {
-  (earlier, later) = (sightings_of(number, before), sightings_of(number, after))
-  differs_only_in(number, before, after)
-    and later.has(:lost) == earlier.has(:lost)
-    and looks_in(later) == looks_in(earlier)
+// None of these is a loss or a monthly look.
+spec fn are_passes(sightings: [Sighting]) -> Bool {
+  not sightings.has(:lost) and looks_in(sightings) == 0
 }
 
 // Nothing has changed but this speck's history.
