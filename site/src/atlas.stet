@@ -95,9 +95,11 @@ fn Atlas.draw(self, edit pass: RenderPass, record: Census, seen: Lens) {
   @draw_tiles(edit pass, @unsettled_tiles(record), seen)
 }
 
+// Close up, tiles grow less than the sky does, so that a lone one doesn't fill the screen.
+fn unit_of(seen: Lens) -> F32 { (seen.scale * min(seen.size.x, seen.size.y) / 3).sqrt() }
+
 fn Atlas.draw_tiles(self, edit pass: RenderPass, batch: gpu.Buffer<Tile>, seen: Lens) {
-  // Close up, tiles grow less than the sky does, so that a lone one doesn't fill the screen.
-  unit = (seen.scale * min(seen.size.x, seen.size.y) / 3).sqrt()
+  unit = unit_of(seen)
   pass.draw_triangles(
     @cone,
     batch,
@@ -113,3 +115,22 @@ fn Atlas.draw_tiles(self, edit pass: RenderPass, batch: gpu.Buffer<Tile>, seen: 
 
 // A tile is brightest at its starting point, and fades away where it has no neighbor.
 fn gleam(depth: F32) -> F32 { (0.4 + 1.3 * exp(-depth * 7)) * smoothstep(1, 0.35, depth) }
+
+// The speck whose tile is drawn at a point of the screen. This does what the depth test does.
+pub fn speck_under(point: Vec2, sheet: Sheet, record: Census, seen: Lens) -> Size? {
+  var covering = List<(Size, F32)>()
+  for place, number in record.on_sheet(sheet) {
+    tile = tile_of(record, number, place)
+    radius = radius_to_cover(point - seen.project(tile.start))
+    if radius <= tile.radius * unit_of(seen) { covering.push((number, radius)) }
+  }
+
+  covering.min_by(pair => pair.1).map(pair => pair.0)
+}
+
+// A cone has flat sides, so it needs a little more than the distance to cover a point.
+fn radius_to_cover(offset: Vec2) -> F32 {
+  side = F32(tau) / cone_sides
+  from_middle_of_side = offset.y.atan2(offset.x).floor_mod(side) - side / 2
+  offset.length() * from_middle_of_side.cos() / (side / 2).cos()
+}

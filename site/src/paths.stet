@@ -2,8 +2,8 @@
 // and every view is drawn from this one recording.
 import gpu
 import graphics { Texture }
-import shading { Vec2, floor, modulo, rgba }
-import ./orbit
+import shading { Rgba, Vec2, floor, modulo, rgba }
+import ./orbit { Motion }
 import ./sky { Sky, capacity }
 
 const rows = 512
@@ -32,19 +32,20 @@ fn Reel.new(interval: u8) -> Reel {
 
 pub fn column_of(number: Size) -> u32 { u32(number % capacity) }
 
+pub fn pixel_of(motion: Motion) -> Rgba {
+  (at, velocity) = (motion.at, motion.velocity)
+  rgba(F32(at.x), F32(at.y), F32(velocity.x), F32(velocity.y))
+}
+
 // Recording a tick a second time replaces the first.
 pub fn Paths.record(edit self, watched: Sky) {
   if watched.specks.is_empty() { return }
-  motions = gpu.Buffer.of(watched.specks.map(speck => {
-    (at, velocity) = (speck.motion.at, speck.motion.velocity)
-    rgba(F32(at.x), F32(at.y), F32(velocity.x), F32(velocity.y))
-  }))
-
+  motions = gpu.Buffer.of(watched.specks.map(speck => pixel_of(speck.motion)))
   @fine.record(motions, column_of(watched.retired()), watched.ticks)
   @coarse.record(motions, column_of(watched.retired()), watched.ticks)
 }
 
-fn Reel.record(edit self, motions: gpu.Buffer<shading.Rgba>, first_column: u32, tick: Size) {
+fn Reel.record(edit self, motions: gpu.Buffer<Rgba>, first_column: u32, tick: Size) {
   (row, since) = (tick / @interval % rows, tick % @interval)
   (@newest_row, @ticks_since) = (F32(row), F32(since))
   if since > 0 { return }
@@ -66,15 +67,18 @@ pub fn Paths.place(self, column: u32, ticks_ago: F32) -> Vec2 {
   }
 }
 
-// Between two rows, this follows the cubic curve that has both rows' places and velocities.
 fn Reel.place(self, column: u32, ticks_ago: F32) -> Vec2 {
   rows_ago = (ticks_ago - @ticks_since) / F32(@interval)
   (newer, older) = (@load(column, floor(rows_ago)), @load(column, floor(rows_ago) + 1))
-  t = rows_ago - floor(rows_ago)
-  bend = (older.ba() * t - newer.ba() * (1 - t)) * (t * (1 - t))
-  newer.rg().mix(older.rg(), t * t * (3 - 2 * t)) + bend * (F32(@interval) * F32(orbit.tick_length))
+  between(newer, older, rows_ago - floor(rows_ago), F32(@interval))
 }
 
-fn Reel.load(self, column: u32, rows_ago: F32) -> shading.Rgba {
+// Follows the cubic curve that has both pixels' places and velocities, as `t` goes from 0 to 1.
+pub fn between(newer: Rgba, older: Rgba, t: F32, ticks_apart: F32) -> Vec2 {
+  bend = (older.ba() * t - newer.ba() * (1 - t)) * (t * (1 - t))
+  newer.rg().mix(older.rg(), t * t * (3 - 2 * t)) + bend * (ticks_apart * F32(orbit.tick_length))
+}
+
+fn Reel.load(self, column: u32, rows_ago: F32) -> Rgba {
   @texture.load(column, modulo(@newest_row - rows_ago + 0.5, rows).to_int_clamped(0, rows - 1))
 }

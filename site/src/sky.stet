@@ -21,11 +21,12 @@ pub type Source = hand | survey
 
 // `number` is its place in the census. It flew from `first_tick` to `last_tick`, which is the
 // present tick unless the speck has left the sky, or was lost during the next. It then rests where
-// that happened. `start` is the motion that it was released with.
+// that happened. `start` is the motion that it was released with, and `previous` is a tick old.
 pub data Speck {
   number: Size,
   source: Source,
   start: Motion,
+  previous: Motion,
   motion: Motion,
   first_tick: Size,
   last_tick: Size,
@@ -111,6 +112,7 @@ pub fn Sky.release(edit self, motion: Motion, source: Source) {
     number,
     source,
     start: motion,
+    previous: motion,
     motion,
     first_tick: @ticks,
     last_tick: @ticks,
@@ -175,14 +177,14 @@ pub fn Sky.tick(edit self) {
 // Moves the speck on by a tick. `near` is the radius of the moon's neighborhood.
 fn Speck.fly(edit self, moon: Moon, near: F64, edit record: Census) {
   claim differs_only_in(@number, old record, record)
-  claim identical(self, Speck { ..old self, motion: @motion, last_tick: @last_tick })
+  claim identical(self, Speck { ..old self, previous: @previous, motion: @motion, last_tick: @last_tick })
   claim if is_on_record(old self, old @last_tick, old record) {
     is_on_record(self, old @last_tick + 1, record)
   }
 
   hop = Hop.of(@motion, moon, near, (@last_tick + 1 - @first_tick) % ticks_a_month == 0)
   for sighting in hop.sightings { record.note(@number, sighting) }
-  @motion = hop.to
+  (@previous, @motion) = (@motion, hop.to)
   if not hop.is_lost { @last_tick += 1 }
 }
 

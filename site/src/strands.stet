@@ -29,6 +29,13 @@ pub fn Strand.of(speck: Speck, now: Instant, span: F32, color: Rgb, radius: F32)
   Strand { column: paths.column_of(speck.number), head, tail, span, color, radius }
 }
 
+// Where a speck that's still flying is drawn.
+pub fn head_of(speck: Speck, now: Instant, seen: Lens) -> Vec2 {
+  ticks_ago = Strand.of(speck, now, 0, shading.black, 0).head
+  at = paths.between(paths.pixel_of(speck.motion), paths.pixel_of(speck.previous), ticks_ago, 1)
+  seen.project(at, months_ago: (ticks_ago - now.lag) / ticks_a_month)
+}
+
 // All that a shader needs to put a strand on the screen.
 pub data Projector { recording: Paths, seen: Lens, lag: F32 }
 
