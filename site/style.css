@@ -4,10 +4,10 @@
 :root { --night: #070914; --font-heading: "Iowan Old Style", Palatino, Georgia, serif; --font-size: 14px; }
 html, body { height: 100%; margin: 0; background: var(--night); }
 
-main { display: grid; grid-template: minmax(0, 1fr) / 21.5rem minmax(0, 1fr); height: 100dvh; }
+main { display: grid; grid-template: "panel sky" minmax(7rem, 1fr) "card sky" auto / 21.5rem minmax(0, 1fr); height: 100dvh; }
 main.dark { --background: var(--night); --muted: #171b31; --secondary: #1b2039; --accent: #232949; --border: #262b48; --popover: #0e1124; --card: #0e1124; }
 
-.sky { position: relative; overflow: hidden; user-select: none; }
+.sky { grid-area: sky; position: relative; overflow: hidden; user-select: none; }
 .sky canvas { position: absolute; inset: 0; width: 100%; height: 100%; touch-action: none; cursor: crosshair; }
 .sky .alert { position: absolute; inset: 40% 2rem auto; }
 
@@ -24,7 +24,7 @@ canvas:focus-visible ~ .sight { display: block; }
 .mark-turn::before { width: 13px; height: 13px; border-width: 2px; }
 @keyframes appear { from { opacity: 0; } }
 
-.panel { display: flex; flex-direction: column; gap: 1.1rem; padding: 1.4rem 1.25rem 1rem 1.5rem; overflow-y: auto; }
+.panel { grid-area: panel; display: flex; flex-direction: column; gap: 1.1rem; padding: 1.4rem 1.25rem 1rem 1.5rem; overflow-y: auto; }
 .panel h1 { margin: 0; font-size: 1.8rem; font-weight: 400; line-height: 1.1; color: #f3ead6; }
 .panel h2 { font: 600 0.7rem var(--font-sans); letter-spacing: 0.12em; text-transform: uppercase; color: var(--muted-foreground); }
 .panel > * > p { margin: 0; font-size: 0.85rem; line-height: 1.4; }
@@ -33,6 +33,13 @@ canvas:focus-visible ~ .sight { display: block; }
 .panel .segmented button { flex: auto; padding-inline: 0.5rem; }
 
 .panel > footer { margin: auto -0.5rem 0; --gap: 0.25rem; }
+
+.speck-card { grid-area: card; display: grid; gap: 0.4rem; align-content: start; margin: 0; padding: 0.5rem 1.25rem 0.75rem 1.5rem; overflow-y: auto; border-top: 1px solid var(--border); background: var(--card); font-size: 0.85rem; line-height: 1.35; }
+.speck-card header { display: flex; align-items: center; gap: 0.6rem; margin: 0; }
+.speck-card h2 { flex: auto; margin: 0; font-size: 1.25rem; font-weight: 400; color: #f3ead6; }
+.speck-card dl { display: grid; grid-template-columns: auto 1fr; gap: 0.15rem 0.75rem; margin: 0; font-size: inherit; }
+.speck-card dt { color: var(--muted-foreground); }
+.speck-card dd { margin: 0; }
 
 dialog .moon { display: grid; gap: 0.15rem; width: 100%; padding: 0.7rem 0.9rem; border: 1px solid var(--border); border-radius: var(--radius); justify-content: start; text-align: start; }
 dialog .moon:hover { background: var(--muted); }
@@ -48,8 +55,8 @@ dialog .moon:hover { background: var(--muted); }
 .legend .count { margin-left: auto; font-variant-numeric: tabular-nums; }
 
 @media (max-aspect-ratio: 1) {
-  main { grid-template: min(108vw, 62dvh) minmax(0, 1fr) / minmax(0, 1fr); }
-  .sky { order: -1; }
+  main { grid-template: "sky" min(108vw, 62dvh) "card" auto "panel" minmax(6rem, 1fr) / minmax(0, 1fr); }
+  .speck-card { padding-inline: 1rem; border-bottom: 1px solid var(--border); }
   .panel { padding: 0.75rem 1rem; }
   .panel h1 { font-size: 1.4rem; }
 }

@@ -4,14 +4,18 @@ import gpu
 import graphics
 import router
 import shading { Vec2, vec2 }
-import ./controls { TimeControls, ViewControls }
+import ./card { Card }
+import ./controls { TimeControls, ToolSwitch, ViewControls }
+import ./dossier { Dossier }
 import ./help { Help }
 import ./labels { Label }
 import ./legend { Legend }
+import ./lens { Lens }
 import ./new_sky { NewSky }
 import ./pointer
 import ./report { Report }
 import ./scene { Scene }
+import ./settings { Tool }
 import ./sight { Sight }
 import ./sky { Sky }
 import ./world { World }
@@ -24,6 +28,7 @@ var has_gpu: Bool? = none
 var gpus_lost = 0
 var words: List<Label> = []
 var latest = Report.of(Sky(:medium))
+var answer: Dossier? = none
 
 // A browser may take its GPU away, as after a long sleep, and then have none for a while.
 task find_gpu {
@@ -83,16 +88,26 @@ fn play(canvas: HTMLCanvasElement, edit current: World) {
       picture = Scene(current.sky)
     }
 
+    answer_question(canvas, current, picture)
     current.run(controls.chosen, seconds, ticked => picture.record(ticked))
     current.look(controls.chosen, seconds)
     present(canvas, edit current, edit picture)
   }
 }
 
+// This comes before time passes, so that it goes by the picture that the person tapped.
+fn answer_question(canvas: HTMLCanvasElement, current: World, picture: Scene) {
+  question = controls.take_question() else return
+  match question.speck_in(current.sky, picture.instant(current), lens_of(canvas, current)) {
+    some(number) => controls.pick(number)
+    none => controls.end_pick()
+  }
+}
+
 // Dust is sprinkled through the same lens that it's drawn through, so it lands under the pointer.
 fn present(canvas: HTMLCanvasElement, edit current: World, edit picture: Scene) {
   graphics.resize_to_display(canvas)
-  seen = pointer.enlarge(current.viewpoint.lens(current.sky.moon, size_of(canvas)))
+  seen = lens_of(canvas, current)
   for gesture in pointer.take_gestures() {
     current.sprinkle(gesture, seen)
     picture.record(current.sky)
@@ -101,10 +116,25 @@ fn present(canvas: HTMLCanvasElement, edit current: World, edit picture: Scene) 
   picture.draw(canvas, current, seen, controls.chosen)
   @words = labels.on_sky(current.sky, current.traced.specimen, seen)
   @latest = Report.of(current.sky, current.traced.specimen)
+  @answer = controls.chosen.picked.map(number => Dossier.of(current.sky, number))
+}
+
+fn lens_of(canvas: HTMLCanvasElement, current: World) -> Lens {
+  pointer.enlarge(current.viewpoint.lens(current.sky.moon, size_of(canvas)))
 }
 
 fn size_of(canvas: HTMLCanvasElement) -> Vec2 {
   vec2(F32(max(canvas.client_width, 1)), F32(max(canvas.client_height, 1)))
+}
+
+table invitation_to(tool: Tool) -> Str {
+  :sprinkle => "Tap the sky, stroke it or flick it to find out."
+  :ask      => "Tap a speck, or its tile, to see how it fared."
+}
+
+table sky_label_for(tool: Tool) -> Str {
+  :sprinkle => "Dust orbiting a planet and its moon. Tap, stroke or flick to add more."
+  :ask      => "Dust orbiting a planet and its moon. Tap a speck or a tile to ask about it."
 }
 
 view Page() {
@@ -112,7 +142,8 @@ view Page() {
     <div class="panel">
       <header>
         <h1>"Companions of the Moon"</h1>
-        <p>"Where can dust keep a moon company? Tap the sky, stroke it or flick it to find out."</p>
+        <p>"Where can dust keep a moon company? " {invitation_to(controls.chosen.tool)}</p>
+        <ToolSwitch/>
       </header>
       <ViewControls has_flicked_dust={@latest.has_flicked_dust}/>
       <TimeControls month={@latest.month}/>
@@ -121,9 +152,10 @@ view Page() {
     </div>
     <div class="sky">
       <canvas
+        id="sky"
         role="application"
         tabindex="0"
-        aria-label="Dust orbiting a planet and its moon. Tap, stroke or flick to add more."
+        aria-label={sky_label_for(controls.chosen.tool)}
         aria-describedby="sight-keys"
         on.mount={@screen = element}
         on.keydown={if @screen is some(canvas) { sight.press(event, size_of(canvas)) }}
@@ -143,5 +175,7 @@ view Page() {
         <p class="alert">"This page needs a browser that has WebGPU."</p>
       }
     </div>
+    // A pick can end while the GPU is away, when there's no frame to take back the answer.
+    if controls.chosen.picked is not none and @answer is some(facts) { <Card facts={facts}/> }
   </main>
 }

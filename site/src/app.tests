@@ -413,7 +413,8 @@ test "someone who wants less motion starts slowly, with the moon held still" {
   tab = open_tab("/")
   tab.set_reduced_motion(true)
   tab.reload()
-  expect tab.texts(css("[aria-pressed=true]")) == ["Still moon", "Dust and paths", "Slow"]
+  expect tab.texts(css("[aria-pressed=true]"))
+    == ["Sprinkle", "Still moon", "Dust and paths", "Slow"]
 }
 
 test "someone who wants less motion isn't rushed through the first months" {

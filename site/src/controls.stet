@@ -1,12 +1,17 @@
 // The settings that are in force, and the controls that change them.
 import icons { Icon }
+import shading { Vec2 }
+import ./aim { Question }
 import ./census { Sheet }
 import ./history { Class }
-import ./settings { Pace, Settings, Spotlight, Subject }
+import ./settings { Pace, Settings, Spotlight, Subject, Tool }
 import ./viewpoint { Outlook }
 
 pub var chosen = Settings {}
 pub var has_looked = false
+
+// This waits for the next frame, as a gesture does.
+var question: Question? = none
 
 pub fn look(outlook: Outlook) { (@chosen.outlook, @has_looked) = (outlook, true) }
 
@@ -20,7 +25,23 @@ fn hold_moon_still() {
   if @chosen.outlook == :stars { look(:turning) }
 }
 
+pub fn ask(at: Vec2) {
+  @question = Question { at, subject: @chosen.subject, sheet: @chosen.sheet }
+}
+
+pub fn take_question() -> Question? {
+  if @question is none { none } else { @question.take() }
+}
+
+pub fn pick(number: Size) {
+  (@chosen.picked, @chosen.spotlight) = (number, none)
+  hold_moon_still()
+}
+
+pub fn end_pick() { (@chosen.picked, @question) = (none, none) }
+
 pub fn toggle_spotlight(class: Class) {
+  end_pick()
   @chosen.spotlight = if @chosen.spotlight?.class == class { none } else { Spotlight { class } }
   if @chosen.spotlight is not none { hold_moon_still() }
 }
@@ -54,6 +75,16 @@ table dust_caption_of(outlook: Outlook) -> Str {
   :stars   => "Against the stars, everything circles the planet, and the paths are a tangle."
   :turning => "The view turns once a month, holding the moon still. These are the very same paths."
   :close   => "Dust slips in and out through the gates at L1 and L2. Drop some beside the moon."
+}
+
+pub view ToolSwitch() {
+  <div class="segmented" role="group" aria-label="What a tap does">
+    for tool in Tool.all {
+      <button aria-pressed={@chosen.tool == tool} on.click={@chosen.tool = tool}>
+        {tool.label}
+      </button>
+    }
+  </div>
 }
 
 pub view ViewControls(has_flicked_dust: Bool) {

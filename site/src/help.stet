@@ -5,7 +5,7 @@ import widgets/shortcuts { Command, Listener, Sheet }
 import ./controls
 import ./pointer
 
-type Action = turn | close_up | atlas | toss | pause | explain
+type Action = turn | close_up | atlas | toss | pause | end_pick | explain
 
 const commands: List<Command<Action>> = [
   Command { id: Action.turn, label: "Turn with the moon, or stop turning", keys: "t" },
@@ -13,6 +13,7 @@ const commands: List<Command<Action>> = [
   Command { id: Action.atlas, label: "Show the atlas, or the dust", keys: "a" },
   Command { id: Action.toss, label: "Drop a cloud somewhere on the moon's orbit", keys: "d" },
   Command { id: Action.pause, label: "Pause, or go on", keys: "p" },
+  Command { id: Action.end_pick, label: "Close a speck's card", keys: "escape" },
   Command { id: Action.explain, label: "Show this page", keys: "?" },
 ]
 
@@ -28,6 +29,7 @@ pub fn press(event: KeyEvent) {
     :atlas => controls.show(if chosen.subject == :atlas { :dust } else { :atlas })
     :toss => pointer.add(:toss)
     :pause => controls.toggle_pause()
+    :end_pick => controls.end_pick()
     :explain => @is_open = true
   }
 }

@@ -1,6 +1,7 @@
 // Starting over, with a choice of moons.
 import icons { Icon }
 import widgets/dialog { Dialog }
+import ./controls
 import ./orbit { Moon }
 import ./pointer
 
@@ -29,6 +30,7 @@ pub view NewSky() {
 
     // Any gesture that's still waiting for a frame was meant for the old sky.
     _ = pointer.take_gestures()
+    controls.end_pick()
   }
 
   <button class="ghost small" on.click={@is_asking = true}>

@@ -43,22 +43,28 @@ pub fn move(event: PointerEvent) {
   if @is_pinching { return follow(motion, event.width, event.height) }
   @flick.add(motion, event.time_stamp)
   to = point(motion.x, motion.y)
-  @waiting.push(:stroke(to - point(motion.dx, motion.dy), to))
+  add(:stroke(to - point(motion.dx, motion.dy), to))
 }
 
 pub fn lift(event: PointerEvent) {
   at = point(event.x, event.y)
   if @pointers.lift(event) {
-    @waiting.push(:tap(at))
+    add(:tap(at))
   } else if @flick.speed(event.time_stamp) is some((across, down)) {
-    @waiting.push(:flick(at, point(across, down)))
+    add(:flick(at, point(across, down)))
   }
 
   @flick = Flick()
 }
 
 // The keyboard makes gestures too.
-pub fn add(gesture: Gesture) { @waiting.push(gesture) }
+pub fn add(gesture: Gesture) {
+  match (controls.chosen.tool, gesture) {
+    (:sprinkle, _) | (:ask, :toss) => @waiting.push(gesture)
+    (:ask, :tap(at)) => controls.ask(at)
+    (:ask, :stroke(_, _) | :flick(_, _)) => {}
+  }
+}
 
 pub fn cancel(event: PointerEvent) { @pointers.cancel(event) }
 

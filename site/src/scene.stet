@@ -80,13 +80,16 @@ pub fn Scene.draw(self, canvas: HTMLCanvasElement, shown: World, seen: Lens, cho
   })
 }
 
-fn Scene.draw_dust(self, edit pass: RenderPass, shown: World, seen: Lens, chosen: Settings) {
-  now = Instant {
+pub fn Scene.instant(self, shown: World) -> Instant {
+  Instant {
     tick: shown.sky.ticks,
     lag: F32(1.0 - shown.part_tick),
     first_recorded: @first_recorded,
   }
+}
 
+fn Scene.draw_dust(self, edit pass: RenderPass, shown: World, seen: Lens, chosen: Settings) {
+  now = @instant(shown)
   projector = Projector { recording: @recording, seen, lag: now.lag }
   projector.draw(edit pass, shown.traced.strands(shown.sky, now, seen), pieces_in_a_path)
   projector.draw(edit pass, dust.wakes(shown.sky, now, seen, chosen), pieces_in_a_wake)

@@ -14,10 +14,19 @@ pub table Subject | label: Str {
   atlas           | "Atlas of harbors"
 }
 
+// What a tap on the sky does.
+pub table Tool | label: Str {
+  sprinkle     | "Sprinkle"
+  ask          | "Ask"
+}
+
 // One class is picked out, and one speck of it is followed, after this many have been `skipped`.
 pub data Spotlight { class: Class, skipped: Size = 0 }
 
+// `picked` is the number of the speck that has been asked about.
 pub data Settings {
+  tool: Tool = :sprinkle,
+  picked: Size? = none,
   spotlight: Spotlight? = none,
   subject: Subject = :dust,
   sheet: Sheet = :gentle,

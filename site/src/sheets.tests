@@ -1,7 +1,9 @@
 // Checks the atlas's two sheets, and the switch between them, on the page.
 import test_tabs { BrowserTab, css, open_tab, wait }
 import ./keyboard { open_by_keys, press_at }
-import ./observing { colors_near, counts, hue_near, is_bright, open_empty_sky, run_fast, tap, watch }
+import ./observing {
+  colors_near, counts, hue_near, is_bright, open_empty_sky, run_fast, tap, watch,
+}
 
 with test_tabs
 
@@ -139,6 +141,11 @@ test "a gentle cloud is seen to land on the flicked sheet, and then only on its 
   run_fast(tab, 700ms)
   expect tab.texts(css("#month")) == ["Month 2"]
   expect not colors_near(tab, 135, 205, 20).any(is_bright)
+
+  tab.click("Ask")
+  tap(tab, 135, 205)
+  wait(200ms)
+  expect tab.count(css(".speck-card")) == 0
 
   // Its tiles are still dots, which are too dim to count.
   tab.click("Set down gently")

@@ -1,6 +1,7 @@
 // The sight, which is the keyboard's pointer. It shows while the keyboard's focus is on the sky.
 import shading { Vec2, vec2 }
 import extra/gestures
+import ./controls
 import ./pointer
 
 const pixels_a_press = 8
@@ -22,7 +23,7 @@ pub fn press(event: KeyEvent, size: Vec2) {
   if arrow_of(event.key) is some(arrow) {
     if event.shift { push(arrow) } else { move(arrow * pixels_a_press / size) }
   } else if event.key is "Enter" | " " {
-    pointer.add(:flick(at, @speed))
+    pointer.add(if controls.chosen.tool == :ask { :tap(at) } else { :flick(at, @speed) })
     @speed = Vec2.zero()
   } else {
     zoom = gestures.key(event, frame.x, frame.y) else return
@@ -58,7 +59,10 @@ pub view Sight() {
       <line x2={@tip.x} y2={@tip.y}/>
     </svg>
     <p id="sight-keys">
-      "Arrows move the sight, Shift and arrows add a push, and Enter lets a cloud go. "
+      match controls.chosen.tool {
+        :sprinkle => "Arrows move the sight, Shift and arrows add a push, and Enter lets a cloud go. "
+        :ask => "Arrows move the sight, Enter picks a speck, and Tab goes on to its card. "
+      }
       "Zoom with +, - and 0."
     </p>
   </div>

@@ -177,7 +177,13 @@ pub fn Sky.tick(edit self) {
 // Moves the speck on by a tick. `near` is the radius of the moon's neighborhood.
 fn Speck.fly(edit self, moon: Moon, near: F64, edit record: Census) {
   claim differs_only_in(@number, old record, record)
-  claim identical(self, Speck { ..old self, previous: @previous, motion: @motion, last_tick: @last_tick })
+  claim identical(self, Speck {
+    ..old self,
+    previous: @previous,
+    motion: @motion,
+    last_tick: @last_tick,
+  })
+
   claim if is_on_record(old self, old @last_tick, old record) {
     is_on_record(self, old @last_tick + 1, record)
   }
