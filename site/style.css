@@ -22,6 +22,8 @@ canvas:focus-visible ~ .sight { display: block; }
 .mark::before { content: ""; position: absolute; left: 0; top: 0; width: 6px; height: 6px; translate: -50% -50%; border: 1px solid; border-radius: 50%; }
 .mark-turn { padding: 7px 0 0 7px; font-size: 0.9rem; color: white; }
 .mark-turn::before { width: 13px; height: 13px; border-width: 2px; }
+.mark-start { padding: 0; translate: 0 0; color: white; text-indent: 9px; line-height: 0; }
+.mark-start::before { width: 9px; height: 9px; rotate: 45deg; border-width: 2px; border-radius: 0; box-shadow: 0 0 3px black; }
 @keyframes appear { from { opacity: 0; } }
 
 .panel { grid-area: panel; display: flex; flex-direction: column; gap: 1.1rem; padding: 1.4rem 1.25rem 1rem 1.5rem; overflow-y: auto; }
@@ -37,6 +39,10 @@ canvas:focus-visible ~ .sight { display: block; }
 .speck-card { grid-area: card; display: grid; gap: 0.4rem; align-content: start; margin: 0; padding: 0.5rem 1.25rem 0.75rem 1.5rem; overflow-y: auto; border-top: 1px solid var(--border); background: var(--card); font-size: 0.85rem; line-height: 1.35; }
 .speck-card header { display: flex; align-items: center; gap: 0.6rem; margin: 0; }
 .speck-card h2 { flex: auto; margin: 0; font-size: 1.25rem; font-weight: 400; color: #f3ead6; }
+.replay { display: grid; grid-template-columns: auto auto minmax(0, 1fr); gap: 0.3rem 0.4rem; align-items: center; }
+.replay select { justify-self: end; width: auto; }
+.replay input, .replay p { grid-column: 1 / -1; margin: 0; }
+.replay p { font-variant-numeric: tabular-nums; }
 .speck-card dl { display: grid; grid-template-columns: auto 1fr; gap: 0.15rem 0.75rem; margin: 0; font-size: inherit; }
 .speck-card dt { color: var(--muted-foreground); }
 .speck-card dd { margin: 0; }

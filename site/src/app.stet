@@ -12,6 +12,7 @@ import ./labels { Label }
 import ./legend { Legend }
 import ./lens { Lens }
 import ./new_sky { NewSky }
+import ./playhead { Length }
 import ./pointer
 import ./report { Report }
 import ./scene { Scene }
@@ -28,7 +29,9 @@ var has_gpu: Bool? = none
 var gpus_lost = 0
 var words: List<Label> = []
 var latest = Report.of(Sky(:medium))
-var answer: Dossier? = none
+
+// What the card says of the picked speck, and of its replay.
+var answer: (Dossier, Text)? = none
 
 // A browser may take its GPU away, as after a long sleep, and then have none for a while.
 task find_gpu {
@@ -91,6 +94,8 @@ fn play(canvas: HTMLCanvasElement, edit current: World) {
     answer_question(canvas, current, picture)
     current.run(controls.chosen, seconds, ticked => picture.record(ticked))
     current.look(controls.chosen, seconds)
+    if controls.chosen.picked is some(number) { card.play(Length.of(current.sky, number), seconds) }
+    current.retrace(controls.chosen.picked, card.cue)
     present(canvas, edit current, edit picture)
   }
 }
@@ -99,7 +104,7 @@ fn play(canvas: HTMLCanvasElement, edit current: World) {
 fn answer_question(canvas: HTMLCanvasElement, current: World, picture: Scene) {
   question = controls.take_question() else return
   match question.speck_in(current.sky, picture.instant(current), lens_of(canvas, current)) {
-    some(number) => controls.pick(number)
+    some(number) => card.open(number)
     none => controls.end_pick()
   }
 }
@@ -114,9 +119,15 @@ fn present(canvas: HTMLCanvasElement, edit current: World, edit picture: Scene) 
   }
 
   picture.draw(canvas, current, seen, controls.chosen)
-  @words = labels.on_sky(current.sky, current.traced.specimen, seen)
+  @words = match current.replay {
+    some(flight) => labels.on_replay(flight, seen)
+    none => labels.on_sky(current.sky, current.traced.specimen, seen)
+  }
+
   @latest = Report.of(current.sky, current.traced.specimen)
-  @answer = controls.chosen.picked.map(number => Dossier.of(current.sky, number))
+  @answer = current.replay.map(flight => {
+    (Dossier.of(current.sky, flight.number), dossier.moment_in_words(flight.now, card.cue))
+  })
 }
 
 fn lens_of(canvas: HTMLCanvasElement, current: World) -> Lens {
@@ -176,6 +187,8 @@ view Page() {
       }
     </div>
     // A pick can end while the GPU is away, when there's no frame to take back the answer.
-    if controls.chosen.picked is not none and @answer is some(facts) { <Card facts={facts}/> }
+    if controls.chosen.picked is not none and @answer is some((facts, moment)) {
+      <Card facts={facts} moment={moment}/>
+    }
   </main>
 }

@@ -70,6 +70,7 @@ test "a card keeps up with its speck and its cloud, and a stroke's has no tally"
   tab.click("Atlas of harbors")
   ask_at(tab, 300, 300)
   expect facts(tab)[2..] == ["Lost", "Hit the planet after 0 months", "48 Lost"]
+  expect tab.attribute("Month of the replay", "max") == "0" and tab.has_text(css("#moment"), "Lost")
   ask_at(tab, 300, 488)
   expect facts(tab)[3..] == ["Still flying after 60 months"]
 }

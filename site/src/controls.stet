@@ -54,6 +54,9 @@ pub fn toggle_pause() { @chosen.is_paused = not @chosen.is_paused }
 
 pub fn set_pace(pace: Pace) { (@chosen.pace, @chosen.is_paused) = (pace, false) }
 
+// Unlike the sky's own buttons, this leaves a paused sky paused.
+pub fn set_replay_pace(pace: Pace) { @chosen.pace = pace }
+
 table label_of(outlook: Outlook) -> Str {
   :stars   => "Still stars"
   :turning => "Still moon"

@@ -3,6 +3,8 @@ import ./census { Census }
 import ./guide
 import ./history { Class }
 import ./orbit { Loss, ticks_a_month }
+import ./playhead { Playhead }
+import ./replay { Moment }
 import ./report { Tally }
 import ./sky { Sky, Source, specks_in_a_cloud }
 import ./story
@@ -113,4 +115,11 @@ table words_for(fate: Fate) -> Str {
 
 fn count_in_words(tally: Tally) -> Text {
   tally.count.with_noun(guide.name_of_one(tally.class), guide.name_of(tally.class))
+}
+
+// What the card says of the replay, which may not have reached the playhead yet.
+pub fn moment_in_words(now: Moment, wanted: Playhead) -> Text {
+  month = now.month().with_commas()
+  if now.ticks < wanted.tick() { return "Retracing its flight, at month {month} so far" }
+  "Month {month} of its flight: {sky.bearing_of(now.motion.at)}°, {guide.name_of_one(now.history.class())}"
 }

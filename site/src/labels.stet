@@ -1,21 +1,31 @@
-// The words on the sky: the five points where dust can rest, and where the specimen turned back.
+// The words on the sky: the five points where dust can rest, where the specimen or a replay turned
+// back, and where a replay began.
 import shading { Vec2, direction }
 import ./history { History }
 import ./lens { Lens }
 import ./orbit { Moon }
+import ./replay { Replay }
 import ./sky { Sky }
 
-pub type Kind = landmark | turn
+pub type Kind = landmark | turn | start
 
 // `x` and `y` are in CSS pixels on the canvas.
 pub data Label { kind: Kind, text: Text, x: F64, y: F64 }
 
 pub fn on_sky(shown: Sky, specimen: Size?, seen: Lens) -> List<Label> {
-  // Nobody could read labels that whirled round with the moon.
-  if seen.winding > 0.001 { return [] }
+  if is_whirling(seen) { return [] }
   number = specimen else return landmarks(shown.moon, seen)
   turns(shown.census.entries[number].history, seen)
 }
+
+pub fn on_replay(flight: Replay, seen: Lens) -> List<Label> {
+  start = flight.months[0].motion.at.to_f32()
+  if is_whirling(seen) { return [label(:start, "", start, seen)] }
+  [label(:start, "Start", start, seen)] + turns(flight.now.history, seen)
+}
+
+// Nobody could read labels that whirled round with the moon.
+fn is_whirling(seen: Lens) -> Bool { seen.winding > 0.001 }
 
 fn landmarks(moon: Moon, seen: Lens) -> List<Label> {
   points = moon.lagrange_points().map(point => point.to_f32())

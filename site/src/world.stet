@@ -3,6 +3,8 @@ import random { Rng }
 import ./hand { Gesture }
 import ./lens { Lens }
 import ./orbit { Moon, ticks_a_month }
+import ./playhead { Playhead }
+import ./replay { Replay }
 import ./settings { Settings }
 import ./sky { Sky }
 import ./survey
@@ -15,12 +17,16 @@ pub const head_start_months = 44
 const rush_months_a_second = 20.0
 const most_rushed_in_a_frame = 0.5
 
-// `part_tick` is the time since the sky's last tick.
+// A replay takes about this many steps in a frame at most, which is a few thousandths of a second.
+const most_steps_retraced = 16_000
+
+// `part_tick` is the time since the sky's last tick, and `replay` is of the speck that's picked.
 pub type World {
   pub readonly sky: Sky,
   pub readonly viewpoint: Viewpoint = Viewpoint(),
   pub readonly traced: Tracers = Tracers(),
   pub readonly part_tick: F64 = 0.0,
+  pub readonly replay: Replay? = none,
   months_to_rush: F64 = F64(head_start_months),
   rng: Rng = random.new(1),
 }
@@ -38,6 +44,15 @@ pub fn World.look(edit self, chosen: Settings, seconds: F64) {
 
   @viewpoint.glide(chosen.outlook, chosen.is_widened, seconds, seconds * chosen.months_a_second())
   @traced.update(@sky, chosen, seconds)
+}
+
+// Brings the picked speck's replay toward the playhead.
+pub fn World.retrace(edit self, picked: Size?, wanted: Playhead) {
+  // Picking and replaying change nothing else.
+  claim identical(self, World { ..old self, replay: @replay })
+
+  if @replay?.number != picked { @replay = picked.map(number => Replay(@sky, number)) }
+  if edit @replay is some(flight) { flight.seek(wanted.tick(), most_steps_retraced) }
 }
 
 // Lets a frame's time pass, and shows the sky to `on_tick` after each tick.

@@ -1,6 +1,10 @@
 import shading { vec2 }
 import ./census { Sheet }
+import ./dossier
+import ./labels
+import ./playhead { Length }
 import ./report { Report }
+import ./staging
 import ./viewpoint { Outlook }
 
 test "no way of looking, and no frame rate, changes a path" (looks: List<(Outlook, Bool)>) {
@@ -118,4 +122,68 @@ test "a new sky that's slow, paused or unsurveyed keeps the pace that's shown" (
       expect F64(shown.sky.ticks) == (months * 96.0).floor()
     }
   }
+}
+
+// Plays a frame as the page does, with a speck picked.
+fn World.play_picked(edit self, chosen: Settings, number: Size, edit cue: Playhead, seconds: F64) {
+  @run(chosen, seconds, _ => {})
+  @look(Settings { ..chosen, picked: number }, seconds)
+  cue.advance(Length.of(@sky, number), seconds * chosen.pace.months_a_second)
+  @retrace(number, cue)
+}
+
+test "a sky in which specks are picked and replayed is one in which nobody asked" (
+  moon: Moon,
+  frames: List<(Frame, u8)>,
+) {
+  var asked = sprinkled(moon), unasked = sprinkled(moon), cue = Playhead()
+  for (frame, number) in frames {
+    seconds = F64(frame.length) / 32.0
+    if number >= 128 { cue.restart() } else { cue = Playhead() }
+    asked.play_picked(frame.chosen, number % 9, edit cue, seconds)
+    unasked.run(frame.chosen, seconds, _ => {})
+    expect asked.sky.specks == unasked.sky.specks and Report.of(asked.sky) == Report.of(unasked.sky)
+    if cue.state == :at_end {
+      expect asked.replay?.now.motion == asked.sky.specks[number % 9].motion
+    }
+  }
+}
+
+fn World.moment(self, cue: Playhead) -> (Text, List<Text>) {
+  flight = @replay else panic("nothing is picked")
+  seen = Lens { ..@viewpoint.lens(@sky.moon, vec2(600, 600)), winding: 0 }
+  (dossier.moment_in_words(flight.now, cue), labels.on_replay(flight, seen).map(mark => mark.text))
+}
+
+test "a replay's words and marks are its moment's, and it runs while the sky is paused" {
+  var shown = World { sky: staging.late_horseshoe() }, cue = Playhead()
+  (paused, ticks) = (Settings { pace: :fast, is_paused: true }, shown.sky.ticks)
+  undecided: (Text, List<Text>) = ("Month 29 of its flight: 339°, Undecided", ["Start"])
+  horseshoe: (Text, List<Text>) =
+    ("Month 30 of its flight: 331°, Horseshoe", ["Start", "20°", "21°"])
+  shown.play_picked(paused, 0, edit cue, 0.125)
+  for (month, expected) in [(29, undecided), (30, horseshoe), (29, undecided)] {
+    cue.go_to(month)
+    shown.play_picked(paused, 0, edit cue, 0.125)
+    expect shown.moment(cue) == expected
+  }
+
+  cue.restart()
+  for _ in 0..80 { shown.play_picked(paused, 0, edit cue, 0.125) }
+  expect shown.moment(cue) == horseshoe and shown.sky.ticks == ticks
+}
+
+test "a flight of thousands of months is retraced over many frames, and the card says so" {
+  set_time_limit(120s)
+  var long = Sky(:medium)
+  staging.set_down(edit long, 70.5)
+  staging.run(edit long, 3000)
+  var shown = World { sky: long }, cue = Playhead()
+  running = Settings { pace: :fast, is_surveying: false }
+  shown.play_picked(running, 0, edit cue, 0.125)
+  expect shown.moment(cue).0 == "Retracing its flight, at month 166 so far"
+
+  for _ in 1..24 { shown.play_picked(running, 0, edit cue, 0.125) }
+  expect shown.moment(cue).0.starts_with("Month 3,009 of its flight")
+  expect shown.replay?.now.motion == shown.sky.specks[0].motion
 }
