@@ -36,10 +36,12 @@ canvas:focus-visible ~ .sight { display: block; }
 
 .panel > footer { margin: auto -0.5rem 0; --gap: 0.25rem; }
 
-.speck-card { grid-area: card; display: grid; gap: 0.4rem; align-content: start; margin: 0; padding: 0.5rem 1.25rem 0.75rem 1.5rem; overflow-y: auto; border-top: 1px solid var(--border); background: var(--card); font-size: 0.85rem; line-height: 1.35; }
+/* Its height is fixed, so that the slider doesn't move as the words below it change. */
+.speck-card { grid-area: card; height: min(18rem, 100dvh - 7rem); display: grid; gap: 0.4rem; align-content: start; margin: 0; padding: 0.5rem 1.25rem 0.75rem 1.5rem; overflow-y: auto; border-top: 1px solid var(--border); background: var(--card); font-size: 0.85rem; line-height: 1.35; }
 .speck-card header { display: flex; align-items: center; gap: 0.6rem; margin: 0; }
 .speck-card h2 { flex: auto; margin: 0; font-size: 1.25rem; font-weight: 400; color: #f3ead6; }
 .replay { display: grid; grid-template-columns: auto auto minmax(0, 1fr); gap: 0.3rem 0.4rem; align-items: center; }
+.replay [aria-pressed=true] { background: var(--foreground); color: var(--night); }
 .replay select { justify-self: end; width: auto; }
 .replay input, .replay p { grid-column: 1 / -1; margin: 0; }
 .replay p { font-variant-numeric: tabular-nums; }
@@ -61,8 +63,9 @@ dialog .moon:hover { background: var(--muted); }
 .legend .count { margin-left: auto; font-variant-numeric: tabular-nums; }
 
 @media (max-aspect-ratio: 1) {
-  main { grid-template: "sky" min(108vw, 62dvh) "card" auto "panel" minmax(6rem, 1fr) / minmax(0, 1fr); }
-  .speck-card { padding-inline: 1rem; border-bottom: 1px solid var(--border); }
+  main { grid-template: "sky" min(108vw, 62dvh) "card" auto "panel" minmax(4.5rem, 1fr) / minmax(0, 1fr); }
+  .speck-card { height: auto; padding-inline: 1rem; border-bottom: 1px solid var(--border); }
   .panel { padding: 0.75rem 1rem; }
   .panel h1 { font-size: 1.4rem; }
+  main:has(.speck-card) .panel header > :is(h1, p) { display: none; }
 }

@@ -118,7 +118,7 @@ fn present(canvas: HTMLCanvasElement, edit current: World, edit picture: Scene) 
     picture.record(current.sky)
   }
 
-  picture.draw(canvas, current, seen, controls.chosen)
+  picture.draw(canvas, current, seen, controls.chosen, card.cue)
   @words = match current.replay {
     some(flight) => labels.on_replay(flight, seen)
     none => labels.on_sky(current.sky, current.traced.specimen, seen)

@@ -1,7 +1,7 @@
 // Checks on the page how a pick begins and ends, and what its card says.
 import test_tabs { BrowserTab, css, wait }
 import ./keyboard { open_by_keys, press_at }
-import ./observing { counts, open_empty_sky, tap }
+import ./observing { Hue, counts, hues_across, open_empty_sky, open_sky, tap, watch }
 
 with test_tabs
 
@@ -99,6 +99,42 @@ test "a tap picks the dust that it's on, however fast the picture is turning" {
   wait(500ms)
   ask_at(tab, 312, 110)
   expect picked(tab) is not none
+}
+
+table class_painted(hue: Hue) -> Str? {
+  :amber => "Tadpole"
+  :teal  => "Horseshoe"
+  :pink  => "Borrowed"
+  else   => none
+}
+
+test "a tile that's picked from the club's atlas has the class that it's painted in" {
+  set_time_limit(20m)
+  tab = open_sky()
+  wait(4s)
+  for control in ["Pause", "Atlas of harbors", "Ask"] { tab.click(control) }
+  watch(tab, 4s)
+
+  // These pixels are each just inside a patch of one color.
+  var edges = List<(Int, Int, Text)>()
+  for y in [130, 160, 470] {
+    hues = hues_across(tab, 100, 500, y)
+    for x in 3..399 {
+      class = class_painted(hues[x]) else continue
+      if hues[x - 2..=x + 1].all(hue => hue == hues[x]) and hues[x - 3] != hues[x] {
+        edges.push((100 + x, y, class))
+      }
+    }
+  }
+
+  expect edges.size >= 15
+  for (x, y, class) in edges {
+    tab.point_at(css("canvas"), F64(x) + 0.5, F64(y) + 0.5)
+    tab.pointer_down()
+    tab.pointer_up()
+    wait(200ms)
+    expect facts(tab)[2].starts_with(class)
+  }
 }
 
 type Ending = escape | close | class | new_sky | nothing_there

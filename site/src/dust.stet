@@ -54,7 +54,8 @@ fn shows_over(sheet: Sheet, shown: Sky, speck: Speck) -> Bool {
 fn light_of(shown: Sky, speck: Speck, chosen: Settings) -> Rgb? {
   if chosen.subject == :atlas and not shows_over(chosen.sheet, shown, speck) { return none }
   class = shown.census.class_of(speck.number)
-  is_shaded = chosen.spotlight is some(spotlight) and spotlight.class != class
+  is_shaded = (chosen.spotlight is some(spotlight) and spotlight.class != class)
+    or (chosen.picked is some(number) and number != speck.number)
   emphasis: F32 = if is_shaded { 0.1 } else if speck.source == :hand { 2.2 } else { 1 }
   guide.color_of(class) * (brightness(class) * emphasis * presence(shown, speck))
 }

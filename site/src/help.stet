@@ -51,6 +51,11 @@ pub view Help() {
         "near L4 for tadpoles, just outside L3 for horseshoes, and beside the moon for borrowed "
         "loops. Scroll or pinch to zoom. To do all that by keys, Tab to the sky."
       </p>
+      <p>
+        "Switch to Ask, and a tap picks a flying speck, or a tile of the atlas, in place of adding "
+        "dust. Its card tells how it began and what became of it and its cloud. Replay flies it "
+        "again from its release, and the slider goes to any month. At the sight, Enter asks."
+      </p>
       <Sheet commands={commands}/>
       <footer><button on.click={@is_open = false}>"Back to the sky"</button></footer>
     </Dialog>

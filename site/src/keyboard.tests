@@ -38,7 +38,7 @@ test "the keyboard can drop a cloud beside the moon, as the caption asks" {
 type Device = mouse | keys
 
 // The sight starts at (300, 300), and an arrow key moves it by 8 pixels.
-fn move_sight(tab: BrowserTab, across: Int, down: Int) {
+pub fn move_sight(tab: BrowserTab, across: Int, down: Int) {
   press_times(tab, if across < 0 { "left" } else { "right" }, across.abs() / 8)
   press_times(tab, if down < 0 { "up" } else { "down" }, down.abs() / 8)
 }

@@ -4,7 +4,7 @@ import ./observing { counts, open_empty_sky, open_sky, tap }
 
 with test_tabs
 
-fn asks_at_reload(tab: BrowserTab) -> Bool {
+pub fn asks_at_reload(tab: BrowserTab) -> Bool {
   before = tab.browser_messages().size
   tab.reload()
   tab.browser_messages()[before..] == ["Leave site?"]

@@ -5,6 +5,7 @@ import graphics { Texture }
 import shading { Rgba, Vec2, floor, modulo, rgba }
 import ./orbit { Motion }
 import ./sky { Sky, capacity }
+import ./strands { Recording }
 
 const rows = 512
 
@@ -58,12 +59,13 @@ fn Reel.record(edit self, motions: gpu.Buffer<Rgba>, first_column: u32, tick: Si
   )
 }
 
-// Where a speck was, some time before the last tick that was recorded.
-pub fn Paths.place(self, column: u32, ticks_ago: F32) -> Vec2 {
-  if ticks_ago <= fine_ticks {
-    @fine.place(column, ticks_ago)
-  } else {
-    @coarse.place(column, ticks_ago)
+pub Paths is Recording {
+  fn place(self, column: u32, ticks_ago: F32) -> Vec2 {
+    if ticks_ago <= fine_ticks {
+      @fine.place(column, ticks_ago)
+    } else {
+      @coarse.place(column, ticks_ago)
+    }
   }
 }
 

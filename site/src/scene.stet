@@ -8,6 +8,7 @@ import ./bodies
 import ./dust
 import ./lens { Lens }
 import ./paths { Paths }
+import ./playhead { Playhead }
 import ./settings { Settings }
 import ./sky { Sky }
 import ./stars
@@ -45,7 +46,14 @@ pub fn Scene.record(edit self, watched: Sky) {
   @flicked.settle(watched)
 }
 
-pub fn Scene.draw(self, canvas: HTMLCanvasElement, shown: World, seen: Lens, chosen: Settings) {
+pub fn Scene.draw(
+  self,
+  canvas: HTMLCanvasElement,
+  shown: World,
+  seen: Lens,
+  chosen: Settings,
+  cue: Playhead,
+) {
   var frame = Frame.new(canvas)
   paint = match (chosen.subject, chosen.sheet) {
     (:atlas, :gentle) => @gentle.picture(edit frame, shown.sky.census, seen)
@@ -62,6 +70,7 @@ pub fn Scene.draw(self, canvas: HTMLCanvasElement, shown: World, seen: Lens, cho
     (edit pass) => {
       pass.camera = seen.camera()
       @draw_dust(edit pass, shown, seen, chosen)
+      @draw_replay(edit pass, shown, seen, cue)
     },
   )
   bloom = blur.of(edit frame, light, vec2(seen.size.y / seen.size.x, 1) * 0.022, 0.3)
@@ -94,6 +103,17 @@ fn Scene.draw_dust(self, edit pass: RenderPass, shown: World, seen: Lens, chosen
   projector.draw(edit pass, shown.traced.strands(shown.sky, now, seen), pieces_in_a_path)
   projector.draw(edit pass, dust.wakes(shown.sky, now, seen, chosen), pieces_in_a_wake)
   projector.draw(edit pass, dust.tails(shown.sky, now, seen, chosen), pieces_in_a_tail)
+}
+
+fn Scene.draw_replay(self, edit pass: RenderPass, shown: World, seen: Lens, cue: Playhead) {
+  flight = shown.replay else return
+  if flight.now.ticks < cue.tick() { return }
+
+  // A replay that follows a flying speck is drawn just where that is.
+  speck = shown.sky.last_seen(flight.number)
+  is_following = cue.state == :at_end and speck.last_tick == shown.sky.ticks
+  lag = if is_following { strands.lag_of(speck, @instant(shown)) } else { F32(cue.lag()) }
+  shown.trail.draw(edit pass, flight.now, lag, seen)
 }
 
 // Light that piles up fades gently toward white, and all of it fades out at the canvas's edges.

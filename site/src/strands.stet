@@ -4,7 +4,7 @@ import graphics { RenderPass }
 import shading { Quad, Rgb, Vec2, Vec4, exp, mix, smoothstep, vec2 }
 import ./lens { Lens }
 import ./orbit { ticks_a_month }
-import ./paths { Paths }
+import ./paths
 import ./sky { Speck }
 
 // A strand runs from its `head` to its `tail`, which are in ticks before the latest. It fades to
@@ -29,15 +29,21 @@ pub fn Strand.of(speck: Speck, now: Instant, span: F32, color: Rgb, radius: F32)
   Strand { column: paths.column_of(speck.number), head, tail, span, color, radius }
 }
 
-// Where a speck that's still flying is drawn.
+// How much of a tick behind its latest place a speck that's still flying is drawn.
+pub fn lag_of(speck: Speck, now: Instant) -> F32 { Strand.of(speck, now, 0, shading.black, 0).head }
+
+// Where on the screen that is.
 pub fn head_of(speck: Speck, now: Instant, seen: Lens) -> Vec2 {
-  ticks_ago = Strand.of(speck, now, 0, shading.black, 0).head
+  ticks_ago = lag_of(speck, now)
   at = paths.between(paths.pixel_of(speck.motion), paths.pixel_of(speck.previous), ticks_ago, 1)
   seen.project(at, months_ago: (ticks_ago - now.lag) / ticks_a_month)
 }
 
+// Where a speck was, some time before the last tick that was recorded.
+pub trait Recording { place(self, column: u32, ticks_ago: F32) -> Vec2 }
+
 // All that a shader needs to put a strand on the screen.
-pub data Projector { recording: Paths, seen: Lens, lag: F32 }
+pub data Projector<R: Recording> { recording: R, seen: Lens, lag: F32 }
 
 // Each ribbon is made of this many straight `pieces`.
 pub fn Projector.draw(self, edit pass: RenderPass, wanted: [Strand], pieces: u16) {

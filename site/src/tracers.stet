@@ -24,12 +24,14 @@ pub type Tracers {
   showing: Map<Size, Tracer> = Map(),
   until_pick: F64 = 0.0,
   spotlight: Spotlight? = none,
+  brightness: F32 = 0,
   pub readonly specimen: Size? = none,
 }
 
 pub fn Tracers.new() -> Tracers { Tracers {} }
 
 pub fn Tracers.update(edit self, shown: Sky, chosen: Settings, seconds: F64) {
+  @brightness = brightness_for(chosen)
   @until_pick -= seconds
   if @until_pick <= 0.0 or chosen.spotlight != @spotlight { @pick(shown, chosen) }
 
@@ -40,6 +42,11 @@ pub fn Tracers.update(edit self, shown: Sky, chosen: Settings, seconds: F64) {
   }
 
   @showing.retain((_, tracer) => tracer.glow >= 0.0)
+}
+
+// A picked speck's cloud may have many paths on top of one another, so they're dimmed the most.
+fn brightness_for(chosen: Settings) -> F32 {
+  if chosen.picked is not none { 0.03 } else if chosen.spotlight is not none { 0.16 } else { 0.5 }
 }
 
 fn Tracers.pick(edit self, shown: Sky, chosen: Settings) {
@@ -82,7 +89,7 @@ pub fn Tracers.strands(self, shown: Sky, now: Instant, seen: Lens) -> List<Stran
     (light, radius): (Rgb, F32) = if number == @specimen {
       (color.mix(white, 0.15) * 1.8, 2.3)
     } else {
-      (color * (if @spotlight is none { 0.5 } else { 0.16 }), 1.4)
+      (color * @brightness, 1.4)
     }
 
     // Against the stars a path laps itself every month, so it's shortened and dimmed.

@@ -9,6 +9,7 @@ import ./settings { Settings }
 import ./sky { Sky }
 import ./survey
 import ./tracers { Tracers }
+import ./trail { Trail }
 import ./viewpoint { Viewpoint }
 
 // A horseshoe takes some 40 months to show itself, so a surveyed sky rushes through its first ones.
@@ -17,7 +18,7 @@ pub const head_start_months = 44
 const rush_months_a_second = 20.0
 const most_rushed_in_a_frame = 0.5
 
-// A replay takes about this many steps in a frame at most, which is a few thousandths of a second.
+// A replay, and then its trail, each stop for the frame after this many steps of flight.
 const most_steps_retraced = 16_000
 
 // `part_tick` is the time since the sky's last tick, and `replay` is of the speck that's picked.
@@ -27,6 +28,7 @@ pub type World {
   pub readonly traced: Tracers = Tracers(),
   pub readonly part_tick: F64 = 0.0,
   pub readonly replay: Replay? = none,
+  pub readonly trail: Trail = Trail(),
   months_to_rush: F64 = F64(head_start_months),
   rng: Rng = random.new(1),
 }
@@ -49,10 +51,13 @@ pub fn World.look(edit self, chosen: Settings, seconds: F64) {
 // Brings the picked speck's replay toward the playhead.
 pub fn World.retrace(edit self, picked: Size?, wanted: Playhead) {
   // Picking and replaying change nothing else.
-  claim identical(self, World { ..old self, replay: @replay })
+  claim identical(self, World { ..old self, replay: @replay, trail: @trail })
 
   if @replay?.number != picked { @replay = picked.map(number => Replay(@sky, number)) }
-  if edit @replay is some(flight) { flight.seek(wanted.tick(), most_steps_retraced) }
+  if edit @replay is some(flight) {
+    flight.seek(wanted.tick(), most_steps_retraced)
+    if flight.now.ticks == wanted.tick() { @trail.follow(flight, most_steps_retraced) }
+  }
 }
 
 // Lets a frame's time pass, and shows the sky to `on_tick` after each tick.
