@@ -20,6 +20,12 @@ pub spec fn count_of(entries: [Entry], class: Class) -> Int {
   entries.count(entry => entry.history.class() == class)
 }
 
+pub proof fn counts_add_up(entries: [Entry]) {
+  claim Class.all.sum(class => count_of(entries, class)) == entries.size
+
+  if entries.size > 0 { counts_add_up(entries[..entries.size - 1]) }
+}
+
 // These are all of the sheet's specks and no others, once each and in the order of their release.
 spec fn lists_sheet(numbers: [Size], entries: [Entry], sheet: Sheet) -> Bool {
   (every number in numbers { number < entries.size and entries[number].sheet == sheet })

@@ -74,7 +74,10 @@ fn fate_of(watched: Sky, number: Size) -> Fate {
 }
 
 fn tally_cloud(record: Census, first: Size) -> List<Tally> {
+  claim result.sum(tally => tally.count) == 48
+
   cloud = record.entries[first..first + specks_in_a_cloud]
+  proof census.counts_add_up(cloud)
   Class.all.map(class => Tally {
     class,
     count: cloud.count(entry => entry.history.class() == class),

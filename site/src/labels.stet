@@ -19,7 +19,7 @@ pub fn on_sky(shown: Sky, specimen: Size?, seen: Lens) -> List<Label> {
 }
 
 pub fn on_replay(flight: Replay, seen: Lens) -> List<Label> {
-  start = flight.months[0].motion.at.to_f32()
+  start = flight.now.start.at.to_f32()
   if is_whirling(seen) { return [label(:start, "", start, seen)] }
   [label(:start, "Start", start, seen)] + turns(flight.now.history, seen)
 }

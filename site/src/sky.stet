@@ -53,6 +53,11 @@ pub type Sky {
   claim @departed.size + @specks.size == @census.entries.size
   claim every number in 0..@departed.size { @departed[number].number == number }
 
+  // Each speck's place and record are those of a lone flight from its start, even after it has
+  // left.
+  claim every speck in @specks { has_flown_alone(speck, @moon, @census) }
+  claim every speck in @departed { has_flown_alone(speck, @moon, @census) }
+
   // Every cloud is whole, and no speck is in two.
   claim every first in @clouds { first + 48 <= @census.entries.size }
   claim every later in 0..@clouds.size {
@@ -69,7 +74,7 @@ pub fn Sky.speck(self, number: Size) -> read Speck? { @specks.get(number - @reti
 // Any speck that has been released, as it is now or as it was when it left the sky.
 pub fn Sky.last_seen(self, number: Size) -> read Speck {
   require number < @census.entries.size
-  claim result.number == number
+  claim result.number == number and has_flown_alone(result, @moon, @census)
 
   if number < @retired() { @departed[number] } else { @specks[number - @retired()] }
 }
@@ -104,6 +109,7 @@ pub fn Sky.release(edit self, motion: Motion, source: Source) {
 
   // No other speck is disturbed.
   claim only_adds_dust(old self, self)
+  claim @clouds == old @clouds
 
   if @specks.size == capacity { @departed.push(@specks.remove(0)) }
   number = @census.release(motion.at, sheet_of(motion, @moon))
@@ -130,7 +136,12 @@ pub fn Sky.release_cloud(edit self, motions: [Motion]) {
   claim @clouds == old @clouds + [old @census.released()]
 
   first = @census.released()
-  for motion in motions { @release(motion, :hand) }
+  for count, motion in motions {
+    invariant @census.released() == first + count and @clouds == old @clouds
+
+    @release(motion, :hand)
+  }
+
   @clouds.push(first)
 }
 
@@ -157,10 +168,20 @@ pub fn Sky.tick(edit self) {
     identical(@census.entries[gone], (old @census).entries[gone])
   }
 
+  // Every speck keeps the start that a replay flies from, and its cloud.
+  claim identical(@departed, old @departed) and @clouds == old @clouds and @moon == old @moon
+  claim every place in 0..@specks.size {
+    identical(@specks[place].start, (old @specks)[place].start)
+  }
+
   near = neighborhood_of(@moon)
   for place, edit speck in @specks {
     invariant every gone in 0..old @retired() {
       identical(@census.entries[gone], (old @census).entries[gone])
+    }
+
+    invariant every any_place in 0..@specks.size {
+      has_flown_alone(@specks[any_place], @moon, @census)
     }
 
     invariant every done in 0..place { is_on_record(@specks[done], @ticks + 1, @census) }
@@ -188,8 +209,20 @@ fn Speck.fly(edit self, moon: Moon, near: F64, edit record: Census) {
     is_on_record(self, old @last_tick + 1, record)
   }
 
+  claim if is_on_record(old self, old @last_tick, old record)
+      and has_flown_alone(old self, moon, old record)
+      and identical(near, neighborhood_of(moon)) {
+    has_flown_alone(self, moon, record)
+  }
+
   hop = Hop.of(@motion, moon, near, (@last_tick + 1 - @first_tick) % ticks_a_month == 0)
-  for sighting in hop.sightings { record.note(@number, sighting) }
+  for count, sighting in hop.sightings {
+    invariant sightings_of(@number, record)
+      == sightings_of(@number, old record) + hop.sightings[..count]
+
+    record.note(@number, sighting)
+  }
+
   (@previous, @motion) = (@motion, hop.to)
   if not hop.is_lost { @last_tick += 1 }
 }
@@ -300,6 +333,36 @@ pub spec fn only_adds_dust(before: Sky, after: Sky) -> Bool {
     and every place in gone..before.specks.size {
       identical(after.specks[place - gone], before.specks[place])
     }
+}
+
+// This is where dust that has no other dust beside it is after so many ticks, and all that has been
+// seen of it.
+pub spec fn is_lone_flight(
+  moon: Moon,
+  start: Motion,
+  ticks: Int,
+  motion: Motion,
+  seen: [Sighting],
+) -> Bool {
+  identical(motion, motion_after(moon, start, ticks))
+    and seen == sightings_after(moon, start, ticks)
+}
+
+spec fn motion_after(moon: Moon, start: Motion, ticks: Int) -> Motion {
+  if ticks <= 0 { return start }
+  Hop.of(motion_after(moon, start, ticks - 1), moon, neighborhood_of(moon), ticks % 96 == 0).to
+}
+
+spec fn sightings_after(moon: Moon, start: Motion, ticks: Int) -> [Sighting] {
+  if ticks <= 0 { return [:monthly(bearing_of(start.at))] }
+  hop = Hop.of(motion_after(moon, start, ticks - 1), moon, neighborhood_of(moon), ticks % 96 == 0)
+  sightings_after(moon, start, ticks - 1) + hop.sightings
+}
+
+spec fn has_flown_alone(speck: Speck, moon: Moon, record: Census) -> Bool {
+  seen = sightings_of(speck.number, record)
+  ticks = speck.last_tick - speck.first_tick + if seen.has(:lost) { 1 } else { 0 }
+  is_lone_flight(moon, speck.start, ticks, speck.motion, seen)
 }
 
 // The speck is on record as lost just if it has stopped flying. Its bearing was read when it was
