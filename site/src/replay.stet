@@ -21,7 +21,7 @@ pub proof fn is_the_very_flight(now: Moment, watched: Sky, number: Size) {
   require now.is_from(watched.moon, watched.last_seen(number).start)
   require now.ticks == watched.ticks_of(number)
   claim identical(now.motion, watched.last_seen(number).motion)
-  claim now.history.class() == watched.census.class_of(number)
+  claim now.history.class() == watched.census.entries[number].history.class()
   claim now.history.sightings == watched.census.entries[number].history.sightings
 }
 
@@ -65,9 +65,13 @@ pub type Replay {
 }
   claim every month in @months { month.is_from(@now.moon, @now.start) }
 
+pub spec fn Replay.is_of(self, watched: Sky) -> Bool {
+  @number < watched.census.entries.size
+    and @now.is_from(watched.moon, watched.last_seen(@number).start)
+}
+
 pub fn Replay.new(watched: Sky, number: Size) -> Replay {
-  claim result.number == number
-    and result.now.is_from(watched.moon, watched.last_seen(number).start)
+  claim result.number == number and result.is_of(watched)
 
   first = Moment.at_release(watched.moon, watched.last_seen(number).start)
   Replay { number, now: first, months: [first] }

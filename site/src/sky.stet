@@ -108,7 +108,7 @@ pub fn Sky.release(edit self, motion: Motion, source: Source) {
   claim @has_had_hand_dust == (old @has_had_hand_dust or source == :hand)
 
   // No other speck is disturbed.
-  claim only_adds_dust(old self, self)
+  claim only_adds_dust(old self, self) and keeps_starts(old self, self)
   claim @clouds == old @clouds
 
   if @specks.size == capacity { @departed.push(@specks.remove(0)) }
@@ -129,7 +129,7 @@ pub fn Sky.release(edit self, motion: Motion, source: Source) {
 
 pub fn Sky.release_cloud(edit self, motions: [Motion]) {
   require motions.size == specks_in_a_cloud
-  claim only_adds_dust(old self, self)
+  claim only_adds_dust(old self, self) and keeps_starts(old self, self)
 
   // These specks make one cloud, and no others are in it.
   claim @census.released() == old @census.released() + 48
@@ -169,10 +169,7 @@ pub fn Sky.tick(edit self) {
   }
 
   // Every speck keeps the start that a replay flies from, and its cloud.
-  claim identical(@departed, old @departed) and @clouds == old @clouds and @moon == old @moon
-  claim every place in 0..@specks.size {
-    identical(@specks[place].start, (old @specks)[place].start)
-  }
+  claim keeps_starts(old self, self) and @clouds == old @clouds
 
   near = neighborhood_of(@moon)
   for place, edit speck in @specks {
@@ -332,6 +329,15 @@ pub spec fn only_adds_dust(before: Sky, after: Sky) -> Bool {
     })
     and every place in gone..before.specks.size {
       identical(after.specks[place - gone], before.specks[place])
+    }
+}
+
+// Every speck, in the sky or out of it, is still on record with the start that it had.
+pub spec fn keeps_starts(before: Sky, after: Sky) -> Bool {
+  after.moon == before.moon
+    and after.census.entries.size >= before.census.entries.size
+    and every number in 0..before.census.entries.size {
+      identical(after.last_seen(number).start, before.last_seen(number).start)
     }
 }
 

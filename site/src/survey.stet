@@ -19,6 +19,7 @@ const half_width = 2.6
 // Releases the speck that's due at this tick, if there is one.
 pub fn carry_on(edit surveyed: Sky) {
   claim surveyed.has_had_hand_dust == old surveyed.has_had_hand_dust
+  claim sky.keeps_starts(old surveyed, surveyed)
 
   released = surveyed.census.released()
   if is_due(released, surveyed.ticks) {

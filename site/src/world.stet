@@ -32,6 +32,8 @@ pub type World {
   months_to_rush: F64 = F64(head_start_months),
   rng: Rng = random.new(1),
 }
+  // The replay flies from its speck's own start, round this sky's moon.
+  claim if @replay is some(flight) { flight.is_of(@sky) }
 
 pub fn World.new(moon: Moon) -> World { World { sky: Sky(moon) } }
 
@@ -52,6 +54,7 @@ pub fn World.look(edit self, chosen: Settings, seconds: F64) {
 pub fn World.retrace(edit self, picked: Size?, wanted: Playhead) {
   // Picking and replaying change nothing else.
   claim identical(self, World { ..old self, replay: @replay, trail: @trail })
+  claim @replay?.number == picked
 
   if @replay?.number != picked { @replay = picked.map(number => Replay(@sky, number)) }
   if edit @replay is some(flight) {
@@ -78,6 +81,7 @@ fn World.advance(edit self, months: F64, is_surveying: Bool, on_tick: fn(Sky)) {
   while @part_tick >= 1.0 {
     // This is what World.run's claim rests on.
     invariant identical(@sky, after_ticks(old @sky, @sky.ticks - old @sky.ticks, is_surveying))
+    invariant if @replay is some(flight) { flight.is_of(@sky) }
 
     @part_tick -= 1.0
     @sky.tick()
