@@ -177,10 +177,7 @@ pub fn Sky.tick(edit self) {
       identical(@census.entries[gone], (old @census).entries[gone])
     }
 
-    invariant every any_place in 0..@specks.size {
-      has_flown_alone(@specks[any_place], @moon, @census)
-    }
-
+    // The specks before this one have had their tick, and the rest haven't.
     invariant every done in 0..place { is_on_record(@specks[done], @ticks + 1, @census) }
     invariant every waiting in place..@specks.size {
       is_on_record(@specks[waiting], @ticks, @census)

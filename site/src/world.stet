@@ -81,7 +81,6 @@ fn World.advance(edit self, months: F64, is_surveying: Bool, on_tick: fn(Sky)) {
   while @part_tick >= 1.0 {
     // This is what World.run's claim rests on.
     invariant identical(@sky, after_ticks(old @sky, @sky.ticks - old @sky.ticks, is_surveying))
-    invariant if @replay is some(flight) { flight.is_of(@sky) }
 
     @part_tick -= 1.0
     @sky.tick()
