@@ -110,9 +110,12 @@ fn Scene.draw_replay(self, edit pass: RenderPass, shown: World, seen: Lens, cue:
   if flight.now.ticks < cue.tick() { return }
 
   // A replay that follows a flying speck is drawn just where that is.
-  speck = shown.sky.last_seen(flight.number)
-  is_following = cue.state == :at_end and speck.last_tick == shown.sky.ticks
-  lag = if is_following { strands.lag_of(speck, @instant(shown)) } else { F32(cue.lag()) }
+  lag = match shown.sky.speck(flight.number) {
+    some(speck) if cue.state == :at_end and speck.last_tick == shown.sky.ticks =>
+      strands.lag_of(speck, @instant(shown))
+    else => F32(cue.lag())
+  }
+
   shown.trail.draw(edit pass, flight.now, lag, seen)
 }
 
