@@ -52,7 +52,7 @@ The page opens on Sprinkle. With Ask, a tap, or Enter or Space at the sight, pic
 - **On the atlas** it picks the speck whose tile is drawn there, even under the planet or the moon. Failing that, it picks the shown sheet's nearest starting point within 16 pixels.
 - **Among the dust** it picks the nearest flying speck within 16 pixels.
 
-Distances are those of the picture that was on the screen at the tap. The earlier speck wins a tie. Picking holds the moon still, and ends the legend's following. A pick ends with Escape, Close, choosing a class, a new sky or a tap that finds nothing. It outlasts a lost GPU and any change of view, sheet or switch.
+Distances are those of the picture that was on the screen at the tap. The earlier speck wins a tie, even between two tiles at the very same point, of which the later is on top. Picking holds the moon still, and ends the legend's following. A pick ends with Escape, Close, choosing a class, a new sky or a tap that finds nothing. It outlasts a lost GPU and any change of view, sheet or switch.
 
 **The card** keeps up with the speck. It gives its number, the month of its release and who released it; its starting bearing, distance and push; its class, with its turns or rest; and its whole months of flight and its fate. A speck that was lost keeps that fate after it has left the sky. If it's one of a cloud, the card counts those 48 by class, including any that have left the sky. A tap, a flick, Enter and the D key each make a cloud. The club's dust and a stroke's belong to none.
 
@@ -75,9 +75,13 @@ Nothing is saved. Once a person has released any dust in the present sky, the br
 - **The starting point on record is where the speck was released,** and never changes. Painting its tile there, in its class's color, is only tested. (sky.stet)
 - **Every speck is on exactly one sheet, for good.** It's on the gentle one just if it was released at the velocity of dust that's set down there with no push. The list that each sheet is painted from has all of its specks once, and no others. Which gestures give a push, and painting from those lists, are only tested. (census.stet, sky.stet)
 - **A sky remembers that it has had a person's dust.** No tick or later release makes it forget, and the club's sprinkling doesn't count. That each gesture is entered as a person's, and that the browser then asks, are only tested. (sky.stet, survey.stet)
-- **Changing the view never changes a path,** a class or a count, and the choice of sheet is part of the view. Unless it starts a new sky, a frame has three steps before it's drawn. The one that changes the view leaves the sky and its clock just as they were. The one that lets time pass is handed the view's settings, but gives just the sky that so many bare ticks would, with or without the club's sprinkling. The one that sprinkles is handed the view too, but leaves each earlier speck as it was, unless a full sky ends its watch. How many ticks a frame gets is only tested. The proof covers the page's own call, and assumes that a tick finishes. (world.stet)
+- **Changing the view never changes a path,** a class or a count, and the choice of sheet is part of the view. Unless it starts a new sky, a frame has three steps before it's drawn, besides picking and replaying. The one that changes the view leaves the sky and its clock just as they were. The one that lets time pass is handed the view's settings, but gives just the sky that so many bare ticks would, with or without the club's sprinkling. The one that sprinkles is handed the view too, but leaves each earlier speck as it was, unless a full sky ends its watch. How many ticks a frame gets is only tested. The proof covers the page's own call, and assumes that a tick finishes. (world.stet)
+- **A replay is the very flight that the speck flew.** Every speck, in the sky or out of it, has the place and the record of a lone flight from its start, and that start never changes. So has every moment of a replay, and the page's replay is from the picked speck's start. At the same tick of the flight, the two have exactly the same place and class. That the slider and the clock lead to the right tick, and the wording and drawing of that moment, are only tested. (sky.stet, replay.stet, world.stet)
+- **Replaying releases nothing, and changes no path, class or count.** The step that does it leaves the sky, its clock and the view as they were, and finding a speck can only read them. That a tap with Ask is sent there, and not to sprinkle, is only tested. (world.stet)
+- **A cloud's counts add up to 48,** and each is the number of its specks that the legend counts under that class, including those that have left the sky. A cloud is 48 specks that were released together, and no speck is in two. Which gestures make a cloud, and the card's wording, are only tested. (sky.stet, dossier.stet)
+- **A card has its speck's class,** gives a push just if the speck is on the Flicked sheet, and says that it was lost just if that was reported. It says "still flying" just if the speck is in the sky and flying. What it hit, and the card's other figures, are only tested. (dossier.stet)
 
-No claim rules out a panic. An index or a sum that isn't proved safe is checked at run time.
+No claim rules out a panic, and the proofs about flights assume that a tick finishes. An index or a sum that isn't proved safe is checked at run time.
 
 ## What's only tested
 - That what's reported matches the flight. Gentle and flicked dust round each moon is checked month by month, for its class and its turns, against a slow reading of its whole path. Each moon has examples of real tadpoles, horseshoes and resting dust. The slow reading uses the same equations and steps to move the dust.
@@ -88,6 +92,9 @@ No claim rules out a panic. An index or a sum that isn't proved safe is checked 
 - The motion itself: Jacobi's constant holds, the Lagrange points balance, and a small tadpole sways in the time that theory gives.
 - That the sky outlasts a hidden tab, a tiny window and a lost GPU, in any order, and that the keyboard can drop, flick and zoom as a pointer can.
 - That each sheet draws one tile for each of its specks, also after they've left the sky, that the glow comes from the gentle sheet, and that the switch works by keyboard and fits on a phone.
+- Which speck a tap picks, in each view and zoom, and that a picked tile has the class that it's painted in. That a pick ends, and lasts, just when it should, also while the GPU is away.
+- A replay's pace, pause, slider, marks, color and path, that it works by keyboard and fits on a phone, and that a flight of 3,000 months is retraced over many frames.
+- That a person's dust shows over the other sheet for just its first month.
 - That the browser asks before a reload just when it should. A test's tab always agrees to leave, so staying, closing the tab and going to another address were only tried by hand, in Chromium.
 - That a lost speck's path is drawn to where it was lost, and then goes.
 - The picture and the page's text. Tests open it on a software GPU, and look for the bodies, dust, paths, tiles and labels. The stars, the glows and the flare of a lost speck have only been looked at. It hasn't been run on a real GPU.
@@ -99,10 +106,11 @@ No claim rules out a panic. An index or a sum that isn't proved safe is checked 
 - The latest 4,096 specks are watched, whoever released them. An older one leaves the sky, and keeps its tile, its place in the counts and its last class, even if that's undecided. The club's sprinkling pushes a speck out after about 128 months.
 - The club rushes through a new sky's first 44 months, unless the pace is Slow, and stops sprinkling at 50,000 specks. The first view turns by itself unless you've chosen one. If your device asks for less motion, the page opens at Slow with the moon held still.
 - The legend follows only a speck that's in the sky, and is flying or was lost lately. So a class can have a count, and no speck to follow.
+- A replay that ends far out, or behind the planet or the moon, can't be seen there, though its path and its card can.
 - Below ten frames a second, time slows down. Dust in a tight orbit round the moon takes some 25 times the usual work, so thousands of such specks can bring that on.
 - If the browser loses its GPU, the drawn trails start again, and the dust and the atlas are kept. Dust that's sprinkled meanwhile lands when it's back.
 
 ## The code
-It's in site/src. The rules are orbit, swing, history, census and sky, which run on the CPU. world adds the clock and the view. scene draws a frame, and is the place to start on the shaders. app is the page, and pointer and sight take its input on the sky.
+It's in site/src. The rules are orbit, swing, history, census, sky and replay, which run on the CPU. world adds the clock and the view. scene draws a frame, and is the place to start on the shaders. app is the page, and pointer and sight take its input on the sky. For asking, aim finds the speck, dossier has the facts on its card, playhead says which moment to show, and trail draws that.
 
-The page uses Stet's look, icons, dialog, shortcuts and gestures, the router's question before leaving, and the rules of extra/zoomable. It leaves out zoomable's view, because a drag here sprinkles and the canvas redraws itself at each zoom. It leaves data_table, because the legend is six buttons in a fixed order, and tabs, because the buttons for the view and the sheets adjust one picture and don't swap panels. The sight's keys aren't among the shortcuts, because they work only while the sky has the focus.
+The page uses Stet's look, icons, dialog, shortcuts and gestures, the router's question before leaving, and the rules of extra/zoomable. It leaves out zoomable's view, because a drag here sprinkles and the canvas redraws itself at each zoom. It leaves data_table, because the legend is six buttons in a fixed order, and tabs, because the buttons for the view and the sheets adjust one picture and don't swap panels. The card isn't a dialog or a sheet, because those are modal and the sky has to stay in use, and its slider is the browser's own, because range_slider has two thumbs. The sight's keys aren't among the shortcuts, because they work only while the sky has the focus.

@@ -12,7 +12,6 @@ import ./labels { Label }
 import ./legend { Legend }
 import ./lens { Lens }
 import ./new_sky { NewSky }
-import ./playhead { Length }
 import ./pointer
 import ./report { Report }
 import ./scene { Scene }
@@ -94,7 +93,7 @@ fn play(canvas: HTMLCanvasElement, edit current: World) {
     answer_question(canvas, current, picture)
     current.run(controls.chosen, seconds, ticked => picture.record(ticked))
     current.look(controls.chosen, seconds)
-    if controls.chosen.picked is some(number) { card.play(Length.of(current.sky, number), seconds) }
+    card.play(current.sky, seconds)
     current.retrace(controls.chosen.picked, card.cue)
     present(canvas, edit current, edit picture)
   }

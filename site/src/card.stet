@@ -5,6 +5,7 @@ import ./dossier { Dossier }
 import ./guide
 import ./playhead { Length, Playhead }
 import ./settings { Pace }
+import ./sky { Sky }
 
 pub var cue = Playhead()
 
@@ -14,8 +15,9 @@ pub fn open(number: Size) {
 }
 
 // A replay keeps the chosen pace whether or not the sky is paused.
-pub fn play(length: Length, seconds: F64) {
-  @cue.advance(length, seconds * controls.chosen.pace.months_a_second)
+pub fn play(watched: Sky, seconds: F64) {
+  number = controls.chosen.picked else return
+  @cue.advance(Length.of(watched, number), seconds * controls.chosen.pace.months_a_second)
 }
 
 // The focus goes back to the sky, so that the keyboard can ask again.

@@ -124,5 +124,6 @@ fn count_in_words(tally: Tally) -> Text {
 pub fn moment_in_words(now: Moment, wanted: Playhead) -> Text {
   month = now.month().with_commas()
   if now.ticks < wanted.tick() { return "Retracing its flight, at month {month} so far" }
-  "Month {month} of its flight: {sky.bearing_of(now.motion.at)}°, {guide.name_of_one(now.history.class())}"
+  (bearing, class) = (sky.bearing_of(now.motion.at), guide.name_of_one(now.history.class()))
+  "Month {month} of its flight: {bearing}°, {class}"
 }

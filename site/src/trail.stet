@@ -2,7 +2,7 @@
 // still there, so this is flown afresh from the replay's monthly moments.
 import gpu
 import graphics { RenderPass }
-import shading { Rgba, Vec2, floor, mix, white }
+import shading { Rgba, Vec2, floor, mix, vec2, white }
 import ./guide
 import ./lens { Lens }
 import ./orbit { ticks_a_month }
@@ -63,7 +63,9 @@ fn Trail.places_up_to(self, now: Moment) -> List<Rgba> {
 fn span_of(places: [Rgba]) -> F32 {
   var length: F32 = 0
   for tick in reverse 1..places.size {
-    length += (places[tick].rg() - places[tick - 1].rg()).length()
+    // Loops round the moon count for more, or hundreds of them would pile up into a white ring.
+    to_moon = max((places[tick].rg() - vec2(1, 0)).length(), 0.001)
+    length += (places[tick].rg() - places[tick - 1].rg()).length() * max(0.2 / to_moon, 1)
     if length > longest_trail { return F32(places.size - tick) }
   }
 

@@ -59,4 +59,7 @@ test months_shown {
   // This laps the planet backward, at 0.65 of the moon's rate, so 20 units take it 2.5 months.
   180.0, 2.0, 100 => 2
   180.0, 2.0, 1   => 2
+
+  // This goes round the moon 40 times a month. By distance alone, 16 months would show.
+  0.0, 1.0068, 10 => 1
 }
