@@ -25,6 +25,7 @@ pub type History {
   pub readonly sightings: ProofOnly<List<Sighting>> = proof_only([]),
 }
   claim @swing.seen == looks_since_passing(@sightings)
+  claim not @swing.is_from_standstill
   claim @is_lost == @sightings.has(:lost)
   claim (@last_crossing is not none) == has_passed_moon(@sightings)
   claim @has_looped == has_whole_loop(passes_in(@sightings))
@@ -44,7 +45,7 @@ pub fn History.class(self) -> Class {
   spec looks = looks_since_passing(@sightings)
   claim if result == :horseshoe { swing.has_turned_on_each_side(looks) }
   claim if result == :tadpole {
-    swing.has_turned_twice_on_one_side(looks) or swing.has_kept_still_in_a_harbor(looks)
+    swing.has_turned_twice_on_one_side(looks, false) or swing.has_kept_still_in_a_harbor(looks)
   }
 
   claim if @sightings.has(:lost) { result is :lost | :borrowed } else { result != :lost }
@@ -65,7 +66,8 @@ pub fn History.class(self) -> Class {
 // that, so they aren't shown.
 pub fn History.only_rests_in(self) -> Harbor? {
   spec looks = looks_since_passing(@sightings)
-  claim (result is not none) == (class_from(@sightings) == :tadpole and not swing.is_tadpole(looks))
+  claim (result is not none)
+    == (class_from(@sightings) == :tadpole and not swing.is_tadpole(looks, false))
   claim if result is some(harbor) { (harbor == :ahead) == (looks[looks.size - 1] < 180) }
 
   if @class() == :tadpole and @swing.shape() is none { @swing.resting_place() } else { none }
@@ -100,7 +102,7 @@ spec fn class_from(sightings: [Sighting]) -> Class {
   // Turns and rests stop counting when a speck passes the moon or is lost.
   looks = if sightings.has(:lost) { [] } else { looks_since_passing(sightings) }
   if swing.is_horseshoe(looks) { return :horseshoe }
-  if swing.is_tadpole(looks) or swing.is_resting(looks) { return :tadpole }
+  if swing.is_tadpole(looks, false) or swing.is_resting(looks) { return :tadpole }
   if has_whole_loop(passes_in(sightings)) { return :borrowed }
   if sightings.has(:lost) { return :lost }
   if has_passed_moon(sightings) { return :passing }

@@ -24,8 +24,9 @@ table harbor_at(bearing: Bearing) -> Harbor? {
 // `month` counts the looks that came before this one.
 pub data Look { month: Size, bearing: Bearing }
 
-// A turnaround is `at` one look, and the other two are its evidence.
-pub data Turn { before: Look, at: Look, after: Look }
+// A turn is `at` one look, and the other two are its evidence. A speck isn't seen to come to the
+// turn that it starts from, so that has no look `before` it.
+pub data Turn { before: Look?, at: Look, after: Look }
 
 // The way that a speck has come since it last turned, up to the farthest that it has been seen.
 data Leg { from: Look, to: Look }
@@ -38,6 +39,7 @@ pub type Shape = tadpole | horseshoe
 // `low_turn` is the latest turn at which the bearing stopped falling, and `high_turn` the latest at
 // which it stopped rising. Only proofs can read `seen`, which has every bearing so far.
 pub type Swing {
+  pub readonly is_from_standstill: Bool,
   pub readonly low_turn: Turn? = none,
   pub readonly high_turn: Turn? = none,
   leg: Leg? = none,
@@ -47,9 +49,19 @@ pub type Swing {
 }
   claim @months == @seen.size
   claim if @leg is some(leg) { is_leg(@seen, leg) }
-  claim if @low_turn is some(turn) { is_low_turn(@seen, turn) }
-  claim if @high_turn is some(turn) { is_high_turn(@seen, turn) }
-  claim are_last_turns(@seen, @low_turn, @high_turn)
+  claim if @low_turn is some(turn) {
+    is_low_turn(@seen, turn)
+      or (@is_from_standstill
+        and is_starting_turn(@seen, turn)
+        and turn.after.bearing > turn.at.bearing)
+  }
+  claim if @high_turn is some(turn) {
+    is_high_turn(@seen, turn)
+      or (@is_from_standstill
+        and is_starting_turn(@seen, turn)
+        and turn.after.bearing < turn.at.bearing)
+  }
+  claim are_last_turns(@seen, @is_from_standstill, @low_turn, @high_turn)
   claim if @leg is some(leg) { follows_turns(@seen, leg, @low_turn, @high_turn) }
   claim (@leg is none) == @seen.is_empty()
   claim every harbor: Harbor {
@@ -60,14 +72,14 @@ pub type Swing {
     )
   }
 
-pub fn Swing.new() -> Swing {
-  claim result.seen.is_empty()
+pub fn Swing.new(is_from_standstill: Bool = false) -> Swing {
+  claim result.seen.is_empty() and result.is_from_standstill == is_from_standstill
 
-  Swing {}
+  Swing { is_from_standstill }
 }
 
 pub fn Swing.see(edit self, bearing: Bearing) {
-  claim @seen == old @seen + [bearing]
+  claim @seen == old @seen + [bearing] and @is_from_standstill == old @is_from_standstill
 
   now = Look { month: @months, bearing }
   @months += 1
@@ -92,19 +104,32 @@ pub fn Swing.see(edit self, bearing: Bearing) {
   } else {
     @leg = Leg { from, to }
   }
+
+  // A leg is only this short until the bearings first span 2°.
+  if @is_from_standstill and rise.abs() < least_swing and @leg is some(leg) {
+    turn = Turn { before: none, at: leg.from, after: now }
+    start = leg.from.bearing
+    harbor = if is_ahead(start) { 60 } else { 300 }
+    if start >= harbor and bearing <= start - least_swing { @high_turn = turn }
+    if start < harbor and bearing >= start + least_swing { @low_turn = turn }
+  }
 }
 
 // The shape that the last two turns make, if they make one.
 pub fn Swing.shape(self) -> Shape? {
   claim (result == :horseshoe) == is_horseshoe(@seen)
-  claim (result == :tadpole) == is_tadpole(@seen)
+  claim (result == :tadpole) == is_tadpole(@seen, @is_from_standstill)
 
   // However those are defined, neither label is ever given without turns that were seen.
   claim if result == :horseshoe { has_turned_on_each_side(@seen) }
-  claim if result == :tadpole { has_turned_twice_on_one_side(@seen) }
+  claim if result == :tadpole { has_turned_twice_on_one_side(@seen, @is_from_standstill) }
 
-  (low, high) = ((try @low_turn).at.bearing, (try @high_turn).at.bearing)
-  if low < 90 and high >= 270 { return :horseshoe }
+  (low_turn, high_turn) = (try @low_turn, try @high_turn)
+  (low, high) = (low_turn.at.bearing, high_turn.at.bearing)
+
+  // A horseshoe has to be seen to turn around on each side, so a starting turn won't do.
+  were_observed = low_turn.before is not none and high_turn.before is not none
+  if were_observed and low < 90 and high >= 270 { return :horseshoe }
 
   // A tadpole that strays past the far side of the planet isn't one any more.
   farthest = (try @leg).to.bearing
@@ -125,11 +150,12 @@ pub fn is_ahead(bearing: Bearing) -> Bool { bearing < 180 }
 
 // ## What the claims mean
 
-// Its last two turns were within 90° of the moon, one ahead and one behind.
+// Its last two turns were within 90° of the moon, one ahead and one behind. A starting turn doesn't
+// count here.
 pub spec fn is_horseshoe(seen: [Bearing]) -> Bool {
   any later in 0..seen.size {
     any earlier in 0..later {
-      turned_last_at(seen, earlier, later)
+      turned_last_at(seen, false, earlier, later)
         and min(seen[earlier], seen[later]) < 90
         and max(seen[earlier], seen[later]) >= 270
     }
@@ -137,10 +163,10 @@ pub spec fn is_horseshoe(seen: [Bearing]) -> Bool {
 }
 
 // Its last two turns were on the same side of the moon, and it hasn't left that side.
-pub spec fn is_tadpole(seen: [Bearing]) -> Bool {
+pub spec fn is_tadpole(seen: [Bearing], is_from_standstill: Bool) -> Bool {
   any later in 0..seen.size {
     any earlier in 0..later {
-      turned_last_at(seen, earlier, later)
+      turned_last_at(seen, is_from_standstill, earlier, later)
         and every month in earlier..seen.size { (seen[month] < 180) == (seen[earlier] < 180) }
     }
   }
@@ -155,18 +181,35 @@ spec fn rests_between(seen: [Bearing], low: Int, high: Int) -> Bool {
   seen.size >= 37 and every month in seen.size - 37..seen.size { low <= seen[month] <= high }
 }
 
-spec fn turned_last_at(seen: [Bearing], earlier: Int, later: Int) -> Bool {
-  turns_at(seen, earlier)
-    and turns_at(seen, later)
-    and every month in earlier + 1..seen.size { month == later or not turns_at(seen, month) }
+spec fn turned_last_at(seen: [Bearing], counts_start: Bool, earlier: Int, later: Int) -> Bool {
+  turns_at(seen, counts_start, earlier)
+    and turns_at(seen, counts_start, later)
+    and every month in earlier + 1..seen.size {
+      month == later or not turns_at(seen, counts_start, month)
+    }
+}
+
+spec fn turns_at(seen: [Bearing], counts_start: Bool, month: Int) -> Bool {
+  turns_around_at(seen, month) or (counts_start and sets_off_at(seen, month))
 }
 
 // The speck came at least 2° to this look, and went 2° back before it went any farther. Of two
 // looks that tie, the first is the turn.
-spec fn turns_at(seen: [Bearing], month: Int) -> Bool {
+spec fn turns_around_at(seen: [Bearing], month: Int) -> Bool {
   if month < 0 or month >= seen.size { return false }
   (fell_to(seen, month) and rose_from(seen, month))
     or (rose_to(seen, month) and fell_from(seen, month))
+}
+
+// The speck went 2° from this look toward the harbor on its side, before it went any farther from
+// it. Any earlier look was just 1° nearer, so that's when its bearings first spanned 2°.
+spec fn sets_off_at(seen: [Bearing], at: Int) -> Bool {
+  if at < 0 or at >= seen.size { return false }
+  if 60 <= seen[at] < 180 or 300 <= seen[at] {
+    fell_from(seen, at) and every month in 0..at { seen[month] == seen[at] - 1 }
+  } else {
+    rose_from(seen, at) and every month in 0..at { seen[month] == seen[at] + 1 }
+  }
 }
 
 spec fn fell_to(seen: [Bearing], at: Int) -> Bool {
@@ -199,11 +242,13 @@ pub spec fn has_turned_on_each_side(seen: [Bearing]) -> Bool {
     and (any turn: Turn { is_high_turn(seen, turn) and turn.at.bearing >= 270 })
 }
 
-pub spec fn has_turned_twice_on_one_side(seen: [Bearing]) -> Bool {
+// Only one of the two may be a starting turn.
+pub spec fn has_turned_twice_on_one_side(seen: [Bearing], counts_start: Bool) -> Bool {
   any low: Turn {
     any high: Turn {
-      is_low_turn(seen, low)
-        and is_high_turn(seen, high)
+      (is_low_turn(seen, low) or (counts_start and is_starting_turn(seen, low)))
+        and (is_high_turn(seen, high) or (counts_start and is_starting_turn(seen, high)))
+        and (is_low_turn(seen, low) or is_high_turn(seen, high))
         and (low.at.bearing < 180) == (high.at.bearing < 180)
     }
   }
@@ -219,16 +264,26 @@ pub spec fn has_kept_still_in_a_harbor(seen: [Bearing]) -> Bool {
 
 // These two say 2, and not `least_swing`, so that lowering that can't quietly weaken the rule.
 spec fn is_low_turn(seen: [Bearing], turn: Turn) -> Bool {
-  was_watched(seen, turn) and turn.at.bearing + 2 <= min(turn.before.bearing, turn.after.bearing)
+  before = turn.before else return false
+  was_watched(seen, turn) and turn.at.bearing + 2 <= min(before.bearing, turn.after.bearing)
 }
 
 spec fn is_high_turn(seen: [Bearing], turn: Turn) -> Bool {
-  was_watched(seen, turn) and turn.at.bearing - 2 >= max(turn.before.bearing, turn.after.bearing)
+  before = turn.before else return false
+  was_watched(seen, turn) and turn.at.bearing - 2 >= max(before.bearing, turn.after.bearing)
+}
+
+// The speck hadn't yet moved by 2°, and then it did.
+spec fn is_starting_turn(seen: [Bearing], turn: Turn) -> Bool {
+  turn.before is none
+    and was_watched(seen, turn)
+    and (turn.after.bearing - turn.at.bearing).abs() >= 2
+    and every month in 0..turn.after.month { (seen[month] - turn.at.bearing).abs() < 2 }
 }
 
 spec fn was_watched(seen: [Bearing], turn: Turn) -> Bool {
-  turn.before.month < turn.at.month < turn.after.month
-    and was_seen(seen, turn.before)
+  turn.at.month < turn.after.month
+    and (if turn.before is some(before) { before.month < turn.at.month and was_seen(seen, before) })
     and was_seen(seen, turn.at)
     and was_seen(seen, turn.after)
 }
@@ -247,14 +302,18 @@ spec fn is_latest_stay(seen: [Bearing], harbor: Harbor, looks: Int) -> Bool {
 }
 
 // Both are turns, and any other came before both.
-spec fn are_last_turns(seen: [Bearing], low: Turn?, high: Turn?) -> Bool {
+spec fn are_last_turns(seen: [Bearing], counts_start: Bool, low: Turn?, high: Turn?) -> Bool {
   match (low, high) {
-    (some(one), some(other)) =>
-      turned_last_at(seen, min(one.at.month, other.at.month), max(one.at.month, other.at.month))
+    (some(one), some(other)) => turned_last_at(
+      seen,
+      counts_start,
+      min(one.at.month, other.at.month),
+      max(one.at.month, other.at.month),
+    )
     (some(only), none) | (none, some(only)) => every month in 0..seen.size {
-      turns_at(seen, month) == (month == only.at.month)
+      turns_at(seen, counts_start, month) == (month == only.at.month)
     }
-    (none, none) => every month in 0..seen.size { not turns_at(seen, month) }
+    (none, none) => every month in 0..seen.size { not turns_at(seen, counts_start, month) }
   }
 }
 

@@ -1,5 +1,5 @@
-fn swing_of(bearings: [Bearing]) -> Swing {
-  var swing = Swing()
+fn swing_of(bearings: [Bearing], is_from_standstill: Bool = false) -> Swing {
+  var swing = Swing(is_from_standstill: is_from_standstill)
   for bearing in bearings { swing.see(bearing) }
   swing
 }
@@ -54,6 +54,58 @@ test "a turn is placed at the farthest look" {
   expect swing.high_turn?.at == Look { month: 7, bearing: 339 }
 }
 
+// Each turn's month and bearing, with the earlier first.
+fn turns_from_standstill(bearings: [Bearing]) -> List<(Int, Int)> {
+  swing = swing_of(bearings, is_from_standstill: true)
+  looks = [swing.low_turn, swing.high_turn].filter_map(turn => turn?.at)
+  looks.map(look => (Int(look.month), Int(look.bearing))).sorted()
+}
+
+test turns_from_standstill {
+  [40, 41]                 => []
+  [40, 41, 42]             => [(0, 40)]
+  [60, 59, 60, 59]         => []
+
+  // The turn is at the first look that found the speck at that end.
+  [67, 68, 67, 66]         => [(1, 68)]
+  [41, 41, 40, 41, 40, 50] => [(2, 40)]
+
+  // It has to leave that end toward the harbor.
+  [60, 58]                 => [(0, 60)]
+  [60, 62]                 => []
+  [59, 61]                 => [(0, 59)]
+  [59, 57]                 => []
+  [300, 298]               => [(0, 300)]
+  [300, 302]               => []
+  [299, 301]               => [(0, 299)]
+  [299, 297]               => []
+  [59, 60, 58]             => [(1, 60)]
+  [60, 59, 61]             => [(1, 59)]
+
+  // A speck in mid-swing gets no second chance, and later turns take a starting turn's place.
+  [68, 70, 50]             => [(1, 70)]
+  [70, 49, 72]             => [(0, 70), (1, 49)]
+  [70, 49, 72, 60]         => [(1, 49), (2, 72)]
+}
+
+fn shape_from_standstill(bearings: [Bearing]) -> Shape? {
+  swing_of(bearings, is_from_standstill: true).shape()
+}
+
+test shape_from_standstill {
+  [40, 88, 87]                  => none
+  [40, 88, 86]                  => :tadpole
+  [315, 279, 281]               => :tadpole
+  [80, 40, 179]                 => :tadpole
+  [80, 40, 180]                 => none
+
+  // A horseshoe still has to be seen to turn around on each side.
+  [20, 180, 340, 180, 20]       => none
+  [20, 180, 340, 180, 20, 22]   => :horseshoe
+  [340, 180, 20, 180, 340]      => none
+  [340, 180, 20, 180, 340, 338] => :horseshoe
+}
+
 // ## A plain reading of README.md, which shares nothing with Swing
 
 // Whether these bearings, taken in order, drop 2° below `peak` before they go above `ceiling`.
@@ -69,17 +121,30 @@ fn is_peak(bearings: [Int], month: Int) -> Bool {
     and drops_from(peak, peak, bearings[month..])
 }
 
-fn months_of_turns(bearings: [Int]) -> List<Int> {
-  mirrored = bearings.map(bearing => -bearing)
-  months = List.filled_by(bearings.size, month => Int(month))
-  months.filter(month => is_peak(bearings, month) or is_peak(mirrored, month))
+fn month_of_starting_turn(bearings: [Int]) -> Int? {
+  for month, now in bearings {
+    (low, high) = (try bearings[..month + 1].min(), try bearings[..month + 1].max())
+    if high - low < 2 { continue }
+    (end, is_falling) = if now == low { (high, true) } else { (low, false) }
+    harbor = if end < 180 { 60 } else { 300 }
+    return if is_falling == (end >= harbor) { Int(try bearings.find(end)) } else { none }
+  }
+
+  none
 }
 
-pub fn plain_shape_of(bearings: [Int]) -> Shape? {
-  [later, earlier, ..] = months_of_turns(bearings).reversed() else return none
+fn months_of_turns(bearings: [Int], is_from_standstill: Bool) -> List<Int> {
+  mirrored = bearings.map(bearing => -bearing)
+  months = List.filled_by(bearings.size, month => Int(month))
+  start = if is_from_standstill { month_of_starting_turn(bearings) } else { none }
+  months.filter(month => month == start or is_peak(bearings, month) or is_peak(mirrored, month))
+}
+
+pub fn plain_shape_of(bearings: [Int], is_from_standstill: Bool = false) -> Shape? {
+  [later, earlier, ..] = months_of_turns(bearings, is_from_standstill).reversed() else return none
   turns = [bearings[earlier], bearings[later]]
   if turns.any(bearing => bearing < 90) and turns.any(bearing => bearing >= 270) {
-    return :horseshoe
+    return if earlier == month_of_starting_turn(bearings) { none } else { :horseshoe }
   }
 
   since = bearings[earlier..]
@@ -94,11 +159,14 @@ pub fn is_plainly_resting(bearings: [Int]) -> Bool {
 }
 
 fn expect_plain_reading(bearings: [Bearing]) {
-  (swing, plain) = (swing_of(bearings), bearings.map(bearing => Int(bearing)))
-  months = months_of_turns(plain)
-  kept = [swing.low_turn, swing.high_turn].filter_map(turn => Int((try turn).at.month))
-  expect kept.sorted() == months[max(months.size - 2, 0)..]
-  expect swing.shape() == plain_shape_of(plain)
+  plain = bearings.map(bearing => Int(bearing))
+  for is_from_standstill in [false, true] {
+    swing = swing_of(bearings, is_from_standstill: is_from_standstill)
+    months = months_of_turns(plain, is_from_standstill)
+    kept = [swing.low_turn, swing.high_turn].filter_map(turn => Int((try turn).at.month))
+    expect kept.sorted() == months[max(months.size - 2, 0)..]
+    expect swing.shape() == plain_shape_of(plain, is_from_standstill: is_from_standstill)
+  }
 }
 
 test "the turns and the shape agree with a plain reading" (bearings: List<Bearing>) {
@@ -106,8 +174,9 @@ test "the turns and the shape agree with a plain reading" (bearings: List<Bearin
 }
 
 // Drawn bearings seldom tie, or differ by only a degree or two.
-test "every six looks within two degrees of the far point agree with a plain reading" {
+test "every six looks within two degrees of the far point or a harbor agree with a plain reading" {
+  lowest = each(58, 178, 298)
   for digits in 0..4.pow(6) {
-    expect_plain_reading(List.filled_by(6, place => Bearing(178 + digits / 4.pow(place) % 4)))
+    expect_plain_reading(List.filled_by(6, place => Bearing(lowest + digits / 4.pow(place) % 4)))
   }
 }
