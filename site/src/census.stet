@@ -65,14 +65,20 @@ pub fn Census.on_sheet(self, sheet: Sheet) -> [Size] {
 }
 
 // Enters a new speck, and returns its number.
-pub fn Census.release(edit self, start: Point, sheet: Sheet) -> Size {
+pub fn Census.release(
+  edit self,
+  start: Point,
+  sheet: Sheet,
+  is_at_standstill: Bool = false,
+) -> Size {
   claim result == old @released() and @released() == result + 1
   claim @entries[result].history.class() == :undecided and identical(@entries[result].start, start)
   claim @entries[result].history.sightings.is_empty() and @entries[result].sheet == sheet
+  claim @entries[result].history.began_at_standstill == is_at_standstill
   claim every other in 0..result { identical(@entries[other], (old @entries)[other]) }
 
   @sheets[Int(sheet)].push(@entries.size)
-  @entries.push(Entry { start, sheet, history: History() })
+  @entries.push(Entry { start, sheet, history: History(began_at_standstill: is_at_standstill) })
   @counts[Int(Class.undecided)] += 1
   @entries.size - 1
 }
@@ -82,6 +88,8 @@ pub fn Census.note(edit self, number: Size, sighting: Sighting) {
   claim @released() == old @released()
   claim identical(@entries[number].start, old @entries[number].start)
   claim @entries[number].sheet == old @entries[number].sheet
+  claim @entries[number].history.began_at_standstill
+    == old @entries[number].history.began_at_standstill
 
   // Every kind of sighting is filed, and under that speck alone.
   claim @entries[number].history.sightings == old @entries[number].history.sightings + [sighting]

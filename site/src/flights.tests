@@ -10,6 +10,7 @@ import ./swing { is_plainly_resting, plain_shape_of }
 // What a path has shown so far. `looks` goes back to when it last passed the moon.
 data Reading {
   looks: List<Int>,
+  began_at_standstill: Bool,
   spelled: Text = "",
   has_passed: Bool = false,
   is_lost: Bool = false,
@@ -17,6 +18,13 @@ data Reading {
 
 fn degrees_ahead(at: Point) -> Int {
   (at.y.atan2(at.x).to_degrees().floor().to_int_clamped() + 360) % 360
+}
+
+fn stands_still(moon: Moon, start: Motion) -> Bool {
+  has_push = start != moon.circular_orbit(start.at)
+  not has_push
+    and (start.at.length() - 1.0).abs() <= 0.005
+    and degrees_ahead(start.at) is not 90..=269
 }
 
 fn Reading.add_month(edit self, moon: Moon, path: [Point]) {
@@ -34,7 +42,13 @@ fn Reading.add_month(edit self, moon: Moon, path: [Point]) {
 }
 
 fn Reading.class(self) -> Class {
-  shape = if @is_lost { none } else { plain_shape_of(@looks) }
+  is_from_standstill = @began_at_standstill and not @has_passed
+  shape = if @is_lost {
+    none
+  } else {
+    plain_shape_of(@looks, is_from_standstill: is_from_standstill)
+  }
+
   if shape == :horseshoe { return :horseshoe }
   if shape == :tadpole or (not @is_lost and is_plainly_resting(@looks)) { return :tadpole }
   if spells_a_loop(@spelled) { return :borrowed }
@@ -51,7 +65,12 @@ fn checked_classes(moon: Moon, start: Motion, months: Int) -> List<Class> {
   for _ in 0..37 { watched.tick() }
   watched.release(start, :hand)
 
-  var reading = Reading { looks: [degrees_ahead(start.at)] }, flying: Motion? = start
+  var reading = Reading {
+    looks: [degrees_ahead(start.at)],
+    began_at_standstill: stands_still(moon, start),
+  }
+
+  var flying: Motion? = start
   for _ in 0..months {
     for _ in 0..ticks_a_month { watched.tick() }
     if flying is some(motion) {
@@ -135,6 +154,12 @@ test "dust near the moon's orbit has the class that its path shows" (moon: Moon,
   radius = 1.0 + moon.reach() * (rng.float() - 0.5)
   push = within(each(0.0, 1.0), edit rng)
   _ = classes_of(moon, rng.float() * 360.0, radius, push.x * 0.15, push.y * 0.3 * moon.reach())
+}
+
+test "gentle dust on the moon's orbit has the class that its path shows" (moon: Moon, seed: u32) {
+  set_time_limit(120s)
+  var rng = random.new(seed)
+  _ = classes_of(moon, rng.float() * 200.0 - 100.0, 0.994 + rng.float() * 0.012, 0.0, 0.0)
 }
 
 test "dust that's flicked hard, from anywhere, has the class that its path shows" (

@@ -1,5 +1,10 @@
-fn class_after(sightings: [Sighting]) -> Class {
-  var history = History()
+fn class_after(sightings: [Sighting]) -> Class { class_of(History(), sightings) }
+
+fn class_after_standstill(sightings: [Sighting]) -> Class {
+  class_of(History(began_at_standstill: true), sightings)
+}
+
+fn class_of(take history: History, sightings: [Sighting]) -> Class {
   for sighting in sightings { history.note(sighting) }
   history.class()
 }
@@ -40,6 +45,18 @@ test "a bearing that wraps round at the moon isn't a turn" {
 test "dust that the moon gives back can settle as a tadpole" {
   one_loop: List<Sighting> = [between, beyond, between]
   expect class_after(one_loop + looks([30, 90, 40, 60])) == :tadpole
+}
+
+test "a starting turn stops counting when a speck passes the moon or is lost" {
+  out_and_back = looks([40, 88, 86])
+  expect class_after(out_and_back) == :undecided
+  expect class_after_standstill(out_and_back) == :tadpole
+  expect class_after_standstill(out_and_back + [wide]) == :passing
+  expect class_after_standstill(out_and_back + [Sighting.lost]) == :lost
+}
+
+test "a speck that has passed the moon gets no starting turn afterwards" {
+  expect class_after_standstill(looks([1]) + [wide] + looks([320, 280, 290])) == :passing
 }
 
 fn staying(bearing: Bearing, times: Int) -> List<Sighting> { looks(List.filled(times, bearing)) }

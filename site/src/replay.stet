@@ -12,7 +12,7 @@ pub type Moment {
   pub readonly motion: Motion,
   pub readonly history: History,
 }
-  claim sky.is_lone_flight(@moon, @start, @ticks, @motion, @history.sightings)
+  claim sky.is_lone_flight(@moon, @start, @ticks, @motion, @history)
 
 // Take the sky as it was at any time. A moment that's as far into a speck's flight as that sky was
 // has just the place and the class that the speck had in it.
@@ -30,7 +30,7 @@ spec fn Moment.is_from(self, moon: Moon, start: Motion) -> Bool {
 }
 
 fn Moment.at_release(moon: Moon, start: Motion) -> Moment {
-  var history = History()
+  var history = History(began_at_standstill: sky.is_at_standstill(start, moon))
   history.note(:monthly(sky.bearing_of(start.at)))
   Moment { moon, start, ticks: 0, motion: start, history }
 }

@@ -24,8 +24,9 @@ test "a replay gives each month's bearing and class" {
   watched = tadpole_and_passer_by()
   var gentle = Replay(watched, 0), flicked = Replay(watched, 1)
   expect gentle.at_month(40) == (57, :tadpole)
-  expect gentle.at_month(10) == (52, :undecided)
-  expect gentle.at_month(18) == (70, :undecided)
+  expect gentle.at_month(9).1 == :undecided
+  expect gentle.at_month(10) == (52, :tadpole)
+  expect gentle.at_month(18) == (70, :tadpole)
   expect gentle.at_month(19) == (68, :tadpole)
   expect flicked.at_month(1).0 == 325 and flicked.at_month(10).0 == 242
 }

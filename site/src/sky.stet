@@ -1,7 +1,7 @@
 // The dust that's being watched. This moves it, and tells the census what it's seen to do. Nothing
 // here knows how the sky is shown.
 import ./census { Census, Sheet }
-import ./history { Crossing, Sighting }
+import ./history { Crossing, History, Sighting }
 import ./orbit { Moon, Motion, Point, Step, moon_at, ticks_a_month }
 import ./swing { Bearing }
 
@@ -112,7 +112,11 @@ pub fn Sky.release(edit self, motion: Motion, source: Source) {
   claim @clouds == old @clouds
 
   if @specks.size == capacity { @departed.push(@specks.remove(0)) }
-  number = @census.release(motion.at, sheet_of(motion, @moon))
+  number = @census.release(
+    motion.at,
+    sheet_of(motion, @moon),
+    is_at_standstill: is_at_standstill(motion, @moon),
+  )
   @census.note(number, :monthly(bearing_of(motion.at)))
   @specks.push(Speck {
     number,
@@ -148,6 +152,15 @@ pub fn Sky.release_cloud(edit self, motions: [Motion]) {
 // This goes by the motion and not by the gesture, since the keyboard's flick may have no push.
 fn sheet_of(motion: Motion, moon: Moon) -> Sheet {
   if motion.velocity == moon.circular_orbit(motion.at).velocity { :gentle } else { :flicked }
+}
+
+// Dust that's set down gently on the moon's orbit, within 90° of the moon, may be at the very tip
+// of its swing.
+pub fn is_at_standstill(start: Motion, moon: Moon) -> Bool {
+  bearing = bearing_of(start.at)
+  sheet_of(start, moon) == :gentle
+    and 0.995 <= start.at.length() <= 1.005
+    and (bearing < 90 or bearing >= 270)
 }
 
 pub fn Sky.tick(edit self) {
@@ -345,10 +358,11 @@ pub spec fn is_lone_flight(
   start: Motion,
   ticks: Int,
   motion: Motion,
-  seen: [Sighting],
+  past: History,
 ) -> Bool {
   identical(motion, motion_after(moon, start, ticks))
-    and seen == sightings_after(moon, start, ticks)
+    and past.began_at_standstill == is_at_standstill(start, moon)
+    and past.sightings == sightings_after(moon, start, ticks)
 }
 
 spec fn motion_after(moon: Moon, start: Motion, ticks: Int) -> Motion {
@@ -363,9 +377,10 @@ spec fn sightings_after(moon: Moon, start: Motion, ticks: Int) -> [Sighting] {
 }
 
 spec fn has_flown_alone(speck: Speck, moon: Moon, record: Census) -> Bool {
-  seen = sightings_of(speck.number, record)
-  ticks = speck.last_tick - speck.first_tick + if seen.has(:lost) { 1 } else { 0 }
-  is_lone_flight(moon, speck.start, ticks, speck.motion, seen)
+  if speck.number >= record.entries.size { return false }
+  past = record.entries[speck.number].history
+  ticks = speck.last_tick - speck.first_tick + if past.sightings.has(:lost) { 1 } else { 0 }
+  is_lone_flight(moon, speck.start, ticks, speck.motion, past)
 }
 
 // The speck is on record as lost just if it has stopped flying. Its bearing was read when it was
@@ -395,6 +410,8 @@ spec fn differs_only_in(number: Size, before: Census, after: Census) -> Bool {
   after.entries.size == before.entries.size and every other in 0..before.entries.size {
     identical(after.entries[other].start, before.entries[other].start)
       and after.entries[other].sheet == before.entries[other].sheet
+      and after.entries[other].history.began_at_standstill
+        == before.entries[other].history.began_at_standstill
       and (other == number or identical(after.entries[other], before.entries[other]))
   }
 }

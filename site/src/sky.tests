@@ -29,8 +29,8 @@ test fate {
   90.0, 0.1, 1      => :lost
 
   // This turns before it could have rested, and the other is far from a harbor.
-  70.5, 1.0, 18     => :undecided
-  70.5, 1.0, 19     => :tadpole
+  70.5, 1.0, 9      => :undecided
+  70.5, 1.0, 10     => :tadpole
   180.0, 1.0, 36    => :undecided
 
   // This circles twice a month, so the monthly looks alone would take it for a tadpole.
@@ -181,6 +181,20 @@ test "a person's dust is remembered after it's lost, and after the club's has pu
 
   for _ in 0..capacity { sky.release(far_side, :survey) }
   expect sky.specks.all(speck => speck.source == :survey) and sky.has_had_hand_dust
+}
+
+fn is_gentle_start_still(at: Point) -> Bool {
+  is_at_standstill(Moon.medium.circular_orbit(at), :medium)
+}
+
+test is_gentle_start_still {
+  vec2(0.0, -0.995)   => true
+  vec2(0.0, -1.005)   => true
+  vec2(0.0, -0.99499) => false
+  vec2(0.0, -1.00501) => false
+  vec2(-0.001, -1.0)  => false
+  vec2(0.001, 1.0)    => true
+  vec2(0.0, 1.0)      => false
 }
 
 test crossing_of {
