@@ -44,6 +44,15 @@ test "at L4 each sheet has the color of its own dust, also after that has left t
   }
 }
 
+test "a speck that leaves the sky as a tadpole by its starting turn keeps a tadpole's tile" {
+  var shown = Sky(:medium)
+  release(edit shown, 40.5)
+  for _ in 0..12 * ticks_a_month { shown.tick() }
+  for _ in 0..5000 { release(edit shown, 180.0) }
+  shown.tick()
+  expect shown.speck(0) is none and tiles_on(:gentle, shown)[0].shows(40.5, :tadpole)
+}
+
 test "a sheet has one tile for each of its specks, however the two kinds are mixed" {
   set_time_limit(120s)
   (sheet, flick_interval) = (each(Sheet.all), each(1, 2, 7, 3000))

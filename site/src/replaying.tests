@@ -92,6 +92,28 @@ test "a replay runs while the sky is paused, has its own pause, and follows once
   expect moment(tab).starts_with("Month 49 ") and facts(tab)[3] == "Still flying after 54 months"
 }
 
+test "a starting turn counts in the legend, on the card and in a replay" {
+  set_time_limit(10m)
+  tab = open_empty_sky()
+  tap(tab, 177, 156)
+  run_for(tab, 4100ms)
+  for control in ["Ask", "Atlas of harbors"] { tab.click(control) }
+  ask_at(tab, 177, 156)
+  expect facts(tab)[1..4] == [
+    "40°, distance 1.000, no push",
+    "Tadpole that swings between 40° ahead of the moon and 87° ahead of it",
+    "Still flying after 12 months",
+  ]
+
+  expect facts(tab)[4] == "30 Tadpoles, 18 Undecided" and counts(tab) == [30, 0, 0, 0, 0, 18]
+
+  // At month 10 it has come only 1° back from its second turn.
+  slide_to(tab, 10)
+  expect moment(tab).ends_with("86°, Undecided") and tab.texts(css(".mark")) == ["Start"]
+  slide_to(tab, 11)
+  expect moment(tab).ends_with("°, Tadpole") and tab.texts(css(".mark")) == ["Start", "40°", "87°"]
+}
+
 fn tab_to(tab: BrowserTab, target: Str) {
   for _ in 0..40 {
     if not tab.is_focused(target) { tab.press("tab") }
