@@ -74,8 +74,8 @@ Nothing is saved. Once a person has released any dust in the present sky, the br
 
 ## What's proved
 - **Every speck has exactly one class, and the counts add up to all released.** Each count is the number of specks whose history gives that class, and the figures that the legend is handed are those counts. A release adds one speck, and a tick never adds or removes one. (census.stet, report.stet, sky.stet)
-- **A speck's class is the first row of the table that fits what was reported of it.** That goes both ways for all six classes: a speck that has the evidence gets the label, and no other does. Its turns and its rest are worked out from its reported bearings, and the two turns that are kept are the last two. The proof starts from the reports. Finding a flight's bearings, crossings, departures from the neighborhood and loss is only tested. (swing.stet, history.stet)
-- **A horseshoe has been seen to turn on each side of the moon.** Both turns are among the bearings reported for that speck since it was last reported to pass the moon. A tadpole likewise has two on one side, or its last 37 bearings are less than 10° apart and the latest is within 5° of a harbor. A speck that has just passed the moon, or has ever been lost, is neither. (swing.stet, history.stet)
+- **A speck's class is the first row of the table that fits what was reported of it.** That goes both ways for all six classes: a speck that has the evidence gets the label, and no other does. Its turns, with any starting turn, and its rest are worked out from its reported bearings, and the two turns that are kept are the last two. Only a speck that's on record as starting at a standstill, and hasn't passed the moon, has a starting turn. The proof starts from the reports. Which starts are at a standstill, and finding a flight's bearings, crossings, departures from the neighborhood and loss, are only tested. (swing.stet, history.stet)
+- **A horseshoe has been seen to turn on each side of the moon.** Both turns are among the bearings reported for that speck since it was last reported to pass the moon, and each has a look before it and one after, so neither is a starting turn. A tadpole has two turns on one side, of which one may be a starting turn, or its last 37 bearings are less than 10° apart and the latest is within 5° of a harbor. A speck that has just passed the moon, or has ever been lost, is neither. (swing.stet, history.stet)
 - **The census drops no report, and files none under another speck.** A speck in the sky is on record as lost just if it has stopped flying, and has a bearing for its release and one for each whole month that it flew. That those are its true bearings is only tested. The sky holds the latest 4,096, and no tick or release changes the record of an older one. (census.stet, sky.stet)
 - **The starting point on record is where the speck was released,** and never changes. Painting its tile there, in its class's color, is only tested. (sky.stet)
 - **Every speck is on exactly one sheet, for good.** It's on the gentle one just if it was released at the velocity of dust that's set down there with no push. The list that each sheet is painted from has all of its specks once, and no others. Which gestures give a push, and painting from those lists, are only tested. (census.stet, sky.stet)
@@ -90,6 +90,7 @@ No claim rules out a panic, and the proofs about flights assume that a tick fini
 
 ## What's only tested
 - That what's reported matches the flight. Gentle and flicked dust round each moon is checked month by month, for its class and its turns, against a slow reading of its whole path. Each moon has examples of real tadpoles, horseshoes and resting dust. The slow reading uses the same equations and steps to move the dust.
+- The limits of a standstill, from each side, and that a starting turn shows in the legend, on the card, on the tile and among the marks.
 - That dust is lost just when it touches a body or the edge of the sky. Some is aimed a hair from each.
 - That a speck is borrowed just when it has really flown a loop. Gentle and flicked dust round each moon is checked against a slow reading of its whole path, and other specks are aimed a hair from making a loop or missing it.
 - That watching for loops changes no path. Five flights are pinned to the last bit.
