@@ -73,20 +73,26 @@ Distances are those of the picture that was on the screen at the tap. The earlie
 Nothing is saved. Once a person has released any dust in the present sky, the browser asks before the page is reloaded, closed or left, even if that dust has since been lost or has left the sky. Someone who stays finds the sky intact. It doesn't ask about a sky that has only the club's dust, whatever has been picked or replayed in it. The question is in the browser's own words, and a phone's browser may not ask at all.
 
 ## What's proved
-- **Every speck has exactly one class, and the counts add up to all released.** Each count is the number of specks whose history gives that class, and the figures that the legend is handed are those counts. A release adds one speck, and a tick never adds or removes one. (census.stet, report.stet, sky.stet)
-- **A speck's class is the first row of the table that fits what was reported of it.** That goes both ways for all six classes: a speck that has the evidence gets the label, and no other does. Its turns, with any starting turn, and its rest are worked out from its reported bearings, and the two turns that are kept are the last two. Only a speck that's on record as starting at a standstill, and hasn't passed the moon, has a starting turn. The proof starts from the reports. Which starts are at a standstill, and finding a flight's bearings, crossings, departures from the neighborhood and loss, are only tested. (swing.stet, history.stet)
-- **A horseshoe has been seen to turn on each side of the moon.** Both turns are among the bearings reported for that speck since it was last reported to pass the moon, and each has a look before it and one after, so neither is a starting turn. A tadpole has two turns on one side, of which one may be a starting turn, or its last 37 bearings are less than 10° apart and the latest is within 5° of a harbor. A speck that has just passed the moon, or has ever been lost, is neither. (swing.stet, history.stet)
-- **The census drops no report, and files none under another speck.** A speck in the sky is on record as lost just if it has stopped flying, and has a bearing for its release and one for each whole month that it flew. That those are its true bearings is only tested. The sky holds the latest 4,096, and no tick or release changes the record of an older one. (census.stet, sky.stet)
-- **The starting point on record is where the speck was released,** and never changes. Painting its tile there, in its class's color, is only tested. (sky.stet)
-- **Every speck is on exactly one sheet, for good.** It's on the gentle one just if it was released at the velocity of dust that's set down there with no push. The list that each sheet is painted from has all of its specks once, and no others. Which gestures give a push, and painting from those lists, are only tested. (census.stet, sky.stet)
-- **A sky remembers that it has had a person's dust.** No tick or later release makes it forget, and the club's sprinkling doesn't count. That each gesture is entered as a person's, and that the browser then asks, are only tested. (sky.stet, survey.stet)
-- **Changing the view never changes a path,** a class or a count, and the choice of sheet is part of the view. Unless it starts a new sky, a frame has three steps before it's drawn, besides picking and replaying. The one that changes the view leaves the sky and its clock just as they were. The one that lets time pass is handed the view's settings, but gives just the sky that so many bare ticks would, with or without the club's sprinkling. The one that sprinkles is handed the view too, but leaves each earlier speck as it was, unless a full sky ends its watch. How many ticks a frame gets is only tested. The proof covers the page's own call, and assumes that a tick finishes. (world.stet)
-- **A replay is the very flight that the speck flew.** Every speck, in the sky or out of it, has the place and the record of a lone flight from its start, and that start never changes. So has every moment of a replay, and the page's replay is from the picked speck's start. At the same tick of the flight, the two have exactly the same place and class. That the slider and the clock lead to the right tick, and the wording and drawing of that moment, are only tested. (sky.stet, replay.stet, world.stet)
-- **Replaying releases nothing, and changes no path, class or count.** The step that does it leaves the sky, its clock and the view as they were, and finding a speck can only read them. That a tap with Ask is sent there, and not to sprinkle, is only tested. (world.stet)
-- **A cloud's counts add up to 48,** and each is the number of its specks that the legend counts under that class, including those that have left the sky. A cloud is 48 specks that were released together, and no speck is in two. Which gestures make a cloud, and the card's wording, are only tested. (sky.stet, dossier.stet)
-- **A card has its speck's class,** gives a push just if the speck is on the Flicked sheet, and says that it was lost just if that was reported. It says "still flying" just if the speck is in the sky and flying. What it hit, and the card's other figures, are only tested. (dossier.stet)
+The sky moves on in *ticks*, 96 to a month. As a speck flies, its monthly bearings, its crossings, its departures from the moon's neighborhood and its loss go into its *record*.
 
-No claim rules out a panic, and the proofs about flights assume that a tick finishes. An index or a sum that isn't proved safe is checked at run time.
+- **Every speck has exactly one class, and the counts add up to all released.** Each count that the legend is given is the number of specks in that class. A release adds one speck, and flying never adds or removes one. (census.stet, report.stet, sky.stet)
+- **A speck's class is the first row of the table that fits its record.** For all six classes, a speck that has the evidence gets the label, and no other does. Its turns and its rest follow the rules above. Only a speck that started at a standstill, and hasn't passed the moon, has a starting turn. Which starts are at a standstill is only tested. (swing.stet, history.stet)
+- **A horseshoe has been seen to turn on each side of the moon** since it last passed it, and neither turn is a starting turn. A tadpole has turned twice on one side, counting any starting turn, or has kept still in a harbor for 36 months. A speck that has just passed the moon, or has ever been lost, is neither. (swing.stet, history.stet)
+- **Nothing is dropped from a speck's record, or put in another's.** A speck in the sky has a bearing for its release and for each whole month that it flew, and is on record as lost just if it has stopped flying. The sky holds the latest 4,096, and an older one's record never changes. (census.stet, sky.stet)
+- **The starting point on record is where the speck was released,** and never changes. (sky.stet)
+- **Every speck is on exactly one sheet, for good.** It's on the gentle one just if it had no push. Each sheet lists all of its own specks once, and no others. (census.stet, sky.stet)
+- **A sky remembers that it has had a person's dust,** whatever happens later. The club's dust doesn't count. That the browser then asks before leaving is only tested. (sky.stet, survey.stet)
+- **Changing the view or the sheet never changes a path,** a class or a count. The view has no say in what a tick does. It decides where a person's new dust lands, but that leaves earlier dust as it was, unless it pushes the oldest out of a full sky. How many ticks a frame gets is only tested. (world.stet)
+- **A replay is the very flight that the picked speck flew.** At each tick, it has exactly the place and the class that the speck had then, even if the speck has since left the sky. That the slider and the clock lead to the right tick is only tested. The path that's drawn between ticks isn't proved, and is wrong very near the moon, as REVIEWS.md shows. (sky.stet, replay.stet, world.stet)
+- **Picking and replaying release nothing, and change no path, class or count.** (world.stet)
+- **A cloud's counts add up to 48.** A cloud is 48 specks that were released together, and no speck is in two. A card counts 48 specks, each under the class that the legend gives it, including any that have left the sky. Finding the picked speck's cloud, so that those are the right 48, is only tested. (sky.stet, dossier.stet)
+- **A card has its speck's class,** and gives a push just if the speck is on the Flicked sheet. It has the speck as lost just if its record does, and as still flying just if it's in the sky and flying. What it hit, and the card's other figures, are only tested. (dossier.stet)
+
+These rules share four gaps:
+- **The flight.** That dust moves as gravity would move it, and that its record is true to its flight, are only tested.
+- **The controls.** What a gesture or a key does is only tested. That includes where its dust lands, whether that has a push, makes a cloud or counts as a person's, and whether a tap sprinkles or asks.
+- **The screen.** No proof covers what's drawn or how it's worded, such as a tile's place and color, a path, or the text of the legend and the card.
+- **Panics and hangs.** No proof rules out a panic, and those about flights assume that a tick finishes.
 
 ## What's only tested
 - That what's reported matches the flight. Gentle and flicked dust round each moon is checked month by month, for its class and its turns, against a slow reading of its whole path. Each moon has examples of real tadpoles, horseshoes and resting dust. The slow reading uses the same equations and steps to move the dust.
