@@ -14,11 +14,12 @@ pub fn after(moon: Moon, start: Motion, ticks: Int) -> Motion? {
   motion
 }
 
-// The places that the dust visits, many to each step of its flight, until it's lost.
-pub fn fine_path(moon: Moon, start: Motion, ticks: Int) -> List<Point> {
+// The places that the dust visits, many to each step of its flight, until it's lost. It stops `lag`
+// of a tick early.
+pub fn fine_path(moon: Moon, start: Motion, ticks: Int, lag: F64 = 0.0) -> List<Point> {
   var motion = start, path: List<Point> = [start.at]
-  for _ in 0..ticks {
-    var time_left = tick_length
+  for tick in 1..=ticks {
+    var time_left = if tick == ticks { tick_length * (1.0 - lag) } else { tick_length }
     while time_left > 0.0 and not moon.is_lost(motion.at) {
       time = min(time_left, safe_step(moon.mass, motion))
       end = runge_kutta(moon.mass, motion, time)

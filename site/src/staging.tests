@@ -1,6 +1,8 @@
 // Helpers for the tests that set single specks down, and question them.
+import random { Rng }
 import vectors { vec2 }
-import ./orbit { Moon, Motion, ticks_a_month }
+import ./loops { within }
+import ./orbit { Moon, Motion, Point, moon_at, ticks_a_month }
 import ./sky { Sky }
 
 // `push` is forward along the orbit.
@@ -12,6 +14,19 @@ pub fn motion_at(moon: Moon, degrees: F64, distance: F64 = 1.0, push: F64 = 0.0)
 
 pub fn set_down(edit staged: Sky, degrees: F64, distance: F64 = 1.0, push: F64 = 0.0) {
   staged.release(motion_at(staged.moon, degrees, distance: distance, push: push), :hand)
+}
+
+// The dust circles the moon tightly, or is flicked about in its neighborhood, or skirts the planet.
+pub fn motion_near_a_body(moon: Moon, edit rng: Rng) -> Motion {
+  (at, hardest_push): (Point, F64) = match rng.below(6) {
+    0 => (moon_at + within(5.0 * moon.radius, edit rng), 0.05)
+    1 => (within(1.0, edit rng).normalize_or_zero() * (0.17 + 0.05 * rng.float()), 0.16)
+    2 => (moon_at + within(2.0 * moon.reach(), edit rng), 0.0)
+    else => (moon_at + within(moon.reach(), edit rng), 0.16)
+  }
+
+  circling = moon.circular_orbit(at)
+  Motion { ..circling, velocity: circling.velocity + within(hardest_push, edit rng) }
 }
 
 pub fn drop_on_planet(edit staged: Sky, count: Int) {

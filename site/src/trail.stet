@@ -75,6 +75,11 @@ fn span_of(places: [Rgba]) -> F32 {
 
 // Draws the path, and the speck as it was `lag` of a tick before this moment.
 pub fn Trail.draw(self, edit pass: RenderPass, now: Moment, lag: F32, seen: Lens) {
+  (projector, strand, pieces) = @ribbon(now, lag, seen)
+  projector.draw(edit pass, [strand], pieces)
+}
+
+fn Trail.ribbon(self, now: Moment, lag: F32, seen: Lens) -> (Projector<Track>, Strand, u16) {
   places = @places_up_to(now)
 
   // Against the stars a path laps itself every month, so it's shortened.
@@ -82,11 +87,8 @@ pub fn Trail.draw(self, edit pass: RenderPass, now: Moment, lag: F32, seen: Lens
   (head, tail) = (min(lag, F32(places.size - 1)), min(span, F32(places.size - 1)))
   color = guide.color_of(now.history.class()).mix(white, 0.15) * 1.8
   projector = Projector { recording: Track { places: gpu.Buffer.of(places) }, seen, lag: head }
-  projector.draw(
-    edit pass,
-    [Strand { column: 0, head, tail, span, color, radius: 2.3 }],
-    u16(places.size * pieces_in_a_tick),
-  )
+  strand = Strand { column: 0, head, tail, span, color, radius: 2.3 }
+  (projector, strand, u16(places.size * pieces_in_a_tick))
 }
 
 // One speck's places on the GPU, a tick apart and with the latest last.

@@ -1,5 +1,8 @@
+import random
+import ./orbit { Moon, Point, fine_path, moon_at }
 import ./sky { Sky }
-import ./staging { doomed, set_down }
+import ./staging { doomed, motion_at, motion_near_a_body, set_down }
+import ./strands { Drawing, closest_view, distance_to, drawing_of, goes_through_a_body }
 
 const plenty = 1_000_000
 
@@ -62,4 +65,81 @@ test months_shown {
 
   // This goes round the moon 40 times a month. By distance alone, 16 months would show.
   0.0, 1.0068, 10 => 1
+}
+
+fn replay_drawn(moon: Moon, start: orbit.Motion, ticks: Size, lag: F32) -> Drawing {
+  var watched = Sky(moon), trail = Trail()
+  watched.release(start, :hand)
+  var flight = Replay(watched, 0)
+  flight.seek(ticks, plenty)
+  trail.follow(flight, plenty)
+  (projector, strand, pieces) =
+    trail.ribbon(flight.now, if flight.now.ticks == ticks { lag } else { 0 }, closest_view(moon))
+  drawing_of(projector, strand, pieces)
+}
+
+fn Drawing.whole_path(self) -> List<Point> {
+  @joints.map(joint => joint else panic("a replay's path has a gap"))
+}
+
+test "at the greatest zoom, a replay is drawn within a pixel of its flight" (
+  moon: Moon,
+  seed: u32,
+) {
+  set_time_limit(120s)
+  var rng = random.new(seed)
+  start = motion_near_a_body(moon, edit rng)
+  (ticks, lag) = (1 + rng.below(each(20, 200)), F32(rng.float()))
+  (drawn, flown) = (replay_drawn(moon, start, ticks, lag), fine_path(moon, start, ticks, lag: lag))
+  path = drawn.whole_path()
+  expect (drawn.dot - path[0]).length() < 1e-6
+
+  // The planet can't be zoomed in on so far.
+  pixel = if start.at.length() < 0.5 { 1.0 / 2000.0 } else { 1.0 / F64(closest_view(moon).scale) }
+
+  // Both are walked back together. Where the path ends inside a body, it can't be seen.
+  var place = flown.size - 1, from = flown[place]
+  for to in path {
+    if moon.is_lost(to) and moon.is_lost(from) { continue }
+    while distance_to(to, flown[place], flown[max(place - 1, 0)]) > pixel {
+      place -= 1
+      expect place >= 0 and distance_to(flown[place], from, to) < pixel
+    }
+
+    expect moon.is_lost(from) or not goes_through_a_body(moon, from, to)
+    from = to
+  }
+
+  // It goes back to the start, unless it has circled many times.
+  expect (from - start.at).length() < pixel
+    or moon.is_lost(start.at)
+    or crossings_of(path).size > 12
+}
+
+// Where a path crosses the line through both bodies, from the start on.
+fn crossings_of(path: [Point]) -> List<F64> {
+  var found = List<F64>()
+  for joint in reverse 1..path.size {
+    (from, to) = (path[joint], path[joint - 1])
+    if (from.y < 0.0) != (to.y < 0.0) { found.push(from.mix(to, from.y / (from.y - to.y)).x) }
+  }
+
+  found
+}
+
+test "a replay crosses the line through the moon where its speck did" {
+  drawn = replay_drawn(:medium, motion_at(:medium, 8.0, distance: 1.08), ticks_a_month, 0)
+  [first, second, third] = crossings_of(drawn.whole_path()) else panic("it crosses three times")
+  expect [first.to_fixed(3), second.to_fixed(4), third.to_fixed(3)] == ["1.043", "0.9973", "1.050"]
+}
+
+test "the replay of a circle is a circle, to within 2% of its radius" {
+  (moon, radius) = each((Moon.medium, 0.0045), (Moon.light, 0.0016), (Moon.heavy, 0.0072))
+  start = motion_at(moon, 0.0, distance: 1.0 + radius)
+  path = replay_drawn(moon, start, each(6, 96, 500), 0.3).whole_path()
+  expect crossings_of(path).size >= 8
+  for joint in 1..path.size {
+    expect (path[joint] - moon_at).length() < 1.02 * radius
+    expect distance_to(moon_at, path[joint - 1], path[joint]) > 0.98 * radius
+  }
 }
