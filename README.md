@@ -61,7 +61,7 @@ Distances are those of the picture that was on the screen at the tap. The earlie
 
 **The card** keeps up with the speck. It gives its number, the month of its release and who released it; its starting bearing, distance and push; its class, with its turns or rest; and its whole months of flight and its fate. A speck that was lost keeps that fate after it has left the sky. If it's one of a cloud, the card counts those 48 by class, including any that have left the sky. A tap, a flick, Enter and the D key each make a cloud. The club's dust and a stroke's belong to none.
 
-**The replay** can show any speck of this sky, however long ago it was lost or left. Picking marks its starting point, dims other dust, and shows the end of its flight, with its path fading behind it over 60 months, or sooner if it has flown far. The card gives the replay's month, counted from release, and the bearing and class at that moment. The replay's color and marked turns are that moment's too.
+**The replay** can show any speck of this sky, however long ago it was lost or left. Picking marks its starting point, dims other dust, and shows the end of its flight, with its path fading behind it over 60 months, or sooner if it has flown far. Loops round the moon fade sooner still: about the last 16 show of a circle, and fewer of a long oval. The path has no gaps, and follows the flight to within a pixel even at the greatest zoom. The card gives the replay's month, counted from release, and the bearing and class at that moment. The replay's color and marked turns are that moment's too.
 
 - Replay flies it from its release at the chosen pace, even while the sky is paused. It stops at the loss, or where the speck left the sky. If it catches up with a flying speck, it follows that. It goes no faster than the sky does, so it only gains while the sky is paused.
 - The slider has a stop for each whole month, and one for the end. At a month it pauses the replay, and at the end it follows the speck. Dust that was set down inside a body has only its end.

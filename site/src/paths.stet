@@ -5,7 +5,7 @@ import graphics { Texture }
 import shading { Rgba, Vec2, floor, modulo, rgba }
 import ./orbit { Motion }
 import ./sky { Sky, capacity }
-import ./strands { Recording }
+import ./strands { Recording, Spot }
 
 const rows = 512
 
@@ -60,12 +60,14 @@ fn Reel.record(edit self, motions: gpu.Buffer<Rgba>, first_column: u32, tick: Si
 }
 
 pub Paths is Recording {
-  fn place(self, column: u32, ticks_ago: F32) -> Vec2 {
-    if ticks_ago <= fine_ticks {
+  fn spot(self, column: u32, ticks_ago: F32) -> Spot {
+    at = if ticks_ago <= fine_ticks {
       @fine.place(column, ticks_ago)
     } else {
       @coarse.place(column, ticks_ago)
     }
+
+    Spot { at, ticks_ago }
   }
 }
 

@@ -7,8 +7,9 @@ import ./orbit { ticks_a_month }
 import ./paths
 import ./sky { Speck }
 
-// A strand runs from its `head` to its `tail`, which are in ticks before the latest. It fades to
-// nothing over `span` ticks, so that a young one is bright all along. `radius` is in pixels.
+// A strand runs from its `head` to its `tail`, which say how far back in its recording they are. It
+// fades to nothing over `span` ticks, so that a young one is bright all along. `radius` is in
+// pixels.
 pub data Strand { column: u32, head: F32, tail: F32, span: F32, color: Rgb, radius: F32 }
 
 // The moment that a frame shows. That's `lag` of a tick before the latest, so that dust can glide
@@ -40,30 +41,32 @@ pub fn head_of(speck: Speck, now: Instant, seen: Lens) -> Vec2 {
 }
 
 // Where a speck was, some time before the last tick that was recorded.
-pub trait Recording { place(self, column: u32, ticks_ago: F32) -> Vec2 }
+pub data Spot { at: Vec2, ticks_ago: F32 }
+
+// The sky's recording goes `back` by ticks, and a replay's by the steps of its flight.
+pub trait Recording { spot(self, column: u32, back: F32) -> Spot }
 
 // All that a shader needs to put a strand on the screen.
 pub data Projector<R: Recording> { recording: R, seen: Lens, lag: F32 }
 
 // Each ribbon is made of this many straight `pieces`.
-pub fn Projector.draw(self, edit pass: RenderPass, wanted: [Strand], pieces: u16) {
+pub fn Projector.draw(self, edit pass: RenderPass, wanted: [Strand], pieces: Size) {
   all = gpu.Buffer.of(wanted)
   @draw_ribbons(edit pass, all, pieces)
   @draw_heads(edit pass, all)
 }
 
-fn Projector.point(self, strand: Strand, ticks_ago: F32) -> Vec2 {
-  at = @recording.place(strand.column, ticks_ago)
-  @seen.project(at, months_ago: (ticks_ago - @lag) / ticks_a_month)
+fn Projector.point(self, spot: Spot) -> Vec2 {
+  @seen.project(spot.at, months_ago: (spot.ticks_ago - @lag) / ticks_a_month)
 }
 
 // `side` runs from -1 to 1 across a ribbon.
 data Corner { side: F32, color: Rgb }
 
-fn Projector.draw_ribbons(self, edit pass: RenderPass, all: gpu.Buffer<Strand>, pieces: u16) {
+fn Projector.draw_ribbons(self, edit pass: RenderPass, all: gpu.Buffer<Strand>, pieces: Size) {
   pass.draw(
     :triangle_strip,
-    2 * Int(pieces) + 2,
+    2 * pieces + 2,
     all.size,
     :add,
     (number, index) => @corner(try all.items().get(index), u32.wrap(number), F32(pieces)),
@@ -73,16 +76,16 @@ fn Projector.draw_ribbons(self, edit pass: RenderPass, all: gpu.Buffer<Strand>, 
 
 fn Projector.corner(self, strand: Strand, number: u32, pieces: F32) -> (Vec4, Corner) {
   along = F32(number / 2) / pieces
-  ticks_ago = mix(strand.head, strand.tail, along)
-  here = @point(strand, ticks_ago)
+  spot = @recording.spot(strand.column, mix(strand.head, strand.tail, along))
+  here = @point(spot)
 
   // The path's direction is found from a point just toward its middle, which is sure to be on it.
   nudge: F32 = if along < 0.5 { 0.2 } else { -0.2 }
-  nearby = @point(strand, mix(strand.head, strand.tail, along + nudge / pieces))
-  across = ((nearby - here) * nudge).normalize_or_zero().perpendicular()
+  nearby = @recording.spot(strand.column, mix(strand.head, strand.tail, along + nudge / pieces))
+  across = ((@point(nearby) - here) * nudge).normalize_or_zero().perpendicular()
 
   side = F32(number % 2) * 2 - 1
-  fade = smoothstep(1, 0, (ticks_ago - @lag) / strand.span) * @thinning(strand, ticks_ago)
+  fade = smoothstep(1, 0, (spot.ticks_ago - @lag) / strand.span) * @thinning(spot.at)
   (
     @seen.camera().project(here + across * (side * strand.radius)),
     Corner { side, color: strand.color * fade },
@@ -90,8 +93,8 @@ fn Projector.corner(self, strand: Strand, number: u32, pieces: F32) -> (Vec4, Co
 }
 
 // A tight loop round the moon covers itself many times, and would glare if it weren't dimmed.
-fn Projector.thinning(self, strand: Strand, ticks_ago: F32) -> F32 {
-  to_moon = (@recording.place(strand.column, ticks_ago) - vec2(1, 0)).length()
+fn Projector.thinning(self, at: Vec2) -> F32 {
+  to_moon = (at - vec2(1, 0)).length()
   mix(0.08, 1, smoothstep(0.1, 0.9, to_moon / @seen.reach))
 }
 
@@ -99,7 +102,7 @@ fn Projector.draw_heads(self, edit pass: RenderPass, all: gpu.Buffer<Strand>) {
   pass.draw_quads(
     all,
     :add,
-    strand => Quad.square(@point(strand, strand.head), strand.radius * 4),
+    strand => Quad.square(@point(@recording.spot(strand.column, strand.head)), strand.radius * 4),
     (pixel, strand) => {
       distance = (pixel.uv - 0.5).length() * 2
       core = 4 * exp(-distance * distance * 20)

@@ -119,7 +119,11 @@ pub fn drawing_of<R: Recording>(projector: Projector<R>, strand: Strand, pieces:
     some(seen.place_under(vec2(1 + clipped.x, 1 - clipped.y) * seen.size / 2).to_f64())
   })
 
-  Drawing { dot: seen.place_under(projector.point(strand, strand.head)).to_f64(), joints }
+  Drawing {
+    dot: seen.place_under(projector.point(projector.recording.spot(strand.column, strand.head)))
+      .to_f64(),
+    joints,
+  }
 }
 
 pub fn distance_to(at: Point, from: Point, to: Point) -> F64 {
@@ -137,13 +141,14 @@ pub fn goes_through_a_body(moon: Moon, from: Point, to: Point) -> Bool {
 data Tape { moon: Moon, motions: List<Motion> }
 
 Tape is Recording {
-  fn place(self, _column: u32, ticks_ago: F32) -> Vec2 {
+  fn spot(self, _column: u32, ticks_ago: F32) -> Spot {
     interval = if ticks_ago <= paths.fine_ticks { 1 } else { paths.coarse_interval }
     rows = (F64(@motions.size - 1) - F64(ticks_ago)) / F64(interval)
     row = rows.ceil().to_int_clamped()
     (newer, older) = (@motions[row * interval], @motions[max(row - 1, 0) * interval])
     share = F32(rows.ceil() - rows)
-    paths.between(paths.pixel_of(newer), paths.pixel_of(older), share, F32(interval))
+    at = paths.between(paths.pixel_of(newer), paths.pixel_of(older), share, F32(interval))
+    Spot { at, ticks_ago }
   }
 }
 

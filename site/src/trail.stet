@@ -1,106 +1,148 @@
 // The path behind a replay. The sky's own recording has only the last months of the specks that are
-// still there, so this is flown afresh from the replay's monthly moments.
+// still there, and dust can go right round the moon between two of its ticks. So this is flown
+// afresh from the replay's monthly moments, and keeps every step.
 import gpu
 import graphics { RenderPass }
-import shading { Rgba, Vec2, floor, mix, vec2, white }
+import shading { Rgba, mix, vec2, white }
 import ./guide
 import ./lens { Lens }
-import ./orbit { ticks_a_month }
+import ./orbit { tick_length, ticks_a_month }
 import ./paths
 import ./replay { Moment, Replay }
-import ./strands { Projector, Recording, Strand }
+import ./strands { Projector, Recording, Spot, Strand }
 
 // A trail fades out over this long, or over this many times the moon's distance if that's sooner.
 // That shows a whole horseshoe, and keeps dust that laps the planet from filling the sky.
 const months_in_a_trail = 60
 const longest_trail = 20
 
-const pieces_in_a_tick = 3
+const pieces_in_a_step = 4
 
-// A stretch has a place and a velocity for each tick of its month. `number` is their speck's.
-pub type Trail { number: Size? = none, stretches: Map<Size, List<Rgba>> = Map() }
+// A place and a velocity, where one step of a flight meets the next.
+data Knot { pixel: Rgba, ticks_ago: F32 }
+
+// A stretch has a month's knots, timed from the month's end. `knots` has those to draw, from the
+// replay's moment back, and `length` is how far they go. `number` is their speck's.
+pub type Trail {
+  number: Size? = none,
+  stretches: Map<Size, List<Knot>> = Map(),
+  knots: List<Knot> = [],
+  length: F32 = 0,
+}
 
 pub fn Trail.new() -> Trail { Trail {} }
 
-// Flies the months that are missing, from the latest back, until that has taken `most_steps`.
+// Goes back from the replay's moment, and flies any months that are missing, until the trail is
+// long enough or that has taken `most_steps`.
 pub fn Trail.follow(edit self, flight: Replay, most_steps: Size) {
   if @number != flight.number { self = Trail { number: flight.number } }
+  (@knots, @length) = ([], 0)
   latest = flight.now.month()
-  earliest = max(latest - months_in_a_trail, 0)
-  @stretches.retain((month, _) => earliest <= month <= latest)
-
-  var steps = 0
-  for month in reverse earliest..=latest {
-    if steps < most_steps and not @stretches.has(month) {
-      @stretches[month] = stretch_from(flight.months[month], edit steps)
+  var earliest = latest, steps = 0
+  for month in reverse max(latest - months_in_a_trail, 0)..=latest {
+    if @length > longest_trail { break }
+    if not @stretches.has(month) {
+      if steps >= most_steps { break }
+      @stretches[month] = stretch_from(flight.months[month])
+      steps += @stretches[month].size
     }
+
+    @go_back_through(month, flight.now.ticks)
+    earliest = month
   }
+
+  @stretches.retain((month, _) => earliest <= month <= latest)
 }
 
-fn stretch_from(first: Moment, edit steps: Int) -> List<Rgba> {
-  var moment = first, stretch = List<Rgba>()
-  while stretch.size < ticks_a_month and not moment.history.is_lost {
-    stretch.push(paths.pixel_of(moment.motion))
-    steps += moment.fly()
+fn stretch_from(first: Moment) -> List<Knot> {
+  var motion = first.motion, stretch = List<Knot>()
+  for ticks_left in reverse 1..=ticks_a_month {
+    var flown = 0.0
+    after = first.moon.fly(copy motion, step => {
+      stretch.push(Knot.of(step.from, F64(ticks_left) - flown))
+      (motion, flown) = (step.to, min(flown + step.time / tick_length, 1.0))
+    })
+
+    if after is none {
+      stretch.push(Knot.of(motion, F64(ticks_left) - flown))
+      break
+    }
   }
 
   stretch
 }
 
-// The places at each tick up to this moment, for as far back as they're known.
-fn Trail.places_up_to(self, now: Moment) -> List<Rgba> {
-  var first = now.month() + 1, places = List<Rgba>()
-  while first > 0 and @stretches.has(first - 1) { first -= 1 }
-  for month in first..=now.month() {
-    places.extend(@stretches[month][..min(now.ticks - month * ticks_a_month, ticks_a_month)])
-  }
-
-  places.push(paths.pixel_of(now.motion))
-  places
+fn Knot.of(motion: orbit.Motion, ticks_ago: F64) -> Knot {
+  Knot { pixel: paths.pixel_of(motion), ticks_ago: F32(ticks_ago) }
 }
 
-// How many ticks the trail fades over.
-fn span_of(places: [Rgba]) -> F32 {
-  var length: F32 = 0
-  for tick in reverse 1..places.size {
-    // Loops round the moon count for more, or hundreds of them would pile up into a white ring.
-    to_moon = max((places[tick].rg() - vec2(1, 0)).length(), 0.001)
-    length += (places[tick].rg() - places[tick - 1].rg()).length() * max(0.2 / to_moon, 1)
-    if length > longest_trail { return F32(places.size - tick) }
+// Adds the knots of a month that came by this `tick` of the flight.
+fn Trail.go_back_through(edit self, month: Size, tick: Size) {
+  since_its_end = F32(tick - (month + 1) * ticks_a_month)
+  for _, knot in reverse @stretches[month] {
+    ticks_ago = knot.ticks_ago + since_its_end
+    if ticks_ago < 0 { continue }
+    if @knots.last() is some(later) { @length += length_between(later, knot) }
+    @knots.push(Knot { ..knot, ticks_ago })
+    if @length > longest_trail { return }
   }
-
-  // A young trail is faded as though it had kept its average speed, so that the span never jumps.
-  min(F32(places.size) * longest_trail / max(length, 0.001), months_in_a_trail * ticks_a_month)
 }
 
-// Draws the path, and the speck as it was `lag` of a tick before this moment.
+// Loops round the moon count for more, or hundreds of them would pile up into a white ring.
+fn length_between(later: Knot, earlier: Knot) -> F32 {
+  to_moon = max((later.pixel.rg() - vec2(1, 0)).length(), 0.001)
+  (later.pixel.rg() - earlier.pixel.rg()).length() * max(0.2 / to_moon, 1)
+}
+
+// How many ticks the trail fades over. A young trail is faded as though it had kept its average
+// speed, so that the span never jumps.
+fn Trail.span(self) -> F32 {
+  age = max(@knots[@knots.size - 1].ticks_ago, 1)
+  min(age * longest_trail / max(@length, 0.001), months_in_a_trail * ticks_a_month)
+}
+
+// How many steps back from the latest knot a time is. It stops at either end of the trail.
+fn Trail.steps_back_to(self, ticks_ago: F32) -> F32 {
+  count = @knots.partition_point(knot => knot.ticks_ago <= ticks_ago)
+  if count == 0 { return 0 }
+  if count == @knots.size { return F32(count - 1) }
+  (later, earlier) = (@knots[count - 1].ticks_ago, @knots[count].ticks_ago)
+  F32(count - 1) + (ticks_ago - later) / (earlier - later)
+}
+
+// Draws the path, and the speck as it was `lag` of a tick before the moment that was last followed.
 pub fn Trail.draw(self, edit pass: RenderPass, now: Moment, lag: F32, seen: Lens) {
   (projector, strand, pieces) = @ribbon(now, lag, seen)
   projector.draw(edit pass, [strand], pieces)
 }
 
-fn Trail.ribbon(self, now: Moment, lag: F32, seen: Lens) -> (Projector<Track>, Strand, u16) {
-  places = @places_up_to(now)
-
+fn Trail.ribbon(self, now: Moment, lag: F32, seen: Lens) -> (Projector<Track>, Strand, Size) {
   // Against the stars a path laps itself every month, so it's shortened.
-  span = mix(span_of(places), 1.5 * ticks_a_month, seen.winding.pow(0.3))
-  (head, tail) = (min(lag, F32(places.size - 1)), min(span, F32(places.size - 1)))
+  span = mix(@span(), min(@span(), 1.5 * ticks_a_month), seen.winding.pow(0.3))
+  (head, tail) = (@steps_back_to(lag), @steps_back_to(lag + span))
   color = guide.color_of(now.history.class()).mix(white, 0.15) * 1.8
-  projector = Projector { recording: Track { places: gpu.Buffer.of(places) }, seen, lag: head }
-  strand = Strand { column: 0, head, tail, span, color, radius: 2.3 }
-  (projector, strand, u16(places.size * pieces_in_a_tick))
+  lagged = spot_among(@knots, head).ticks_ago
+  (
+    Projector { recording: Track { knots: gpu.Buffer.of(@knots) }, seen, lag: lagged },
+    Strand { column: 0, head, tail, span, color, radius: 2.3 },
+    @knots.size * pieces_in_a_step,
+  )
 }
 
-// One speck's places on the GPU, a tick apart and with the latest last.
-data Track { places: gpu.Buffer<Rgba> }
+// A trail's knots on the GPU. It's measured in steps, so its pieces are shortest where it bends
+// most.
+data Track { knots: gpu.Buffer<Knot> }
 
 Track is Recording {
-  fn place(self, _column: u32, ticks_ago: F32) -> Vec2 {
-    paths.between(@load(ticks_ago), @load(ticks_ago + 1), ticks_ago - floor(ticks_ago), 1)
-  }
+  fn spot(self, _column: u32, back: F32) -> Spot { spot_among(@knots.items(), back) }
 }
 
-fn Track.load(self, ticks_ago: F32) -> Rgba {
-  all = @places.items()
-  all.get(all.size - 1 - ticks_ago.to_int_clamped(0, all.size - 1)) else shading.transparent
+fn spot_among(knots: [Knot], steps_back: F32) -> Spot {
+  index = steps_back.to_int_clamped(0, knots.size - 1)
+  (later, earlier) = (knots[index], knots[min(index + 1, knots.size - 1)])
+  (share, ticks_apart) = (steps_back - F32(index), earlier.ticks_ago - later.ticks_ago)
+  Spot {
+    at: paths.between(later.pixel, earlier.pixel, share, ticks_apart),
+    ticks_ago: later.ticks_ago + share * ticks_apart,
+  }
 }

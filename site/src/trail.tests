@@ -6,6 +6,11 @@ import ./strands { Drawing, closest_view, distance_to, drawing_of, goes_through_
 
 const plenty = 1_000_000
 
+// The places at whole ticks, from the earliest on.
+fn Trail.places(self) -> List<Rgba> {
+  @knots.filter(knot => knot.ticks_ago == knot.ticks_ago.floor()).map(knot => knot.pixel).reversed()
+}
+
 test "a trail has the places that its speck flew through, up to the replay's moment" {
   var watched = Sky(:medium), flown = List<Rgba>()
   set_down(edit watched, 180.5, distance: 1.02)
@@ -20,14 +25,14 @@ test "a trail has the places that its speck flew through, up to the replay's mom
   ] {
     flight.seek(tick, plenty)
     trail.follow(flight, plenty)
-    expect trail.places_up_to(flight.now) == flown[first..=tick]
+    expect trail.places() == flown[first..=tick]
   }
 
   // With little time to spare, the nearest part comes first.
   flight.seek(9600, plenty)
   for months in 0..3 {
     trail.follow(flight, 1)
-    expect trail.places_up_to(flight.now) == flown[9600 - months * 96..=9600]
+    expect trail.places() == flown[9600 - months * 96..=9600]
   }
 }
 
@@ -39,32 +44,39 @@ test "a trail leads from the start to the loss, whichever speck was picked befor
     var flight = Replay(watched, number)
     flight.seek(watched.ticks_of(number), plenty)
     trail.follow(flight, plenty)
-    (places, speck) = (trail.places_up_to(flight.now), watched.specks[number])
-    expect places.size == watched.ticks_of(number) + 1
-    expect places.first() == paths.pixel_of(speck.start)
-    expect places.last() == paths.pixel_of(speck.motion)
+    (knots, speck) = (trail.knots, watched.specks[number])
+    expect knots.first()?.pixel.rg() == speck.motion.at.to_f32()
+
+    // Dust that escapes flies so far that its start has faded.
+    if orbit.loss_at(speck.motion.at) == :escaped {
+      expect knots[knots.size - 1].ticks_ago >= trail.span()
+    } else {
+      expect knots.last()?.ticks_ago == F32(watched.ticks_of(number))
+      expect knots.last()?.pixel == paths.pixel_of(speck.start)
+    }
   }
 }
 
 // How many months of its path a speck's trail shows.
-fn months_shown(degrees: F64, distance: F64, month: Size) -> Int {
+fn months_shown(degrees: F64, distance: F64, month: Size) -> Text {
   var watched = Sky(:medium), trail = Trail()
   set_down(edit watched, degrees, distance: distance)
   var flight = Replay(watched, 0)
   flight.seek(month * ticks_a_month, plenty)
   trail.follow(flight, plenty)
-  (span_of(trail.places_up_to(flight.now)) / ticks_a_month).round().to_int_clamped()
+  (trail.span() / ticks_a_month).to_fixed(1)
 }
 
 test months_shown {
-  70.5, 1.0, 100  => 60
+  70.5, 1.0, 100  => "60.0"
 
   // This laps the planet backward, at 0.65 of the moon's rate, so 20 units take it 2.5 months.
-  180.0, 2.0, 100 => 2
-  180.0, 2.0, 1   => 2
+  180.0, 2.0, 100 => "2.5"
+  180.0, 2.0, 1   => "2.5"
 
-  // This goes round the moon 40 times a month. By distance alone, 16 months would show.
-  0.0, 1.0068, 10 => 1
+  // This goes round the moon 39 times a month, and 16 loops show. By distance alone, 12 months
+  // would.
+  0.0, 1.0068, 10 => "0.4"
 }
 
 fn replay_drawn(moon: Moon, start: orbit.Motion, ticks: Size, lag: F32) -> Drawing {
@@ -94,14 +106,16 @@ test "at the greatest zoom, a replay is drawn within a pixel of its flight" (
   path = drawn.whole_path()
   expect (drawn.dot - path[0]).length() < 1e-6
 
-  // The planet can't be zoomed in on so far.
-  pixel = if start.at.length() < 0.5 { 1.0 / 2000.0 } else { 1.0 / F64(closest_view(moon).scale) }
+  closest_scale = F64(closest_view(moon).scale)
 
   // Both are walked back together. Where the path ends inside a body, it can't be seen.
   var place = flown.size - 1, from = flown[place]
   for to in path {
     if moon.is_lost(to) and moon.is_lost(from) { continue }
-    while distance_to(to, flown[place], flown[max(place - 1, 0)]) > pixel {
+
+    // Close up shows only the moon's surroundings, and the other views zoom to under 2,000 pixels.
+    pixel = 1.0 / if (to - moon_at).length() < 3.0 * moon.reach() { closest_scale } else { 2000.0 }
+    while distance_to(to, flown[place], flown[max(place - 1, 0)]) > 0.2 / closest_scale {
       place -= 1
       expect place >= 0 and distance_to(flown[place], from, to) < pixel
     }
@@ -110,10 +124,11 @@ test "at the greatest zoom, a replay is drawn within a pixel of its flight" (
     from = to
   }
 
-  // It goes back to the start, unless it has circled many times.
-  expect (from - start.at).length() < pixel
-    or moon.is_lost(start.at)
-    or crossings_of(path).size > 12
+  // It goes back to the start, unless it has circled many times or flown far.
+  if not moon.is_lost(start.at) and crossings_of(path).size <= 12 {
+    length = List.filled_by(path.size - 1, joint => (path[joint + 1] - path[joint]).length()).sum()
+    expect (from - start.at).length() < 1e-5 or length > 10.0
+  }
 }
 
 // Where a path crosses the line through both bodies, from the start on.
