@@ -69,6 +69,13 @@ Distances are those of the picture that was on the screen at the tap. The earlie
 - A long flight is retraced a part in each frame, and the card says so meanwhile.
 - A replay is placed by the moon as that's drawn now. So with the stars held still, it circles the planet only while the sky is running.
 
+## Close to the moon
+A drawn path passes the moon on the side that its speck did, and touches it only where the speck hit it. A speck's dot is always on its path. That goes by the moon's true size, in every view, zoom and pace.
+
+- **The sky's own trails have gaps** where dust turns too quickly to be drawn truly, and only its dot shows there. Close up, that's within about 0.02 of the light moon's center, 0.03 of the middling one's and 0.07 of the heavy one's. So dust in a tight orbit has no trail, and that of dust which hits the moon stops short. From afar the gaps can be wider, and there are some just above the planet too. Pick a speck to see its whole loop.
+- **From afar the moon is drawn larger than it is,** and hides a path that only came close.
+- **With the stars held still,** a path shows where its speck was among the stars. The moon has moved since, and may now be in front of that place.
+
 ## Leaving the page
 Nothing is saved. Once a person has released any dust in the present sky, the browser asks before the page is reloaded, closed or left, even if that dust has since been lost or has left the sky. Someone who stays finds the sky intact. It doesn't ask about a sky that has only the club's dust, whatever has been picked or replayed in it. The question is in the browser's own words, and a phone's browser may not ask at all.
 
@@ -83,7 +90,7 @@ The sky moves on in *ticks*, 96 to a month. As a speck flies, its monthly bearin
 - **Every speck is on exactly one sheet, for good.** It's on the gentle one just if it had no push. Each sheet lists all of its own specks once, and no others. (census.stet, sky.stet)
 - **A sky remembers that it has had a person's dust,** whatever happens later. The club's dust doesn't count. That the browser then asks before leaving is only tested. (sky.stet, survey.stet)
 - **Changing the view or the sheet never changes a path,** a class or a count. The view has no say in what a tick does. It decides where a person's new dust lands, but that leaves earlier dust as it was, unless it pushes the oldest out of a full sky. How many ticks a frame gets is only tested. (world.stet)
-- **A replay is the very flight that the picked speck flew.** At each tick, it has exactly the place and the class that the speck had then, even if the speck has since left the sky. That the slider and the clock lead to the right tick is only tested. The path that's drawn between ticks isn't proved, and is wrong very near the moon, as REVIEWS.md shows. (sky.stet, replay.stet, world.stet)
+- **A replay is the very flight that the picked speck flew.** At each tick, it has exactly the place and the class that the speck had then, even if the speck has since left the sky. That the slider and the clock lead to the right tick is only tested. So is the path that's drawn. (sky.stet, replay.stet, world.stet)
 - **Picking and replaying release nothing, and change no path, class or count.** (world.stet)
 - **A cloud's counts add up to 48.** A cloud is 48 specks that were released together, and no speck is in two. A card counts 48 specks, each under the class that the legend gives it, including any that have left the sky. Finding the picked speck's cloud, so that those are the right 48, is only tested. (sky.stet, dossier.stet)
 - **A card has its speck's class,** and gives a push just if the speck is on the Flicked sheet. It has the speck as lost just if its record does, and as still flying just if it's in the sky and flying. What it hit, and the card's other figures, are only tested. (dossier.stet)
@@ -108,11 +115,12 @@ These rules share four gaps:
 - A replay's pace, pause, slider, marks, color and path, that it works by keyboard and fits on a phone, and that a flight of 3,000 months is retraced over many frames.
 - That a person's dust shows over the other sheet for just its first month.
 - That the browser asks before a reload just when it should. A test's tab always agrees to leave, so staying, closing the tab and going to another address were only tried by hand, in Chromium.
-- That a lost speck's path is drawn to where it was lost, and then goes.
+- That dots, trails and replays are drawn where their specks flew, and that trails have gaps only close to a body. Dust near each moon and the planet is checked against a fine path, and loops round the middling moon are looked for on the page at the greatest zoom.
+- That a lost speck's dot, and its replay's path, go to where it was lost, and that its trail then goes.
 - The picture and the page's text. Tests open it on a software GPU, and look for the bodies, dust, paths, tiles and labels. The stars, the glows and the flare of a lost speck have only been looked at. It hasn't been run on a real GPU.
 
 ## Other things you might notice
-- The ring round the moon's orbit is drawn widened, until you turn that off. From afar the moon is drawn larger than it is.
+- The ring round the moon's orbit is drawn widened, until you turn that off.
 - Dust starts on a circular orbit round the planet, or round the moon if it lands close to it.
 - The hardest flick adds 16% of the moon's speed.
 - The latest 4,096 specks are watched, whoever released them. An older one leaves the sky, and keeps its tile, its place in the counts and its last class, even if that's undecided. The club's sprinkling pushes a speck out after about 128 months.

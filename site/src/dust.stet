@@ -27,7 +27,7 @@ pub fn tails(shown: Sky, now: Instant, seen: Lens, chosen: Settings) -> List<Str
     color = (try light_of(shown, speck, chosen)) * (nearness(speck, reach) * (1 - seen.closeness))
     flare = F32(now.tick - speck.last_tick) / flare_ticks
     radius: F32 = if speck.source == :hand { 1.3 } else { 1 }
-    Strand.of(speck, now, span, color * (1 - flare), radius + 3 * flare)
+    Strand.of(speck, shown.moon, now, span, color * (1 - flare), radius + 3 * flare)
   })
 }
 
@@ -40,7 +40,7 @@ pub fn wakes(shown: Sky, now: Instant, seen: Lens, chosen: Settings) -> List<Str
 
     // A person's specks come in clouds, whose wakes overlap.
     share: F32 = if speck.source == :hand { 0.25 } else { 1.3 }
-    Strand.of(speck, now, wake_ticks, (try light_of(shown, speck, chosen)) * strength * share, 1.4)
+    Strand.of(speck, shown.moon, now, wake_ticks, (try light_of(shown, speck, chosen)) * strength * share, 1.4)
   })
 }
 

@@ -84,9 +84,9 @@ pub fn loss_at(at: Point) -> Loss {
 }
 
 // The motion one tick later, or none if the dust is lost on the way. `on_step` is shown each step,
-// including one that ends in the loss.
-pub fn Moon.fly(self, start: Motion, on_step: fn(Step)) -> Motion? {
-  var motion = start, time_left = tick_length
+// including one that ends in the loss. A picture may ask for only a `share` of the tick.
+pub fn Moon.fly(self, start: Motion, on_step: fn(Step), share: F64 = 1.0) -> Motion? {
+  var motion = start, time_left = tick_length * share
   while not @is_lost(motion.at) {
     if time_left <= 0.0 { return motion }
     time = min(time_left, safe_step(@mass, motion))

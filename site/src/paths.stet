@@ -1,9 +1,10 @@
 // A recording of where every speck has been, which stays on the GPU. It's made in the moon's frame,
-// and every view is drawn from this one recording.
+// and every view is drawn from this one recording. Close to a body, dust turns too quickly for it,
+// and that stretch of a path is left out.
 import gpu
 import graphics { Texture }
-import shading { Rgba, Vec2, floor, modulo, rgba }
-import ./orbit { Motion }
+import shading { Rgba, Vec2, floor, modulo, rgba, sqrt, vec2 }
+import ./orbit { Moon, Motion }
 import ./sky { Sky, capacity }
 import ./strands { Recording, Spot }
 
@@ -16,13 +17,20 @@ pub const coarse_interval = 12
 pub const fine_ticks = rows - 2
 pub const all_ticks = fine_ticks * coarse_interval
 
+// A curve between two pixels may span this many times the dust's leeway, and a straight piece of a
+// ribbon this many. On a circle round a body, that's about 57° and 22°.
+const longest_curve = 1.4
+const longest_piece = 0.55
+
 // A texture with a column for each speck. A row is written every `interval` ticks, over the oldest.
 // A pixel has a speck's place and its velocity.
 type Reel { texture: Texture, interval: u8, newest_row: F32 = 0, ticks_since: F32 = 0 }
 
-pub type Paths { fine: Reel, coarse: Reel }
+pub type Paths { fine: Reel, coarse: Reel, moon_mass: F32 }
 
-pub fn Paths.new() -> Paths { Paths { fine: Reel(1), coarse: Reel(coarse_interval) } }
+pub fn Paths.new(moon: Moon) -> Paths {
+  Paths { fine: Reel(1), coarse: Reel(coarse_interval), moon_mass: F32(moon.mass) }
+}
 
 fn Reel.new(interval: u8) -> Reel {
   Reel {
@@ -60,29 +68,51 @@ fn Reel.record(edit self, motions: gpu.Buffer<Rgba>, first_column: u32, tick: Si
 }
 
 pub Paths is Recording {
-  fn spot(self, column: u32, ticks_ago: F32) -> Spot {
-    at = if ticks_ago <= fine_ticks {
-      @fine.place(column, ticks_ago)
+  fn spot(self, column: u32, ticks_ago: F32, piece: F32) -> Spot? {
+    (leg, share) = if ticks_ago <= fine_ticks {
+      @fine.leg_at(column, ticks_ago)
     } else {
-      @coarse.place(column, ticks_ago)
+      @coarse.leg_at(column, ticks_ago)
     }
 
-    Spot { at, ticks_ago }
+    Spot { at: try leg.true_place(share, piece, @moon_mass), ticks_ago }
   }
 }
 
-fn Reel.place(self, column: u32, ticks_ago: F32) -> Vec2 {
+// The leg that a time is in, and how far along it that is.
+fn Reel.leg_at(self, column: u32, ticks_ago: F32) -> (Leg, F32) {
   rows_ago = (ticks_ago - @ticks_since) / F32(@interval)
   (newer, older) = (@load(column, floor(rows_ago)), @load(column, floor(rows_ago) + 1))
-  between(newer, older, rows_ago - floor(rows_ago), F32(@interval))
-}
-
-// Follows the cubic curve that has both pixels' places and velocities, as `t` goes from 0 to 1.
-pub fn between(newer: Rgba, older: Rgba, t: F32, ticks_apart: F32) -> Vec2 {
-  bend = (older.ba() * t - newer.ba() * (1 - t)) * (t * (1 - t))
-  newer.rg().mix(older.rg(), t * t * (3 - 2 * t)) + bend * (ticks_apart * F32(orbit.tick_length))
+  (Leg { newer, older, ticks: F32(@interval) }, rows_ago - floor(rows_ago))
 }
 
 fn Reel.load(self, column: u32, rows_ago: F32) -> Rgba {
   @texture.load(column, modulo(@newest_row - rows_ago + 0.5, rows).to_int_clamped(0, rows - 1))
+}
+
+// The part of a flight that's between two pixels, which are some `ticks` apart.
+pub data Leg { newer: Rgba, older: Rgba, ticks: F32 }
+
+// Follows the cubic curve that has both pixels' places and velocities, as `t` goes from 0 to 1.
+pub fn Leg.place(self, t: F32) -> Vec2 {
+  bend = (@older.ba() * t - @newer.ba() * (1 - t)) * (t * (1 - t))
+  @newer.rg().mix(@older.rg(), t * t * (3 - 2 * t)) + bend * (@ticks * F32(orbit.tick_length))
+}
+
+// The same, or none if the curve might stray from the flight, or if a straight piece from there
+// might. `piece` is its length in ticks.
+pub fn Leg.true_place(self, t: F32, piece: F32, moon_mass: F32) -> Vec2? {
+  leeway = min(leeway_at(@newer, moon_mass), leeway_at(@older, moon_mass))
+  if @ticks > longest_curve * leeway or piece > longest_piece * leeway { none } else { @place(t) }
+}
+
+// About how many ticks dust would need to reach a body, or to swing far round it.
+fn leeway_at(pixel: Rgba, moon_mass: F32) -> F32 {
+  (at, speed_squared) = (pixel.rg(), pixel.ba().length_squared())
+  by_moon = time_to_pass((at - vec2(1, 0)).length(), speed_squared, moon_mass)
+  min(by_moon, time_to_pass(at.length(), speed_squared, 1)) / F32(orbit.tick_length)
+}
+
+fn time_to_pass(distance: F32, speed_squared: F32, mass: F32) -> F32 {
+  distance * sqrt(distance / (speed_squared * distance + mass))
 }

@@ -29,7 +29,7 @@ pub type Scene { recording: Paths, first_recorded: Size, gentle: Atlas, flicked:
 
 pub fn Scene.new(watched: Sky) -> Scene {
   var fresh = Scene {
-    recording: Paths(),
+    recording: Paths(watched.moon),
     first_recorded: watched.ticks,
     gentle: Atlas(:gentle),
     flicked: Atlas(:flicked),
@@ -112,7 +112,7 @@ fn Scene.draw_replay(self, edit pass: RenderPass, shown: World, seen: Lens, cue:
   // A replay that follows a flying speck is drawn just where that is.
   lag = match shown.sky.speck(flight.number) {
     some(speck) if cue.state == :at_end and speck.last_tick == shown.sky.ticks =>
-      strands.lag_of(speck, @instant(shown))
+      strands.dot_of(speck, shown.sky.moon, @instant(shown)).ticks_ago
     else => F32(cue.lag())
   }
 

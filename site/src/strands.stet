@@ -3,14 +3,17 @@ import gpu
 import graphics { RenderPass }
 import shading { Quad, Rgb, Vec2, Vec4, exp, mix, smoothstep, vec2 }
 import ./lens { Lens }
-import ./orbit { ticks_a_month }
-import ./paths
+import ./orbit { Moon, ticks_a_month }
+import ./paths { Leg }
 import ./sky { Speck }
 
-// A strand runs from its `head` to its `tail`, which say how far back in its recording they are. It
-// fades to nothing over `span` ticks, so that a young one is bright all along. `radius` is in
-// pixels.
-pub data Strand { column: u32, head: F32, tail: F32, span: F32, color: Rgb, radius: F32 }
+// Where a speck was, some time before the last tick that was recorded.
+pub data Spot { at: Vec2, ticks_ago: F32 }
+
+// A strand runs from its `head` to its `tail`, which say how far back in its recording they are,
+// and its `dot` is at the head. It fades to nothing over `span` ticks, so that a young one is
+// bright all along. `radius` is in pixels.
+pub data Strand { column: u32, dot: Spot, head: F32, tail: F32, span: F32, color: Rgb, radius: F32 }
 
 // The moment that a frame shows. That's `lag` of a tick before the latest, so that dust can glide
 // between two places that are both known. The recording goes back to `first_recorded`, which is
@@ -18,33 +21,56 @@ pub data Strand { column: u32, head: F32, tail: F32, span: F32, color: Rgb, radi
 pub data Instant { tick: Size, lag: F32, first_recorded: Size }
 
 // The last `span` ticks of a speck's path, or as much of that as there is.
-pub fn Strand.of(speck: Speck, now: Instant, span: F32, color: Rgb, radius: F32) -> Strand {
+pub fn Strand.of(
+  speck: Speck,
+  moon: Moon,
+  now: Instant,
+  span: F32,
+  color: Rgb,
+  radius: F32,
+) -> Strand {
+  dot = dot_of(speck, moon, now)
+  (head, tail) =
+    (dot.ticks_ago, max(min(now.lag + span, ticks_recorded(speck, now)), dot.ticks_ago))
+  Strand { column: paths.column_of(speck.number), dot, head, tail, span, color, radius }
+}
+
+fn ticks_recorded(speck: Speck, now: Instant) -> F32 {
   age = now.tick - max(speck.first_tick, now.first_recorded)
 
   // The coarse recording may have missed a speck's first few ticks.
-  recorded = F32(if age > paths.fine_ticks { age - paths.coarse_interval } else { age })
+  F32(if age > paths.fine_ticks { age - paths.coarse_interval } else { age })
+}
 
+// Where a speck is drawn. That's up to a tick behind its latest place, while it's still flying.
+pub fn dot_of(speck: Speck, moon: Moon, now: Instant) -> Spot {
   // A lost speck's path goes on through the tick in which it was lost.
-  head = min(max(F32(now.tick - speck.last_tick - 1), now.lag), recorded)
-  tail = max(min(now.lag + span, recorded), head)
-  Strand { column: paths.column_of(speck.number), head, tail, span, color, radius }
+  ticks_lost = F32(max(now.tick - speck.last_tick - 1, 0))
+  ticks_ago = min(max(ticks_lost, now.lag), ticks_recorded(speck, now))
+  Spot { at: place_of(speck, moon, ticks_ago - ticks_lost), ticks_ago }
 }
 
-// How much of a tick behind its latest place a speck that's still flying is drawn.
-pub fn lag_of(speck: Speck, now: Instant) -> F32 { Strand.of(speck, now, 0, shading.black, 0).head }
+// Where a speck was, `lag` of a tick before its latest place.
+fn place_of(speck: Speck, moon: Moon, lag: F32) -> Vec2 {
+  if lag <= 0 { return speck.motion.at.to_f32() }
+  leg = Leg { newer: paths.pixel_of(speck.motion), older: paths.pixel_of(speck.previous), ticks: 1 }
+  if leg.true_place(lag, 0, F32(moon.mass)) is some(at) { return at }
 
-// Where on the screen that is.
-pub fn head_of(speck: Speck, now: Instant, seen: Lens) -> Vec2 {
-  ticks_ago = lag_of(speck, now)
-  at = paths.between(paths.pixel_of(speck.motion), paths.pixel_of(speck.previous), ticks_ago, 1)
-  seen.project(at, months_ago: (ticks_ago - now.lag) / ticks_a_month)
+  // Its trail is left out here, but the dot isn't. So that much of the tick is flown again.
+  var reached = speck.previous.at
+  _ = moon.fly(speck.previous, step => reached = step.to.at, share: F64(1 - lag))
+  reached.to_f32()
 }
 
-// Where a speck was, some time before the last tick that was recorded.
-pub data Spot { at: Vec2, ticks_ago: F32 }
+// Where on the screen a speck is drawn.
+pub fn head_of(speck: Speck, moon: Moon, now: Instant, seen: Lens) -> Vec2 {
+  dot = dot_of(speck, moon, now)
+  seen.project(dot.at, months_ago: (dot.ticks_ago - now.lag) / ticks_a_month)
+}
 
-// The sky's recording goes `back` by ticks, and a replay's by the steps of its flight.
-pub trait Recording { spot(self, column: u32, back: F32) -> Spot }
+// The sky's recording goes `back` by ticks, and a replay's by the steps of its flight. The spot is
+// none if a straight `piece` of that length can't be drawn truly there.
+pub trait Recording { spot(self, column: u32, back: F32, piece: F32) -> Spot? }
 
 // All that a shader needs to put a strand on the screen.
 pub data Projector<R: Recording> { recording: R, seen: Lens, lag: F32 }
@@ -74,14 +100,15 @@ fn Projector.draw_ribbons(self, edit pass: RenderPass, all: gpu.Buffer<Strand>, 
   )
 }
 
-fn Projector.corner(self, strand: Strand, number: u32, pieces: F32) -> (Vec4, Corner) {
+fn Projector.corner(self, strand: Strand, number: u32, pieces: F32) -> (Vec4, Corner)? {
   along = F32(number / 2) / pieces
-  spot = @recording.spot(strand.column, mix(strand.head, strand.tail, along))
+  (back, piece) = (mix(strand.head, strand.tail, along), (strand.tail - strand.head) / pieces)
+  spot = try @recording.spot(strand.column, back, piece)
   here = @point(spot)
 
   // The path's direction is found from a point just toward its middle, which is sure to be on it.
   nudge: F32 = if along < 0.5 { 0.2 } else { -0.2 }
-  nearby = @recording.spot(strand.column, mix(strand.head, strand.tail, along + nudge / pieces))
+  nearby = try @recording.spot(strand.column, back + nudge * piece, piece)
   across = ((@point(nearby) - here) * nudge).normalize_or_zero().perpendicular()
 
   side = F32(number % 2) * 2 - 1
@@ -102,7 +129,7 @@ fn Projector.draw_heads(self, edit pass: RenderPass, all: gpu.Buffer<Strand>) {
   pass.draw_quads(
     all,
     :add,
-    strand => Quad.square(@point(@recording.spot(strand.column, strand.head)), strand.radius * 4),
+    strand => Quad.square(@point(strand.dot), strand.radius * 4),
     (pixel, strand) => {
       distance = (pixel.uv - 0.5).length() * 2
       core = 4 * exp(-distance * distance * 20)

@@ -5,7 +5,7 @@ import ./dust
 import ./orbit { Moon, Motion, Point, fine_path, moon_at }
 import ./settings { Settings }
 import ./sky { Sky }
-import ./staging { motion_near_a_body }
+import ./staging { motion_at, motion_near_a_body }
 import ./viewpoint { Viewpoint }
 import ./world { World }
 
@@ -115,15 +115,11 @@ pub data Drawing { dot: Point, joints: List<Point?> }
 pub fn drawing_of<R: Recording>(projector: Projector<R>, strand: Strand, pieces: Int) -> Drawing {
   seen = projector.seen
   joints = List.filled_by(pieces + 1, joint => {
-    (clipped, _) = projector.corner(Strand { ..strand, radius: 0 }, u32(2 * joint), F32(pieces))
+    (clipped, _) = try projector.corner(Strand { ..strand, radius: 0 }, u32(2 * joint), F32(pieces))
     some(seen.place_under(vec2(1 + clipped.x, 1 - clipped.y) * seen.size / 2).to_f64())
   })
 
-  Drawing {
-    dot: seen.place_under(projector.point(projector.recording.spot(strand.column, strand.head)))
-      .to_f64(),
-    joints,
-  }
+  Drawing { dot: seen.place_under(projector.point(strand.dot)).to_f64(), joints }
 }
 
 pub fn distance_to(at: Point, from: Point, to: Point) -> F64 {
@@ -131,25 +127,29 @@ pub fn distance_to(at: Point, from: Point, to: Point) -> F64 {
   (from.mix(to, share.clamp(0.0, 1.0)) - at).length()
 }
 
-// A graze of under a thousandth of a body's radius can't be seen.
-pub fn goes_through_a_body(moon: Moon, from: Point, to: Point) -> Bool {
-  distance_to(moon_at, from, to) < 0.999 * moon.radius
-    or distance_to(Point.zero(), from, to) < 0.999 * 0.17
-}
-
 // Has what the GPU's recording would of a lone speck, whose `motions` are a tick apart.
 data Tape { moon: Moon, motions: List<Motion> }
 
 Tape is Recording {
-  fn spot(self, _column: u32, ticks_ago: F32) -> Spot {
+  fn spot(self, _column: u32, ticks_ago: F32, piece: F32) -> Spot? {
     interval = if ticks_ago <= paths.fine_ticks { 1 } else { paths.coarse_interval }
     rows = (F64(@motions.size - 1) - F64(ticks_ago)) / F64(interval)
     row = rows.ceil().to_int_clamped()
     (newer, older) = (@motions[row * interval], @motions[max(row - 1, 0) * interval])
-    share = F32(rows.ceil() - rows)
-    at = paths.between(paths.pixel_of(newer), paths.pixel_of(older), share, F32(interval))
-    Spot { at, ticks_ago }
+    leg = Leg { newer: paths.pixel_of(newer), older: paths.pixel_of(older), ticks: F32(interval) }
+    Spot { at: try leg.true_place(F32(rows.ceil() - rows), piece, F32(@moon.mass)), ticks_ago }
   }
+}
+
+fn flown(moon: Moon, start: Motion, ticks: Int) -> (Speck, Tape) {
+  var shown = Sky(moon), tape = Tape { moon, motions: [start] }
+  shown.release(start, :hand)
+  for _ in 0..ticks {
+    shown.tick()
+    tape.motions.push(shown.specks[0].motion)
+  }
+
+  (shown.specks[0], tape)
 }
 
 fn Tape.true_place(self, ticks_ago: F32) -> Point {
@@ -159,11 +159,11 @@ fn Tape.true_place(self, ticks_ago: F32) -> Point {
   path[path.size - 1]
 }
 
-// Whether dust is drawn so near to its true place that it's on the same side of the moon.
-fn is_about_at(drawn: Point, flown: Point, moon: Moon) -> Bool {
+// Whether dust is drawn so near to its true place that it's on the same side of both bodies.
+fn is_about_at(drawn: Point, real: Point, moon: Moon) -> Bool {
   // Where dust went inside a body can't be seen.
-  (moon.is_lost(drawn) and moon.is_lost(flown))
-    or (drawn - flown).length() < 0.06 * (flown - moon_at).length()
+  (moon.is_lost(drawn) and moon.is_lost(real))
+    or (drawn - real).length() < 0.06 * min((real - moon_at).length(), real.length())
 }
 
 test "a dot, and all that's drawn of its trail, are where the speck flew" (moon: Moon, seed: u32) {
@@ -171,23 +171,16 @@ test "a dot, and all that's drawn of its trail, are where the speck flew" (moon:
 
   // These are tails, a wake and traced paths. The last has as few pieces for its span as any has.
   (span, pieces) = each((7, 8), (20, 8), (90, 240), (288, 1200), (760, 150))
-  var shown = Sky(moon), rng = random.new(seed)
-  shown.release(motion_near_a_body(moon, edit rng), :hand)
-  var tape = Tape { moon, motions: [shown.specks[0].motion] }
-  for _ in 0..rng.below(span + 50) {
-    shown.tick()
-    tape.motions.push(shown.specks[0].motion)
-  }
-
-  (speck, seen) = (shown.specks[0], closest_view(moon))
-  now = Instant { tick: shown.ticks, lag: F32(rng.float()), first_recorded: 0 }
-  strand = Strand.of(speck, now, F32(span), shading.white, 1)
+  var rng = random.new(seed)
+  (speck, tape) = flown(moon, motion_near_a_body(moon, edit rng), rng.below(span + 50))
+  now = Instant { tick: tape.motions.size - 1, lag: F32(rng.float()), first_recorded: 0 }
+  (strand, seen) = (Strand.of(speck, moon, now, F32(span), shading.white, 1), closest_view(moon))
   drawn = drawing_of(Projector { recording: tape, seen, lag: now.lag }, strand, pieces)
 
   // Dust that hits the planet, or escapes, is drawn as taking all of its last tick to get there.
   if not (0.17 < speck.motion.at.length() < 5.0) { return }
   expect is_about_at(drawn.dot, tape.true_place(strand.head), moon)
-  expect is_about_at(seen.place_under(head_of(speck, now, seen)).to_f64(), drawn.dot, moon)
+  expect is_about_at(seen.place_under(head_of(speck, moon, now, seen)).to_f64(), drawn.dot, moon)
   if drawn.joints[0] is some(head) { expect (head - drawn.dot).length() * F64(seen.scale) < 1.0 }
   if strand.head == strand.tail { return }
 
@@ -195,6 +188,42 @@ test "a dot, and all that's drawn of its trail, are where the speck flew" (moon:
     (some(from), some(to)) = (drawn.joints[piece], drawn.joints[piece + 1]) else continue
     ticks_ago = mix(strand.head, strand.tail, (F32(piece) + 0.5) / F32(pieces))
     expect is_about_at(from.mix(to, 0.5), tape.true_place(ticks_ago), moon)
-    expect not goes_through_a_body(moon, from, to)
+    expect distance_to(moon_at, from, to) > moon.radius
   }
+}
+
+// The true places of the joints that are left out of a trail that's `span` ticks long.
+fn gaps_in_trail(moon: Moon, start: Motion, span: Int, pieces: Int) -> List<Point> {
+  (speck, tape) = flown(moon, start, span + 20)
+  now = Instant { tick: span + 20, lag: 0, first_recorded: 0 }
+  strand = Strand.of(speck, moon, now, F32(span), shading.white, 1)
+  projector = Projector { recording: tape, seen: closest_view(moon), lag: 0 }
+  var gaps = List<Point>()
+  for number, joint in drawing_of(projector, strand, pieces).joints {
+    ticks_ago = mix(strand.head, strand.tail, F32(number) / F32(pieces))
+    if joint is none { gaps.push(tape.true_place(ticks_ago)) }
+  }
+
+  gaps
+}
+
+test "a wake or a traced path has gaps only close to a body" (moon: Moon, seed: u32) {
+  set_time_limit(5m)
+  (span, pieces) = each((90, 240), (288, 1200))
+  var rng = random.new(seed)
+  for gap in gaps_in_trail(moon, motion_near_a_body(moon, edit rng), span, pieces) {
+    expect (gap - moon_at).length() < 0.75 * moon.reach() or gap.length() < 0.4
+  }
+}
+
+test "the longest path of a tadpole or a horseshoe has no gaps, and nor has its tail" {
+  (moon, degrees, distance) = each(
+    (Moon.light, 180.0, 0.99),
+    (Moon.medium, 180.0, 1.015),
+    (Moon.medium, 70.5, 1.0),
+    (Moon.heavy, 75.0, 1.0),
+  )
+
+  (span, pieces) = each((paths.all_ticks - 1, 1200), (20, 8))
+  expect gaps_in_trail(moon, motion_at(moon, degrees, distance: distance), span, pieces).is_empty()
 }

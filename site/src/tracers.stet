@@ -95,7 +95,7 @@ pub fn Tracers.strands(self, shown: Sky, now: Instant, seen: Lens) -> List<Stran
     // Against the stars a path laps itself every month, so it's shortened and dimmed.
     span = mix(tracer.span, 1.5 * ticks_a_month, seen.winding)
     strength = mix(1, 0.6, seen.winding.pow(0.3)) * F32(tracer.glow) * dust.presence(shown, speck)
-    all.push(Strand.of(speck, now, span, light * strength, radius))
+    all.push(Strand.of(speck, shown.moon, now, span, light * strength, radius))
   }
 
   all

@@ -7,7 +7,7 @@ import shading { Rgba, mix, vec2, white }
 import ./guide
 import ./lens { Lens }
 import ./orbit { tick_length, ticks_a_month }
-import ./paths
+import ./paths { Leg }
 import ./replay { Moment, Replay }
 import ./strands { Projector, Recording, Spot, Strand }
 
@@ -121,10 +121,10 @@ fn Trail.ribbon(self, now: Moment, lag: F32, seen: Lens) -> (Projector<Track>, S
   span = mix(@span(), min(@span(), 1.5 * ticks_a_month), seen.winding.pow(0.3))
   (head, tail) = (@steps_back_to(lag), @steps_back_to(lag + span))
   color = guide.color_of(now.history.class()).mix(white, 0.15) * 1.8
-  lagged = spot_among(@knots, head).ticks_ago
+  dot = spot_among(@knots, head)
   (
-    Projector { recording: Track { knots: gpu.Buffer.of(@knots) }, seen, lag: lagged },
-    Strand { column: 0, head, tail, span, color, radius: 2.3 },
+    Projector { recording: Track { knots: gpu.Buffer.of(@knots) }, seen, lag: dot.ticks_ago },
+    Strand { column: 0, dot, head, tail, span, color, radius: 2.3 },
     @knots.size * pieces_in_a_step,
   )
 }
@@ -134,15 +134,13 @@ fn Trail.ribbon(self, now: Moment, lag: F32, seen: Lens) -> (Projector<Track>, S
 data Track { knots: gpu.Buffer<Knot> }
 
 Track is Recording {
-  fn spot(self, _column: u32, back: F32) -> Spot { spot_among(@knots.items(), back) }
+  fn spot(self, _column: u32, back: F32, _piece: F32) -> Spot? { spot_among(@knots.items(), back) }
 }
 
 fn spot_among(knots: [Knot], steps_back: F32) -> Spot {
   index = steps_back.to_int_clamped(0, knots.size - 1)
   (later, earlier) = (knots[index], knots[min(index + 1, knots.size - 1)])
-  (share, ticks_apart) = (steps_back - F32(index), earlier.ticks_ago - later.ticks_ago)
-  Spot {
-    at: paths.between(later.pixel, earlier.pixel, share, ticks_apart),
-    ticks_ago: later.ticks_ago + share * ticks_apart,
-  }
+  leg = Leg { newer: later.pixel, older: earlier.pixel, ticks: earlier.ticks_ago - later.ticks_ago }
+  share = steps_back - F32(index)
+  Spot { at: leg.place(share), ticks_ago: later.ticks_ago + share * leg.ticks }
 }

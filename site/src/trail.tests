@@ -2,7 +2,7 @@ import random
 import ./orbit { Moon, Point, fine_path, moon_at }
 import ./sky { Sky }
 import ./staging { doomed, motion_at, motion_near_a_body, set_down }
-import ./strands { Drawing, closest_view, distance_to, drawing_of, goes_through_a_body }
+import ./strands { Drawing, closest_view, distance_to, drawing_of }
 
 const plenty = 1_000_000
 
@@ -92,6 +92,12 @@ fn replay_drawn(moon: Moon, start: orbit.Motion, ticks: Size, lag: F32) -> Drawi
 
 fn Drawing.whole_path(self) -> List<Point> {
   @joints.map(joint => joint else panic("a replay's path has a gap"))
+}
+
+// A graze of under a thousandth of a body's radius can't be seen.
+fn goes_through_a_body(moon: Moon, from: Point, to: Point) -> Bool {
+  distance_to(moon_at, from, to) < 0.999 * moon.radius
+    or distance_to(Point.zero(), from, to) < 0.999 * 0.17
 }
 
 test "at the greatest zoom, a replay is drawn within a pixel of its flight" (
