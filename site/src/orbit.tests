@@ -122,3 +122,50 @@ test "a small tadpole sways in the time that theory gives" {
   end = after(:medium, start, ticks) else panic("it was lost")
   expect end.at.y.atan2(end.at.x).to_degrees().is_near(degrees, 0.2)
 }
+
+// The center, the radius and the mass of the planet or of the moon.
+fn body_of(moon: Moon, is_planet: Bool) -> (Point, F64, F64) {
+  if is_planet {
+    (vec2(0.0, 0.0), 0.17, 1.0 - moon.mass)
+  } else {
+    (moon_at, moon.radius, moon.mass)
+  }
+}
+
+// Jacobi's constant has a term of the body's mass over the orbit's size. So this finds a change of
+// size in one month, and for dust that's flicked into an oval too.
+test "no low orbit shrinks or grows at a rate of 0.5% in 1,000 months" (
+  moon: Moon,
+  height: u8,
+  side: u8,
+  heading: u8,
+) {
+  set_time_limit(120s)
+  (center, radius, mass) = body_of(moon, each(false, true))
+  distance = radius * (1.001 + F64(height) / 255.0)
+  circling = moon.circular_orbit(center + vec2(F64(side).cos(), F64(side).sin()) * distance)
+  push = vec2(F64(heading).cos(), F64(heading).sin()) * each(0.0, 0.03, 0.16)
+  start = Motion { ..circling, velocity: circling.velocity + push }
+  end = after(moon, start, ticks_a_month) else return
+  expect (jacobi(moon, end) - jacobi(moon, start)).abs() * distance / mass < 0.005 / 1000.0
+}
+
+fn average_distance(moon: Moon, start: Motion, center: Point) -> F64 {
+  var motion = start, sum = 0.0
+  for _ in 0..10 * ticks_a_month {
+    next = moon.fly(motion, step => sum += (step.to.at - center).length() * step.time)
+    motion = next else panic("it was lost")
+  }
+
+  sum / (10.0 * tau)
+}
+
+test "gentle dust within twice a body's radius keeps its average distance for 1,000 months" {
+  set_time_limit(10m)
+  moon = each(Moon.all)
+  (center, radius, _) = body_of(moon, each(false, true))
+  start = moon.circular_orbit(center + vec2(0.6, 0.8) * radius * each(1.002, 2.0))
+  end = after(moon, start, 1000 * ticks_a_month) else panic("it was lost")
+  before = average_distance(moon, start, center)
+  expect average_distance(moon, end, center).is_near(before, 0.005 * before)
+}
