@@ -108,6 +108,7 @@ These rules share four gaps:
 - That a speck is borrowed just when it has really flown a loop. Gentle and flicked dust round each moon is checked against a slow reading of its whole path, and other specks are aimed a hair from making a loop or missing it.
 - That watching for loops changes no path. Five flights are pinned to the last bit.
 - That the same time gives the same number of ticks whatever the view and the frame rate, that dust flies the same with other dust beside it, and that the page moves dust in no other way when the view changes.
+- That gentle dust within twice a body's radius keeps its average distance to 0.5% for 1,000 months, round the planet and each moon. Low orbits that were flicked are held to the same rate for a month.
 - The motion itself: Jacobi's constant holds, the Lagrange points balance, and a small tadpole sways in the time that theory gives.
 - That the sky outlasts a hidden tab, a tiny window and a lost GPU, in any order, and that the keyboard can drop, flick and zoom as a pointer can.
 - That each sheet draws one tile for each of its specks, also after they've left the sky, that the glow comes from the gentle sheet, and that the switch works by keyboard and fits on a phone.

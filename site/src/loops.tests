@@ -71,9 +71,9 @@ test "being set down on the line isn't one of a loop's crossings" {
   expect class_after(:heavy, Moon.heavy.circular_orbit(vec2(0.91, 0.0)), ticks_a_month) == :lost
 }
 
-// On a later visit it crosses at 1.033 and 0.978, and hits the moon 0.00001 short of the line.
+// It crosses at 0.980 and 1.037, and hits the moon 0.00001 short of the line.
 test "dust that hits the moon an instant before its third crossing is lost" {
-  start = Moon.medium.circular_orbit(vec2(1.0232566314977356, -0.021998695774726525))
+  start = Moon.medium.circular_orbit(vec2(1.03090703125, 0.0145))
   expect class_after(:medium, start, 12 * ticks_a_month) == :lost
   expect not has_whole_loop(:medium, fine_path(:medium, start, 12 * ticks_a_month))
 }

@@ -144,12 +144,36 @@ fn safe_step(moon_mass: F64, motion: Motion) -> F64 {
   min(0.1 * to_planet * to_planet.sqrt(), 0.13 * to_moon / speed_past_moon)
 }
 
+// Near a body, where steps are short, dust may take millions of them. The quicker method loses a
+// little energy at each, which would make a low orbit sink.
 fn runge_kutta(moon_mass: F64, motion: Motion, time: F64) -> Motion {
+  if time < tick_length {
+    sixth_order_step(moon_mass, motion, time)
+  } else {
+    fourth_order_step(moon_mass, motion, time)
+  }
+}
+
+fn fourth_order_step(moon_mass: F64, motion: Motion, time: F64) -> Motion {
   first = rate_of_change(moon_mass, motion)
   second = rate_of_change(moon_mass, motion + first * (time / 2.0))
   third = rate_of_change(moon_mass, motion + second * (time / 2.0))
   fourth = rate_of_change(moon_mass, motion + third * time)
   motion + (first + (second + third) * 2.0 + fourth) * (time / 6.0)
+}
+
+// This is Butcher's method of seven stages. Each letter is a whole step's change at one stage's
+// rate.
+fn sixth_order_step(moon_mass: F64, motion: Motion, time: F64) -> Motion {
+  a = rate_of_change(moon_mass, motion) * time
+  b = rate_of_change(moon_mass, motion + a / 3.0) * time
+  c = rate_of_change(moon_mass, motion + b * (2.0 / 3.0)) * time
+  d = rate_of_change(moon_mass, motion + (a + b * 4.0 - c) / 12.0) * time
+  e = rate_of_change(moon_mass, motion + (b * 18.0 - a - c * 3.0 - d * 6.0) / 16.0) * time
+  f = rate_of_change(moon_mass, motion + (b * 9.0 - c * 3.0 - d * 6.0 + e * 4.0) / 8.0) * time
+  last = (a * 9.0 - b * 36.0 + c * 63.0 + d * 72.0 - f * 64.0) / 44.0
+  g = rate_of_change(moon_mass, motion + last) * time
+  motion + ((a + g) * 11.0 + (c + d) * 81.0 - (e + f) * 32.0) / 120.0
 }
 
 fn rate_of_change(moon_mass: F64, motion: Motion) -> Motion {

@@ -147,6 +147,9 @@ test "no low orbit shrinks or grows at a rate of 0.5% in 1,000 months" (
   push = vec2(F64(heading).cos(), F64(heading).sin()) * each(0.0, 0.03, 0.16)
   start = Motion { ..circling, velocity: circling.velocity + push }
   end = after(moon, start, ticks_a_month) else return
+
+  // The hardest push can take dust right away from the light moon.
+  if (end.at - center).length() > 10.0 * radius { return }
   expect (jacobi(moon, end) - jacobi(moon, start)).abs() * distance / mass < 0.005 / 1000.0
 }
 

@@ -104,11 +104,11 @@ test "a close call goes the way that the speck flew" (moon: Moon, timing: u8) {
 // Each of these passes close to the moon, which magnifies the least change to a path.
 test "flights end just where they always have" {
   (moon, x, y, speed_x, speed_y, last_tick, last_x) = each(
-    (Moon.light, 1.047, 0.073, 0.005, -0.074, 288, -0.3161622280702612),
-    (Moon.medium, 1.07, 0.15, 0.016, -0.117, 288, -0.8890017294467962),
-    (Moon.medium, 0.896, -0.158, 0.024, 0.136, 51, 1.0044973859473156),
-    (Moon.heavy, 0.575, -0.482, 0.26, 0.31, 288, -0.8561396376917229),
-    (Moon.heavy, 0.98, 0.0, 0.0, -0.8, 288, 1.008386401751626),
+    (Moon.light, 1.047, 0.073, 0.005, -0.074, 288, -0.31621770604159694),
+    (Moon.medium, 1.07, 0.15, 0.016, -0.117, 288, -0.8890373910153644),
+    (Moon.medium, 0.896, -0.158, 0.024, 0.136, 51, 1.0044938645957666),
+    (Moon.heavy, 0.575, -0.482, 0.26, 0.31, 288, 1.135557873554201),
+    (Moon.heavy, 0.98, 0.0, 0.0, -0.8, 288, 1.0093844626622828),
   )
 
   var sky = Sky(moon)
