@@ -76,6 +76,9 @@ A drawn path passes the moon on the side that its speck did, and touches it only
 - **From afar the moon is drawn larger than it is,** and hides a path that only came close.
 - **With the stars held still,** a path shows where its speck was among the stars. The moon has moved since, and may now be in front of that place.
 
+## The window
+In every window from 320 by 180 up, the sky's shorter side is at least 60% of the window's, and nothing has to be scrolled sideways. The panel is beside the sky where that leaves enough. Otherwise, and in any upright window, it's below. If such a window is wide and under 480 pixels high, the whole page scrolls. Scroll by the panel or the card, since a drag or the wheel on the sky sprinkles or zooms.
+
 ## Leaving the page
 Nothing is saved. Once a person has released any dust in the present sky, the browser asks before the page is reloaded, closed or left, even if that dust has since been lost or has left the sky. Someone who stays finds the sky intact. It doesn't ask about a sky that has only the club's dust, whatever has been picked or replayed in it. The question is in the browser's own words, and a phone's browser may not ask at all.
 
@@ -115,6 +118,7 @@ These rules share four gaps:
 - Which speck a tap picks, in each view and zoom, and that a picked tile has the class that it's painted in. That a pick ends, and lasts, just when it should, also while the GPU is away.
 - A replay's pace, pause, slider, marks, color and path, that it works by keyboard and fits on a phone, and that a flight of 3,000 months is retraced over many frames.
 - That a person's dust shows over the other sheet for just its first month.
+- That the sky is big enough in 143 sizes of window, and that the controls, a card and the dialogs can be scrolled to in the tightest.
 - That the browser asks before a reload just when it should. A test's tab always agrees to leave, so staying, closing the tab and going to another address were only tried by hand, in Chromium.
 - That dots, trails and replays are drawn where their specks flew, and that trails have gaps only close to a body. Dust near each moon and the planet is checked against a fine path, and loops round the middling moon are looked for on the page at the greatest zoom.
 - That a lost speck's dot, and its replay's path, go to where it was lost, and that its trail then goes.

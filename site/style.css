@@ -49,7 +49,7 @@ canvas:focus-visible ~ .sight { display: block; }
 .speck-card dt { color: var(--muted-foreground); }
 .speck-card dd { margin: 0; }
 
-dialog .moon { display: grid; gap: 0.15rem; width: 100%; padding: 0.7rem 0.9rem; border: 1px solid var(--border); border-radius: var(--radius); justify-content: start; text-align: start; }
+dialog .moon { display: grid; gap: 0.15rem; width: 100%; margin-inline: 0; padding: 0.7rem 0.9rem; border: 1px solid var(--border); border-radius: var(--radius); justify-content: start; text-align: start; }
 dialog .moon:hover { background: var(--muted); }
 
 .shares { display: flex; height: 4px; border-radius: 2px; overflow: hidden; background: var(--muted); }
@@ -62,10 +62,16 @@ dialog .moon:hover { background: var(--muted); }
 .legend p { margin: 0; padding: 0 0.5rem 0.5rem 1.75rem; font-size: 0.82rem; }
 .legend .count { margin-left: auto; font-variant-numeric: tabular-nums; }
 
-@media (max-aspect-ratio: 1) {
+/* The sky goes above the panel in an upright window, or if beside it the sky would be narrower than 60% of the height. */
+@media (max-aspect-ratio: 1), (width < calc(21.5rem + 60vh)) {
   main { grid-template: "sky" min(108vw, 62dvh) "card" auto "panel" minmax(4.5rem, 1fr) / minmax(0, 1fr); }
   .speck-card { height: auto; padding-inline: 1rem; border-bottom: 1px solid var(--border); }
   .panel { padding: 0.75rem 1rem; }
   .panel h1 { font-size: 1.4rem; }
   main:has(.speck-card) .panel header > :is(h1, p) { display: none; }
+}
+
+/* A low window has too little room below the sky for the card and the panel to scroll in, so the whole page does. */
+@media (aspect-ratio > 1) and (width < calc(21.5rem + 60vh)) and (height < 30rem) {
+  main { grid-template-rows: 62dvh auto auto; height: auto; }
 }
