@@ -1,4 +1,7 @@
 import ./history { History, Sighting }
+import ./orbit { Motion, moon_at, ticks_a_month }
+import ./sky { Sky }
+import ./staging { motion_at }
 import ./swing { Bearing }
 
 fn meaning_after(first: [Sighting], bearings: [Bearing]) -> Text {
@@ -22,4 +25,24 @@ test "the legend is true of a speck that rests, and of one whose rest has ended"
   rest: List<Bearing> = List.filled(37, 64)
   expect meaning_after([], rest).contains("or have rested in one for 36 months")
   expect meaning_after([], rest + [65]).contains("aren't settled in a shape or a long rest")
+}
+
+test "dust that circles the moon widely is a passer-by, and the legend doesn't deny its loops" {
+  var watched = Sky(:medium), farthest = 0.0
+  watched.release(pushed_outward(19.0, 0.16), :hand)
+  for _ in 0..100 * ticks_a_month {
+    watched.tick()
+    farthest = max(farthest, (watched.specks[0].motion.at - moon_at).length())
+  }
+
+  expect farthest < 0.41 and watched.census.class_of(0) == :passing
+  expect meaning_of(:passing)
+    == "These have gone past the moon without a close loop, and aren't settled in a shape or a long rest."
+  expect meaning_of(:borrowed)
+    == "The moon took these from the planet for at least one whole, close loop."
+}
+
+fn pushed_outward(degrees: F64, push: F64) -> Motion {
+  circling = motion_at(:medium, degrees)
+  Motion { ..circling, velocity: circling.velocity + circling.at * push }
 }
