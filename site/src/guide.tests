@@ -1,7 +1,8 @@
+import math { tau }
 import ./history { History, Sighting }
-import ./orbit { Motion, moon_at, ticks_a_month }
+import ./orbit { Motion, Point, fine_path, moon_at, ticks_a_month }
 import ./sky { Sky }
-import ./staging { motion_at }
+import ./staging { motion_at, run }
 import ./swing { Bearing }
 
 fn meaning_after(first: [Sighting], bearings: [Bearing]) -> Text {
@@ -45,4 +46,28 @@ test "dust that circles the moon widely is a passer-by, and the legend doesn't d
 fn pushed_outward(degrees: F64, push: F64) -> Motion {
   circling = motion_at(:medium, degrees)
   Motion { ..circling, velocity: circling.velocity + circling.at * push }
+}
+
+// Whether a path goes right round the moon while it's within this distance.
+fn loops_within(path: [Point], distance: F64) -> Bool {
+  var turned = 0.0
+  for index in 1..path.size {
+    (from, to) = (path[index - 1] - moon_at, path[index] - moon_at)
+    angle = from.perpendicular().dot(to).atan2(from.dot(to))
+    turned = if to.length() < distance { turned + angle } else { 0.0 }
+    if turned.abs() > 1.5 * tau { return true }
+  }
+
+  false
+}
+
+test "the legend denies no loop that a speck has flown" (bearing: u8, push: u8) {
+  start = pushed_outward(F64(bearing) / 10.0, 0.16 - F64(push) / 2000.0)
+  var watched = Sky(:medium)
+  watched.release(start, :hand)
+  run(edit watched, 3)
+  words = meaning_of(watched.census.class_of(0))
+  path = fine_path(:medium, start, 3 * ticks_a_month)
+  if words.contains("without a loop") { expect not loops_within(path, 0.9) }
+  if words.contains("without a close loop") { expect not loops_within(path, 0.137) }
 }
