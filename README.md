@@ -39,7 +39,7 @@ A speck *passes* the moon when it crosses the line from the planet out through t
 
 A speck has made a *whole loop* when its flight crosses the line from the planet through the moon three times running, on alternate sides of the moon, without leaving the moon's neighborhood. The loop counts however close or quick it is, for flicked dust too, and even if the speck hits the moon an instant after the third crossing. Two crossings aren't a loop, and being set down on the line isn't one of the three.
 
-The *neighborhood* reaches 2.5 Hill radii from the moon's center. With the moon at 1 from the planet, that's 0.092 for the light moon, 0.138 for the middling one and 0.399 for the heavy one.
+The *neighborhood* reaches 2.5 Hill radii from the moon's center. With the moon at 1 from the planet, that's 0.092 for the light moon, 0.138 for the middling one and 0.399 for the heavy one. Wider loops, which leave the neighborhood, make a Passer-by, however long they go on. So the legend calls a loop that counts a *close* one.
 
 ## The atlas
 It has two sheets, and each speck paints its starting point on its own sheet alone, also after it has left the sky.

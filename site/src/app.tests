@@ -192,6 +192,17 @@ test "dust from the ring that loops quickly round the moon is counted and painte
   expect hues_across(tab, 274, 280, 64).all(hue => hue == :pink)
 }
 
+test "the legend says that only a close loop makes dust borrowed" {
+  tab = open_tab("/")
+  tab.click(css(".class-passing"))
+  expect tab.texts(css(".legend p")) == [
+    "These have gone past the moon without a close loop, and aren't settled in a shape or a long rest.",
+  ]
+
+  tab.click(css(".class-borrowed"))
+  expect tab.has_text(css(".legend p"), "at least one whole, close loop")
+}
+
 test "the spotlight follows one speck of a class, and tells what it did" {
   set_time_limit(5m)
   tab = open_empty_sky()

@@ -53,8 +53,8 @@ pub table name_of_one(class: Class) -> Str {
 pub table meaning_of(class: Class) -> Str {
   :tadpole   => "These sway round a harbor that's 60° ahead of the moon or 60° behind it, or have rested in one for 36 months."
   :horseshoe => "These creep up on the moon, turn back, and go right round to its other side."
-  :borrowed  => "The moon took these from the planet for at least one whole loop."
-  :passing   => "These have gone past the moon without a loop, and aren't settled in a shape or a long rest."
+  :borrowed  => "The moon took these from the planet for at least one whole, close loop."
+  :passing   => "These have gone past the moon without a close loop, and aren't settled in a shape or a long rest."
   :lost      => "These hit the moon or the planet, or escaped, and were never borrowed."
   :undecided => "These haven't passed the moon, and aren't settled in a shape or a long rest. That can take years."
 }

@@ -19,7 +19,7 @@ test "the legend is true of a speck that has turned, but has no shape" {
 
   // This has been turned back once since it passed the moon.
   expect meaning_after([:crossed(:wide)], [350, 180, 20, 60])
-    == "These have gone past the moon without a loop, and aren't settled in a shape or a long rest."
+    == "These have gone past the moon without a close loop, and aren't settled in a shape or a long rest."
 }
 
 test "the legend is true of a speck that rests, and of one whose rest has ended" {
