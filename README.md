@@ -14,9 +14,6 @@ Sprinkle dust round a planet and its moon, and find where it can keep the moon c
 - The club sprinkles too, unless you tell it not to.
 - With a **keyboard**, Tab to the sky for a sight that drops, flicks, asks and zooms. Press `?` for the keys.
 
-## An open question
-**Should a starting turn help to make a horseshoe?** Its ticket says that it counts like any other turn. But SPEC.md says that a horseshoe label requires an observed turnaround on each side of the moon, and nobody sees a speck turn around where it's set down. The ticket doesn't mention horseshoes, so SPEC.md's rule is kept. A speck that's set down at 20.5° with the middling moon is a Horseshoe from month 37, where the ticket alone would say 19. One at 12.5° would be a Horseshoe from month 10, though it goes on to pass the moon without ever turning ahead of it.
-
 ## The classes
 A speck has the first of these that fits, so its class can change as it flies.
 
@@ -31,7 +28,7 @@ A speck has the first of these that fits, so its class can change as it flies.
 
 A speck's bearing from the moon is read when it's released and then once a month, in whole degrees. A *turn* is at least 2° one way and then 2° back, and is placed at the first look that found it farthest. Turns stop counting when a speck passes the moon or is lost. A tadpole's turns needn't lie on each side of its harbor, since with the heavy moon, dust that keeps to one can have last turns such as 295° and 284°.
 
-A speck starts at a *standstill* if it's released with no push, from 0.995 to 1.005 from the planet, and at a bearing under 90, or of 270 or more. That goes for the club's dust too. Such a speck may have a *starting turn*, which it needn't come 2° to. At the first look at which its bearings span 2° or more, take the end of that span that it has moved away from. That end is a turn, placed at the first look that found it there, if the speck left it toward the harbor on its side. That means falling from 60 or more, or rising from under 60, and behind the moon the same with 300. If it left the other way, it was released in mid-swing, and has no starting turn. Nor does a speck get one after it has passed the moon. A starting turn counts like any other, and later ones take its place, except that it never makes a horseshoe.
+A speck starts at a *standstill* if it's released with no push, from 0.995 to 1.005 from the planet, and at a bearing under 90, or of 270 or more. That goes for the club's dust too. Such a speck may have a *starting turn*, which it needn't come 2° to. At the first look at which its bearings span 2° or more, take the end of that span that it has moved away from. That end is a turn, placed at the first look that found it there, if the speck left it toward the harbor on its side. That means falling from 60 or more, or rising from under 60, and behind the moon the same with 300. If it left the other way, it was released in mid-swing, and has no starting turn. Nor does a speck get one after it has passed the moon. A starting turn counts like any other, with all three moons, and later ones take its place. But it never helps to make a horseshoe, since nobody saw the speck turn around there.
 
 A speck is *resting* when its last 37 bearings, which span 36 months, are all from 55 to 64, or all from 295 to 304. The bearing at release counts as one. Only bearings since it last passed the moon count, a lost speck isn't resting, and one bearing outside the range ends the rest. Of a speck that's a tadpole only by resting, the legend says which harbor it rests in, and no turn is marked.
 
@@ -128,7 +125,7 @@ These rules share four gaps:
 - The ring round the moon's orbit is drawn widened, until you turn that off.
 - Dust starts on a circular orbit round the planet, or round the moon if it lands close to it.
 - The hardest flick adds 16% of the moon's speed.
-- The latest 4,096 specks are watched, whoever released them. An older one leaves the sky, and keeps its tile, its place in the counts and its last class, even if that's undecided. The club's sprinkling pushes a speck out after about 128 months.
+- The latest 4,096 specks are watched, whoever released them. An older one leaves the sky, and keeps its tile, its place in the counts and its last class, even if that's Undecided. The club's sprinkling pushes a speck out after about 128 months.
 - The club rushes through a new sky's first 44 months, unless the pace is Slow, and stops sprinkling at 50,000 specks. The first view turns by itself unless you've chosen one. If your device asks for less motion, the page opens at Slow with the moon held still.
 - The legend follows only a speck that's in the sky, and is flying or was lost lately. So a class can have a count, and no speck to follow.
 - A replay that ends far out, or behind the planet or the moon, can't be seen there, though its path and its card can.

@@ -1,4 +1,5 @@
 # Reviews
+The bugs that these two reviews found are fixed, and the owner has settled their questions. README.md has the rules as they stand.
 
 ## 2027-01-08, of commit ab4d5a2
 **Tried,** on the page in Chromium with a software GPU: the club's sky to its limit of 50,000 specks, then picking, replaying, a lost GPU and a new sky; 86 clouds at once; dust dropped on the planet while paused; replays close up and zoomed in; keys inside each kind of control; two fingers, a canceled touch and a phone's screen; and 150 random steps. Off the page, I flew the club's dust for 300 months and 900 starts at a standstill for 128, with each moon. The counts added up wherever I read them, and nothing panicked. I found one bug, which is in the picture.
