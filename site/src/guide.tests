@@ -68,6 +68,7 @@ test "the legend denies no loop that a speck has flown" (bearing: u8, push: u8) 
   run(edit watched, 3)
   words = meaning_of(watched.census.class_of(0))
   path = fine_path(:medium, start, 3 * ticks_a_month)
-  if words.contains("without a loop") { expect not loops_within(path, 0.9) }
-  if words.contains("without a close loop") { expect not loops_within(path, 0.137) }
+  if words.contains("without a") {
+    expect not loops_within(path, if words.contains("close loop") { 0.137 } else { 0.9 })
+  }
 }
