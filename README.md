@@ -129,7 +129,7 @@ These rules share four gaps:
 - The club rushes through a new sky's first 44 months, unless the pace is Slow, and stops sprinkling at 50,000 specks. The first view turns by itself unless you've chosen one. If your device asks for less motion, the page opens at Slow with the moon held still.
 - The legend follows only a speck that's in the sky, and is flying or was lost lately. So a class can have a count, and no speck to follow.
 - A replay that ends far out, or behind the planet or the moon, can't be seen there, though its path and its card can.
-- Below ten frames a second, time slows down. Dust in a tight orbit round the moon takes some 25 times the usual work, so thousands of such specks can bring that on.
+- Below ten frames a second, time slows down. Dust in a tight orbit round the moon takes some 40 times the usual work, and some even while the sky is paused, so thousands of such specks can bring that on.
 - If the browser loses its GPU, the drawn trails start again, and the dust and the atlas are kept. Dust that's sprinkled meanwhile lands when it's back.
 
 ## The code

@@ -176,14 +176,15 @@ fn sixth_order_step(moon_mass: F64, motion: Motion, time: F64) -> Motion {
   motion + ((a + g) * 11.0 + (c + d) * 81.0 - (e + f) * 32.0) / 120.0
 }
 
-fn rate_of_change(moon_mass: F64, motion: Motion) -> Motion {
+// These two are inline so that a step allocates nothing for its stages.
+inline fn rate_of_change(moon_mass: F64, motion: Motion) -> Motion {
   gravity = pull(1.0 - moon_mass, motion.at) + pull(moon_mass, motion.at - moon_at)
   centrifugal = motion.at - moon_at * moon_mass
   coriolis = motion.velocity.perpendicular() * -2.0
   Motion { at: motion.velocity, velocity: gravity + centrifugal + coriolis }
 }
 
-fn pull(mass: F64, offset: Point) -> Point {
+inline fn pull(mass: F64, offset: Point) -> Point {
   distance_squared = offset.length_squared()
   offset * (-mass / (distance_squared * distance_squared.sqrt()))
 }

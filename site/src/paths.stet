@@ -41,7 +41,7 @@ fn Reel.new(interval: u8) -> Reel {
 
 pub fn column_of(number: Size) -> u32 { u32(number % capacity) }
 
-pub fn pixel_of(motion: Motion) -> Rgba {
+pub inline fn pixel_of(motion: Motion) -> Rgba {
   (at, velocity) = (motion.at, motion.velocity)
   rgba(F32(at.x), F32(at.y), F32(velocity.x), F32(velocity.y))
 }
@@ -94,7 +94,7 @@ fn Reel.load(self, column: u32, rows_ago: F32) -> Rgba {
 pub data Leg { newer: Rgba, older: Rgba, ticks: F32 }
 
 // Follows the cubic curve that has both pixels' places and velocities, as `t` goes from 0 to 1.
-pub fn Leg.place(self, t: F32) -> Vec2 {
+pub inline fn Leg.place(self, t: F32) -> Vec2 {
   bend = (@older.ba() * t - @newer.ba() * (1 - t)) * (t * (1 - t))
   @newer.rg().mix(@older.rg(), t * t * (3 - 2 * t)) + bend * (@ticks * F32(orbit.tick_length))
 }

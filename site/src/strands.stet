@@ -3,9 +3,12 @@ import gpu
 import graphics { RenderPass }
 import shading { Quad, Rgb, Vec2, Vec4, exp, mix, smoothstep, vec2 }
 import ./lens { Lens }
-import ./orbit { Moon, ticks_a_month }
+import ./orbit { Moon, moon_at, ticks_a_month }
 import ./paths { Leg }
 import ./sky { Speck }
+
+// Dust that's this far from the moon can't have swung round it in the last tick.
+const far_from_moon = 0.25
 
 // Where a speck was, some time before the last tick that was recorded.
 pub data Spot { at: Vec2, ticks_ago: F32 }
@@ -54,6 +57,9 @@ pub fn dot_of(speck: Speck, moon: Moon, now: Instant) -> Spot {
 fn place_of(speck: Speck, moon: Moon, lag: F32) -> Vec2 {
   if lag <= 0 { return speck.motion.at.to_f32() }
   leg = Leg { newer: paths.pixel_of(speck.motion), older: paths.pixel_of(speck.previous), ticks: 1 }
+
+  // This runs for every speck in every frame, and most are far from the moon.
+  if (speck.motion.at - moon_at).length() > far_from_moon { return leg.place(lag) }
   if leg.true_place(lag, 0, F32(moon.mass)) is some(at) { return at }
 
   // Its trail is left out here, but the dot isn't. So that much of the tick is flown again.
