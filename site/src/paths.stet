@@ -82,7 +82,7 @@ pub Paths is Recording {
 // The leg that a time is in, and how far along it that is.
 fn Reel.leg_at(self, column: u32, ticks_ago: F32) -> (Leg, F32) {
   rows_ago = (ticks_ago - @ticks_since) / F32(@interval)
-  (newer, older) = (@load(column, floor(rows_ago)), @load(column, floor(rows_ago) + 1))
+  (newer, older) = (@load(column, floor(rows_ago)), @load(column, rows_ago.ceil()))
   (Leg { newer, older, ticks: F32(@interval) }, rows_ago - floor(rows_ago))
 }
 

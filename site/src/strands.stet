@@ -33,8 +33,8 @@ pub fn Strand.of(
   radius: F32,
 ) -> Strand {
   dot = dot_of(speck, moon, now)
-  (head, tail) =
-    (dot.ticks_ago, max(min(now.lag + span, ticks_recorded(speck, now)), dot.ticks_ago))
+  head = dot.ticks_ago
+  tail = max(min(now.lag + span, ticks_recorded(speck, now)), head)
   Strand { column: paths.column_of(speck.number), dot, head, tail, span, color, radius }
 }
 

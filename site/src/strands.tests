@@ -134,8 +134,8 @@ Tape is Recording {
   fn spot(self, _column: u32, ticks_ago: F32, piece: F32) -> Spot? {
     interval = if ticks_ago <= paths.fine_ticks { 1 } else { paths.coarse_interval }
     rows = (F64(@motions.size - 1) - F64(ticks_ago)) / F64(interval)
-    row = rows.ceil().to_int_clamped()
-    (newer, older) = (@motions[row * interval], @motions[max(row - 1, 0) * interval])
+    newer = @motions[rows.ceil().to_int_clamped() * interval]
+    older = @motions[max(rows.floor().to_int_clamped(), 0) * interval]
     leg = Leg { newer: paths.pixel_of(newer), older: paths.pixel_of(older), ticks: F32(interval) }
     Spot { at: try leg.true_place(F32(rows.ceil() - rows), piece, F32(@moon.mass)), ticks_ago }
   }
