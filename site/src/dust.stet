@@ -40,7 +40,14 @@ pub fn wakes(shown: Sky, now: Instant, seen: Lens, chosen: Settings) -> List<Str
 
     // A person's specks come in clouds, whose wakes overlap.
     share: F32 = if speck.source == :hand { 0.25 } else { 1.3 }
-    Strand.of(speck, shown.moon, now, wake_ticks, (try light_of(shown, speck, chosen)) * strength * share, 1.4)
+    Strand.of(
+      speck,
+      shown.moon,
+      now,
+      wake_ticks,
+      (try light_of(shown, speck, chosen)) * strength * share,
+      1.4,
+    )
   })
 }
 
