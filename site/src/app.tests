@@ -1,4 +1,4 @@
-import test_tabs { BrowserTab, css, open_tab, wait }
+import test_tabs { BrowserTab, becomes_true, css, open_tab, wait }
 import ./observing {
   Hue, color_at, colors_near, counts, hue_near, hues_across, is_bright, marks, open_empty_sky,
   open_sky, run_fast, tap, watch,
@@ -42,6 +42,22 @@ test "left alone, the club's dust spreads along the moon's orbit, and the view b
     hues = hues_across(tab, harbor - 45, harbor + 45, 205)
     expect hues.has(:amber) and hues.has(:teal)
   }
+}
+
+fn wait_for_month(tab: BrowserTab, month: Int) {
+  expect becomes_true(60s, () => tab.texts(css("#month")) == ["Month {month}"])
+}
+
+test "the first view turns by itself after the rush, unless a person has chosen one" {
+  set_time_limit(20m)
+  (tab, has_chosen) = (open_sky(), each(false, true))
+  if has_chosen { tab.click("Still stars") }
+  wait_for_month(tab, 44)
+  expect tab.attribute("Still stars", "aria-pressed") == "true"
+
+  (month, outlook) = if has_chosen { (51, "Still stars") } else { (49, "Still moon") }
+  wait_for_month(tab, month)
+  expect tab.attribute(outlook, "aria-pressed") == "true"
 }
 
 test "a tap leaves dust under the pointer, which a change of view leaves where it was" {
@@ -230,6 +246,29 @@ test "the spotlight follows one speck of a class, and tells what it did" {
 
   tab.click(css(".class-horseshoe"))
   expect tab.count(css("#story")) == 0
+}
+
+test "the legend goes on following a lost speck for longer than it would choose one" {
+  set_time_limit(5m)
+  (tab, is_chosen_early) = (open_empty_sky(), each(true, false))
+  tap(tab, 300, 300)
+  tab.click("Steady")
+  wait(1s)
+  if is_chosen_early {
+    tab.click(css(".class-lost"))
+    wait(200ms)
+    expect tab.texts(css("#story")) == ["Speck 1 was lost after 0 months."]
+    expect counts(tab) == [0, 0, 0, 0, 48, 0]
+  }
+
+  wait_for_month(tab, 2)
+  if not is_chosen_early { tab.click(css(".class-lost")) }
+  wait(500ms)
+  told: List<Text> = if is_chosen_early { ["Speck 1 was lost after 0 months."] } else { [] }
+  expect tab.texts(css("#story")) == told and counts(tab) == [0, 0, 0, 0, 48, 0]
+
+  wait_for_month(tab, 4)
+  expect tab.count(css("#story")) == 0 and counts(tab) == [0, 0, 0, 0, 48, 0]
 }
 
 test "a cloud that's tapped right into a harbor rests there, and the legend says so" {

@@ -1,11 +1,9 @@
 import shading { vec2 }
 import ./hand { Gesture }
-import ./staging { doomed, drop_on_planet, late_horseshoe, run, set_down, tadpole_and_passer_by }
-import ./world { World }
-
-fn card_of(watched: Sky, number: Size) -> List<Text> {
-  Dossier.of(watched, number).lines().map(line => line.words)
+import ./staging {
+  card_of, doomed, drop_on_planet, late_horseshoe, run, set_down, tadpole_and_passer_by,
 }
+import ./world { World }
 
 test "two specks from one point each have their own card" {
   watched = tadpole_and_passer_by()

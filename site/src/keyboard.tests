@@ -2,6 +2,7 @@
 import random
 import shading { vec2 }
 import test_tabs { BrowserTab, css, wait }
+import ./card
 import ./observing { color_at, colors_near, counts, is_bright, marks, open_empty_sky, tap, watch }
 import ./orbit { Moon }
 import ./viewpoint { Viewpoint }
@@ -101,6 +102,21 @@ test "a cloud can be flicked in each direction" {
   tab.press("p")
   watch(tab, 0s)
   for (x, y) in ends { expect colors_near(tab, x, y, 4).count(is_bright) >= 10 }
+}
+
+test "the card gives the keyboard's push, which is at most 16% in any direction" {
+  set_time_limit(10m)
+  (ups, lefts, push) = each((1, 0, "1.0%"), (3, 4, "5.0%"), (24, 0, "16.0%"), (16, 16, "16.0%"))
+  tab = open_by_keys()
+  press_times(tab, "down", 24)
+  press_times(tab, "shift+up", ups)
+  press_times(tab, "shift+left", lefts)
+  tab.press("enter")
+  wait(200ms)
+  tab.click("Ask")
+  tab.press_in(css("canvas"), "enter")
+  wait(200ms)
+  expect card.facts(tab)[1].ends_with(", a push of {push}")
 }
 
 // The tests of the wheel and the pinch are in app.tests.

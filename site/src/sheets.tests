@@ -2,7 +2,7 @@
 import test_tabs { BrowserTab, css, open_tab, wait }
 import ./keyboard { open_by_keys, press_at }
 import ./observing {
-  colors_near, counts, hue_near, is_bright, open_empty_sky, run_fast, tap, watch,
+  Hue, colors_near, counts, hue_near, hues_across, is_bright, open_empty_sky, run_fast, tap, watch,
 }
 
 with test_tabs
@@ -151,4 +151,26 @@ test "a gentle cloud is seen to land on the flicked sheet, and then only on its 
   tab.click("Set down gently")
   watch(tab, 0s)
   expect colors_near(tab, 135, 205, 20).count(is_bright) > 30
+}
+
+// These rows cut across the harbor ahead of the moon.
+fn hues_round_l4(tab: BrowserTab) -> List<Hue> {
+  [160, 205, 250, 295].flat_map(y => hues_across(tab, 80, 200, y))
+}
+
+test "the speck that the legend follows is drawn over the other sheet, with its turns" {
+  set_time_limit(10m)
+  tab = open_empty_sky()
+  tap(tab, 177, 156)
+  run_fast(tab, 8s)
+  for control in ["Atlas of harbors", "Flicked"] { tab.click(control) }
+  watch(tab, 2s)
+  expect tab.texts(css("#month")) == ["Month 24"] and hues_round_l4(tab).all(hue => hue == :dark)
+
+  tab.click(css(".class-tadpole"))
+  watch(tab, 2s)
+  expect tab.texts(css("#story"))
+    == ["Speck 1 swings between 35° ahead of the moon and 102° ahead of it."]
+  expect hues_round_l4(tab).has(:amber) and caption(tab) == empty_caption
+  expect tab.texts(css(".mark")) == ["35°", "102°"]
 }

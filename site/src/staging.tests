@@ -1,6 +1,7 @@
 // Helpers for the tests that set single specks down, and question them.
 import random { Rng }
 import vectors { vec2 }
+import ./dossier { Dossier }
 import ./loops { within }
 import ./orbit { Moon, Motion, Point, moon_at, ticks_a_month }
 import ./sky { Sky }
@@ -35,6 +36,11 @@ pub fn drop_on_planet(edit staged: Sky, count: Int) {
 
 pub fn run(edit staged: Sky, months: Int) {
   for _ in 0..months * ticks_a_month { staged.tick() }
+}
+
+// The lines of a speck's card: its release, its start, its class, its fate and any cloud.
+pub fn card_of(watched: Sky, number: Size) -> List<Text> {
+  Dossier.of(watched, number).lines().map(line => line.words)
 }
 
 // A gentle speck and a flicked one left the same point 40 months ago.

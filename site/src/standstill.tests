@@ -7,7 +7,7 @@ import ./lens { Lens }
 import ./orbit { Moon, ticks_a_month }
 import ./replay { Replay }
 import ./sky { Sky }
-import ./staging { drop_on_planet, motion_at, run, set_down }
+import ./staging { card_of, drop_on_planet, motion_at, run, set_down }
 import ./story
 import ./viewpoint { Viewpoint }
 import ./swing
@@ -81,6 +81,29 @@ test turns_after {
 test "a starting turn needn't be at the release" {
   turn = flown(67.5, 0.998, 3).census.entries[0].history.swing.high_turn
   expect turn?.at == swing.Look { month: 1, bearing: 68 }
+}
+
+test "with the heavy moon, a starting turn can make a tadpole of dust that's soon lost" {
+  var watched = Sky(:heavy)
+  set_down(edit watched, 33.5)
+  run(edit watched, 2)
+  expect card_of(watched, 0)[2] == "Undecided"
+  for _ in 3..=4 {
+    run(edit watched, 1)
+    expect card_of(watched, 0)[2]
+      == "Tadpole that swings between 33° ahead of the moon and 129° ahead of it"
+  }
+
+  run(edit watched, 1)
+  expect card_of(watched, 0)[2..] == ["Lost", "Hit the moon after 4 months"]
+}
+
+test "dust that starts just behind the moon is a horseshoe only once it has turned there again" {
+  var watched = flown(340.5, 1.0, 33)
+  expect card_of(watched, 0)[2] == "Undecided"
+  run(edit watched, 1)
+  expect card_of(watched, 0)[2]
+    == "Horseshoe that turned back 16° ahead of the moon, and also 20° behind it"
 }
 
 fn texts_of(marks: [Label]) -> List<Text> { marks.map(mark => mark.text) }
