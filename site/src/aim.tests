@@ -1,6 +1,6 @@
 import shading { direction, vec2 }
 import ./orbit { Point }
-import ./staging { drop_on_planet, motion_at, run, set_down, tadpole_and_passer_by }
+import ./staging { drop_on_planet, fly_alone, motion_at, run, set_down, tadpole_and_passer_by }
 import ./viewpoint { Outlook, Viewpoint }
 
 // The canvas is this size in a window of 1200 by 760.
@@ -49,9 +49,7 @@ test "a dot or a speck is picked from 15 pixels and not from 17, in any view or 
 }
 
 test "a tile is picked where it's drawn, though a dot is nearer" {
-  var shown = Sky(:medium)
-  set_down(edit shown, 70.5)
-  run(edit shown, 20)
+  var shown = fly_alone(:medium, motion_at(:medium, 70.5), 20)
   (seen, away) = (lens_for(:turning), direction(F32(each(0..6))))
   start = drawn(shown.census.entries[0].start, seen)
   shown.release(shown.moon.circular_orbit(seen.place_under(start + away * 10).to_f64()), :hand)

@@ -1,6 +1,6 @@
-import vectors
 import ./history { Class }
-import ./orbit { Motion, Point, ticks_a_month }
+import ./orbit { Motion, Point }
+import ./staging { fly_alone, motion_at, place_at, run, set_down }
 
 // All that a sheet would draw.
 fn Atlas.all_tiles(self, shown: Sky) -> List<Tile> {
@@ -13,17 +13,6 @@ fn tiles_on(sheet: Sheet, shown: Sky) -> List<Tile> {
   painted.all_tiles(shown)
 }
 
-fn place_at(degrees: F64) -> Point {
-  vectors.vec2(degrees.to_radians().cos(), degrees.to_radians().sin())
-}
-
-// `push` is forward along the orbit.
-fn release(edit shown: Sky, degrees: F64, push: F64 = 0.0) {
-  circling = shown.moon.circular_orbit(place_at(degrees))
-  velocity = circling.velocity + circling.at.perpendicular() * push
-  shown.release(Motion { ..circling, velocity }, :hand)
-}
-
 // A glaze makes a tile darker or lighter, and keeps its hue.
 fn Tile.shows(self, degrees: F64, class: Class) -> Bool {
   paint = guide.paint_of(class)
@@ -32,11 +21,11 @@ fn Tile.shows(self, degrees: F64, class: Class) -> Bool {
 
 test "at L4 each sheet has the color of its own dust, also after that has left the sky" {
   var shown = Sky(:medium)
-  release(edit shown, 60.3)
-  release(edit shown, 60.0, push: 0.08)
-  for _ in 0..40 * ticks_a_month { shown.tick() }
+  set_down(edit shown, 60.3)
+  set_down(edit shown, 60.0, push: 0.08)
+  run(edit shown, 40)
   for more in [0, 5000] {
-    for _ in 0..more { release(edit shown, 180.0) }
+    for _ in 0..more { set_down(edit shown, 180.0) }
     (gentle, flicked) = (tiles_on(:gentle, shown), tiles_on(:flicked, shown))
     expect gentle.size == 1 + more and gentle[0].shows(60.3, :tadpole)
     expect gentle[1..].all(tile => tile.shows(180.0, :undecided))
@@ -45,10 +34,8 @@ test "at L4 each sheet has the color of its own dust, also after that has left t
 }
 
 test "a speck that leaves the sky as a tadpole by its starting turn keeps a tadpole's tile" {
-  var shown = Sky(:medium)
-  release(edit shown, 40.5)
-  for _ in 0..12 * ticks_a_month { shown.tick() }
-  for _ in 0..5000 { release(edit shown, 180.0) }
+  var shown = fly_alone(:medium, motion_at(:medium, 40.5), 12)
+  for _ in 0..5000 { set_down(edit shown, 180.0) }
   shown.tick()
   expect shown.speck(0) is none and tiles_on(:gentle, shown)[0].shows(40.5, :tadpole)
 }
@@ -59,7 +46,7 @@ test "a sheet has one tile for each of its specks, however the two kinds are mix
   var shown = Sky(:medium), painted = Atlas(sheet), starts = List<Vec2>()
   for number in 0..9000 {
     (degrees, is_flicked) = (F64(number) / 25.0, number % flick_interval == 0)
-    release(edit shown, degrees, push: if is_flicked { 0.01 } else { 0.0 })
+    set_down(edit shown, degrees, push: if is_flicked { 0.01 } else { 0.0 })
     if is_flicked == (sheet == :flicked) { starts.push(place_at(degrees).to_f32()) }
     painted.settle(shown)
     if number % 500 == 499 {
@@ -74,7 +61,7 @@ test "a sheet has one tile for each of its specks, however the two kinds are mix
 
 test "the club's dust doesn't shrink the first tiles of the flicked sheet" {
   var shown = Sky(:medium)
-  for _ in 0..4000 { release(edit shown, 180.0) }
+  for _ in 0..4000 { set_down(edit shown, 180.0) }
 
   // This starts inside the planet, and so is soon lost.
   shown.release(Motion { at: Point.zero(), velocity: place_at(0.0) }, :hand)

@@ -1,10 +1,10 @@
 // Checks every class, month by month, against a slow, plain reading of a speck's whole path.
 import random
-import vectors { vec2 }
 import ./history { Class }
-import ./loops { spelling_of, spells_a_loop, within }
+import ./loops { spelling_of, spells_a_loop }
 import ./orbit { Moon, Motion, Point, after, fine_path, moon_at, ticks_a_month }
 import ./sky { Sky }
+import ./staging { motion_at, run, within }
 import ./swing { is_plainly_resting, plain_shape_of }
 
 // What a path has shown so far. `looks` goes back to when it last passed the moon.
@@ -72,7 +72,7 @@ fn checked_classes(moon: Moon, start: Motion, months: Int) -> List<Class> {
 
   var flying: Motion? = start
   for _ in 0..months {
-    for _ in 0..ticks_a_month { watched.tick() }
+    run(edit watched, 1)
     if flying is some(motion) {
       reading.add_month(moon, fine_path(moon, motion, ticks_a_month))
       flying = after(moon, motion, ticks_a_month)
@@ -93,22 +93,9 @@ fn checked_classes(moon: Moon, start: Motion, months: Int) -> List<Class> {
   classes
 }
 
-// `push` is outward from the planet, and then forward.
-fn flicked(moon: Moon, degrees: F64, radius: F64, push: Point) -> Motion {
-  outward = vec2(degrees.to_radians().cos(), degrees.to_radians().sin())
-  circling = moon.circular_orbit(outward * radius)
-  Motion {
-    ..circling,
-    velocity: circling.velocity + outward * push.x + outward.perpendicular() * push.y,
-  }
-}
-
 fn classes_of(moon: Moon, degrees: F64, radius: F64, outward: F64, forward: F64) -> List<Class> {
-  checked_classes(
-    moon,
-    flicked(moon, degrees, radius, vec2(outward, forward)),
-    months_to_watch(moon),
-  )
+  start = motion_at(moon, degrees, distance: radius, push: forward, outward_push: outward)
+  checked_classes(moon, start, months_to_watch(moon))
 }
 
 // This is long enough for most horseshoes to turn twice.
@@ -145,7 +132,8 @@ test "dust in and around a harbor has the class that its path shows" (moon: Moon
   set_time_limit(120s)
   var rng = random.new(seed)
   degrees = each(60.0, 300.0) + (rng.float() - 0.5) * each(2.0, 12.0)
-  _ = checked_classes(moon, flicked(moon, degrees, 1.0, within(0.0003, edit rng)), 45)
+  push = within(0.0003, edit rng)
+  _ = checked_classes(moon, motion_at(moon, degrees, push: push.y, outward_push: push.x), 45)
 }
 
 test "dust near the moon's orbit has the class that its path shows" (moon: Moon, seed: u32) {
@@ -169,5 +157,7 @@ test "dust that's flicked hard, from anywhere, has the class that its path shows
   set_time_limit(120s)
   var rng = random.new(seed)
   (degrees, radius) = (rng.float() * 360.0, rng.float() * 2.5)
-  _ = checked_classes(moon, flicked(moon, degrees, radius, within(0.5, edit rng)), 6)
+  push = within(0.5, edit rng)
+  start = motion_at(moon, degrees, distance: radius, push: push.y, outward_push: push.x)
+  _ = checked_classes(moon, start, 6)
 }

@@ -1,8 +1,8 @@
 import math { tau }
 import ./history { History, Sighting }
-import ./orbit { Motion, Point, fine_path, moon_at, ticks_a_month }
+import ./orbit { Point, fine_path, moon_at, ticks_a_month }
 import ./sky { Sky }
-import ./staging { motion_at, run }
+import ./staging { class_after, motion_at }
 import ./swing { Bearing }
 
 fn meaning_after(first: [Sighting], bearings: [Bearing]) -> Text {
@@ -30,7 +30,7 @@ test "the legend is true of a speck that rests, and of one whose rest has ended"
 
 test "dust that circles the moon widely is a passer-by, and the legend doesn't deny its loops" {
   var watched = Sky(:medium), farthest = 0.0
-  watched.release(pushed_outward(19.0, 0.16), :hand)
+  watched.release(motion_at(:medium, 19.0, outward_push: 0.16), :hand)
   for _ in 0..100 * ticks_a_month {
     watched.tick()
     farthest = max(farthest, (watched.specks[0].motion.at - moon_at).length())
@@ -41,11 +41,6 @@ test "dust that circles the moon widely is a passer-by, and the legend doesn't d
     == "These have gone past the moon without a close loop, and aren't settled in a shape or a long rest."
   expect meaning_of(:borrowed)
     == "The moon took these from the planet for at least one whole, close loop."
-}
-
-fn pushed_outward(degrees: F64, push: F64) -> Motion {
-  circling = motion_at(:medium, degrees)
-  Motion { ..circling, velocity: circling.velocity + circling.at * push }
 }
 
 // Whether a path goes right round the moon while it's within this distance.
@@ -62,11 +57,8 @@ fn loops_within(path: [Point], distance: F64) -> Bool {
 }
 
 test "the legend denies no loop that a speck has flown" (bearing: u8, push: u8) {
-  start = pushed_outward(F64(bearing) / 10.0, 0.16 - F64(push) / 2000.0)
-  var watched = Sky(:medium)
-  watched.release(start, :hand)
-  run(edit watched, 3)
-  words = meaning_of(watched.census.class_of(0))
+  start = motion_at(:medium, F64(bearing) / 10.0, outward_push: 0.16 - F64(push) / 2000.0)
+  words = meaning_of(class_after(:medium, start, 3))
   path = fine_path(:medium, start, 3 * ticks_a_month)
   if words.contains("without a") {
     expect not loops_within(path, if words.contains("close loop") { 0.137 } else { 0.9 })

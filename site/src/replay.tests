@@ -1,6 +1,8 @@
 import random
 import ./history { Class }
-import ./staging { doomed, drop_on_planet, late_horseshoe, motion_at, run, tadpole_and_passer_by }
+import ./staging {
+  doomed, drop_on_planet, fly_alone, late_horseshoe, motion_at, run, tadpole_and_passer_by,
+}
 import ./story
 
 const plenty = 1_000_000
@@ -97,10 +99,7 @@ test "a replay has the place and the class that the sky had at each tick, in any
 
 test "a long flight is retraced a part at a time, and only once" {
   set_time_limit(120s)
-  var watched = Sky(:medium)
-  watched.release(motion_at(:medium, 70.5), :hand)
-  run(edit watched, 3000)
-
+  watched = fly_alone(:medium, motion_at(:medium, 70.5), 3000)
   var replay = Replay(watched, 0)
   for part in 1..=30 {
     replay.seek(watched.ticks_of(0), 100 * ticks_a_month)

@@ -1,69 +1,49 @@
 import vectors { vec2 }
 import ./history { Class }
+import ./staging { class_after, fly_alone, motion_at, run, set_down }
 
-fn Sky.set_down(edit self, degrees: F64, radius: F64) {
-  at = vec2(degrees.to_radians().cos(), degrees.to_radians().sin()) * radius
-  @release(@moon.circular_orbit(at), :hand)
-}
-
-fn Sky.run(edit self, months: Int) {
-  for _ in 0..months * ticks_a_month { @tick() }
-}
-
-fn fate(degrees: F64, radius: F64, months: Int) -> Class {
-  var sky = Sky(:medium)
-  sky.set_down(degrees, radius)
-  sky.run(months)
-  sky.census.class_of(0)
+fn fate(moon: Moon, degrees: F64, distance: F64, months: Int) -> Class {
+  class_after(moon, motion_at(moon, degrees, distance: distance), months)
 }
 
 test fate {
-  80.0, 1.0, 5      => :undecided
-  80.0, 1.0, 90     => :tadpole
-  280.0, 1.0, 90    => :tadpole
-  180.0, 1.015, 20  => :undecided
-  180.0, 1.015, 90  => :horseshoe
-  180.0, 0.985, 90  => :horseshoe
-  0.0, 1.02, 2      => :borrowed
-  90.0, 1.4, 90     => :passing
-  90.0, 0.1, 1      => :lost
+  :medium, 80.0, 1.0, 5      => :undecided
+  :medium, 80.0, 1.0, 90     => :tadpole
+  :medium, 280.0, 1.0, 90    => :tadpole
+  :medium, 180.0, 1.015, 20  => :undecided
+  :medium, 180.0, 1.015, 90  => :horseshoe
+  :medium, 180.0, 0.985, 90  => :horseshoe
+  :medium, 0.0, 1.02, 2      => :borrowed
+  :medium, 90.0, 1.4, 90     => :passing
+  :medium, 90.0, 0.1, 1      => :lost
 
   // This turns before it could have rested, and the other is far from a harbor.
-  70.5, 1.0, 9      => :undecided
-  70.5, 1.0, 10     => :tadpole
-  180.0, 1.0, 36    => :undecided
+  :medium, 70.5, 1.0, 9      => :undecided
+  :medium, 70.5, 1.0, 10     => :tadpole
+  :medium, 180.0, 1.0, 36    => :undecided
 
   // This circles twice a month, so the monthly looks alone would take it for a tadpole.
-  60.0, 0.63, 90    => :passing
+  :medium, 60.0, 0.63, 90    => :passing
 
   // This sways by just 2°, and is first seen in the middle of that.
-  60.5, 1.00058, 90 => :tadpole
+  :medium, 60.5, 1.00058, 90 => :tadpole
+
+  // The comments say how far from the planet each speck crosses the line through the moon.
+  :medium, 8.0, 1.08, 1      => :borrowed  // 1.043, 0.997 and 1.050
+  :medium, -10.0, 0.91, 1    => :borrowed  // 0.932, 1.004 and 0.985, and later it hits the moon
+  :light, 4.0, 1.05, 1       => :borrowed  // 1.031, 0.998 and 1.030
+  :heavy, -40.0, 0.75, 1     => :borrowed  // 0.837, 1.009 and 0.911
+  :medium, 8.0, 1.07, 1      => :lost      // 1.004, and then it hits the moon
+  :medium, 8.0, 1.04, 1      => :passing   // 0.947 and 0.865
 }
 
 test "dust that rests in a harbor is a tadpole from its 36th month" {
   var sky = Sky(each(Moon.all))
-  sky.set_down(each(60.3, 299.7), 1.0)
+  set_down(edit sky, each(60.3, 299.7))
   for (month, class) in [(35, Class.undecided), (36, :tadpole), (200, :tadpole)] {
-    sky.run(month - sky.ticks / ticks_a_month)
+    run(edit sky, month - sky.ticks / ticks_a_month)
     expect sky.census.class_of(0) == class
   }
-}
-
-fn class_after_a_month(moon: Moon, degrees: F64, radius: F64) -> Class {
-  var sky = Sky(moon)
-  sky.set_down(degrees, radius)
-  sky.run(1)
-  sky.census.class_of(0)
-}
-
-// The comments say how far from the planet each speck crosses the line through the moon.
-test class_after_a_month {
-  :medium, 8.0, 1.08   => :borrowed  // 1.043, 0.997 and 1.050
-  :medium, -10.0, 0.91 => :borrowed  // 0.932, 1.004 and 0.985, and later it hits the moon
-  :light, 4.0, 1.05    => :borrowed  // 1.031, 0.998 and 1.030
-  :heavy, -40.0, 0.75  => :borrowed  // 0.837, 1.009 and 0.911
-  :medium, 8.0, 1.07   => :lost      // 1.004, and then it hits the moon
-  :medium, 8.0, 1.04   => :passing   // 0.947 and 0.865
 }
 
 type CloseCall = dipping | peeking_out | leaving | arriving | clipping | crashing
@@ -121,17 +101,15 @@ test "flights end just where they always have" {
 }
 
 test "a speck that hits the moon is left on the moon" {
-  var sky = Sky(:medium)
-  sky.set_down(8.0, 1.07)
-  sky.run(1)
+  sky = fly_alone(:medium, motion_at(:medium, 8.0, distance: 1.07), 1)
   expect moon_distance(sky.specks[0].motion.at) <= 0.0025
 }
 
 test "a horseshoe's turns are at the monthly looks that found it nearest to the moon" {
   var sky = Sky(:medium), bearings = List<Bearing>()
-  sky.set_down(180.0, 1.015)
+  set_down(edit sky, 180.0, distance: 1.015)
   while sky.census.class_of(0) != :horseshoe {
-    sky.run(1)
+    run(edit sky, 1)
     bearings.push(bearing_of(sky.specks[0].motion.at))
   }
 
@@ -141,13 +119,11 @@ test "a horseshoe's turns are at the monthly looks that found it nearest to the 
 }
 
 test "a full sky ends the watch of its oldest speck, which keeps its class and is still counted" {
-  var sky = Sky(:medium)
-  sky.set_down(80.0, 1.0)
-  sky.run(40)
-  for _ in 1..capacity { sky.set_down(80.0, 1.0) }
+  var sky = fly_alone(:medium, motion_at(:medium, 80.0), 40)
+  for _ in 1..capacity { set_down(edit sky, 80.0) }
   expect sky.retired() == 0
 
-  sky.set_down(80.0, 1.0)
+  set_down(edit sky, 80.0)
   expect sky.specks.size == capacity
   expect sky.retired() == 1 and sky.speck(0) is none and sky.speck(1)?.number == 1
   expect sky.census.count(:tadpole) == 1 and sky.census.count(:undecided) == capacity
@@ -155,13 +131,13 @@ test "a full sky ends the watch of its oldest speck, which keeps its class and i
 
 test "a speck stays on its own sheet, in its own class, after it has left the sky" {
   var sky = Sky(:medium)
-  sky.set_down(60.3, 1.0)
+  set_down(edit sky, 60.3)
   at_l4 = sky.moon.circular_orbit(vec2(0.5, 0.75.sqrt()))
   sky.release(Motion { ..at_l4, velocity: at_l4.velocity + at_l4.at.perpendicular() * 0.08 }, :hand)
-  sky.run(40)
+  run(edit sky, 40)
   expect Class.all.map(class => sky.census.count(class)) == [1, 0, 0, 1, 0, 0]
 
-  for _ in 0..5000 { sky.set_down(180.0, 1.0) }
+  for _ in 0..5000 { set_down(edit sky, 180.0) }
   sky.tick()
   expect sky.speck(0) is none and sky.speck(1) is none
   expect sky.census.on_sheet(:gentle)[..2] == [0, 2] and sky.census.on_sheet(:gentle).size == 5001
@@ -175,7 +151,7 @@ test "a person's dust is remembered after it's lost, and after the club's has pu
   sky.release(far_side, :survey)
   expect not sky.has_had_hand_dust
 
-  sky.set_down(90.0, 0.1)
+  set_down(edit sky, 90.0, distance: 0.1)
   sky.tick()
   expect sky.census.count(:lost) == 1 and sky.has_had_hand_dust
 

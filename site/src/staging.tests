@@ -1,20 +1,39 @@
-// Helpers for the tests that set single specks down, and question them.
+// Helpers for the tests that set dust down and fly it, without opening the page.
+import math { tau }
 import random { Rng }
 import vectors { vec2 }
 import ./dossier { Dossier }
-import ./loops { within }
+import ./history { Class }
 import ./orbit { Moon, Motion, Point, moon_at, ticks_a_month }
 import ./sky { Sky }
 
-// `push` is forward along the orbit.
-pub fn motion_at(moon: Moon, degrees: F64, distance: F64 = 1.0, push: F64 = 0.0) -> Motion {
-  outward = vec2(degrees.to_radians().cos(), degrees.to_radians().sin())
+// The place on the moon's orbit that's this far ahead of the moon.
+pub fn place_at(degrees: F64) -> Point {
+  vec2(degrees.to_radians().cos(), degrees.to_radians().sin())
+}
+
+// `push` is forward along the orbit, and `outward_push` is away from the planet.
+pub fn motion_at(
+  moon: Moon,
+  degrees: F64,
+  distance: F64 = 1.0,
+  push: F64 = 0.0,
+  outward_push: F64 = 0.0,
+) -> Motion {
+  outward = place_at(degrees)
   circling = moon.circular_orbit(outward * distance)
-  Motion { ..circling, velocity: circling.velocity + outward.perpendicular() * push }
+  velocity = circling.velocity + outward * outward_push + outward.perpendicular() * push
+  Motion { ..circling, velocity }
 }
 
 pub fn set_down(edit staged: Sky, degrees: F64, distance: F64 = 1.0, push: F64 = 0.0) {
   staged.release(motion_at(staged.moon, degrees, distance: distance, push: push), :hand)
+}
+
+// A random offset, of at most this length.
+pub fn within(radius: F64, edit rng: Rng) -> Point {
+  angle = rng.float() * tau
+  vec2(angle.cos(), angle.sin()) * (radius * rng.float())
 }
 
 // The dust circles the moon tightly, or is flicked about in its neighborhood, or skirts the planet.
@@ -36,6 +55,18 @@ pub fn drop_on_planet(edit staged: Sky, count: Int) {
 
 pub fn run(edit staged: Sky, months: Int) {
   for _ in 0..months * ticks_a_month { staged.tick() }
+}
+
+// A sky whose only speck was released this many months ago.
+pub fn fly_alone(moon: Moon, start: Motion, months: Int) -> Sky {
+  var staged = Sky(moon)
+  staged.release(start, :hand)
+  run(edit staged, months)
+  staged
+}
+
+pub fn class_after(moon: Moon, start: Motion, months: Int) -> Class {
+  fly_alone(moon, start, months).census.class_of(0)
 }
 
 // The lines of a speck's card: its release, its start, its class, its fate and any cloud.
@@ -62,13 +93,12 @@ pub fn late_horseshoe() -> Sky {
 
 // Five months ago, a speck was set on its way to this loss.
 pub fn doomed(loss: orbit.Loss) -> Sky {
-  var staged = Sky(if loss == :hit_planet { :heavy } else { :medium })
-  match loss {
-    :hit_moon => set_down(edit staged, 0.5, distance: 0.975)
-    :escaped => set_down(edit staged, 180.5, distance: 2.0, push: 0.16)
-    :hit_planet => set_down(edit staged, 15.5, distance: 1.05)
+  moon: Moon = if loss == :hit_planet { :heavy } else { :medium }
+  start = match loss {
+    :hit_moon => motion_at(moon, 0.5, distance: 0.975)
+    :escaped => motion_at(moon, 180.5, distance: 2.0, push: 0.16)
+    :hit_planet => motion_at(moon, 15.5, distance: 1.05)
   }
 
-  run(edit staged, 5)
-  staged
+  fly_alone(moon, start, 5)
 }

@@ -1,13 +1,12 @@
 // Checks, on real flights, what the legend, the card and a replay say of a starting turn.
 import shading { vec2 }
-import ./dossier { Dossier }
 import ./history { Class }
 import ./labels { Label }
 import ./lens { Lens }
 import ./orbit { Moon, ticks_a_month }
 import ./replay { Replay }
 import ./sky { Sky }
-import ./staging { card_of, drop_on_planet, motion_at, run, set_down }
+import ./staging { card_of, drop_on_planet, fly_alone, motion_at, run }
 import ./story
 import ./viewpoint { Viewpoint }
 import ./swing
@@ -52,16 +51,10 @@ test verdict {
   :medium, 12.5, 1.0, 0.0   => (14, :passing)
 }
 
-fn flown(degrees: F64, distance: F64, months: Int) -> Sky {
-  var watched = Sky(:medium)
-  set_down(edit watched, degrees, distance: distance)
-  run(edit watched, months)
-  watched
-}
-
 // The bearings of a speck's low turn and its high one.
 fn turns_after(degrees: F64, distance: F64, months: Int) -> List<Int> {
-  swung = flown(degrees, distance, months).census.entries[0].history.swing
+  watched = fly_alone(:medium, motion_at(:medium, degrees, distance: distance), months)
+  swung = watched.census.entries[0].history.swing
   [swung.low_turn, swung.high_turn].filter_map(turn => Int((try turn).at.bearing))
 }
 
@@ -79,14 +72,13 @@ test turns_after {
 }
 
 test "a starting turn needn't be at the release" {
-  turn = flown(67.5, 0.998, 3).census.entries[0].history.swing.high_turn
+  watched = fly_alone(:medium, motion_at(:medium, 67.5, distance: 0.998), 3)
+  turn = watched.census.entries[0].history.swing.high_turn
   expect turn?.at == swing.Look { month: 1, bearing: 68 }
 }
 
 test "with the heavy moon, a starting turn can make a tadpole of dust that's soon lost" {
-  var watched = Sky(:heavy)
-  set_down(edit watched, 33.5)
-  run(edit watched, 2)
+  var watched = fly_alone(:heavy, motion_at(:heavy, 33.5), 2)
   expect card_of(watched, 0)[2] == "Undecided"
   for _ in 3..=4 {
     run(edit watched, 1)
@@ -99,7 +91,7 @@ test "with the heavy moon, a starting turn can make a tadpole of dust that's soo
 }
 
 test "dust that starts just behind the moon is a horseshoe only once it has turned there again" {
-  var watched = flown(340.5, 1.0, 33)
+  var watched = fly_alone(:medium, motion_at(:medium, 340.5), 33)
   expect card_of(watched, 0)[2] == "Undecided"
   run(edit watched, 1)
   expect card_of(watched, 0)[2]
@@ -109,7 +101,7 @@ test "dust that starts just behind the moon is a horseshoe only once it has turn
 fn texts_of(marks: [Label]) -> List<Text> { marks.map(mark => mark.text) }
 
 test "the legend, the card and the marks tell of a starting turn, also after the speck has left" {
-  var watched = flown(40.5, 1.0, 12)
+  var watched = fly_alone(:medium, motion_at(:medium, 40.5), 12)
   seen = Lens { ..Viewpoint().lens(:medium, vec2(600, 600)), winding: 0 }
   habit = "swings between 40° ahead of the moon and 88° ahead of it"
   expect story.of(watched, 0) == "Speck 1 {habit}."
@@ -119,7 +111,7 @@ test "the legend, the card and the marks tell of a starting turn, also after the
     drop_on_planet(edit watched, more)
     expect (watched.speck(0) is none) == (more > 0)
     expect watched.census.count(:tadpole) == 1
-    expect Dossier.of(watched, 0).lines()[2].words == "Tadpole that {habit}"
+    expect card_of(watched, 0)[2] == "Tadpole that {habit}"
 
     var replay = Replay(watched, 0)
     for (month, class, marks) in [(9, Class.undecided, "Start"), (10, :tadpole, "Start 40° 88°")] {

@@ -1,4 +1,4 @@
-import vectors { vec2 }
+import ./staging { run, set_down }
 
 fn told(bearings: [Bearing]) -> Text {
   var past = History()
@@ -33,13 +33,9 @@ test told_after_rest {
 
 test "dust that's set down in a harbor is said to rest there" {
   var watched = Sky(each(orbit.Moon.all))
-  for degrees in [60.3, 299.7] {
-    at = vec2(degrees.to_radians().cos(), degrees.to_radians().sin())
-    watched.release(watched.moon.circular_orbit(at), :hand)
-  }
-
+  for degrees in [60.3, 299.7] { set_down(edit watched, degrees) }
   for month in [36, 200] {
-    while watched.ticks < month * ticks_a_month { watched.tick() }
+    run(edit watched, month - watched.ticks / orbit.ticks_a_month)
     expect of(watched, 0) == "Speck 1 rests in the harbor ahead of the moon."
     expect of(watched, 1) == "Speck 2 rests in the harbor behind the moon."
   }
@@ -47,11 +43,8 @@ test "dust that's set down in a harbor is said to rest there" {
 
 test "any other speck's story is how long it flew" {
   var watched = Sky(:medium)
-  for radius in [2.0, 0.1] {
-    watched.release(watched.moon.circular_orbit(orbit.moon_at * radius), :hand)
-  }
-
-  for _ in 0..ticks_a_month { watched.tick() }
+  for distance in [2.0, 0.1] { set_down(edit watched, 0.0, distance: distance) }
+  run(edit watched, 1)
   expect of(watched, 0) == "Speck 1 has flown for 1 month."
   expect of(watched, 1) == "Speck 2 was lost after 0 months."
   expect of(watched, 2) is none

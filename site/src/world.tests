@@ -175,9 +175,7 @@ test "a replay's words and marks are its moment's, and it runs while the sky is 
 
 test "a flight of thousands of months is retraced over many frames, and the card says so" {
   set_time_limit(120s)
-  var long = Sky(:medium)
-  staging.set_down(edit long, 70.5)
-  staging.run(edit long, 3000)
+  long = staging.fly_alone(:medium, staging.motion_at(:medium, 70.5), 3000)
   var shown = World { sky: long }, cue = Playhead()
   running = Settings { pace: :fast, is_surveying: false }
   shown.play_picked(running, 0, edit cue, 0.125)
