@@ -1,8 +1,6 @@
-import test_tabs { BrowserTab, becomes_true, css, open_tab, wait }
-import ./observing {
-  Hue, color_at, colors_near, counts, hue_near, hues_across, is_bright, marks, open_empty_sky,
-  open_sky, run_fast, tap, watch,
-}
+import test_tabs { BrowserTab, css, open_tab, wait }
+import ./driving { open_empty_sky, open_sky, run_and_watch, tap, wait_for_month, watch }
+import ./observing { Hue, color_at, colors_near, counts, hue_near, hues_across, is_bright, marks }
 
 with test_tabs
 
@@ -42,10 +40,6 @@ test "left alone, the club's dust spreads along the moon's orbit, and the view b
     hues = hues_across(tab, harbor - 45, harbor + 45, 205)
     expect hues.has(:amber) and hues.has(:teal)
   }
-}
-
-fn wait_for_month(tab: BrowserTab, month: Int) {
-  expect becomes_true(60s, () => tab.texts(css("#month")) == ["Month {month}"])
 }
 
 test "the first view turns by itself after the rush, unless a person has chosen one" {
@@ -141,7 +135,7 @@ test "each starting point is painted in the color of what its dust became" {
   expect hues_at_starts(tab) == [:dark, :dark, :dark, :dark]
 
   for (x, y) in starts { tap(tab, x, y) }
-  run_fast(tab, 18s)
+  run_and_watch(tab, 18s)
   expect hues_at_starts(tab) == [:amber, :teal, :pink, :blue]
 
   // No dust started in the harbor behind the moon.
@@ -153,7 +147,7 @@ test "a path that rings the planet against the stars becomes a tadpole in the tu
   tab = open_empty_sky()
   tap(tab, 135, 205)
   tab.click("Still stars")
-  run_fast(tab, 8s)
+  run_and_watch(tab, 8s)
 
   // After 24 whole months the dust is back at the upper left, so only its path can be here.
   expect hues_across(tab, 470, 510, 300).has(:amber)
@@ -192,7 +186,7 @@ test "close up, dust is seen to loop round the moon" {
   watch(tab, 0s)
   expect hue_near(tab, 240, 300) == :pale
 
-  run_fast(tab, 500ms)
+  run_and_watch(tab, 500ms)
   expect counts(tab) == [0, 0, 48, 0, 0, 0] and hues_across(tab, 340, 390, 300).has(:pink)
 }
 
@@ -203,7 +197,7 @@ test "dust from the ring that loops quickly round the moon is counted and painte
 
   // This is 8° ahead of the moon, and a little outside its orbit.
   for _ in 0..3 { tap(tab, 267, 64) }
-  run_fast(tab, 400ms)
+  run_and_watch(tab, 400ms)
   expect counts(tab) == [0, 0, 46, 25, 71, 2]
   expect hues_across(tab, 274, 280, 64).all(hue => hue == :pink)
 }
@@ -224,7 +218,7 @@ test "the spotlight follows one speck of a class, and tells what it did" {
   tab = open_empty_sky()
   tap(tab, 300, 502)
   tap(tab, 135, 205)
-  run_fast(tab, 16s)
+  run_and_watch(tab, 16s)
   expect colors_near(tab, 135, 205, 4).any(is_bright)
 
   tab.click(css(".class-horseshoe"))
@@ -308,7 +302,7 @@ test "the dust, the counts and the atlas outlast losing the GPU" {
   set_time_limit(5m)
   tab = open_empty_sky()
   tap(tab, 135, 205)
-  run_fast(tab, 8s)
+  run_and_watch(tab, 8s)
   before = counts(tab)
   tab.lose_gpu(missing_for: 1s)
   watch(tab, 5s)
@@ -428,11 +422,11 @@ test "in a full sky the oldest dust goes, and its paint stays" {
   tab = open_empty_sky()
   for _ in 0..5 { tap(tab, 300, 300) }
   tap(tab, 135, 205)
-  run_fast(tab, 8s)
+  run_and_watch(tab, 8s)
 
   // Older specks go first, and the tadpoles keep their own paths and color.
   for _ in 0..82 { tap(tab, 300, 300) }
-  run_fast(tab, 300ms)
+  run_and_watch(tab, 300ms)
   expect hues_across(tab, 125, 145, 205).has(:amber)
   expect not hues_across(tab, 170, 290, 250).has(:amber)
 

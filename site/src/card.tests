@@ -1,24 +1,11 @@
 // Checks on the page how a pick begins and ends, and what its card says.
 import test_tabs { BrowserTab, css, wait }
-import ./keyboard { open_by_keys, press_at }
-import ./observing { Hue, counts, hues_across, open_empty_sky, open_sky, tap, watch }
+import ./driving {
+  ask_at, open_by_keys, open_empty_sky, open_sky, press_at, run_fast, slider, tap, watch,
+}
+import ./observing { Hue, counts, facts, hues_across, picked }
 
 with test_tabs
-
-pub fn picked(tab: BrowserTab) -> Text? { tab.texts(css("#picked")).first() }
-
-pub fn facts(tab: BrowserTab) -> List<Text> { tab.texts(css(".speck-card dd")) }
-
-pub fn ask_at(tab: BrowserTab, x: Int, y: Int) {
-  tap(tab, x, y)
-  wait(200ms)
-}
-
-pub fn run_for(tab: BrowserTab, time: Duration) {
-  tab.click("Fast")
-  wait(time)
-  tab.click("Pause")
-}
 
 fn drag_across(tab: BrowserTab, y: F64, pause: Duration) {
   tab.point_at(css("canvas"), 260.0, y)
@@ -63,14 +50,14 @@ test "a card keeps up with its speck and its cloud, and a stroke's has no tally"
   expect facts(tab)[0] == "In month 0, by a member"
   expect facts(tab)[2..] == ["Undecided", "Still flying after 0 months", "48 Undecided"]
 
-  run_for(tab, 20100ms)
+  run_fast(tab, 20100ms)
   expect facts(tab)[2].starts_with("Tadpole that ")
   expect facts(tab)[3..] == ["Still flying after 60 months", "48 Tadpoles"]
 
   tab.click("Atlas of harbors")
   ask_at(tab, 300, 300)
   expect facts(tab)[2..] == ["Lost", "Hit the planet after 0 months", "48 Lost"]
-  expect tab.attribute("Month of the replay", "max") == "0" and tab.has_text(css("#moment"), "Lost")
+  expect tab.attribute(slider, "max") == "0" and tab.has_text(css("#moment"), "Lost")
   ask_at(tab, 300, 488)
   expect facts(tab)[3..] == ["Still flying after 60 months"]
 }

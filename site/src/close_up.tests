@@ -1,8 +1,8 @@
 // Looks at loops round the moon on the page, at the greatest zoom.
 import math { tau }
-import test_tabs { BrowserTab, TestColor, becomes_true, css, wait }
-import ./card { ask_at, facts, picked }
-import ./observing { color_at, counts, open_empty_sky, open_sky, tap, watch }
+import test_tabs { BrowserTab, TestColor, css, wait }
+import ./driving { ask_at, open_empty_sky, open_sky, tap, wait_for_month, watch }
+import ./observing { color_at, counts, facts, picked }
 
 with test_tabs
 
@@ -34,7 +34,7 @@ test "the replay of the club's speck 854 curves round the moon's far side" {
   set_time_limit(20m)
   tab = open_sky()
   tab.resize(1280, 720)
-  expect becomes_true(60s, () => tab.texts(css("#month")) == ["Month 50"])
+  wait_for_month(tab, 50)
   for control in ["Pause", "Ask", "Atlas of harbors"] { tab.click(control) }
   wait(4s)
   ask_at(tab, 552, 227)

@@ -1,7 +1,8 @@
 // Checks that the sky outlasts whatever a browser does to its tab, in any order.
 import random
 import test_tabs { BrowserTab, wait }
-import ./observing { color_at, counts, is_bright, open_empty_sky, tap, watch }
+import ./driving { open_empty_sky, tap, watch }
+import ./observing { color_at, counts, is_bright }
 
 with test_tabs
 

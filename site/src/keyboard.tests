@@ -2,26 +2,12 @@
 import random
 import shading { vec2 }
 import test_tabs { BrowserTab, css, wait }
-import ./card
-import ./observing { color_at, colors_near, counts, is_bright, marks, open_empty_sky, tap, watch }
+import ./driving { open_by_keys, press_at, press_times, tap, watch }
+import ./observing { color_at, colors_near, counts, facts, is_bright, marks }
 import ./orbit { Moon }
 import ./viewpoint { Viewpoint }
 
 with test_tabs
-
-// The sky is paused and empty, and Tab has been pressed until it has the focus.
-pub fn open_by_keys() -> BrowserTab {
-  tab = open_empty_sky()
-  for _ in 0..30 {
-    if not tab.is_focused(css("canvas")) { tab.press("tab") }
-  }
-
-  tab
-}
-
-fn press_times(tab: BrowserTab, key: Str, times: Int) {
-  for _ in 0..times { tab.press(key) }
-}
 
 test "the keyboard can drop a cloud beside the moon, as the caption asks" {
   set_time_limit(5m)
@@ -37,18 +23,6 @@ test "the keyboard can drop a cloud beside the moon, as the caption asks" {
 }
 
 type Device = mouse | keys
-
-// The sight starts at (300, 300), and an arrow key moves it by 8 pixels.
-pub fn move_sight(tab: BrowserTab, across: Int, down: Int) {
-  press_times(tab, if across < 0 { "left" } else { "right" }, across.abs() / 8)
-  press_times(tab, if down < 0 { "up" } else { "down" }, down.abs() / 8)
-}
-
-pub fn press_at(tab: BrowserTab, x: Int, y: Int, key: Str) {
-  move_sight(tab, x - 300, y - 300)
-  tab.press(key)
-  move_sight(tab, 300 - x, 300 - y)
-}
 
 test "a cloud can be dropped anywhere" {
   set_time_limit(20m)
@@ -116,7 +90,7 @@ test "the card gives the keyboard's push, which is at most 16% in any direction"
   tab.click("Ask")
   tab.press_in(css("canvas"), "enter")
   wait(200ms)
-  expect card.facts(tab)[1].ends_with(", a push of {push}")
+  expect facts(tab)[1].ends_with(", a push of {push}")
 }
 
 // The tests of the wheel and the pinch are in app.tests.

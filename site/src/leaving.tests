@@ -1,14 +1,9 @@
 // Checks when the browser asks before the page is left. A test's tab always agrees to leave.
 import test_tabs { BrowserTab, wait }
-import ./observing { counts, open_empty_sky, open_sky, tap }
+import ./driving { asks_at_reload, open_empty_sky, open_sky, tap }
+import ./observing { counts }
 
 with test_tabs
-
-pub fn asks_at_reload(tab: BrowserTab) -> Bool {
-  before = tab.browser_messages().size
-  tab.reload()
-  tab.browser_messages()[before..] == ["Leave site?"]
-}
 
 test "the browser asks about a sky with a person's dust, and not one with only the club's" {
   set_time_limit(10m)

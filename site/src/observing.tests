@@ -1,24 +1,5 @@
-// Helpers for the tests that open the page and look at its picture.
-import test_tabs { BrowserTab, TestColor, css, open_blank_tab, wait }
-
-// The canvas is then 600 pixels square, with the planet at (300, 300) and the moon 190 from it.
-pub fn open_sky() -> BrowserTab {
-  tab = open_blank_tab()
-  tab.add_gpu()
-  tab.resize(944, 600)
-  tab.set_frame_rate(10)
-  tab.set_gpu_drawing(false)
-  tab.visit("/")
-  tab
-}
-
-// The sky is paused, and its view turns with the moon, which is at (300, 110).
-pub fn open_empty_sky() -> BrowserTab {
-  tab = open_sky()
-  for control in ["Pause", "Let the club sprinkle too", "Still moon"] { tab.click(control) }
-  wait(200ms)
-  tab
-}
+// Helpers for the tests that open the page, which read its words and look at its picture.
+import test_tabs { BrowserTab, TestColor, css }
 
 pub fn counts(tab: BrowserTab) -> List<Int> {
   tab.texts(css(".legend .count"))
@@ -31,19 +12,11 @@ pub fn marks(tab: BrowserTab) -> List<(Int, Int)> {
     .map(box => ((box.x - left).to_int_clamped(), box.y.to_int_clamped()))
 }
 
-// Lets time pass, and draws only the last frames of it.
-pub fn watch(tab: BrowserTab, time: Duration) {
-  wait(time)
-  tab.set_gpu_drawing(true)
-  wait(200ms)
-  tab.set_gpu_drawing(false)
-}
+// The title of the card, if one is open.
+pub fn picked(tab: BrowserTab) -> Text? { tab.texts(css("#picked")).first() }
 
-pub fn tap(tab: BrowserTab, x: Int, y: Int) {
-  tab.point_at(css("canvas"), F64(x), F64(y))
-  tab.pointer_down()
-  tab.pointer_up()
-}
+// The lines of the card: the speck's release, its start, its class, its fate and any cloud.
+pub fn facts(tab: BrowserTab) -> List<Text> { tab.texts(css(".speck-card dd")) }
 
 pub fn color_at(tab: BrowserTab, x: Int, y: Int) -> TestColor {
   tab.color_at(css("canvas"), F64(x), F64(y))
@@ -80,11 +53,4 @@ pub fn hue_near(tab: BrowserTab, x: Int, y: Int) -> Hue {
 
 pub fn hues_across(tab: BrowserTab, left: Int, right: Int, y: Int) -> List<Hue> {
   List.filled_by(right - left, offset => hue_of(color_at(tab, left + offset, y)))
-}
-
-pub fn run_fast(tab: BrowserTab, time: Duration) {
-  tab.click("Fast")
-  wait(time)
-  tab.click("Pause")
-  watch(tab, 2s)
 }

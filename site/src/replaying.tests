@@ -1,15 +1,12 @@
 // Checks on the page what a replay shows, and its controls.
 import test_tabs { BrowserTab, css, wait }
-import ./card { ask_at, facts, picked, run_for }
-import ./keyboard { move_sight }
-import ./leaving { asks_at_reload }
-import ./observing {
-  colors_near, counts, hue_near, hues_across, marks, open_empty_sky, open_sky, tap, watch,
+import ./driving {
+  ask_at, asks_at_reload, move_sight, open_empty_sky, open_sky, run_fast, slider, tab_to, tap,
+  watch,
 }
+import ./observing { colors_near, counts, facts, hue_near, hues_across, marks, picked }
 
 with test_tabs
-
-const slider = "Month of the replay"
 
 fn moment(tab: BrowserTab) -> Text { tab.texts(css("#moment")).join("") }
 
@@ -26,7 +23,7 @@ fn light_at_l4(tab: BrowserTab) -> Int {
 fn open_with_horseshoe() -> BrowserTab {
   tab = open_empty_sky()
   for (x, y) in [(300, 502), (135, 205)] { tap(tab, x, y) }
-  run_for(tab, 16100ms)
+  run_fast(tab, 16100ms)
   for control in ["Ask", "Atlas of harbors"] { tab.click(control) }
   ask_at(tab, 300, 502)
 
@@ -83,12 +80,12 @@ test "a replay runs while the sky is paused, has its own pause, and follows once
     and tab.attribute(slider, "aria-valuetext") == "The end"
   expect tab.texts(css("#month")) == ["Month 48"] and counts(tab) == before
 
-  run_for(tab, 1s)
+  run_fast(tab, 1s)
   expect moment(tab).starts_with("Month 51 ") and tab.value(slider) == tab.attribute(slider, "max")
 
   // Each press counts, though no frame comes between them.
   for key in ["left", "left", "left"] { tab.press_in(slider, key) }
-  run_for(tab, 1s)
+  run_fast(tab, 1s)
   expect moment(tab).starts_with("Month 49 ") and facts(tab)[3] == "Still flying after 54 months"
 }
 
@@ -96,7 +93,7 @@ test "a starting turn counts in the legend, on the card and in a replay" {
   set_time_limit(10m)
   tab = open_empty_sky()
   tap(tab, 177, 156)
-  run_for(tab, 4100ms)
+  run_fast(tab, 4100ms)
   for control in ["Ask", "Atlas of harbors"] { tab.click(control) }
   ask_at(tab, 177, 156)
   expect facts(tab)[1..4] == [
@@ -112,14 +109,6 @@ test "a starting turn counts in the legend, on the card and in a replay" {
   expect moment(tab).ends_with("86°, Undecided") and tab.texts(css(".mark")) == ["Start"]
   slide_to(tab, 11)
   expect moment(tab).ends_with("°, Tadpole") and tab.texts(css(".mark")) == ["Start", "40°", "87°"]
-}
-
-fn tab_to(tab: BrowserTab, target: Str) {
-  for _ in 0..40 {
-    if not tab.is_focused(target) { tab.press("tab") }
-  }
-
-  expect tab.is_focused(target)
 }
 
 // The club's sky has run for some seconds, and is paused with the atlas shown.

@@ -1,9 +1,7 @@
 // Checks the atlas's two sheets, and the switch between them, on the page.
 import test_tabs { BrowserTab, css, open_tab, wait }
-import ./keyboard { open_by_keys, press_at }
-import ./observing {
-  Hue, colors_near, counts, hue_near, hues_across, is_bright, open_empty_sky, run_fast, tap, watch,
-}
+import ./driving { open_by_keys, open_empty_sky, press_at, press_times, run_and_watch, tap, watch }
+import ./observing { Hue, colors_near, counts, hue_near, hues_across, is_bright }
 
 with test_tabs
 
@@ -49,14 +47,14 @@ test "a keyboard's cloud paints the gentle sheet, unless it has a push" {
   tab = open_by_keys()
   press_at(tab, 60, 540, "enter")
   for control in ["Atlas of harbors", "Flicked"] { tab.click(control) }
-  run_fast(tab, 1s)
+  run_and_watch(tab, 1s)
   expect counts(tab).sum() == 48 and caption(tab) == empty_caption
   expect hue_near(tab, 60, 540) == :dark
 
   tab.focus(css("canvas"))
   tab.press("shift+up")
   press_at(tab, 540, 540, "enter")
-  run_fast(tab, 1s)
+  run_and_watch(tab, 1s)
   expect counts(tab) == [0, 0, 0, 96, 0, 0] and caption(tab) == flicked_caption
   expect hue_near(tab, 60, 540) == :dark and hue_near(tab, 540, 540) == :blue
 
@@ -82,7 +80,7 @@ test "a stroke is gentle, though the flick at its end isn't" {
 
   tab.pointer_up()
   tab.click("Atlas of harbors")
-  run_fast(tab, 1500ms)
+  run_and_watch(tab, 1500ms)
   expect counts(tab).sum() == 20 + 48 and hue_near(tab, 80, 540) == :blue
 
   tab.click("Flicked")
@@ -104,7 +102,7 @@ test "the glow under the dust comes from the gentle sheet, whichever was last sh
   tab.press("shift+right")
   press_at(tab, 468, 204, "enter")
   for control in ["Atlas of harbors", "Flicked"] { tab.click(control) }
-  run_fast(tab, 8s)
+  run_and_watch(tab, 8s)
   expect hue_near(tab, 468, 204) == :amber
 
   for control in ["Dust and paths", css(".class-lost")] { tab.click(control) }
@@ -120,7 +118,7 @@ test "pushes that cancel out are no push" {
   tab.focus(css("canvas"))
   for (across, down) in [(1, 1), (2, 1), (3, 5), (9, 7)] {
     for (arrow, times) in [("right", across), ("down", down), ("left", across), ("up", down)] {
-      for _ in 0..times { tab.press("shift+{arrow}") }
+      press_times(tab, "shift+{arrow}", times)
     }
 
     tab.press("enter")
@@ -138,7 +136,7 @@ test "a gentle cloud is seen to land on the flicked sheet, and then only on its 
   watch(tab, 0s)
   expect colors_near(tab, 135, 205, 6).any(is_bright)
 
-  run_fast(tab, 700ms)
+  run_and_watch(tab, 700ms)
   expect tab.texts(css("#month")) == ["Month 2"]
   expect not colors_near(tab, 135, 205, 20).any(is_bright)
 
@@ -162,7 +160,7 @@ test "the speck that the legend follows is drawn over the other sheet, with its 
   set_time_limit(10m)
   tab = open_empty_sky()
   tap(tab, 177, 156)
-  run_fast(tab, 8s)
+  run_and_watch(tab, 8s)
   for control in ["Atlas of harbors", "Flicked"] { tab.click(control) }
   watch(tab, 2s)
   expect tab.texts(css("#month")) == ["Month 24"] and hues_round_l4(tab).all(hue => hue == :dark)

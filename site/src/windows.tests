@@ -1,11 +1,9 @@
 // Checks that the page can be used in a window of any size, from 320 by 180 up.
 import test_tabs { BoundingBox, BrowserTab, css, wait }
-import ./card { ask_at, picked }
-import ./observing { counts, open_empty_sky, tap }
+import ./driving { ask_at, open_empty_sky, run_fast, slider, tap }
+import ./observing { counts, picked }
 
 with test_tabs
-
-const slider = "Month of the replay"
 
 fn scrolls_sideways(tab: BrowserTab) -> Bool {
   tab.overflows_horizontally(css("html, main, .panel, .speck-card, dialog"))
@@ -22,7 +20,7 @@ test "in a small, wide window there's a sky to sprinkle and ask about" {
   // This is on the moon's orbit, across from the moon.
   (x, y) = ((box.width / 2.0).to_int_clamped(), (box.height * 0.82).to_int_clamped())
   tap(tab, x, y)
-  card.run_for(tab, 1s)
+  run_fast(tab, 1s)
   expect counts(tab).sum() == 48
 
   for control in ["Ask", "Atlas of harbors"] { tab.click(control) }
