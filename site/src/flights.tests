@@ -1,11 +1,10 @@
 // Checks every class, month by month, against a slow, plain reading of a speck's whole path.
 import random
 import ./history { Class }
-import ./loops { spelling_of, spells_a_loop }
 import ./orbit { Moon, Motion, Point, after, fine_path, moon_at, ticks_a_month }
+import ./readings { is_plainly_resting, plain_shape_of, spelling_of, spells_a_loop }
 import ./sky { Sky }
 import ./staging { motion_at, run, within }
-import ./swing { is_plainly_resting, plain_shape_of }
 
 // What a path has shown so far. `looks` goes back to when it last passed the moon.
 data Reading {

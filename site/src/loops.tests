@@ -2,28 +2,8 @@
 import random
 import vectors { vec2 }
 import ./orbit { Moon, Motion, Point, fine_path, moon_at, ticks_a_month }
+import ./readings { neighborhood_of, spelling_of, spells_a_loop }
 import ./staging { class_after, within }
-
-fn neighborhood_of(moon: Moon) -> F64 { 2.5 * (moon.mass / 3.0).cbrt() }
-
-// The path is spelled with "i" for a crossing inside the moon's orbit, "o" for one outside it, and
-// a space wherever it's out of the neighborhood.
-pub fn spelling_of(moon: Moon, path: [Point]) -> Text {
-  near = neighborhood_of(moon)
-  var spelled = ""
-  for index in 1..path.size {
-    (from, to) = (path[index - 1], path[index])
-    if (to - moon_at).length() >= near {
-      if not spelled.ends_with(" ") { spelled.add(" ") }
-    } else if from.y * to.y < 0.0 {
-      spelled.add(if to.x < 1.0 { "i" } else { "o" })
-    }
-  }
-
-  spelled
-}
-
-pub fn spells_a_loop(spelled: Str) -> Bool { spelled.contains("ioi") or spelled.contains("oio") }
 
 fn has_whole_loop(moon: Moon, path: [Point]) -> Bool { spells_a_loop(spelling_of(moon, path)) }
 

@@ -1,3 +1,5 @@
+import ./readings { months_of_turns, plain_shape_of }
+
 fn swing_of(bearings: [Bearing], is_from_standstill: Bool = false) -> Swing {
   var swing = Swing(is_from_standstill: is_from_standstill)
   for bearing in bearings { swing.see(bearing) }
@@ -104,58 +106,6 @@ test shape_from_standstill {
   [20, 180, 340, 180, 20, 22]   => :horseshoe
   [340, 180, 20, 180, 340]      => none
   [340, 180, 20, 180, 340, 338] => :horseshoe
-}
-
-// ## A plain reading of README.md, which shares nothing with Swing
-
-// Whether these bearings, taken in order, drop 2° below `peak` before they go above `ceiling`.
-fn drops_from(peak: Int, ceiling: Int, bearings: [Int]) -> Bool {
-  outside = bearings.first_where(bearing => bearing > ceiling or bearing <= peak - 2)
-  outside is some(bearing) and bearing <= peak - 2
-}
-
-// Of two looks that tie for a peak, the first is the turn.
-fn is_peak(bearings: [Int], month: Int) -> Bool {
-  peak = bearings[month]
-  drops_from(peak, peak - 1, bearings[..month].reversed())
-    and drops_from(peak, peak, bearings[month..])
-}
-
-fn month_of_starting_turn(bearings: [Int]) -> Int? {
-  for month, now in bearings {
-    (low, high) = (try bearings[..month + 1].min(), try bearings[..month + 1].max())
-    if high - low < 2 { continue }
-    (end, is_falling) = if now == low { (high, true) } else { (low, false) }
-    harbor = if end < 180 { 60 } else { 300 }
-    return if is_falling == (end >= harbor) { Int(try bearings.find(end)) } else { none }
-  }
-
-  none
-}
-
-fn months_of_turns(bearings: [Int], is_from_standstill: Bool) -> List<Int> {
-  mirrored = bearings.map(bearing => -bearing)
-  months = List.filled_by(bearings.size, month => Int(month))
-  start = if is_from_standstill { month_of_starting_turn(bearings) } else { none }
-  months.filter(month => month == start or is_peak(bearings, month) or is_peak(mirrored, month))
-}
-
-pub fn plain_shape_of(bearings: [Int], is_from_standstill: Bool = false) -> Shape? {
-  [later, earlier, ..] = months_of_turns(bearings, is_from_standstill).reversed() else return none
-  turns = [bearings[earlier], bearings[later]]
-  if turns.any(bearing => bearing < 90) and turns.any(bearing => bearing >= 270) {
-    return if earlier == month_of_starting_turn(bearings) { none } else { :horseshoe }
-  }
-
-  since = bearings[earlier..]
-  if since.all(bearing => bearing < 180) or since.all(bearing => bearing >= 180) { return :tadpole }
-  none
-}
-
-pub fn is_plainly_resting(bearings: [Int]) -> Bool {
-  if bearings.size < 37 { return false }
-  last = bearings[bearings.size - 37..]
-  last.all(bearing => 55 <= bearing <= 64) or last.all(bearing => 295 <= bearing <= 304)
 }
 
 fn expect_plain_reading(bearings: [Bearing]) {
