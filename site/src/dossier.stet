@@ -1,5 +1,6 @@
 // What's known of one speck, whether or not it's still in the sky, and how its card words that.
 import ./census { Census }
+import ./flight
 import ./guide
 import ./history { Class }
 import ./orbit { Loss, ticks_a_month }
@@ -54,7 +55,7 @@ pub fn Dossier.of(watched: Sky, number: Size) -> Dossier {
     number,
     source: speck.source,
     month_of_release: speck.first_tick / ticks_a_month,
-    bearing: sky.bearing_of(speck.start.at),
+    bearing: flight.bearing_of(speck.start.at),
     distance: speck.start.at.length(),
     push: if entry.sheet == :flicked { push.length() } else { none },
     class: entry.history.class(),
@@ -124,6 +125,6 @@ fn count_in_words(tally: Tally) -> Text {
 pub fn moment_in_words(now: Moment, wanted: Playhead) -> Text {
   month = now.month().with_commas()
   if now.ticks < wanted.tick() { return "Retracing its flight, at month {month} so far" }
-  (bearing, class) = (sky.bearing_of(now.motion.at), guide.name_of_one(now.history.class()))
+  (bearing, class) = (flight.bearing_of(now.motion.at), guide.name_of_one(now.history.class()))
   "Month {month} of its flight: {bearing}°, {class}"
 }

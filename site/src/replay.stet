@@ -1,8 +1,9 @@
 // Flies one speck again, from its release. No path is kept for the sky's thousands of specks, since
 // the same start always gives the same flight.
+import ./flight { Hop }
 import ./history { History }
 import ./orbit { Moon, Motion, ticks_a_month }
-import ./sky { Hop, Sky }
+import ./sky { Sky }
 
 // A flight as it was after some `ticks`, which count any in which it was lost.
 pub type Moment {
@@ -12,7 +13,7 @@ pub type Moment {
   pub readonly motion: Motion,
   pub readonly history: History,
 }
-  claim sky.is_lone_flight(@moon, @start, @ticks, @motion, @history)
+  claim flight.is_lone_flight(@moon, @start, @ticks, @motion, @history)
 
 // Take the sky as it was at any time. A moment that's as far into a speck's flight as that sky was
 // has just the place and the class that the speck had in it.
@@ -30,8 +31,8 @@ spec fn Moment.is_from(self, moon: Moon, start: Motion) -> Bool {
 }
 
 fn Moment.at_release(moon: Moon, start: Motion) -> Moment {
-  var history = History(began_at_standstill: sky.is_at_standstill(start, moon))
-  history.note(:monthly(sky.bearing_of(start.at)))
+  var history = History(began_at_standstill: flight.is_at_standstill(start, moon))
+  history.note(:monthly(flight.bearing_of(start.at)))
   Moment { moon, start, ticks: 0, motion: start, history }
 }
 
@@ -46,7 +47,7 @@ pub fn Moment.fly(edit self) -> Size {
   claim @is_from(old @moon, old @start) and @ticks == old @ticks + 1
 
   @ticks += 1
-  hop = Hop.of(@motion, @moon, sky.neighborhood_of(@moon), @ticks % ticks_a_month == 0)
+  hop = Hop.of(@motion, @moon, @ticks % ticks_a_month == 0)
   for count, sighting in hop.sightings {
     invariant @history.sightings == old @history.sightings + hop.sightings[..count]
 

@@ -10,7 +10,7 @@ const plenty = 1_000_000
 fn Replay.at_month(edit self, month: Size) -> (Int, Class) {
   @seek(month * ticks_a_month, plenty)
   expect @now.month() == month
-  (sky.bearing_of(@now.motion.at), @now.history.class())
+  (flight.bearing_of(@now.motion.at), @now.history.class())
 }
 
 // All that the page shows of a speck at one moment.

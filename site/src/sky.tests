@@ -1,6 +1,8 @@
 import vectors { vec2 }
-import ./history { Class }
+import ./history { Class, Crossing }
+import ./orbit { Point, moon_at }
 import ./staging { class_after, fly_alone, motion_at, run, set_down }
+import ./swing { Bearing }
 
 fn fate(moon: Moon, degrees: F64, distance: F64, months: Int) -> Class {
   class_after(moon, motion_at(moon, degrees, distance: distance), months)
@@ -102,7 +104,7 @@ test "flights end just where they always have" {
 
 test "a speck that hits the moon is left on the moon" {
   sky = fly_alone(:medium, motion_at(:medium, 8.0, distance: 1.07), 1)
-  expect moon_distance(sky.specks[0].motion.at) <= 0.0025
+  expect (sky.specks[0].motion.at - moon_at).length() <= 0.0025
 }
 
 test "a horseshoe's turns are at the monthly looks that found it nearest to the moon" {
@@ -110,7 +112,7 @@ test "a horseshoe's turns are at the monthly looks that found it nearest to the 
   set_down(edit sky, 180.0, distance: 1.015)
   while sky.census.class_of(0) != :horseshoe {
     run(edit sky, 1)
-    bearings.push(bearing_of(sky.specks[0].motion.at))
+    bearings.push(flight.bearing_of(sky.specks[0].motion.at))
   }
 
   seen = sky.census.entries[0].history.swing
@@ -157,33 +159,4 @@ test "a person's dust is remembered after it's lost, and after the club's has pu
 
   for _ in 0..capacity { sky.release(far_side, :survey) }
   expect sky.specks.all(speck => speck.source == :survey) and sky.has_had_hand_dust
-}
-
-fn is_gentle_start_still(at: Point) -> Bool {
-  is_at_standstill(Moon.medium.circular_orbit(at), :medium)
-}
-
-test is_gentle_start_still {
-  vec2(0.0, -0.995)   => true
-  vec2(0.0, -1.005)   => true
-  vec2(0.0, -0.99499) => false
-  vec2(0.0, -1.00501) => false
-  vec2(-0.001, -1.0)  => false
-  vec2(0.001, 1.0)    => true
-  vec2(0.0, 1.0)      => false
-}
-
-test crossing_of {
-  vec2(0.95, -0.01), vec2(0.95, 0.01), 0.1 => :between
-  vec2(1.05, 0.01), vec2(1.05, -0.01), 0.1 => :beyond
-  vec2(0.5, -0.01), vec2(0.5, 0.01), 0.1   => :wide
-  vec2(-1.0, -0.01), vec2(-1.0, 0.01), 0.1 => none
-  vec2(0.95, 0.01), vec2(0.95, 0.02), 0.1  => none
-}
-
-test bearing_of {
-  vec2(1.0, 0.001)   => 0
-  vec2(-0.001, 1.0)  => 90
-  vec2(-1.0, -0.001) => 180
-  vec2(1.0, -0.001)  => 359
 }
