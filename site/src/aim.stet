@@ -14,7 +14,7 @@ pub data Question { at: Vec2, subject: Subject, sheet: Sheet }
 
 pub fn Question.speck_in(self, shown: Sky, now: Instant, seen: Lens) -> Size? {
   if @subject == :dust {
-    flying = shown.specks.filter(speck => speck.last_tick == shown.ticks)
+    flying = shown.specks.filter(speck => speck.is_flying(shown.ticks))
     return nearest(
       @at,
       flying.map(speck => (speck.number, strands.head_of(speck, shown.moon, now, seen))),

@@ -60,7 +60,7 @@ pub fn Dossier.of(watched: Sky, number: Size) -> Dossier {
     push: if entry.sheet == :flicked { push.length() } else { none },
     class: entry.history.class(),
     habit: story.habit_of(entry.history),
-    months_flown: (speck.last_tick - speck.first_tick) / ticks_a_month,
+    months_flown: speck.months_flown(),
     fate: fate_of(watched, number),
     cloud: watched.cloud_of(number).map(first => tally_cloud(watched.census, first)),
   }

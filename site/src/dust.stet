@@ -22,10 +22,11 @@ pub fn tails(shown: Sky, now: Instant, seen: Lens, chosen: Settings) -> List<Str
   if seen.closeness == 1 { return [] }
   reach = shown.moon.reach()
   shown.specks.filter_map(speck => {
-    if now.tick - speck.last_tick >= flare_ticks { return none }
+    ticks_lost = speck.ticks_since_loss(now.tick)
+    if ticks_lost >= flare_ticks { return none }
     span = mix(tail_ticks(shown.census.class_of(speck.number)), shortest_tail, seen.winding.sqrt())
     color = (try light_of(shown, speck, chosen)) * (nearness(speck, reach) * (1 - seen.closeness))
-    flare = F32(now.tick - speck.last_tick) / flare_ticks
+    flare = F32(ticks_lost) / flare_ticks
     radius: F32 = if speck.source == :hand { 1.3 } else { 1 }
     Strand.of(speck, shown.moon, now, span, color * (1 - flare), radius + 3 * flare)
   })
@@ -36,7 +37,7 @@ pub fn wakes(shown: Sky, now: Instant, seen: Lens, chosen: Settings) -> List<Str
   reach = shown.moon.reach()
   shown.specks.filter_map(speck => {
     strength = smoothstep(9, 4, F32((speck.motion.at - moon_at).length() / reach)) * seen.closeness
-    if strength == 0 or now.tick - speck.last_tick >= wake_ticks { return none }
+    if strength == 0 or speck.ticks_since_loss(now.tick) >= wake_ticks { return none }
 
     // A person's specks come in clouds, whose wakes overlap.
     share: F32 = if speck.source == :hand { 0.25 } else { 1.3 }
@@ -54,7 +55,7 @@ pub fn wakes(shown: Sky, now: Instant, seen: Lens, chosen: Settings) -> List<Str
 // Only a person's own dust shows over the atlas, so that they can see it land. On the other sheet
 // it soon goes, since dust that rests there would be taken for tiles.
 fn shows_over(sheet: Sheet, shown: Sky, speck: Speck) -> Bool {
-  is_new = shown.ticks - speck.first_tick < ticks_a_month
+  is_new = speck.ticks_since_release(shown.ticks) < ticks_a_month
   speck.source == :hand and (is_new or shown.census.entries[speck.number].sheet == sheet)
 }
 
@@ -69,7 +70,7 @@ fn light_of(shown: Sky, speck: Speck, chosen: Settings) -> Rgb? {
 
 // Goes from 0 to 1 as the survey sets a speck down, and back as its watch nears its end.
 pub fn presence(shown: Sky, speck: Speck) -> F32 {
-  arrived = if speck.source == :hand { 1 } else { F32(shown.ticks - speck.first_tick) / 48 }
+  arrived = if speck.source == :hand { 1 } else { F32(speck.ticks_since_release(shown.ticks)) / 48 }
   releases_left = speck.number + sky.capacity - shown.census.released()
   saturate(min(arrived, F32(releases_left) / 100))
 }

@@ -12,6 +12,20 @@ const most_by_hand = 9
 
 const most_in_spotlight = 9
 
+// A lost speck has two limits, in ticks since its loss. It's newly chosen only while much of its
+// path is left to see. But one that the legend already follows is kept until that path has faded,
+// so that its story doesn't go while a person is reading it.
+const ticks_to_choose_lost = ticks_a_month
+const ticks_to_follow_lost = 3 * ticks_a_month
+
+fn can_choose(shown: Sky, speck: Speck) -> Bool {
+  speck.ticks_since_loss(shown.ticks) <= ticks_to_choose_lost
+}
+
+pub fn can_keep_following(shown: Sky, speck: Speck) -> Bool {
+  speck.ticks_since_loss(shown.ticks) < ticks_to_follow_lost
+}
+
 // The numbers of the specks to trace.
 pub fn to_trace(shown: Sky, chosen: Settings) -> List<Size> {
   if chosen.subject == :atlas { return [] }
@@ -20,7 +34,7 @@ pub fn to_trace(shown: Sky, chosen: Settings) -> List<Size> {
   }
 
   by_hand = shown.specks.filter(speck => {
-    speck.source == :hand and speck.number % hand_interval == 0 and not is_long_gone(shown, speck)
+    speck.source == :hand and speck.number % hand_interval == 0 and can_choose(shown, speck)
   })
 
   var picked = by_hand[max(by_hand.size - most_by_hand, 0)..].map(speck => speck.number)
@@ -36,7 +50,7 @@ pub fn examples(shown: Sky, class: Class, count: Size) -> List<Size> {
   if count == 0 { return [] }
   var ranked = List<(F64, Size)>()
   for speck in shown.specks {
-    if not is_long_gone(shown, speck) and shown.census.class_of(speck.number) == class {
+    if can_choose(shown, speck) and shown.census.class_of(speck.number) == class {
       ranked.push((rank(shown, speck, class), speck.number))
     }
   }
@@ -45,8 +59,6 @@ pub fn examples(shown: Sky, class: Class, count: Size) -> List<Size> {
   ranked.truncate(count)
   ranked.map(pair => pair.1)
 }
-
-fn is_long_gone(shown: Sky, speck: Speck) -> Bool { shown.ticks - speck.last_tick > ticks_a_month }
 
 // Lower is better. A speck's lot never changes, so the picks seldom do.
 fn rank(shown: Sky, speck: Speck, class: Class) -> F64 {

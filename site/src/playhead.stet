@@ -9,7 +9,7 @@ pub fn Length.of(watched: Sky, number: Size) -> Length {
   speck = watched.last_seen(number)
   Length {
     ticks: watched.ticks_of(number),
-    months: (speck.last_tick - speck.first_tick) / ticks_a_month,
+    months: speck.months_flown(),
     is_instant: watched.moon.is_lost(speck.start.at),
   }
 }

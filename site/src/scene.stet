@@ -111,7 +111,7 @@ fn Scene.draw_replay(self, edit pass: RenderPass, shown: World, seen: Lens, cue:
 
   // A replay that follows a flying speck is drawn just where that is.
   lag = match shown.sky.speck(flight.number) {
-    some(speck) if cue.state == :at_end and speck.last_tick == shown.sky.ticks =>
+    some(speck) if cue.state == :at_end and speck.is_flying(shown.sky.ticks) =>
       strands.dot_of(speck, shown.sky.moon, @instant(shown)).ticks_ago
     else => F32(cue.lag())
   }

@@ -26,6 +26,20 @@ pub data Speck {
   last_tick: Size,
 }
 
+// Whether a speck that's in the sky is still flying, when the sky is at this `tick`.
+pub fn Speck.is_flying(self, tick: Size) -> Bool { @last_tick == tick }
+
+// For a speck that's in the sky, this counts the tick in which it was lost, and is 0 while it
+// flies.
+pub fn Speck.ticks_since_loss(self, tick: Size) -> Int { tick - @last_tick }
+
+pub fn Speck.ticks_since_release(self, tick: Size) -> Int { tick - @first_tick }
+
+// These two count whole ticks and months, and stop when the speck is lost or leaves the sky.
+fn Speck.ticks_flown(self) -> Int { @last_tick - @first_tick }
+
+pub fn Speck.months_flown(self) -> Size { @ticks_flown() / ticks_a_month }
+
 // The specks are the census's latest, in the order of their release, and the rest have `departed`.
 // `clouds` has the number of each cloud's first speck. `has_had_hand_dust` stays true after a
 // person's dust has been lost, or has left the sky.
@@ -75,8 +89,7 @@ pub fn Sky.last_seen(self, number: Size) -> read Speck {
 
 // How many ticks a speck's flight has had, with any in which it was lost.
 pub fn Sky.ticks_of(self, number: Size) -> Size {
-  speck = @last_seen(number)
-  speck.last_tick - speck.first_tick + if @census.entries[number].history.is_lost { 1 } else { 0 }
+  @last_seen(number).ticks_flown() + if @census.entries[number].history.is_lost { 1 } else { 0 }
 }
 
 // The number of the first speck in this one's cloud, if it has a cloud.
@@ -175,7 +188,7 @@ pub fn Sky.tick(edit self) {
       is_on_record(@specks[waiting], @ticks, @census)
     }
 
-    if speck.last_tick == @ticks { speck.fly(@moon, edit @census) }
+    if speck.is_flying(@ticks) { speck.fly(@moon, edit @census) }
   }
 
   @ticks += 1
@@ -200,7 +213,7 @@ fn Speck.fly(edit self, moon: Moon, edit record: Census) {
     has_flown_alone(self, moon, record)
   }
 
-  hop = Hop.of(@motion, moon, (@last_tick + 1 - @first_tick) % ticks_a_month == 0)
+  hop = Hop.of(@motion, moon, (@ticks_flown() + 1) % ticks_a_month == 0)
   for count, sighting in hop.sightings {
     invariant sightings_of(@number, record)
       == sightings_of(@number, old record) + hop.sightings[..count]

@@ -1,13 +1,12 @@
 // Tells in a sentence what has been seen of a speck.
 import ./history { History }
-import ./orbit { ticks_a_month }
 import ./sky { Sky }
 import ./swing { Bearing, Harbor }
 
 pub fn of(watched: Sky, number: Size) -> Text? {
   speck = try watched.speck(number)
-  months = ((speck.last_tick - speck.first_tick) / ticks_a_month).with_noun("month", "months")
-  flight = if speck.last_tick == watched.ticks {
+  months = speck.months_flown().with_noun("month", "months")
+  flight = if speck.is_flying(watched.ticks) {
     "has flown for {months}"
   } else {
     "was lost after {months}"

@@ -1,4 +1,5 @@
 import ./staging { run, set_down }
+import ./orbit
 
 fn told(bearings: [Bearing]) -> Text {
   var past = History()

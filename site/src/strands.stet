@@ -48,7 +48,7 @@ fn ticks_recorded(speck: Speck, now: Instant) -> F32 {
 // Where a speck is drawn. That's up to a tick behind its latest place, while it's still flying.
 pub fn dot_of(speck: Speck, moon: Moon, now: Instant) -> Spot {
   // A lost speck's path goes on through the tick in which it was lost.
-  ticks_lost = F32(max(now.tick - speck.last_tick - 1, 0))
+  ticks_lost = F32(max(speck.ticks_since_loss(now.tick) - 1, 0))
   ticks_ago = min(max(ticks_lost, now.lag), ticks_recorded(speck, now))
   Spot { at: place_of(speck, moon, ticks_ago - ticks_lost), ticks_ago }
 }

@@ -70,7 +70,7 @@ fn Tracers.pick(edit self, shown: Sky, chosen: Settings) {
 fn Tracers.is_specimen_good(self, shown: Sky) -> Bool {
   number = @specimen else return false
   speck = shown.speck(number) else return false
-  shown.census.class_of(number) == @spotlight?.class and shown.ticks - speck.last_tick < short_span
+  shown.census.class_of(number) == @spotlight?.class and picks.can_keep_following(shown, speck)
 }
 
 // The ranking shifts as dust comes and goes, so this goes on from the last one if it's still there.

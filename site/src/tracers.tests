@@ -1,5 +1,6 @@
 import vectors { vec2 }
 import ./history { Class }
+import ./staging
 import ./viewpoint { Viewpoint }
 
 test "a person's speck isn't drawn five months after it hit the moon" {
@@ -13,6 +14,19 @@ test "a person's speck isn't drawn five months after it hit the moon" {
   now = Instant { tick: shown.ticks, lag: 0, first_recorded: 0 }
   expect shown.census.class_of(0) == :lost
   expect traced.strands(shown, now, Viewpoint().lens(:medium, vec2(600, 600))).is_empty()
+}
+
+test "a lost speck can be chosen for a month, and is followed until three have passed" {
+  var shown = Sky(:medium), following = Tracers()
+  staging.drop_on_planet(edit shown, 1)
+  chosen = Settings { spotlight: Spotlight { class: :lost } }
+  for ticks in 1..=300 {
+    shown.tick()
+    var fresh = Tracers()
+    fresh.update(shown, chosen, 1.0)
+    following.update(shown, chosen, 1.0)
+    expect (fresh.specimen == 0) == (ticks <= 96) and (following.specimen == 0) == (ticks < 288)
+  }
 }
 
 test "showing another doesn't show the same speck, after a new one is ranked above it" {
