@@ -1,6 +1,6 @@
 // The record of every speck that has been released, and how many there are of each class. Other
 // modules can change it only through these methods, so its rules hold whatever they do.
-import ./history { Class, History, Sighting }
+import ./history { Class, History, Outset, Sighting }
 import ./orbit { Point }
 
 // The atlas has a sheet for dust that was set down gently, and one for dust that was given a push.
@@ -65,20 +65,15 @@ pub fn Census.on_sheet(self, sheet: Sheet) -> [Size] {
 }
 
 // Enters a new speck, and returns its number.
-pub fn Census.release(
-  edit self,
-  start: Point,
-  sheet: Sheet,
-  is_at_standstill: Bool = false,
-) -> Size {
+pub fn Census.release(edit self, start: Point, sheet: Sheet, outset: Outset) -> Size {
   claim result == old @released() and @released() == result + 1
   claim @entries[result].history.class() == :undecided and identical(@entries[result].start, start)
   claim @entries[result].history.sightings.is_empty() and @entries[result].sheet == sheet
-  claim @entries[result].history.began_at_standstill == is_at_standstill
+  claim @entries[result].history.outset == outset
   claim every other in 0..result { identical(@entries[other], (old @entries)[other]) }
 
   @sheets[Int(sheet)].push(@entries.size)
-  @entries.push(Entry { start, sheet, history: History(began_at_standstill: is_at_standstill) })
+  @entries.push(Entry { start, sheet, history: History(outset) })
   @counts[Int(Class.undecided)] += 1
   @entries.size - 1
 }
@@ -88,8 +83,7 @@ pub fn Census.note(edit self, number: Size, sighting: Sighting) {
   claim @released() == old @released()
   claim identical(@entries[number].start, old @entries[number].start)
   claim @entries[number].sheet == old @entries[number].sheet
-  claim @entries[number].history.began_at_standstill
-    == old @entries[number].history.began_at_standstill
+  claim @entries[number].history.outset == old @entries[number].history.outset
 
   // Every kind of sighting is filed, and under that speck alone.
   claim @entries[number].history.sightings == old @entries[number].history.sightings + [sighting]

@@ -41,12 +41,8 @@ fn Reading.add_month(edit self, moon: Moon, path: [Point]) {
 }
 
 fn Reading.class(self) -> Class {
-  is_from_standstill = @began_at_standstill and not @has_passed
-  shape = if @is_lost {
-    none
-  } else {
-    plain_shape_of(@looks, is_from_standstill: is_from_standstill)
-  }
+  may_have_starting_turn = @began_at_standstill and not @has_passed
+  shape = if @is_lost { none } else { plain_shape_of(@looks, may_have_starting_turn) }
 
   if shape == :horseshoe { return :horseshoe }
   if shape == :tadpole or (not @is_lost and is_plainly_resting(@looks)) { return :tadpole }

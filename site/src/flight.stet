@@ -1,7 +1,7 @@
 // Watches one speck's flight, and says what's seen of its start and of each tick. Nothing here
 // knows of other dust, so the sky and a replay can both fly by it.
 import ./census { Sheet }
-import ./history { Crossing, History, Sighting }
+import ./history { Crossing, History, Outset, Sighting }
 import ./orbit { Moon, Motion, Point, Step, moon_at }
 import ./swing { Bearing }
 
@@ -21,11 +21,15 @@ pub fn sheet_of(motion: Motion, moon: Moon) -> Sheet {
 
 // Dust that's set down gently on the moon's orbit, within 90° of the moon, may be at the very tip
 // of its swing.
-pub fn is_at_standstill(start: Motion, moon: Moon) -> Bool {
+pub fn outset_of(start: Motion, moon: Moon) -> Outset {
   bearing = bearing_of(start.at)
-  sheet_of(start, moon) == :gentle
-    and 0.995 <= start.at.length() <= 1.005
-    and (bearing < 90 or bearing >= 270)
+  is_on_orbit = 0.995 <= start.at.length() <= 1.005
+  is_beside_moon = bearing < 90 or bearing >= 270
+  if sheet_of(start, moon) == :gentle and is_on_orbit and is_beside_moon {
+    :standstill
+  } else {
+    :moving
+  }
 }
 
 // One tick of a flight, and all that's seen in it. `steps` says how much work it took.
@@ -131,7 +135,7 @@ pub spec fn is_lone_flight(
   past: History,
 ) -> Bool {
   identical(motion, motion_after(moon, start, ticks))
-    and past.began_at_standstill == is_at_standstill(start, moon)
+    and past.outset == outset_of(start, moon)
     and past.sightings == sightings_after(moon, start, ticks)
 }
 

@@ -1,7 +1,7 @@
 import vectors { vec2 }
 
 fn is_gentle_start_still(at: Point) -> Bool {
-  is_at_standstill(Moon.medium.circular_orbit(at), :medium)
+  outset_of(Moon.medium.circular_orbit(at), :medium) == :standstill
 }
 
 test is_gentle_start_still {

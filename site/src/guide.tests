@@ -6,7 +6,7 @@ import ./staging { class_after, motion_at }
 import ./swing { Bearing }
 
 fn meaning_after(first: [Sighting], bearings: [Bearing]) -> Text {
-  var past = History()
+  var past = History(:moving)
   for sighting in first { past.note(sighting) }
   for bearing in bearings { past.note(:monthly(bearing)) }
   meaning_of(past.class())

@@ -10,6 +10,10 @@ pub type Crossing = between | beyond | wide
 
 pub type Sighting = monthly(Bearing) | crossed(Crossing) | left_moon | lost
 
+// How a speck began. That never changes, though one that began at a `standstill` may have a
+// starting turn only until it passes the moon.
+pub type Outset = standstill | moving
+
 // Between, beyond and between again is one whole loop round the moon, and so is the reverse.
 const crossings_in_a_loop = 3
 
@@ -17,7 +21,7 @@ const crossings_in_a_loop = 3
 // it. `loop_crossings` counts the latest run of crossings on alternate sides of the moon. Only
 // proofs can read `sightings`, which has all that has been reported of the speck.
 pub type History {
-  pub readonly began_at_standstill: Bool,
+  pub readonly outset: Outset,
   pub readonly swing: Swing,
   last_crossing: Crossing? = none,
   loop_crossings: Size = 0,
@@ -26,28 +30,28 @@ pub type History {
   pub readonly sightings: ProofOnly<List<Sighting>> = proof_only([]),
 }
   claim @swing.seen == looks_since_passing(@sightings)
-  claim @swing.is_from_standstill == counts_start(@sightings, @began_at_standstill)
+  claim @swing.may_have_starting_turn == may_have_starting_turn(@sightings, @outset)
   claim @is_lost == @sightings.has(:lost)
   claim (@last_crossing is not none) == has_passed_moon(@sightings)
   claim @has_looped == has_whole_loop(passes_in(@sightings))
   claim is_latest_run(passes_in(@sightings), @loop_crossings, @last_crossing)
 
-pub fn History.new(began_at_standstill: Bool = false) -> History {
+pub fn History.new(outset: Outset) -> History {
   claim result.class() == :undecided and result.sightings.is_empty()
-  claim result.began_at_standstill == began_at_standstill
+  claim result.outset == outset
 
-  History { began_at_standstill, swing: Swing(is_from_standstill: began_at_standstill) }
+  History { outset, swing: Swing(may_have_starting_turn: outset == :standstill) }
 }
 
 pub fn History.class(self) -> Class {
-  claim result == class_from(@sightings, @began_at_standstill)
+  claim result == class_from(@sightings, @outset)
 
   // Whatever that rule says, dust is never called safe if it wasn't seen to turn back or to rest,
   // or if it was lost. It's never called lost unless that was reported.
   spec looks = looks_since_passing(@sightings)
   claim if result == :horseshoe { swing.has_turned_on_each_side(looks) }
   claim if result == :tadpole {
-    swing.has_turned_twice_on_one_side(looks, counts_start(@sightings, @began_at_standstill))
+    swing.has_turned_twice_on_one_side(looks, may_have_starting_turn(@sightings, @outset))
       or swing.has_kept_still_in_a_harbor(looks)
   }
 
@@ -69,9 +73,8 @@ pub fn History.class(self) -> Class {
 // that, so they aren't shown.
 pub fn History.only_rests_in(self) -> Harbor? {
   spec looks = looks_since_passing(@sightings)
-  spec has_shape = swing.is_tadpole(looks, counts_start(@sightings, @began_at_standstill))
-  claim (result is not none)
-    == (class_from(@sightings, @began_at_standstill) == :tadpole and not has_shape)
+  spec has_shape = swing.is_tadpole(looks, may_have_starting_turn(@sightings, @outset))
+  claim (result is not none) == (class_from(@sightings, @outset) == :tadpole and not has_shape)
   claim if result is some(harbor) { (harbor == :ahead) == (looks[looks.size - 1] < 180) }
 
   if @class() == :tadpole and @swing.shape() is none { @swing.resting_place() } else { none }
@@ -79,7 +82,7 @@ pub fn History.only_rests_in(self) -> Harbor? {
 
 pub fn History.note(edit self, sighting: Sighting) {
   claim @sightings == old @sightings + [sighting]
-  claim @began_at_standstill == old @began_at_standstill
+  claim @outset == old @outset
 
   // Dust that has just slipped past the moon, or has ever been lost, is never called safe.
   claim if sighting is :crossed(_) or @is_lost { @class() != :tadpole and @class() != :horseshoe }
@@ -91,7 +94,7 @@ pub fn History.note(edit self, sighting: Sighting) {
       if crossing != :wide { @loop_crossings += 1 }
       if @loop_crossings >= crossings_in_a_loop { @has_looped = true }
       @last_crossing = crossing
-      @swing = Swing()
+      @swing = Swing(may_have_starting_turn: false)
     }
     :left_moon => @loop_crossings = 0
     :lost => @is_lost = true
@@ -103,11 +106,11 @@ pub fn History.note(edit self, sighting: Sighting) {
 // ## What the claims mean
 
 // This is the table of classes in README.md, row by row.
-spec fn class_from(sightings: [Sighting], began_at_standstill: Bool) -> Class {
+spec fn class_from(sightings: [Sighting], outset: Outset) -> Class {
   // Turns and rests stop counting when a speck passes the moon or is lost.
   looks = if sightings.has(:lost) { [] } else { looks_since_passing(sightings) }
   if swing.is_horseshoe(looks) { return :horseshoe }
-  if swing.is_tadpole(looks, counts_start(sightings, began_at_standstill)) { return :tadpole }
+  if swing.is_tadpole(looks, may_have_starting_turn(sightings, outset)) { return :tadpole }
   if swing.is_resting(looks) { return :tadpole }
   if has_whole_loop(passes_in(sightings)) { return :borrowed }
   if sightings.has(:lost) { return :lost }
@@ -116,8 +119,8 @@ spec fn class_from(sightings: [Sighting], began_at_standstill: Bool) -> Class {
 }
 
 // A speck that has passed the moon gets no starting turn afterwards.
-spec fn counts_start(sightings: [Sighting], began_at_standstill: Bool) -> Bool {
-  began_at_standstill and not has_passed_moon(sightings)
+spec fn may_have_starting_turn(sightings: [Sighting], outset: Outset) -> Bool {
+  outset == :standstill and not has_passed_moon(sightings)
 }
 
 spec fn looks_since_passing(sightings: [Sighting]) -> [Bearing] {

@@ -1,7 +1,7 @@
-fn class_after(sightings: [Sighting]) -> Class { class_of(History(), sightings) }
+fn class_after(sightings: [Sighting]) -> Class { class_of(History(:moving), sightings) }
 
 fn class_after_standstill(sightings: [Sighting]) -> Class {
-  class_of(History(began_at_standstill: true), sightings)
+  class_of(History(:standstill), sightings)
 }
 
 fn class_of(take history: History, sightings: [Sighting]) -> Class {

@@ -53,15 +53,16 @@ fn month_of_starting_turn(bearings: [Int]) -> Int? {
   none
 }
 
-pub fn months_of_turns(bearings: [Int], is_from_standstill: Bool) -> List<Int> {
+pub fn months_of_turns(bearings: [Int], may_have_starting_turn: Bool) -> List<Int> {
   mirrored = bearings.map(bearing => -bearing)
   months = List.filled_by(bearings.size, month => Int(month))
-  start = if is_from_standstill { month_of_starting_turn(bearings) } else { none }
+  start = if may_have_starting_turn { month_of_starting_turn(bearings) } else { none }
   months.filter(month => month == start or is_peak(bearings, month) or is_peak(mirrored, month))
 }
 
-pub fn plain_shape_of(bearings: [Int], is_from_standstill: Bool = false) -> Shape? {
-  [later, earlier, ..] = months_of_turns(bearings, is_from_standstill).reversed() else return none
+pub fn plain_shape_of(bearings: [Int], may_have_starting_turn: Bool) -> Shape? {
+  [later, earlier, ..] =
+    months_of_turns(bearings, may_have_starting_turn).reversed() else return none
   turns = [bearings[earlier], bearings[later]]
   if turns.any(bearing => bearing < 90) and turns.any(bearing => bearing >= 270) {
     return if earlier == month_of_starting_turn(bearings) { none } else { :horseshoe }

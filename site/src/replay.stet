@@ -31,7 +31,7 @@ spec fn Moment.is_from(self, moon: Moon, start: Motion) -> Bool {
 }
 
 fn Moment.at_release(moon: Moon, start: Motion) -> Moment {
-  var history = History(began_at_standstill: flight.is_at_standstill(start, moon))
+  var history = History(flight.outset_of(start, moon))
   history.note(:monthly(flight.bearing_of(start.at)))
   Moment { moon, start, ticks: 0, motion: start, history }
 }

@@ -119,11 +119,8 @@ pub fn Sky.release(edit self, motion: Motion, source: Source) {
   claim @clouds == old @clouds
 
   if @specks.size == capacity { @departed.push(@specks.remove(0)) }
-  number = @census.release(
-    motion.at,
-    flight.sheet_of(motion, @moon),
-    is_at_standstill: flight.is_at_standstill(motion, @moon),
-  )
+  number =
+    @census.release(motion.at, flight.sheet_of(motion, @moon), flight.outset_of(motion, @moon))
   @census.note(number, :monthly(flight.bearing_of(motion.at)))
   @specks.push(Speck {
     number,
@@ -276,8 +273,7 @@ spec fn differs_only_in(number: Size, before: Census, after: Census) -> Bool {
   after.entries.size == before.entries.size and every other in 0..before.entries.size {
     identical(after.entries[other].start, before.entries[other].start)
       and after.entries[other].sheet == before.entries[other].sheet
-      and after.entries[other].history.began_at_standstill
-        == before.entries[other].history.began_at_standstill
+      and after.entries[other].history.outset == before.entries[other].history.outset
       and (other == number or identical(after.entries[other], before.entries[other]))
   }
 }

@@ -2,7 +2,7 @@ import ./staging { run, set_down }
 import ./orbit
 
 fn told(bearings: [Bearing]) -> Text {
-  var past = History()
+  var past = History(:moving)
   for bearing in bearings { past.note(:monthly(bearing)) }
   habit_of(past) else ""
 }

@@ -13,7 +13,14 @@ const least_swing = 2
 const looks_in_a_rest = 37
 
 // The harbors are at L4, which is 60° `ahead` of the moon, and at L5, which is as far `behind`.
-pub type Harbor = ahead | behind
+pub table Harbor | bearing: Bearing {
+  ahead          | 60
+  behind         | 300
+}
+
+fn harbor_on_side_of(bearing: Bearing) -> Harbor {
+  if is_ahead(bearing) { :ahead } else { :behind }
+}
 
 table harbor_at(bearing: Bearing) -> Harbor? {
   55..=64   => :ahead
@@ -37,9 +44,10 @@ data Stay { harbor: Harbor, looks: Size }
 pub type Shape = tadpole | horseshoe
 
 // `low_turn` is the latest turn at which the bearing stopped falling, and `high_turn` the latest at
-// which it stopped rising. Only proofs can read `seen`, which has every bearing so far.
+// which it stopped rising. Its History says whether it `may_have_starting_turn`. Only proofs can
+// read `seen`, which has every bearing so far.
 pub type Swing {
-  pub readonly is_from_standstill: Bool,
+  pub readonly may_have_starting_turn: Bool,
   pub readonly low_turn: Turn? = none,
   pub readonly high_turn: Turn? = none,
   leg: Leg? = none,
@@ -51,17 +59,17 @@ pub type Swing {
   claim if @leg is some(leg) { is_leg(@seen, leg) }
   claim if @low_turn is some(turn) {
     is_low_turn(@seen, turn)
-      or (@is_from_standstill
+      or (@may_have_starting_turn
         and is_starting_turn(@seen, turn)
         and turn.after.bearing > turn.at.bearing)
   }
   claim if @high_turn is some(turn) {
     is_high_turn(@seen, turn)
-      or (@is_from_standstill
+      or (@may_have_starting_turn
         and is_starting_turn(@seen, turn)
         and turn.after.bearing < turn.at.bearing)
   }
-  claim are_last_turns(@seen, @is_from_standstill, @low_turn, @high_turn)
+  claim are_last_turns(@seen, @may_have_starting_turn, @low_turn, @high_turn)
   claim if @leg is some(leg) { follows_turns(@seen, leg, @low_turn, @high_turn) }
   claim (@leg is none) == @seen.is_empty()
   claim every harbor: Harbor {
@@ -72,57 +80,82 @@ pub type Swing {
     )
   }
 
-pub fn Swing.new(is_from_standstill: Bool = false) -> Swing {
-  claim result.seen.is_empty() and result.is_from_standstill == is_from_standstill
+pub fn Swing.new(may_have_starting_turn: Bool) -> Swing {
+  claim result.seen.is_empty() and result.may_have_starting_turn == may_have_starting_turn
 
-  Swing { is_from_standstill }
+  Swing { may_have_starting_turn }
 }
 
 pub fn Swing.see(edit self, bearing: Bearing) {
-  claim @seen == old @seen + [bearing] and @is_from_standstill == old @is_from_standstill
+  claim @seen == old @seen + [bearing] and @may_have_starting_turn == old @may_have_starting_turn
 
   now = Look { month: @months, bearing }
   @months += 1
   @seen = proof_only(@seen + [bearing])
 
-  @stay = match (harbor_at(bearing), @stay) {
-    (some(harbor), some(stay)) if stay.harbor == harbor => Stay { harbor, looks: stay.looks + 1 }
-    (some(harbor), _) => Stay { harbor, looks: 1 }
-    (none, _) => none
-  }
-
-  (from, to) = (@leg?.from else now, @leg?.to else now)
-  rise = to.bearing - from.bearing
-  if (rise >= 0 and bearing > to.bearing) or (rise <= 0 and bearing < to.bearing) {
-    @leg = Leg { from, to: now }
-  } else if (bearing - to.bearing).abs() >= least_swing {
-    // A speck's first leg may be too short to end in a turn.
-    turn = Turn { before: from, at: to, after: now }
-    if rise >= least_swing { @high_turn = turn }
-    if rise <= -least_swing { @low_turn = turn }
-    @leg = Leg { from: to, to: now }
+  leg = @leg else Leg { from: now, to: now }
+  found = if leg.is_under_way() {
+    leg.turnaround_shown_by(now)
+  } else if @may_have_starting_turn {
+    leg.starting_turn_shown_by(now)
   } else {
-    @leg = Leg { from, to }
+    none
   }
 
-  // A leg is only this short until the bearings first span 2°.
-  if @is_from_standstill and rise.abs() < least_swing and @leg is some(leg) {
-    turn = Turn { before: none, at: leg.from, after: now }
-    start = leg.from.bearing
-    harbor = if is_ahead(start) { 60 } else { 300 }
-    if start >= harbor and bearing <= start - least_swing { @high_turn = turn }
-    if start < harbor and bearing >= start + least_swing { @low_turn = turn }
+  if found is some(turn) {
+    if bearing > turn.at.bearing { @low_turn = turn } else { @high_turn = turn }
   }
+
+  (@leg, @stay) = (leg.after(now), stay_after(@stay, bearing))
+}
+
+fn Leg.rise(self) -> Int { @to.bearing - @from.bearing }
+
+// Only a speck's first leg is ever too short for this, until its bearings first span 2°.
+fn Leg.is_under_way(self) -> Bool { @rise().abs() >= least_swing }
+
+fn Leg.is_lengthened_by(self, now: Look) -> Bool {
+  (@rise() >= 0 and now.bearing > @to.bearing) or (@rise() <= 0 and now.bearing < @to.bearing)
+}
+
+fn Leg.is_reversed_by(self, now: Look) -> Bool {
+  not @is_lengthened_by(now) and (now.bearing - @to.bearing).abs() >= least_swing
+}
+
+// The leg that the speck is on after one more look.
+fn Leg.after(self, now: Look) -> Leg {
+  if @is_lengthened_by(now) { return Leg { from: @from, to: now } }
+  if @is_reversed_by(now) { Leg { from: @to, to: now } } else { self }
+}
+
+fn Leg.turnaround_shown_by(self, now: Look) -> Turn? {
+  if @is_reversed_by(now) { Turn { before: @from, at: @to, after: now } } else { none }
+}
+
+// A speck that gets under way toward its harbor was at the tip of its swing, and one that goes the
+// other way was released in mid-swing.
+fn Leg.starting_turn_shown_by(self, now: Look) -> Turn? {
+  first = @after(now)
+  is_toward_harbor =
+    (first.rise() > 0) == (first.from.bearing < harbor_on_side_of(first.from.bearing).bearing)
+  if not first.is_under_way() or not is_toward_harbor { return none }
+  Turn { before: none, at: first.from, after: now }
+}
+
+fn stay_after(so_far: Stay?, bearing: Bearing) -> Stay? {
+  harbor = try harbor_at(bearing)
+  earlier = if so_far is some(stay) and stay.harbor == harbor { stay.looks } else { 0 }
+  Stay { harbor, looks: earlier + 1 }
 }
 
 // The shape that the last two turns make, if they make one.
 pub fn Swing.shape(self) -> Shape? {
   claim (result == :horseshoe) == is_horseshoe(@seen)
-  claim (result == :tadpole) == is_tadpole(@seen, @is_from_standstill)
+  claim (result == :tadpole) == is_tadpole(@seen, @may_have_starting_turn)
 
   // However those are defined, neither label is ever given without turns that were seen.
   claim if result == :horseshoe { has_turned_on_each_side(@seen) }
-  claim if result == :tadpole { has_turned_twice_on_one_side(@seen, @is_from_standstill) }
+  claim if result == :tadpole { has_turned_twice_on_one_side(@seen, @may_have_starting_turn) }
 
   (low_turn, high_turn) = (try @low_turn, try @high_turn)
   (low, high) = (low_turn.at.bearing, high_turn.at.bearing)
@@ -163,10 +196,10 @@ pub spec fn is_horseshoe(seen: [Bearing]) -> Bool {
 }
 
 // Its last two turns were on the same side of the moon, and it hasn't left that side.
-pub spec fn is_tadpole(seen: [Bearing], is_from_standstill: Bool) -> Bool {
+pub spec fn is_tadpole(seen: [Bearing], may_have_starting_turn: Bool) -> Bool {
   any later in 0..seen.size {
     any earlier in 0..later {
-      turned_last_at(seen, is_from_standstill, earlier, later)
+      turned_last_at(seen, may_have_starting_turn, earlier, later)
         and every month in earlier..seen.size { (seen[month] < 180) == (seen[earlier] < 180) }
     }
   }
@@ -181,16 +214,21 @@ spec fn rests_between(seen: [Bearing], low: Int, high: Int) -> Bool {
   seen.size >= 37 and every month in seen.size - 37..seen.size { low <= seen[month] <= high }
 }
 
-spec fn turned_last_at(seen: [Bearing], counts_start: Bool, earlier: Int, later: Int) -> Bool {
-  turns_at(seen, counts_start, earlier)
-    and turns_at(seen, counts_start, later)
+spec fn turned_last_at(
+  seen: [Bearing],
+  may_have_starting_turn: Bool,
+  earlier: Int,
+  later: Int,
+) -> Bool {
+  turns_at(seen, may_have_starting_turn, earlier)
+    and turns_at(seen, may_have_starting_turn, later)
     and every month in earlier + 1..seen.size {
-      month == later or not turns_at(seen, counts_start, month)
+      month == later or not turns_at(seen, may_have_starting_turn, month)
     }
 }
 
-spec fn turns_at(seen: [Bearing], counts_start: Bool, month: Int) -> Bool {
-  turns_around_at(seen, month) or (counts_start and sets_off_at(seen, month))
+spec fn turns_at(seen: [Bearing], may_have_starting_turn: Bool, month: Int) -> Bool {
+  turns_around_at(seen, month) or (may_have_starting_turn and sets_off_at(seen, month))
 }
 
 // The speck came at least 2° to this look, and went 2° back before it went any farther. Of two
@@ -243,11 +281,11 @@ pub spec fn has_turned_on_each_side(seen: [Bearing]) -> Bool {
 }
 
 // Only one of the two may be a starting turn.
-pub spec fn has_turned_twice_on_one_side(seen: [Bearing], counts_start: Bool) -> Bool {
+pub spec fn has_turned_twice_on_one_side(seen: [Bearing], may_have_starting_turn: Bool) -> Bool {
   any low: Turn {
     any high: Turn {
-      (is_low_turn(seen, low) or (counts_start and is_starting_turn(seen, low)))
-        and (is_high_turn(seen, high) or (counts_start and is_starting_turn(seen, high)))
+      (is_low_turn(seen, low) or (may_have_starting_turn and is_starting_turn(seen, low)))
+        and (is_high_turn(seen, high) or (may_have_starting_turn and is_starting_turn(seen, high)))
         and (is_low_turn(seen, low) or is_high_turn(seen, high))
         and (low.at.bearing < 180) == (high.at.bearing < 180)
     }
@@ -302,18 +340,25 @@ spec fn is_latest_stay(seen: [Bearing], harbor: Harbor, looks: Int) -> Bool {
 }
 
 // Both are turns, and any other came before both.
-spec fn are_last_turns(seen: [Bearing], counts_start: Bool, low: Turn?, high: Turn?) -> Bool {
+spec fn are_last_turns(
+  seen: [Bearing],
+  may_have_starting_turn: Bool,
+  low: Turn?,
+  high: Turn?,
+) -> Bool {
   match (low, high) {
     (some(one), some(other)) => turned_last_at(
       seen,
-      counts_start,
+      may_have_starting_turn,
       min(one.at.month, other.at.month),
       max(one.at.month, other.at.month),
     )
     (some(only), none) | (none, some(only)) => every month in 0..seen.size {
-      turns_at(seen, counts_start, month) == (month == only.at.month)
+      turns_at(seen, may_have_starting_turn, month) == (month == only.at.month)
     }
-    (none, none) => every month in 0..seen.size { not turns_at(seen, counts_start, month) }
+    (none, none) => every month in 0..seen.size {
+      not turns_at(seen, may_have_starting_turn, month)
+    }
   }
 }
 

@@ -1,7 +1,7 @@
 import ./readings { months_of_turns, plain_shape_of }
 
-fn swing_of(bearings: [Bearing], is_from_standstill: Bool = false) -> Swing {
-  var swing = Swing(is_from_standstill: is_from_standstill)
+fn swing_of(bearings: [Bearing], may_have_starting_turn: Bool = false) -> Swing {
+  var swing = Swing(may_have_starting_turn)
   for bearing in bearings { swing.see(bearing) }
   swing
 }
@@ -58,7 +58,7 @@ test "a turn is placed at the farthest look" {
 
 // Each turn's month and bearing, with the earlier first.
 fn turns_from_standstill(bearings: [Bearing]) -> List<(Int, Int)> {
-  swing = swing_of(bearings, is_from_standstill: true)
+  swing = swing_of(bearings, may_have_starting_turn: true)
   looks = [swing.low_turn, swing.high_turn].filter_map(turn => turn?.at)
   looks.map(look => (Int(look.month), Int(look.bearing))).sorted()
 }
@@ -91,7 +91,7 @@ test turns_from_standstill {
 }
 
 fn shape_from_standstill(bearings: [Bearing]) -> Shape? {
-  swing_of(bearings, is_from_standstill: true).shape()
+  swing_of(bearings, may_have_starting_turn: true).shape()
 }
 
 test shape_from_standstill {
@@ -110,12 +110,12 @@ test shape_from_standstill {
 
 fn expect_plain_reading(bearings: [Bearing]) {
   plain = bearings.map(bearing => Int(bearing))
-  for is_from_standstill in [false, true] {
-    swing = swing_of(bearings, is_from_standstill: is_from_standstill)
-    months = months_of_turns(plain, is_from_standstill)
+  for may_have_starting_turn in [false, true] {
+    swing = swing_of(bearings, may_have_starting_turn: may_have_starting_turn)
+    months = months_of_turns(plain, may_have_starting_turn)
     kept = [swing.low_turn, swing.high_turn].filter_map(turn => Int((try turn).at.month))
     expect kept.sorted() == months[max(months.size - 2, 0)..]
-    expect swing.shape() == plain_shape_of(plain, is_from_standstill: is_from_standstill)
+    expect swing.shape() == plain_shape_of(plain, may_have_starting_turn)
   }
 }
 
