@@ -23,7 +23,7 @@ const tiles_in_a_batch = 512
 
 data Tile { start: Vec2, color: Rgb, radius: F32 }
 
-// A retired speck's class can't change, so its tile is sent to the GPU once, in a batch.
+// A departed speck's class can't change, so its tile is sent to the GPU once, in a batch.
 pub type Atlas { sheet: Sheet, cone: Mesh<Vec2>, batches: List<gpu.Buffer<Tile>> = [] }
 
 pub fn Atlas.new(sheet: Sheet) -> Atlas {
@@ -39,8 +39,9 @@ pub fn Atlas.new(sheet: Sheet) -> Atlas {
 fn Atlas.settled(self) -> Int { @batches.size * tiles_in_a_batch }
 
 pub fn Atlas.settle(edit self, shown: Sky) {
-  retired = shown.census.on_sheet(@sheet).partition_point(number => number < shown.retired())
-  while @settled() + tiles_in_a_batch <= retired {
+  departed =
+    shown.census.on_sheet(@sheet).partition_point(number => number < shown.departed_count())
+  while @settled() + tiles_in_a_batch <= departed {
     @batches.push(@tiles(shown.census, @settled(), @settled() + tiles_in_a_batch))
   }
 }

@@ -55,8 +55,8 @@ test "a sheet has one tile for each of its specks, however the two kinds are mix
   }
 
   // Only a speck whose class can't change any more has its tile in a batch.
-  retired = shown.census.on_sheet(sheet).count(number => shown.speck(number) is none)
-  expect painted.settled() == retired / 512 * 512
+  departed = shown.census.on_sheet(sheet).count(number => shown.speck(number) is none)
+  expect painted.settled() == departed / 512 * 512
 }
 
 test "the club's dust doesn't shrink the first tiles of the flicked sheet" {

@@ -71,7 +71,7 @@ fn fate_of(watched: Sky, number: Size) -> Fate {
     return :lost(orbit.loss_at(watched.last_seen(number).motion.at))
   }
 
-  if number < watched.retired() { :left } else { :flying }
+  if number < watched.departed_count() { :left } else { :flying }
 }
 
 fn tally_cloud(record: Census, first: Size) -> List<Tally> {

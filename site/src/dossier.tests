@@ -81,7 +81,7 @@ test "a cloud's tally stays the same as its specks leave the sky" {
 
   run(edit watched, 60)
   for gone in [0, 24, 48, 72, 96, 116] {
-    while watched.retired() < gone { drop_on_planet(edit watched, 1) }
+    while watched.departed_count() < gone { drop_on_planet(edit watched, 1) }
     for number in 0..116 {
       tally: List<Text> = match number / 48 {
         0 => ["48 Lost"]

@@ -18,14 +18,20 @@ const cloud_spread = 6
 const pixels_between_specks = 4
 const stroke_spread = 3
 
-// A flick adds this much to a circular orbit's speed for each unit of its own, up to a limit. The
-// moon's speed is 1, and dust that's going 1.42 beside it escapes.
+// No flick is faster than this. extra/gestures holds a pointer's to it, and the sight does the
+// same.
+pub const fastest_flick = 4
+
+// A flick adds this much to a circular orbit's speed for each unit of its own. The moon's speed is
+// 1, so the fastest flick adds 0.16, and dust that's going 1.42 beside the moon escapes.
 const flick_strength = 0.04
-const hardest_flick = 0.5
+
+// No person reaches this. It's a backstop, since nothing in a Gesture itself limits its speed.
+const push_backstop = 0.5
 
 pub fn dust_from(gesture: Gesture, seen: Lens, moon: Moon, edit rng: Rng) -> List<Motion> {
   push = if gesture is :flick(_, speed) {
-    seen.direction_of(speed) * min(speed.length() * flick_strength, hardest_flick)
+    seen.direction_of(speed) * min(speed.length() * flick_strength, push_backstop)
   } else {
     Vec2.zero()
   }

@@ -2,7 +2,7 @@
 import random
 import shading { vec2 }
 import test_tabs { BrowserTab, css, wait }
-import ./driving { open_by_keys, press_at, press_times, tap, watch }
+import ./driving { ask_at, open_by_keys, press_at, press_times, tap, watch }
 import ./observing { color_at, colors_near, counts, facts, is_bright, marks }
 import ./orbit { Moon }
 import ./viewpoint { Viewpoint }
@@ -91,6 +91,22 @@ test "the card gives the keyboard's push, which is at most 16% in any direction"
   tab.press_in(css("canvas"), "enter")
   wait(200ms)
   expect facts(tab)[1].ends_with(", a push of {push}")
+}
+
+test "a pointer's flick is no harder than the keyboard's, however fast it is" {
+  set_time_limit(10m)
+  tab = open_by_keys()
+  for along in [50.0, 300.0, 550.0] {
+    wait(5ms)
+    tab.point_at(css("canvas"), along, along)
+    if along == 50.0 { tab.pointer_down() }
+  }
+
+  tab.pointer_up()
+  wait(200ms)
+  for control in ["Ask", "Atlas of harbors", "Flicked"] { tab.click(control) }
+  ask_at(tab, 550, 550)
+  expect facts(tab)[1].ends_with(", a push of 16.0%")
 }
 
 // The tests of the wheel and the pinch are in app.tests.

@@ -50,8 +50,8 @@ pub inline fn pixel_of(motion: Motion) -> Rgba {
 pub fn Paths.record(edit self, watched: Sky) {
   if watched.specks.is_empty() { return }
   motions = gpu.Buffer.of(watched.specks.map(speck => pixel_of(speck.motion)))
-  @fine.record(motions, column_of(watched.retired()), watched.ticks)
-  @coarse.record(motions, column_of(watched.retired()), watched.ticks)
+  @fine.record(motions, column_of(watched.departed_count()), watched.ticks)
+  @coarse.record(motions, column_of(watched.departed_count()), watched.ticks)
 }
 
 fn Reel.record(edit self, motions: gpu.Buffer<Rgba>, first_column: u32, tick: Size) {

@@ -84,7 +84,7 @@ test "whatever is pressed, a playhead stays within the flight and the slider" (a
       :restart => playhead.restart()
       :pause => playhead.toggle_pause()
       :slide(stop) => playhead.go_to(stop % 8)
-      :crowd_out => if watched.retired() == 0 { drop_on_planet(edit watched, sky.capacity) }
+      :crowd_out => if watched.departed_count() == 0 { drop_on_planet(edit watched, sky.capacity) }
     }
 
     expect playhead.tick() <= watched.ticks_of(0) and playhead.stop() <= playhead.last_stop()

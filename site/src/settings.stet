@@ -20,7 +20,7 @@ pub table Tool | label: Str {
   ask          | "Ask"
 }
 
-// One class is picked out, and one speck of it is followed, after this many have been `skipped`.
+// One class is lit up, and one speck of it is followed, after this many have been `skipped`.
 pub data Spotlight { class: Class, skipped: Size = 0 }
 
 // `picked` is the number of the speck that has been asked about.

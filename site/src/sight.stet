@@ -2,13 +2,13 @@
 import shading { Vec2, vec2 }
 import extra/gestures
 import ./controls
+import ./hand
 import ./pointer
 
 const pixels_a_press = 8
 
-// These are in pixels a millisecond. The fastest is that of a pointer's flick.
+// This is in pixels a millisecond.
 const speed_a_press = 0.25
-const fastest = 4
 
 // Pushes that cancel out leave less than this, by rounding, and that mustn't count as a flick.
 const rounding_error = 0.0001
@@ -45,7 +45,7 @@ fn move(step: Vec2) { @place = (@place + step).map(shading.saturate) }
 
 fn push(arrow: Vec2) {
   wanted = @speed + arrow * speed_a_press
-  @speed = wanted.normalize_or_zero() * min(wanted.length(), fastest)
+  @speed = wanted.normalize_or_zero() * min(wanted.length(), hand.fastest_flick)
   if @speed.length() < rounding_error { @speed = Vec2.zero() }
 }
 

@@ -74,17 +74,17 @@ pub type Sky {
 
 pub fn Sky.new(moon: Moon) -> Sky { Sky { moon } }
 
-// How many specks aren't watched any more. That's also the number of the oldest one that is.
-pub fn Sky.retired(self) -> Size { @census.released() - @specks.size }
+// How many specks have left the sky. That's also the number of the oldest one that's still in it.
+pub fn Sky.departed_count(self) -> Size { @census.released() - @specks.size }
 
-pub fn Sky.speck(self, number: Size) -> read Speck? { @specks.get(number - @retired()) }
+pub fn Sky.speck(self, number: Size) -> read Speck? { @specks.get(number - @departed_count()) }
 
 // Any speck that has been released, as it is now or as it was when it left the sky.
 pub fn Sky.last_seen(self, number: Size) -> read Speck {
   require number < @census.entries.size
   claim result.number == number and has_flown_alone(result, @moon, @census)
 
-  if number < @retired() { @departed[number] } else { @specks[number - @retired()] }
+  if number < @departed_count() { @departed[number] } else { @specks[number - @departed_count()] }
 }
 
 // How many ticks a speck's flight has had, with any in which it was lost.
@@ -167,7 +167,7 @@ pub fn Sky.tick(edit self) {
   }
 
   // A speck that has left the sky keeps its whole record.
-  claim every gone in 0..@retired() {
+  claim every gone in 0..@departed_count() {
     identical(@census.entries[gone], (old @census).entries[gone])
   }
 
@@ -175,7 +175,7 @@ pub fn Sky.tick(edit self) {
   claim keeps_starts(old self, self) and @clouds == old @clouds
 
   for place, edit speck in @specks {
-    invariant every gone in 0..old @retired() {
+    invariant every gone in 0..old @departed_count() {
       identical(@census.entries[gone], (old @census).entries[gone])
     }
 

@@ -123,11 +123,11 @@ test "a horseshoe's turns are at the monthly looks that found it nearest to the 
 test "a full sky ends the watch of its oldest speck, which keeps its class and is still counted" {
   var sky = fly_alone(:medium, motion_at(:medium, 80.0), 40)
   for _ in 1..capacity { set_down(edit sky, 80.0) }
-  expect sky.retired() == 0
+  expect sky.departed_count() == 0
 
   set_down(edit sky, 80.0)
   expect sky.specks.size == capacity
-  expect sky.retired() == 1 and sky.speck(0) is none and sky.speck(1)?.number == 1
+  expect sky.departed_count() == 1 and sky.speck(0) is none and sky.speck(1)?.number == 1
   expect sky.census.count(:tadpole) == 1 and sky.census.count(:undecided) == capacity
 }
 

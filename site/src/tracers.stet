@@ -1,16 +1,16 @@
-// The few specks whose long paths are drawn. Their paths fade in and out as the picks change.
+// The few specks whose long paths are drawn. Their paths fade in and out as the shortlist changes.
 import shading { Rgb, mix, white }
 import ./dust
 import ./guide
 import ./lens { Lens }
 import ./orbit { ticks_a_month }
 import ./paths
-import ./picks
 import ./settings { Settings, Spotlight }
+import ./shortlist
 import ./sky { Sky }
 import ./strands { Instant, Strand }
 
-const seconds_between_picks = 0.3
+const seconds_between_choices = 0.3
 const seconds_to_fade = 1.0
 const short_span = 3 * ticks_a_month
 const specimens_to_choose_from = 200
@@ -18,11 +18,12 @@ const specimens_to_choose_from = 200
 // `glow` runs from 0 to 1, and `span` is the path's length in ticks.
 data Tracer { glow: F64 = 0.0, span: F32 }
 
-// These go by the specks' numbers. The `specimen` is the one speck that the spotlight follows.
+// These go by the specks' numbers. A path fades in while it's `wanted`, and is `showing` until it
+// has faded out. The `specimen` is the one speck that the spotlight follows.
 pub type Tracers {
-  picked: List<Size> = [],
+  wanted: List<Size> = [],
   showing: Map<Size, Tracer> = Map(),
-  until_pick: F64 = 0.0,
+  until_choice: F64 = 0.0,
   spotlight: Spotlight? = none,
   brightness: F32 = 0,
   pub readonly specimen: Size? = none,
@@ -32,11 +33,11 @@ pub fn Tracers.new() -> Tracers { Tracers {} }
 
 pub fn Tracers.update(edit self, shown: Sky, chosen: Settings, seconds: F64) {
   @brightness = brightness_for(chosen)
-  @until_pick -= seconds
-  if @until_pick <= 0.0 or chosen.spotlight != @spotlight { @pick(shown, chosen) }
+  @until_choice -= seconds
+  if @until_choice <= 0.0 or chosen.spotlight != @spotlight { @choose(shown, chosen) }
 
   for number, edit tracer in @showing {
-    change = (if @picked.has(number) { seconds } else { -seconds }) / seconds_to_fade
+    change = (if @wanted.has(number) { seconds } else { -seconds }) / seconds_to_fade
     tracer.glow = min(tracer.glow + change, 1.0)
     tracer.span = mix(tracer.span, span_of(shown, number), F32(min(seconds * 4.0, 1.0)))
   }
@@ -49,7 +50,7 @@ fn brightness_for(chosen: Settings) -> F32 {
   if chosen.picked is not none { 0.03 } else if chosen.spotlight is not none { 0.16 } else { 0.5 }
 }
 
-fn Tracers.pick(edit self, shown: Sky, chosen: Settings) {
+fn Tracers.choose(edit self, shown: Sky, chosen: Settings) {
   if chosen.spotlight != @spotlight or not @is_specimen_good(shown) {
     @spotlight = chosen.spotlight
     @specimen = if chosen.spotlight is some(spotlight) {
@@ -59,10 +60,10 @@ fn Tracers.pick(edit self, shown: Sky, chosen: Settings) {
     }
   }
 
-  @until_pick = seconds_between_picks
-  @picked = picks.to_trace(shown, chosen)
-  if @specimen is some(number) { @picked.push(number) }
-  for number in @picked {
+  @until_choice = seconds_between_choices
+  @wanted = shortlist.to_trace(shown, chosen)
+  if @specimen is some(number) { @wanted.push(number) }
+  for number in @wanted {
     if not @showing.has(number) { @showing[number] = Tracer { span: span_of(shown, number) } }
   }
 }
@@ -70,12 +71,12 @@ fn Tracers.pick(edit self, shown: Sky, chosen: Settings) {
 fn Tracers.is_specimen_good(self, shown: Sky) -> Bool {
   number = @specimen else return false
   speck = shown.speck(number) else return false
-  shown.census.class_of(number) == @spotlight?.class and picks.can_keep_following(shown, speck)
+  shown.census.class_of(number) == @spotlight?.class and shortlist.can_keep_following(shown, speck)
 }
 
 // The ranking shifts as dust comes and goes, so this goes on from the last one if it's still there.
 fn next_specimen(shown: Sky, spotlight: Spotlight, last: Size?) -> Size? {
-  best = picks.examples(shown, spotlight.class, specimens_to_choose_from)
+  best = shortlist.examples(shown, spotlight.class, specimens_to_choose_from)
   if best.is_empty() { return none }
   place = best.find_where(number => number == last).map(found => found + 1) else spotlight.skipped
   best[place % best.size]

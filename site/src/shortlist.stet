@@ -1,4 +1,4 @@
-// Chooses which specks are worth tracing.
+// Chooses which specks are worth tracing, or following in the legend.
 import ./history { Class }
 import ./orbit { moon_at, ticks_a_month }
 import ./settings { Settings }
@@ -37,12 +37,12 @@ pub fn to_trace(shown: Sky, chosen: Settings) -> List<Size> {
     speck.source == :hand and speck.number % hand_interval == 0 and can_choose(shown, speck)
   })
 
-  var picked = by_hand[max(by_hand.size - most_by_hand, 0)..].map(speck => speck.number)
+  var listed = by_hand[max(by_hand.size - most_by_hand, 0)..].map(speck => speck.number)
   for class in Class.all {
-    picked.append(examples(shown, class, quota(class, chosen.outlook)))
+    listed.append(examples(shown, class, quota(class, chosen.outlook)))
   }
 
-  picked
+  listed
 }
 
 // The numbers of the best specks of a class to show, with the best first.
@@ -60,12 +60,12 @@ pub fn examples(shown: Sky, class: Class, count: Size) -> List<Size> {
   ranked.map(pair => pair.1)
 }
 
-// Lower is better. A speck's lot never changes, so the picks seldom do.
+// Lower is better. A speck's lot never changes, so the shortlist seldom does.
 fn rank(shown: Sky, speck: Speck, class: Class) -> F64 {
   lot = (F64(speck.number) * 0.618034).floor_mod(1.0)
   reach = shown.moon.reach()
   is_typical = match class {
-    :horseshoe => is_gentle(shown.census.entries[speck.number].history.swing, reach)
+    :horseshoe => turns_clear_of_moon(shown.census.entries[speck.number].history.swing, reach)
     :borrowed => (speck.motion.at - moon_at).length() < 3.0 * reach
     else => true
   }
@@ -74,7 +74,7 @@ fn rank(shown: Sky, speck: Speck, class: Class) -> F64 {
 }
 
 // A horseshoe that turns close to the moon is left wobbling so much that its shape is hard to see.
-fn is_gentle(swung: Swing, reach: F64) -> Bool {
+fn turns_clear_of_moon(swung: Swing, reach: F64) -> Bool {
   swung.low_turn is some(turn) and F64(turn.at.bearing).to_radians() > 5.3 * reach
 }
 
