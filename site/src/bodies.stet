@@ -2,7 +2,7 @@
 import gpu
 import graphics { RenderPass }
 import shading {
-  Quad, Rgb, Rgba, Vec2, Vec3, direction, exp, noise, rgb, saturate, smoothstep, sqrt, vec2,
+  Quad, Rgb, Rgba, Vec2, Vec3, direction, exp, noise, rgb, saturate, smoothstep, sqrt,
 }
 import ./lens { Lens }
 import ./orbit { Moon }
@@ -25,7 +25,7 @@ pub fn draw(edit pass: RenderPass, seen: Lens, moon: Moon, sun: Vec2) {
   moon_radius = max(F32(moon.radius) * seen.scale, least_radius)
   both = gpu.Buffer.of([
     Body { center: seen.planet, radius: planet_radius, is_planet: true },
-    Body { center: seen.project(vec2(1, 0)), radius: moon_radius, is_planet: false },
+    Body { center: seen.project(orbit.moon_at.to_f32()), radius: moon_radius, is_planet: false },
   ])
 
   pass.draw_quads(

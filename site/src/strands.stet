@@ -1,10 +1,11 @@
 // Draws stretches of recorded path, as ribbons of light with a bright head.
 import gpu
 import graphics { RenderPass }
-import shading { Quad, Rgb, Vec2, Vec4, exp, mix, smoothstep, vec2 }
+import shading { Quad, Rgb, Vec2, Vec4, exp, mix, smoothstep }
+import ./curve { Curve, Sample, distance_to_moon }
 import ./lens { Lens }
 import ./orbit { Moon, moon_at, ticks_a_month }
-import ./paths { Leg }
+import ./paths
 import ./sky { Speck }
 
 // Dust that's this far from the moon can't have swung round it in the last tick.
@@ -56,11 +57,11 @@ pub fn dot_of(speck: Speck, moon: Moon, now: Instant) -> Spot {
 // Where a speck was, `lag` of a tick before its latest place.
 fn place_of(speck: Speck, moon: Moon, lag: F32) -> Vec2 {
   if lag <= 0 { return speck.motion.at.to_f32() }
-  leg = Leg { newer: paths.pixel_of(speck.motion), older: paths.pixel_of(speck.previous), ticks: 1 }
+  last_tick = Curve { newer: Sample.of(speck.motion), older: Sample.of(speck.previous), ticks: 1 }
 
   // This runs for every speck in every frame, and most are far from the moon.
-  if (speck.motion.at - moon_at).length() > far_from_moon { return leg.place(lag) }
-  if leg.true_place(lag, 0, F32(moon.mass)) is some(at) { return at }
+  if (speck.motion.at - moon_at).length() > far_from_moon { return last_tick.place(lag) }
+  if last_tick.true_place(lag, 0, F32(moon.mass)) is some(at) { return at }
 
   // Its trail is left out here, but the dot isn't. So that much of the tick is flown again.
   var reached = speck.previous.at
@@ -127,8 +128,7 @@ fn Projector.corner(self, strand: Strand, number: u32, pieces: F32) -> (Vec4, Co
 
 // A tight loop round the moon covers itself many times, and would glare if it weren't dimmed.
 fn Projector.thinning(self, at: Vec2) -> F32 {
-  to_moon = (at - vec2(1, 0)).length()
-  mix(0.08, 1, smoothstep(0.1, 0.9, to_moon / @seen.reach))
+  mix(0.08, 1, smoothstep(0.1, 0.9, distance_to_moon(at) / @seen.reach))
 }
 
 fn Projector.draw_heads(self, edit pass: RenderPass, all: gpu.Buffer<Strand>) {

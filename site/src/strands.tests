@@ -1,5 +1,6 @@
 // Checks the strands that a frame draws against the dust that's in the sky.
 import random
+import shading { vec2 }
 import ./census { Sheet }
 import ./dust
 import ./orbit { Moon, Motion, Point, fine_path, moon_at }
@@ -136,8 +137,8 @@ Tape is Recording {
     rows = (F64(@motions.size - 1) - F64(ticks_ago)) / F64(interval)
     newer = @motions[rows.ceil().to_int_clamped() * interval]
     older = @motions[max(rows.floor().to_int_clamped(), 0) * interval]
-    leg = Leg { newer: paths.pixel_of(newer), older: paths.pixel_of(older), ticks: F32(interval) }
-    Spot { at: try leg.true_place(F32(rows.ceil() - rows), piece, F32(@moon.mass)), ticks_ago }
+    around = Curve { newer: Sample.of(newer), older: Sample.of(older), ticks: F32(interval) }
+    Spot { at: try around.true_place(F32(rows.ceil() - rows), piece, F32(@moon.mass)), ticks_ago }
   }
 }
 

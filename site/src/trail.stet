@@ -3,11 +3,11 @@
 // afresh from the replay's monthly moments, and keeps every step.
 import gpu
 import graphics { RenderPass }
-import shading { Rgba, mix, vec2, white }
+import shading { mix, white }
+import ./curve { Curve, Sample, distance_to_moon }
 import ./guide
 import ./lens { Lens }
 import ./orbit { tick_length, ticks_a_month }
-import ./paths { Leg }
 import ./replay { Moment, Replay }
 import ./strands { Projector, Recording, Spot, Strand }
 
@@ -18,14 +18,18 @@ const longest_trail = 20
 
 const pieces_in_a_step = 4
 
-// A place and a velocity, where one step of a flight meets the next.
-data Knot { pixel: Rgba, ticks_ago: F32 }
+// Where one step of a flight meets the next. It's timed within its own month, so it can be kept
+// while the replay moves.
+data Waypoint { sample: Sample, ticks_left_in_month: F32 }
 
-// A stretch has a month's knots, timed from the month's end. `knots` has those to draw, from the
-// replay's moment back, and `length` is how far they go. `number` is their speck's.
+// A waypoint that's to be drawn, timed from the replay's moment.
+data Knot { sample: Sample, ticks_ago: F32 }
+
+// A stretch has one month's waypoints. `knots` go from the replay's moment back, and `length` is
+// how far they go. `number` is their speck's.
 pub type Trail {
   number: Size? = none,
-  stretches: Map<Size, List<Knot>> = Map(),
+  stretches: Map<Size, List<Waypoint>> = Map(),
   knots: List<Knot> = [],
   length: F32 = 0,
 }
@@ -54,17 +58,17 @@ pub fn Trail.follow(edit self, flight: Replay, most_steps: Size) {
   @stretches.retain((month, _) => earliest <= month <= latest)
 }
 
-fn stretch_from(first: Moment) -> List<Knot> {
-  var motion = first.motion, stretch = List<Knot>()
+fn stretch_from(first: Moment) -> List<Waypoint> {
+  var motion = first.motion, stretch = List<Waypoint>()
   for ticks_left in reverse 1..=ticks_a_month {
     var flown = 0.0
     after = first.moon.fly(copy motion, step => {
-      stretch.push(Knot.of(step.from, F64(ticks_left) - flown))
+      stretch.push(Waypoint.of(step.from, F64(ticks_left) - flown))
       (motion, flown) = (step.to, min(flown + step.time / tick_length, 1.0))
     })
 
     if after is none {
-      stretch.push(Knot.of(motion, F64(ticks_left) - flown))
+      stretch.push(Waypoint.of(motion, F64(ticks_left) - flown))
       break
     }
   }
@@ -72,26 +76,26 @@ fn stretch_from(first: Moment) -> List<Knot> {
   stretch
 }
 
-fn Knot.of(motion: orbit.Motion, ticks_ago: F64) -> Knot {
-  Knot { pixel: paths.pixel_of(motion), ticks_ago: F32(ticks_ago) }
+fn Waypoint.of(motion: orbit.Motion, ticks_left: F64) -> Waypoint {
+  Waypoint { sample: Sample.of(motion), ticks_left_in_month: F32(ticks_left) }
 }
 
 // Adds the knots of a month that came by this `tick` of the flight.
 fn Trail.go_back_through(edit self, month: Size, tick: Size) {
   since_its_end = F32(tick - (month + 1) * ticks_a_month)
-  for _, knot in reverse @stretches[month] {
-    ticks_ago = knot.ticks_ago + since_its_end
-    if ticks_ago < 0 { continue }
+  for _, passed in reverse @stretches[month] {
+    knot = Knot { sample: passed.sample, ticks_ago: passed.ticks_left_in_month + since_its_end }
+    if knot.ticks_ago < 0 { continue }
     if @knots.last() is some(later) { @length += length_between(later, knot) }
-    @knots.push(Knot { ..knot, ticks_ago })
+    @knots.push(knot)
     if @length > longest_trail { return }
   }
 }
 
 // Loops round the moon count for more, or hundreds of them would pile up into a white ring.
 fn length_between(later: Knot, earlier: Knot) -> F32 {
-  to_moon = max((later.pixel.rg() - vec2(1, 0)).length(), 0.001)
-  (later.pixel.rg() - earlier.pixel.rg()).length() * max(0.2 / to_moon, 1)
+  to_moon = max(distance_to_moon(later.sample.at), 0.001)
+  (later.sample.at - earlier.sample.at).length() * max(0.2 / to_moon, 1)
 }
 
 // How many ticks the trail fades over. A young trail is faded as though it had kept its average
@@ -140,7 +144,8 @@ Track is Recording {
 fn spot_among(knots: [Knot], steps_back: F32) -> Spot {
   index = steps_back.to_int_clamped(0, knots.size - 1)
   (later, earlier) = (knots[index], knots[min(index + 1, knots.size - 1)])
-  leg = Leg { newer: later.pixel, older: earlier.pixel, ticks: earlier.ticks_ago - later.ticks_ago }
+  ticks = earlier.ticks_ago - later.ticks_ago
+  step = Curve { newer: later.sample, older: earlier.sample, ticks }
   share = steps_back - F32(index)
-  Spot { at: leg.place(share), ticks_ago: later.ticks_ago + share * leg.ticks }
+  Spot { at: step.place(share), ticks_ago: later.ticks_ago + share * ticks }
 }

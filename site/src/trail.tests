@@ -7,15 +7,18 @@ import ./strands { Drawing, closest_view, distance_to, drawing_of }
 const plenty = 1_000_000
 
 // The places at whole ticks, from the earliest on.
-fn Trail.places(self) -> List<Rgba> {
-  @knots.filter(knot => knot.ticks_ago == knot.ticks_ago.floor()).map(knot => knot.pixel).reversed()
+fn Trail.places(self) -> List<Sample> {
+  @knots
+    .filter(knot => knot.ticks_ago == knot.ticks_ago.floor())
+    .map(knot => knot.sample)
+    .reversed()
 }
 
 test "a trail has the places that its speck flew through, up to the replay's moment" {
-  var watched = Sky(:medium), flown = List<Rgba>()
+  var watched = Sky(:medium), flown = List<Sample>()
   set_down(edit watched, 180.5, distance: 1.02)
   for _ in 0..=100 * ticks_a_month {
-    flown.push(paths.pixel_of(watched.specks[0].motion))
+    flown.push(Sample.of(watched.specks[0].motion))
     watched.tick()
   }
 
@@ -45,14 +48,14 @@ test "a trail leads from the start to the loss, whichever speck was picked befor
     flight.seek(watched.ticks_of(number), plenty)
     trail.follow(flight, plenty)
     (knots, speck) = (trail.knots, watched.specks[number])
-    expect knots.first()?.pixel.rg() == speck.motion.at.to_f32()
+    expect knots.first()?.sample.at == speck.motion.at.to_f32()
 
     // Dust that escapes flies so far that its start has faded.
     if orbit.loss_at(speck.motion.at) == :escaped {
       expect knots[knots.size - 1].ticks_ago >= trail.span()
     } else {
       expect knots.last()?.ticks_ago == F32(watched.ticks_of(number))
-      expect knots.last()?.pixel == paths.pixel_of(speck.start)
+      expect knots.last()?.sample == Sample.of(speck.start)
     }
   }
 }
