@@ -2,10 +2,10 @@
 import shading { Vec2 }
 import ./atlas
 import ./census { Sheet }
+import ./dots { Instant }
 import ./lens { Lens }
 import ./settings { Subject }
 import ./sky { Sky }
-import ./strands { Instant }
 
 const farthest_pick = 16
 
@@ -17,7 +17,7 @@ pub fn Question.speck_in(self, shown: Sky, now: Instant, seen: Lens) -> Size? {
     flying = shown.specks.filter(speck => speck.is_flying(shown.ticks))
     return nearest(
       @at,
-      flying.map(speck => (speck.number, strands.head_of(speck, shown.moon, now, seen))),
+      flying.map(speck => (speck.number, dots.head_of(speck, shown.moon, now, seen))),
     )
   }
 

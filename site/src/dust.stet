@@ -1,13 +1,15 @@
 // How each speck looks: a point of light in its class's color, with a short tail.
 import shading { Rgb, mix, saturate, smoothstep }
 import ./census { Sheet }
+import ./dots { Instant }
 import ./guide
 import ./history { Class }
 import ./lens { Lens }
 import ./orbit { moon_at, ticks_a_month }
+import ./paths { TickRange }
 import ./settings { Settings }
 import ./sky { Sky, Speck }
-import ./strands { Instant, Strand }
+import ./strands { Strand }
 
 // Against the stars everything moves quickly, so every tail lasts only this many ticks.
 const shortest_tail = 4
@@ -18,7 +20,7 @@ const wake_ticks = 90
 // A speck that hits something flares for this many ticks.
 const flare_ticks = 16
 
-pub fn tails(shown: Sky, now: Instant, seen: Lens, chosen: Settings) -> List<Strand> {
+pub fn tails(shown: Sky, now: Instant, seen: Lens, chosen: Settings) -> List<Strand<TickRange>> {
   if seen.closeness == 1 { return [] }
   reach = shown.moon.reach()
   shown.specks.filter_map(speck => {
@@ -28,11 +30,11 @@ pub fn tails(shown: Sky, now: Instant, seen: Lens, chosen: Settings) -> List<Str
     color = (try light_of(shown, speck, chosen)) * (nearness(speck, reach) * (1 - seen.closeness))
     flare = F32(ticks_lost) / flare_ticks
     radius: F32 = if speck.source == :hand { 1.3 } else { 1 }
-    Strand.of(speck, shown.moon, now, span, color * (1 - flare), radius + 3 * flare)
+    dots.strand_of(speck, shown.moon, now, span, color * (1 - flare), radius + 3 * flare)
   })
 }
 
-pub fn wakes(shown: Sky, now: Instant, seen: Lens, chosen: Settings) -> List<Strand> {
+pub fn wakes(shown: Sky, now: Instant, seen: Lens, chosen: Settings) -> List<Strand<TickRange>> {
   if seen.closeness == 0 { return [] }
   reach = shown.moon.reach()
   shown.specks.filter_map(speck => {
@@ -41,7 +43,7 @@ pub fn wakes(shown: Sky, now: Instant, seen: Lens, chosen: Settings) -> List<Str
 
     // A person's specks come in clouds, whose wakes overlap.
     share: F32 = if speck.source == :hand { 0.25 } else { 1.3 }
-    Strand.of(
+    dots.strand_of(
       speck,
       shown.moon,
       now,

@@ -20,6 +20,9 @@ pub data Lens {
 
 pub fn Lens.camera(self) -> Camera2d { Camera2d { top_left: Vec2.zero(), size: @size } }
 
+// How tangled a long path looks, from 0 to 1. It stays so until its winding has nearly gone.
+pub fn Lens.tangle(self) -> F32 { @winding.pow(0.3) }
+
 // Where to draw a place that a speck passed through some months ago.
 pub fn Lens.project(self, at: Vec2, months_ago: F32 = 0) -> Vec2 {
   radius = max(at.length(), 0.0001)

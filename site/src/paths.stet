@@ -7,7 +7,7 @@ import shading { Rgba, floor, modulo, rgba }
 import ./curve { Curve, Sample }
 import ./orbit { Moon, Motion }
 import ./sky { Sky, capacity }
-import ./strands { Recording, Spot }
+import ./strands { Joint, Recording, Spot }
 
 const rows = 512
 
@@ -65,15 +65,22 @@ fn Reel.record(edit self, motions: gpu.Buffer<Rgba>, first_column: u32, tick: Si
   )
 }
 
+// The part of one speck's column that a strand covers.
+pub data TickRange { column: u32, head_ticks_ago: F32, tail_ticks_ago: F32 }
+
 pub Paths is Recording {
-  fn spot(self, column: u32, ticks_ago: F32, piece: F32) -> Spot? {
+  Extent = TickRange
+
+  fn spot(self, range: TickRange, joint: Joint) -> Spot? {
+    ticks_ago = joint.between(range.head_ticks_ago, range.tail_ticks_ago)
+    piece_ticks = joint.piece_length(range.head_ticks_ago, range.tail_ticks_ago)
     (around, share) = if ticks_ago <= fine_ticks {
-      @fine.curve_at(column, ticks_ago)
+      @fine.curve_at(range.column, ticks_ago)
     } else {
-      @coarse.curve_at(column, ticks_ago)
+      @coarse.curve_at(range.column, ticks_ago)
     }
 
-    Spot { at: try around.true_place(share, piece, @moon_mass), ticks_ago }
+    Spot { at: try around.true_place(share, piece_ticks, @moon_mass), ticks_ago }
   }
 }
 

@@ -5,6 +5,7 @@ import shading { Rgb, Vec2, direction, exp, smoothstep, transparent, vec2 }
 import ./atlas { Atlas }
 import ./blur
 import ./bodies
+import ./dots { Instant }
 import ./dust
 import ./lens { Lens }
 import ./paths { Paths }
@@ -12,7 +13,7 @@ import ./playhead { Playhead }
 import ./settings { Settings }
 import ./sky { Sky }
 import ./stars
-import ./strands { Instant, Projector }
+import ./strands { Projector }
 import ./world { World }
 
 // This is the page's background in style.css, so the canvas has no visible edge.
@@ -112,7 +113,7 @@ fn Scene.draw_replay(self, edit pass: RenderPass, shown: World, seen: Lens, cue:
   // A replay that follows a flying speck is drawn just where that is.
   lag = match shown.sky.speck(flight.number) {
     some(speck) if cue.state == :at_end and speck.is_flying(shown.sky.ticks) =>
-      strands.dot_of(speck, shown.sky.moon, @instant(shown)).ticks_ago
+      dots.dot_of(speck, shown.sky.moon, @instant(shown)).ticks_ago
     else => F32(cue.lag())
   }
 

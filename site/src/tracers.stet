@@ -1,14 +1,15 @@
 // The few specks whose long paths are drawn. Their paths fade in and out as the shortlist changes.
-import shading { Rgb, mix, white }
+import shading { Rgb, mix }
+import ./dots { Instant }
 import ./dust
 import ./guide
 import ./lens { Lens }
 import ./orbit { ticks_a_month }
-import ./paths
+import ./paths { TickRange }
 import ./settings { Settings, Spotlight }
 import ./shortlist
 import ./sky { Sky }
-import ./strands { Instant, Strand }
+import ./strands { Strand, highlight, highlight_radius, span_against_stars }
 
 const seconds_between_choices = 0.3
 const seconds_to_fade = 1.0
@@ -82,21 +83,21 @@ fn next_specimen(shown: Sky, spotlight: Spotlight, last: Size?) -> Size? {
   best[place % best.size]
 }
 
-pub fn Tracers.strands(self, shown: Sky, now: Instant, seen: Lens) -> List<Strand> {
-  var all = List<Strand>()
+pub fn Tracers.strands(self, shown: Sky, now: Instant, seen: Lens) -> List<Strand<TickRange>> {
+  var all = List<Strand<TickRange>>()
   for number, tracer in @showing {
     speck = shown.speck(number) else continue
     color = guide.color_of(shown.census.class_of(number))
     (light, radius): (Rgb, F32) = if number == @specimen {
-      (color.mix(white, 0.15) * 1.8, 2.3)
+      (highlight(color), highlight_radius)
     } else {
       (color * @brightness, 1.4)
     }
 
-    // Against the stars a path laps itself every month, so it's shortened and dimmed.
-    span = mix(tracer.span, 1.5 * ticks_a_month, seen.winding)
-    strength = mix(1, 0.6, seen.winding.pow(0.3)) * F32(tracer.glow) * dust.presence(shown, speck)
-    all.push(Strand.of(speck, shown.moon, now, span, light * strength, radius))
+    // Against the stars a path covers itself, so it's dimmed too.
+    span = mix(tracer.span, span_against_stars, seen.winding)
+    strength = mix(1, 0.6, seen.tangle()) * F32(tracer.glow) * dust.presence(shown, speck)
+    all.push(dots.strand_of(speck, shown.moon, now, span, light * strength, radius))
   }
 
   all

@@ -3,13 +3,13 @@
 // afresh from the replay's monthly moments, and keeps every step.
 import gpu
 import graphics { RenderPass }
-import shading { mix, white }
+import shading { mix }
 import ./curve { Curve, Sample, distance_to_moon }
 import ./guide
 import ./lens { Lens }
 import ./orbit { tick_length, ticks_a_month }
 import ./replay { Moment, Replay }
-import ./strands { Projector, Recording, Spot, Strand }
+import ./strands { Joint, Projector, Recording, Spot, Strand }
 
 // A trail fades out over this long, or over this many times the moon's distance if that's sooner.
 // That shows a whole horseshoe, and keeps dust that laps the planet from filling the sky.
@@ -120,25 +120,40 @@ pub fn Trail.draw(self, edit pass: RenderPass, now: Moment, lag: F32, seen: Lens
   projector.draw(edit pass, [strand], pieces)
 }
 
-fn Trail.ribbon(self, now: Moment, lag: F32, seen: Lens) -> (Projector<Track>, Strand, Size) {
-  // Against the stars a path laps itself every month, so it's shortened.
-  span = mix(@span(), min(@span(), 1.5 * ticks_a_month), seen.winding.pow(0.3))
-  (head, tail) = (@steps_back_to(lag), @steps_back_to(lag + span))
-  color = guide.color_of(now.history.class()).mix(white, 0.15) * 1.8
-  dot = spot_among(@knots, head)
+fn Trail.ribbon(
+  self,
+  now: Moment,
+  lag: F32,
+  seen: Lens,
+) -> (Projector<Track>, Strand<StepRange>, Size) {
+  span = mix(@span(), min(@span(), strands.span_against_stars), seen.tangle())
+  extent = StepRange {
+    head_steps_back: @steps_back_to(lag),
+    tail_steps_back: @steps_back_to(lag + span),
+  }
+
+  color = strands.highlight(guide.color_of(now.history.class()))
+  dot = spot_among(@knots, extent.head_steps_back)
   (
     Projector { recording: Track { knots: gpu.Buffer.of(@knots) }, seen, lag: dot.ticks_ago },
-    Strand { column: 0, dot, head, tail, span, color, radius: 2.3 },
+    Strand { extent, dot, fade_ticks: span, color, radius: strands.highlight_radius },
     @knots.size * pieces_in_a_step,
   )
 }
 
-// A trail's knots on the GPU. It's measured in steps, so its pieces are shortest where it bends
-// most.
+// A trail's knots on the GPU.
 data Track { knots: gpu.Buffer<Knot> }
 
+// A trail's strand is measured in steps, so its pieces are shortest where it bends most, and none
+// has to be left out.
+data StepRange { head_steps_back: F32, tail_steps_back: F32 }
+
 Track is Recording {
-  fn spot(self, _column: u32, back: F32, _piece: F32) -> Spot? { spot_among(@knots.items(), back) }
+  Extent = StepRange
+
+  fn spot(self, range: StepRange, joint: Joint) -> Spot? {
+    spot_among(@knots.items(), joint.between(range.head_steps_back, range.tail_steps_back))
+  }
 }
 
 fn spot_among(knots: [Knot], steps_back: F32) -> Spot {
